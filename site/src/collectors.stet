@@ -1,0 +1,123 @@
+// The collectors' letters, in the order that they come. After the written ones, more are invented.
+import random { Rng }
+import ./lamps { Lamp, Light }
+import ./layers { Record }
+import ./requests { Request, Wish }
+import ./sight
+
+pub const written: List<Request> = [
+  Request {
+    collector: "Mrs. Odile Fenn, milliner",
+    letter: "It is to ride on a hat, so it must suit a garden party and also the supper afterward.",
+    first: Wish(:green, :window),
+    second: Wish(:gold, :candle),
+    example: Record((9, 164), (9, 188)),
+  },
+  Request {
+    collector: "Mr. Tobias Quill, conjuror",
+    letter: "I want to change a beetle before their very eyes, with nothing but a turn of the wrist.",
+    first: Wish(:red, :window),
+    second: Wish(:green, :window, tilt: 50),
+    example: Record((10, 208), (10, 216)),
+  },
+  Request {
+    collector: "Captain Ines Marlow, retired",
+    letter: "I miss the sea by day, and the port lantern by night. I have room for only one beetle.",
+    first: Wish(:blue, :window),
+    second: Wish(:red, :candle),
+    example: Record((10, 156), (10, 232)),
+  },
+  Request {
+    collector: "The Countess Alexandra Orlova",
+    letter: "My grandmother had a stone that was an emerald at noon and a ruby at dinner. They tell me that no living thing can do it. Breed me the Beetle of Two Lights.",
+    first: Wish(:green, :window),
+    second: Wish(:red, :candle),
+    example: Record((12, 166), (14, 220)),
+  },
+  Request {
+    collector: "Dr. Emeka Voss, electrician",
+    letter: "My patrons believe that one light is as good as another. I should like to upset them.",
+    first: Wish(:red, :candle),
+    second: Wish(:violet, :mercury),
+    example: Record((10, 140), (10, 220)),
+  },
+  Request {
+    collector: "A gentleman who gives no name",
+    letter: "It should pass for a leaf by day. Under the street lamps, it should not be seen at all.",
+    first: Wish(:green, :window),
+    second: Wish(:black, :sodium),
+    example: Record((6, 166), (10, 172)),
+  },
+  Request {
+    collector: "Miss Hotaru Lind, poet",
+    letter: "I have written of a rose that turns to gold when the fireflies come. Please make it true.",
+    first: Wish(:rose, :window),
+    second: Wish(:gold, :firefly),
+    example: Record((7, 141), (7, 199)),
+  },
+  Request {
+    collector: "Brother Anselm, bell ringer",
+    letter: "Our rule forbids color during working hours. It says nothing about after vespers.",
+    first: Wish(:silver, :window),
+    second: Wish(:blue, :dusk),
+    example: Record((6, 156), (6, 198)),
+  },
+  Request {
+    collector: "The Misses Pell, twins",
+    letter: "We have never agreed about anything, and we do not intend to begin with a beetle.",
+    first: Wish(:violet, :mercury),
+    second: Wish(:green, :candle, tilt: 50),
+    example: Record((10, 144), (10, 205)),
+  },
+  Request {
+    collector: "The Royal Society of Coleopterists",
+    letter: "The Countess is insufferable. Send us her beetle backward, and we shall make you a Fellow.",
+    first: Wish(:red, :window),
+    second: Wish(:green, :mercury),
+    example: Record((6, 162), (14, 208)),
+  },
+]
+
+// The first request is number 0.
+pub fn request(number: Size) -> Request { written.get(number) else invented(number) }
+
+const strangers: List<(Text, Text)> = [
+  ("A lighthouse keeper", "I saw it once in a dream, and have not slept properly since."),
+  ("The Ambassador's astrologer", "The stars were unusually specific."),
+  ("A forger of rare gems", "I have tried it in glass, and it cannot be done."),
+  ("The opera's wardrobe mistress", "The soprano has changed her mind again."),
+  ("A professor of optics", "I have proved this impossible, and would be glad to be wrong."),
+]
+
+// This is the most startling change among a dozen that really happen.
+fn invented(number: Size) -> Request {
+  var rng = random.new(number)
+  (collector, letter) = strangers[number % strangers.size]
+  ideas = List.filled_by(12, _ => {
+    example = Record(
+      (rng.between(6, 14), rng.between(135, 190)),
+      (rng.between(6, 14), rng.between(185, 260)),
+    )
+    lamps = rng.sample(Lamp.all, 2)
+    first = observed(example, Light { lamp: lamps[0] })
+    second = observed(example, Light { lamp: lamps[1], tilt: 10 * rng.between(3, 6) })
+    Request { collector, letter, first, second, example }
+  })
+
+  ideas.max_by(strangeness) else panic("there are a dozen ideas")
+}
+
+fn observed(record: Record, light: Light) -> Wish {
+  Wish { hue: sight.color(record.grow(:oak), light).hue(), light }
+}
+
+// A change comes first if a diet that's a little wrong doesn't spoil it, since it's then fair.
+fn strangeness(idea: Request) -> (Bool, Bool, Int) {
+  is_fair = idea.is_met_by(idea.example.grow(:fern)) or idea.is_met_by(idea.example.grow(:clover))
+  from = sight.color(idea.example.grow(:oak), idea.first.light)
+  to = sight.color(idea.example.grow(:oak), idea.second.light)
+  distance = (Int(from.red) - to.red).abs()
+    + (Int(from.green) - to.green).abs()
+    + (Int(from.blue) - to.blue).abs()
+  (idea.first.hue != idea.second.hue, is_fair, distance)
+}

@@ -1,0 +1,26 @@
+// What a collector asks for, and whether a shell meets it.
+import ./hues { Hue }
+import ./lamps { Lamp, Light, Tilt }
+import ./layers { Record, Shell }
+import ./sight
+
+// A color that's wanted under one light.
+pub data Wish { hue: Hue, light: Light }
+
+pub fn Wish.new(hue: Hue, lamp: Lamp, tilt: Tilt = 0) -> Wish {
+  Wish { hue, light: Light { lamp, tilt } }
+}
+
+pub fn Wish.phrase(self) -> Text { "{@hue.name} {@light.phrase()}" }
+
+pub fn Wish.is_met_by(self, shell: Shell) -> Bool { sight.color(shell, @light).hue() == @hue }
+
+// The example is a record that meets both wishes on a diet of oak. It shows that the request can be
+// met, and serves as the hint.
+pub data Request { collector: Text, letter: Text, first: Wish, second: Wish, example: Record }
+
+pub fn Request.wishes(self) -> List<Wish> { [@first, @second] }
+
+pub fn Request.is_met_by(self, shell: Shell) -> Bool {
+  @first.is_met_by(shell) and @second.is_met_by(shell)
+}
