@@ -1,0 +1,155 @@
+// All that a player has, and every move that they can make.
+import json { Json }
+import ./beetle { Beetle, Larvae, mate }
+import ./collectors
+import ./heredity
+import ./layers { Diet, Record, Stack }
+import ./requests { Request }
+import ./sight
+
+pub const cabinet_places = 24
+
+pub type Refusal = gone | same_beetle | nursery_busy | no_larvae | cabinet_full | wrong_colors
+
+pub type Game {
+  pub readonly cabinet: List<Beetle>,
+  // These are the latest brood's adults, which fly off when the next is laid unless they're kept.
+  pub readonly young: List<Beetle> = [],
+  pub readonly larvae: Larvae? = none,
+  // These went to the collectors, in the order of their requests.
+  pub readonly delivered: List<Beetle> = [],
+  pub readonly broods: Int = 0,
+  last_released: Beetle? = none,
+  next_id: Int,
+}
+  claim @cabinet.size <= cabinet_places
+
+pub Game is Json
+
+pub fn Game.new() -> Game {
+  Game {
+    cabinet: [
+      Beetle { id: 0, record: Record((10, 172), (7, 208)) },
+      Beetle { id: 1, record: Record((9, 157), (5, 150)) },
+      Beetle { id: 2, record: Record((5, 200), (9, 194)) },
+      Beetle { id: 3, record: Record((9, 141), (6, 175)) },
+    ],
+    next_id: 4,
+  }
+}
+
+pub fn Game.find(self, id: Int) -> Beetle? {
+  (@cabinet + @young).first_where(beetle => beetle.id == id)
+}
+
+pub fn Game.request(self) -> Request { collectors.request(@delivered.size) }
+
+pub fn Game.has_room(self) -> Bool { @cabinet.size < cabinet_places }
+
+// A parent that's still among the young moves to the cabinet, and the rest of them fly off.
+pub fn Game.breed(edit self, mother_id: Int, father_id: Int, seed: Int) {
+  claim if fails { identical(self, old self) }
+  claim if succeeds {
+    is_brood_of(@larvae, old @find(mother_id), old @find(father_id), seed)
+  }
+
+  claim every kept in old @cabinet { @cabinet.has(kept) }
+  claim @delivered == old @delivered
+
+  if @larvae is not none { fail Refusal.nursery_busy }
+  if mother_id == father_id { fail Refusal.same_beetle }
+  mother = @find(mother_id) else fail Refusal.gone
+  father = @find(father_id) else fail Refusal.gone
+  moving = @young.filter(beetle => beetle.id == mother_id or beetle.id == father_id)
+  if @cabinet.size + moving.size > cabinet_places { fail Refusal.cabinet_full }
+  @cabinet += moving
+  @young.clear()
+  @larvae = mate(mother, father, seed)
+}
+
+spec fn is_brood_of(larvae: Larvae?, mother: Beetle?, father: Beetle?, seed: Int) -> Bool {
+  (some(brood), some(her), some(him)) = (larvae, mother, father) else return false
+  brood.records == heredity.brood(her.record, him.record, seed)
+}
+
+pub fn Game.feed(edit self, diet: Diet) {
+  claim fails == (old @larvae is none)
+  claim if old @larvae is some(larvae) { @young.map(adult => adult.record) == larvae.records }
+  claim @cabinet == old @cabinet and @delivered == old @delivered
+
+  larvae = @larvae.take() else fail Refusal.no_larvae
+  @young = larvae.raise(diet, @next_id)
+  @next_id += @young.size
+  @broods += 1
+}
+
+pub fn Game.keep(edit self, id: Int) {
+  claim if fails { identical(self, old self) }
+  claim @delivered == old @delivered
+
+  at = @young.find_where(beetle => beetle.id == id) else fail Refusal.gone
+  if not @has_room() { fail Refusal.cabinet_full }
+  @cabinet.push(@young.remove(at))
+}
+
+pub fn Game.release(edit self, id: Int) {
+  claim @delivered == old @delivered
+
+  at = @cabinet.find_where(beetle => beetle.id == id) else fail Refusal.gone
+  @last_released = @cabinet.remove(at)
+}
+
+// Undoes the latest release.
+pub fn Game.recall(edit self, id: Int) {
+  claim @delivered == old @delivered
+
+  released = @last_released else fail Refusal.gone
+  if released.id != id { fail Refusal.gone }
+  if not @has_room() { fail Refusal.cabinet_full }
+  @cabinet.push(released)
+  @last_released = none
+}
+
+pub fn Game.catch_wild(edit self, seed: Int) -> Beetle {
+  claim @delivered == old @delivered
+
+  if not @has_room() { fail Refusal.cabinet_full }
+  caught = Beetle { id: @next_id, record: heredity.wild(seed) }
+  @next_id += 1
+  @cabinet.push(caught)
+  caught
+}
+
+// The collector keeps the beetle, and sends a gift that takes its place. That gift is the result.
+pub fn Game.offer(edit self, id: Int) -> Beetle {
+  spec offered = old @find(id)
+  claim succeeds == (offered is some(beetle) and shows_both_colors(beetle, old @request()))
+  claim if succeeds {
+    offered is some(beetle) and @delivered == old @delivered + [beetle]
+  }
+
+  claim if fails { identical(self, old self) }
+
+  // However an offer ends, the player has as many beetles to breed from as before.
+  claim @cabinet.size == old @cabinet.size and @young.size == old @young.size
+
+  chosen = @find(id) else fail Refusal.gone
+  if not @request().is_met_by(chosen.shell()) { fail Refusal.wrong_colors }
+  @delivered.push(chosen)
+  gift = Beetle { id: @next_id, record: head_start(@request(), @delivered.size), origin: :gift }
+  @next_id += 1
+  @cabinet = @cabinet.map(beetle => if beetle.id == id { gift } else { beetle })
+  @young = @young.map(beetle => if beetle.id == id { gift } else { beetle })
+  gift
+}
+
+spec fn shows_both_colors(beetle: Beetle, request: Request) -> Bool {
+  shell = beetle.record.grow(beetle.diet)
+  sight.color(shell, request.first.light).hue() == request.first.hue
+    and sight.color(shell, request.second.light).hue() == request.second.hue
+}
+
+// A wild beetle whose inner stack is too shallow for a request, but of just the right thickness.
+fn head_start(request: Request, seed: Int) -> Record {
+  Record { ..heredity.wild(seed), inner: Stack { ..request.example.inner, count: 3 } }
+}

@@ -1,0 +1,134 @@
+fn with_young() -> Game {
+  var game = Game()
+  game.breed(0, 1, 7)
+  game.feed(:fig)
+  game
+}
+
+fn ids(beetles: [Beetle]) -> List<Int> { beetles.map(beetle => beetle.id) }
+
+fn Game.fill_cabinet(edit self) {
+  while @has_room() { _ = @catch_wild(@cabinet.size) }
+}
+
+test "a brood is laid once and fed once, by two different beetles" {
+  var game = Game()
+  expect game.feed(:oak) fails Refusal.no_larvae
+  expect game.breed(1, 1, 7) fails Refusal.same_beetle
+  expect game.breed(1, 99, 7) fails Refusal.gone
+  game.breed(0, 1, 7)
+  expect game.breed(2, 3, 7) fails Refusal.nursery_busy
+  game.feed(:fig)
+  expect game.feed(:fig) fails Refusal.no_larvae
+  expect ids(game.young) == [4, 5, 6, 7, 8, 9] and game.broods == 1
+  expect game.young.all(beetle => beetle.diet == :fig and beetle.origin == :bred(0, 1))
+}
+
+test "young that are kept or paired stay, and the rest fly off" {
+  var game = with_young()
+  game.keep(9)
+  game.breed(5, 2, 8)
+  expect ids(game.cabinet) == [0, 1, 2, 3, 9, 5] and game.young.is_empty()
+}
+
+test "a full cabinet takes no more, but its own beetles can still breed" {
+  var game = with_young()
+  game.release(3)
+  game.fill_cabinet()
+  expect game.keep(4) fails Refusal.cabinet_full
+  expect game.catch_wild(1) fails Refusal.cabinet_full
+  expect game.recall(3) fails Refusal.cabinet_full
+  expect game.breed(0, 4, 1) fails Refusal.cabinet_full
+  game.breed(0, 1, 1)
+}
+
+test "only the latest release can be undone, and only once" {
+  var game = Game()
+  game.release(0)
+  game.release(1)
+  expect game.recall(0) fails Refusal.gone
+  game.recall(1)
+  expect game.recall(1) fails Refusal.gone
+  expect ids(game.cabinet) == [2, 3, 1]
+}
+
+test "no written request is met by a beetle that the player was simply given" {
+  for number, request in collectors.written {
+    expect not request.is_met_by(head_start(request, number).grow(:oak))
+    for founder in Game().cabinet { expect not request.is_met_by(founder.shell()) }
+  }
+}
+
+type Id = Int where 0 <= it <= 12
+
+type Move =
+  | breed(Id, Id)
+  | feed(Diet)
+  | keep(Id)
+  | release(Id)
+  | recall(Id)
+  | catch_wild
+  | offer(Id)
+
+fn Game.play(edit self, move: Move, seed: Int) {
+  match move {
+    :breed(mother, father) => @breed(mother, father, seed)
+    :feed(diet) => @feed(diet)
+    :keep(id) => @keep(id)
+    :release(id) => @release(id)
+    :recall(id) => @recall(id)
+    :catch_wild => _ = @catch_wild(seed)
+    :offer(id) => _ = @offer(id)
+  }
+}
+
+test "whatever is played, no beetle is in two places, and none ever changes" (moves: List<Move>) {
+  var game = with_young(), first_seen = Map<Int, Beetle>()
+  for seed, move in moves {
+    game.play(move, seed) catch _ {}
+    all = game.cabinet + game.young + game.delivered
+    expect Set.of(ids(all)).size == all.size
+    for one in all { expect first_seen.get_or_insert(one.id, one) == one }
+  }
+
+  expect json.try_decode<Game>(json.encode(game)) == game
+}
+
+fn gap(stack: Stack, wanted: Stack) -> Int {
+  (stack.thickness - wanted.thickness).abs() + 2 * (stack.count - wanted.count).abs()
+}
+
+// A simple player pairs the beetles whose stacks are nearest to the hint's, and keeps few others.
+fn Game.breed_toward(edit self, wanted: Record, seed: Int) {
+  all = @cabinet + @young
+  mother = all.min_by(
+    one => 3 * gap(one.record.outer, wanted.outer) + gap(one.record.inner, wanted.inner)
+  ) else panic("there are beetles")
+  father = all
+      .filter(one => one != mother)
+      .min_by(one => gap(one.record.outer, wanted.outer) + 3 * gap(one.record.inner, wanted.inner))
+    else panic("there are two beetles")
+  for spare in @cabinet[4..].filter(one => one != mother and one != father) {
+    if @cabinet.size > 20 { @release(spare.id) }
+  }
+
+  @breed(mother.id, father.id, seed)
+  @feed(:oak)
+}
+
+test "a player who follows the hints pleases each collector within twenty broods" {
+  luck = each(1000, 2000, 3000)
+  var game = Game()
+  for request in collectors.written {
+    start = game.broods
+    loop {
+      if game.young.first_where(one => request.is_met_by(one.shell())) is some(winner) {
+        _ = game.offer(winner.id)
+        break
+      }
+
+      game.breed_toward(request.example, luck + game.broods)
+      expect game.broods - start <= 20
+    }
+  }
+}
