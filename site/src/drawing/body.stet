@@ -1,0 +1,93 @@
+// Paints a beetle's body a pixel at a time, since each pixel sees the shell at its own angle.
+import ./anatomy { Plate, Segment }
+import ./gloss
+import ./sheen { Sheen }
+import ./space { Axes, Vector }
+
+// A picture reaches this far from the beetle's center, which leaves room for its legs.
+pub const reach = 1.2
+
+// A segment is cut into this many strips each way.
+const strips = 36
+
+// `spot` and `normal` are on the beetle. `pixel` is in the picture, with z toward the viewer.
+data Corner { spot: Vector, normal: Vector, pixel: Vector }
+
+type Picture { size: Size, axes: Axes, sheen: Sheen, pixels: List<u8>, depths: List<F64> }
+
+// Returns a square picture, with bytes for the red, green, blue and alpha of each pixel.
+pub fn paint(sheen: Sheen, axes: Axes, size: Size) -> List<u8> {
+  var picture = Picture {
+    size,
+    axes,
+    sheen,
+    pixels: List.filled(size * size * 4, u8(0)),
+    depths: List.filled(size * size, -reach),
+  }
+
+  for segment in anatomy.segments { picture.add_segment(segment) }
+  take picture.pixels
+}
+
+fn Picture.add_segment(edit self, segment: Segment) {
+  var above = @ring(segment, 0)
+  for strip in 1..=strips {
+    below = @ring(segment, strip)
+    for i in 0..strips {
+      @add_triangle(segment.plate, above[i], above[i + 1], below[i])
+      @add_triangle(segment.plate, above[i + 1], below[i + 1], below[i])
+    }
+
+    above = below
+  }
+}
+
+fn Picture.ring(self, segment: Segment, strip: Int) -> List<Corner> {
+  half = F64(@size) / 2.0
+  along = F64(strip) / F64(strips)
+  List.filled_by(strips + 1, i => {
+    around = F64(i % strips) / F64(strips)
+    spot = segment.point(along, around)
+    seen = @axes.place(spot)
+    pixel = Vector { x: half + half * seen.x / reach, y: half - half * seen.y / reach, z: seen.z }
+    Corner { spot, normal: segment.normal(along, around), pixel }
+  })
+}
+
+// This is twice the area of a triangle, and is negative if its corners run counterclockwise.
+fn area(a: Vector, b: Vector, x: F64, y: F64) -> F64 {
+  (b.x - a.x) * (y - a.y) - (b.y - a.y) * (x - a.x)
+}
+
+fn Picture.add_triangle(edit self, plate: Plate, a: Corner, b: Corner, c: Corner) {
+  whole = area(a.pixel, b.pixel, c.pixel.x, c.pixel.y)
+  if whole <= 0.0 { return }  // It faces away.
+
+  (left, right) = @span(a.pixel.x, b.pixel.x, c.pixel.x)
+  (top, bottom) = @span(a.pixel.y, b.pixel.y, c.pixel.y)
+  for row in top..=bottom {
+    for column in left..=right {
+      (x, y) = (F64(column) + 0.5, F64(row) + 0.5)
+      of_a = area(b.pixel, c.pixel, x, y) / whole
+      of_b = area(c.pixel, a.pixel, x, y) / whole
+      of_c = area(a.pixel, b.pixel, x, y) / whole
+      if of_a < 0.0 or of_b < 0.0 or of_c < 0.0 { continue }
+      at = row * @size + column
+      depth = a.pixel.z * of_a + b.pixel.z * of_b + c.pixel.z * of_c
+      if depth <= @depths[at] { continue }
+      @depths[at] = depth
+      spot = a.spot * of_a + b.spot * of_b + c.spot * of_c
+      normal = a.normal * of_a + b.normal * of_b + c.normal * of_c
+      color = gloss.color(plate, spot, normal, @axes, @sheen)
+      @pixels[4 * at] = color.red
+      @pixels[4 * at + 1] = color.green
+      @pixels[4 * at + 2] = color.blue
+      @pixels[4 * at + 3] = 255
+    }
+  }
+}
+
+// The first and last pixels that three coordinates touch.
+fn Picture.span(self, a: F64, b: F64, c: F64) -> (Int, Int) {
+  (min(a, min(b, c)).to_int_clamped(0, @size - 1), max(a, max(b, c)).to_int_clamped(0, @size - 1))
+}
