@@ -59,14 +59,15 @@ fn fraction(value: F64) -> F64 { value - value.floor() }
 fn lighting(facing: Vector, lamp: Lamp) -> F64 {
   (x, y) = (facing.x + 0.2, facing.y - 0.06)
   distance = (x * x + y * y).sqrt()
-  room = 0.62 + 0.42 * ramp(distance, 0.7, 0.05)
+  room = 0.5 + 0.55 * ramp(distance, 0.62, 0.1)
   mirrored = if lamp == :window {
     pane(x, 0.11) * pane(y, 0.13)
   } else {
     ramp(distance, 0.15, 0.02)
   }
 
-  room + 0.75 * mirrored + 0.45 * ramp((distance - 0.85).abs(), 0.16, 0.0)
+  far_wall = ramp((distance - 0.8).abs(), 0.18, 0.0)
+  room + 0.7 * mirrored + 0.65 * far_wall
 }
 
 // Across a window there are two panes, with a bar between them.

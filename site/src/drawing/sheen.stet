@@ -32,9 +32,18 @@ pub fn Sheen.color(self, facing: F64, shade: F64) -> Color {
   green = between(from.green, to.green, share)
   blue = between(from.blue, to.blue, share)
   gain = min(shade, 255.0 / max(1.0, max(red, max(green, blue))))
-  Color { red: channel(red * gain), green: channel(green * gain), blue: channel(blue * gain) }
+
+  // A highlight that's too bright for the screen pales, as it would in a photograph.
+  glare = min(0.6, shade / gain - 1.0)
+  Color {
+    red: channel(red * gain, glare),
+    green: channel(green * gain, glare),
+    blue: channel(blue * gain, glare),
+  }
 }
 
 fn between(from: u8, to: u8, share: F64) -> F64 { F64(from) + (F64(to) - F64(from)) * share }
 
-fn channel(level: F64) -> u8 { u8((level + 0.5).to_int_clamped(0, 255)) }
+fn channel(level: F64, glare: F64) -> u8 {
+  u8((level + (255.0 - level) * glare + 0.5).to_int_clamped(0, 255))
+}
