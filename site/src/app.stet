@@ -1,13 +1,19 @@
-import ./drawing/specimen { Specimen }
-import ./game { Game }
-import ./lamps { Light }
+import ./views/cabinet { Cabinet }
 
 view Page() {
-  <main>
-    for beetle in Game().cabinet {
-      <Specimen beetle={beetle} light={Light { lamp: :window }} size={420}/>
-      <Specimen beetle={beetle} light={Light { lamp: :candle }} size={420}/>
-      <Specimen beetle={beetle} light={Light { lamp: :window, tilt: 50 }} size={420}/>
-    }
-  </main>
+  <div class="page dark">
+    <header class="masthead">
+      <hgroup>
+        <h1>
+          "Beetles of " <span class="by-day">"Two"</span> " " <span class="by-night">"Lights"</span>
+        </h1>
+        <p>"Breed one that is green at the window and red by candle."</p>
+      </hgroup>
+    </header>
+    <main>
+      <div class="room">
+        <Cabinet/>
+      </div>
+    </main>
+  </div>
 }

@@ -1,0 +1,26 @@
+import test_tabs { BrowserTab, css, open_blank_tab, wait }
+import ./hues { Color, Hue }
+
+// The beetles are kept still, so that their frames cost nothing.
+pub fn open_game() -> BrowserTab {
+  tab = open_blank_tab()
+  tab.set_reduced_motion(true)
+  tab.resize(1280, 900)
+  tab.visit("/")
+  tab
+}
+
+// The hue at a point on a canvas, given as shares of its width and height. It's none if that's
+// bare.
+pub fn hue_at(tab: BrowserTab, canvas: Str, across: F64, down: F64) -> Hue? {
+  wait(50ms)
+  box = tab.bounding_box(css(canvas))
+  pixel = tab.color_at(css(canvas), across * box.width, down * box.height)
+  if pixel.a < 128 { return none }
+  Color { red: u8(pixel.r), green: u8(pixel.g), blue: u8(pixel.b) }.hue()
+}
+
+// The hue of a spectrum's plot at a wavelength, and at a share of the light that's reflected.
+pub fn plotted(tab: BrowserTab, plot: Str, nanometers: F64, share: F64) -> Hue? {
+  hue_at(tab, plot, (nanometers - 380.0) / 400.0, 1.0 - share)
+}

@@ -1,0 +1,40 @@
+// One beetle under a request's two lights, with its spectrum.
+import icons { Icon }
+import ../beetle { Beetle }
+import ../drawing/plot { Plot }
+import ../drawing/specimen { Specimen }
+import ../lamps { Light }
+import ../layers { Record }
+import ../requests { Request }
+import ../session
+import ../sight
+
+pub view Card(beetle: Beetle) {
+  <li class="jewel" aria-label={beetle.name()}>
+    <TwoLights beetle={beetle} request={session.request} size={220}/>
+    <Plot name={beetle.name()} shell={beetle.shell()} light={Light { lamp: :window }}/>
+    <div class="label">
+      <h3>{beetle.name()}</h3>
+      <small class="record">{summary(beetle.record)}</small>
+    </div>
+  </li>
+}
+
+pub view TwoLights(beetle: Beetle, request: Request, size: Size) {
+  <span class="two-lights">
+    for i, wish in request.wishes() key i {
+      hue = sight.color(beetle.shell(), wish.light).hue()
+      <span class="lit lit-{wish.light.lamp.name}">
+        <Specimen beetle={beetle} light={wish.light} size={size}/>
+        <span class="seen-as" class.met={hue == wish.hue}>
+          {hue.name}
+          if hue == wish.hue { <Icon name={icons.check} aria-label="as requested"/> }
+        </span>
+      </span>
+    }
+  </span>
+}
+
+pub fn summary(record: Record) -> Text {
+  [record.outer, record.inner].map(stack => "{stack.count}×{stack.thickness}").join(" · ")
+}
