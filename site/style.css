@@ -76,3 +76,35 @@ section > header > button { margin-inline-start: auto; }
 .jewel .label { display: flex; flex-wrap: wrap; justify-content: space-between; align-items: baseline; gap: 0 0.4rem; padding: 0.35rem 0.5rem; }
 .jewel h3 { font-size: 1.05rem; }
 .record { font-size: 0.75rem; font-variant-numeric: tabular-nums; white-space: nowrap; }
+.jewel.inspected { border-color: var(--brass); }
+.showcase { display: block; width: 100%; padding: 0; outline-offset: -3px; cursor: zoom-in; }
+.jewel:has(.showcase:focus-visible) { outline: 2px solid var(--brass); }
+
+/* The bench */
+
+@media (min-width: 60.01rem) {
+  .bench { position: sticky; top: 0.5rem; max-height: calc(100dvh - 1rem); overflow-y: auto; }
+}
+
+.stages, .layers { display: grid; grid-template-columns: repeat(2, minmax(0, 1fr)); gap: 0.7rem; margin: 0; }
+.stage { overflow: hidden; border-radius: 8px; background: var(--velvet); }
+.stage .lit { padding: 0.8rem 0 0.5rem; cursor: grab; touch-action: pan-y; user-select: none; }
+.stage .lit:active { cursor: grabbing; }
+.verdict { text-align: center; font: italic 1.1rem/1.4 var(--font-heading); }
+.swatch { display: inline-block; width: 0.8em; height: 0.8em; margin-inline-end: 0.45em; border-radius: 50%; box-shadow: 0 0 0 1px #fff6; }
+.lamps { display: flex; border-block: 1px solid var(--edge); }
+.lamps button { display: grid; flex: 1; place-content: center; min-width: 0; height: 2.4rem; border-radius: 0; font-size: 1.1rem; color: var(--muted-foreground); }
+.lamps button:hover { color: var(--foreground); }
+.lamps button[aria-pressed="true"] { background: var(--edge); color: var(--brass); }
+.tilt { display: flex; align-items: center; gap: 0.5rem; padding: 0.3rem 0.2rem 0.3rem 0.6rem; }
+.tilt input { flex: 1; width: 0; }
+.tilt small { flex: none; }
+.ruler { position: relative; height: 1.3rem; border-top: 1px solid var(--edge); }
+.ruler small { position: absolute; translate: -50%; font-size: 0.7rem; white-space: nowrap; }
+.stage figcaption { min-height: 2.7rem; margin: 0; padding: 0 0.6rem 0.3rem; line-height: 1.2; }
+
+.layers > div { display: block; }
+.layers dt { font: 1.05rem var(--font-heading); color: var(--brass); }
+.layers dd { margin: 0; }
+.layers .films { display: flex; height: 1.3rem; margin-block: 0.3rem; }
+.films i { transform: skewX(-14deg); background: linear-gradient(90deg, #e9eef0b0 50%, #e9eef018 50%); }

@@ -1,3 +1,4 @@
+import ./views/bench { Bench }
 import ./views/cabinet { Cabinet }
 
 view Page() {
@@ -11,6 +12,7 @@ view Page() {
       </hgroup>
     </header>
     <main>
+      <Bench/>
       <div class="room">
         <Cabinet/>
       </div>

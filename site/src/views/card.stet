@@ -10,9 +10,16 @@ import ../session
 import ../sight
 
 pub view Card(beetle: Beetle) {
-  <li class="jewel" aria-label={beetle.name()}>
-    <TwoLights beetle={beetle} request={session.request} size={220}/>
-    <Plot name={beetle.name()} shell={beetle.shell()} light={Light { lamp: :window }}/>
+  fn inspect() {
+    session.inspect(beetle.id)
+    Window.scroll_into_view("bench")
+  }
+
+  <li class="jewel" aria-label={beetle.name()} class.inspected={session.inspected == beetle}>
+    <button class="plain showcase" aria-label="Inspect {beetle.name()}" on.click={inspect()}>
+      <TwoLights beetle={beetle} request={session.request} size={220}/>
+      <Plot name={beetle.name()} shell={beetle.shell()} light={Light { lamp: :window }}/>
+    </button>
     <div class="label">
       <h3>{beetle.name()}</h3>
       <small class="record">{summary(beetle.record)}</small>

@@ -1,0 +1,54 @@
+import test_tabs { css }
+import ../helpers { hue_at, open_game, plotted }
+
+with test_tabs
+
+const left_beetle = "[aria-label='Left stage'] .specimen"
+const left_plot = "[aria-label='Left stage'] .plot"
+
+test "the bench shows the beetle that's picked, and its layers" {
+  tab = open_game()
+  expect tab.texts(css(".verdict")) == ["green at the window", "orange by candle"]
+  tab.click("Inspect Lapis")
+  expect tab.texts(css(".bench h2")) == ["Lapis"]
+  expect tab.texts(css(".inherited"))
+    == ["Passes on 9 layers of 157 nm", "Passes on 5 layers of 150 nm"]
+  expect tab.texts(css(".grown"))
+    == ["Grown to 157.0 nm, reflecting 471 nm", "Grown to 150.0 nm, reflecting 450 nm"]
+  expect tab.count(css(".films i")) == 14
+  expect hue_at(tab, left_beetle, 0.52, 0.5) == :blue
+}
+
+test "a lamp changes the words, the beetle and the spectrum on its own side" {
+  tab = open_game()
+  expect plotted(tab, left_plot, 516.0, 0.3) == :green
+  tab.click("Left lamp: Sodium")
+  expect tab.texts(css(".verdict")) == ["orange under sodium", "orange by candle"]
+  expect hue_at(tab, left_beetle, 0.52, 0.5) == :orange
+  expect plotted(tab, left_plot, 516.0, 0.3) == :black
+}
+
+test "tilting moves the color and the spectrum toward blue, until the stage is reset" {
+  tab = open_game()
+  tab.click("Inspect Amber")
+  expect plotted(tab, left_plot, 530.0, 0.5) == none
+  tab.type("Left tilt", "40")
+  expect tab.texts(css(".verdict"))[0] == "green at the window, tilted 40°"
+  expect hue_at(tab, left_beetle, 0.555, 0.48) == :green
+  expect plotted(tab, left_plot, 530.0, 0.5) == :green
+  tab.click("Reset the left stage to the collector's light")
+  expect tab.value("Left tilt") == "0"
+}
+
+test "a drag tilts the beetle up to the limit, and stops when it's let go" {
+  tab = open_game()
+  width = tab.bounding_box(css(left_beetle)).width
+  tab.point_at(css(left_beetle), 20.0, 100.0)
+  tab.pointer_down()
+  tab.point_at(css(left_beetle), 20.0 + width / 6.0, 100.0)
+  expect tab.value("Left tilt") == "30" and tab.value("Right tilt") == "0"
+  tab.point_at(css(left_beetle), width - 5.0, 100.0)
+  tab.pointer_up()
+  tab.point_at(css(left_beetle), 20.0, 100.0)
+  expect tab.value("Left tilt") == "70"
+}

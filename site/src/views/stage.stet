@@ -1,0 +1,115 @@
+// One side of the bench, where a beetle can be tilted under any lamp.
+import icons { Icon }
+import ../beetle { Beetle }
+import ../drawing/plot { Plot }
+import ../drawing/space { usual_heading }
+import ../drawing/specimen { Specimen }
+import ../lamps { Lamp, Light, steepest_tilt }
+import ../sight
+import ../spectrum
+
+// A drag across the whole stage turns the beetle this far.
+const degrees_across = 180.0
+
+// `x` and `y` are the lean so far, in degrees, before it's rounded.
+data Drag { pointer: Int, x: F64, y: F64 }
+
+pub view Stage(side: Str, beetle: Beetle, requested: Light) {
+  var light = requested
+  var heading = usual_heading
+  var drag: Drag? = none
+  live color = sight.color(beetle.shell(), @light)
+
+  fn grab(event: PointerEvent) {
+    if event.button != 0 { return }
+    tilt = F64(@light.tilt)
+    @drag = Drag { pointer: event.id, x: tilt * @heading.cos(), y: tilt * @heading.sin() }
+  }
+
+  fn turn(event: PointerEvent) {
+    held = @drag else return
+    if held.pointer != event.id { return }
+    x = held.x + event.dx * degrees_across / event.width
+    y = held.y - event.dy * degrees_across / event.width
+    @drag = Drag { ..held, x, y }
+    @heading = y.atan2(x)
+    @light.tilt = x.hypot(y).round().to_int_clamped(0, steepest_tilt)
+  }
+
+  <div class="stage" role="group" aria-label="{side} stage">
+    <div
+      class="lit lit-{@light.lamp.name}"
+      on.pointerdown={grab(event)}
+      on.pointermove={turn(event)}
+      on.pointerup={@drag = none}
+      on.pointercancel={@drag = none}
+    >
+      <Specimen beetle={beetle} light={@light} heading={@heading} size={600}/>
+      <p class="verdict">
+        <span
+          class="swatch"
+          style.background-color="rgb({@color.red} {@color.green} {@color.blue})"
+        ></span>
+        <strong>{@color.hue().name}</strong>
+        " {@light.phrase()}"
+      </p>
+    </div>
+    <div class="lamps">
+      for lamp in Lamp.all {
+        <button
+          class="plain"
+          aria-label="{side} lamp: {lamp.label}"
+          aria-pressed={@light.lamp == lamp}
+          title={lamp.label}
+          on.click={@light.lamp = lamp}
+        >
+          <LampIcon lamp={lamp}/>
+        </button>
+      }
+    </div>
+    <div class="tilt">
+      <small>"Tilt"</small>
+      <input
+        type="range"
+        aria-label="{side} tilt"
+        min="0"
+        max={steepest_tilt}
+        value={edit @light.tilt}
+      />
+      <button
+        class="ghost small"
+        aria-label="Reset the {side.lower_ascii()} stage to the collector's light"
+        disabled={@light == requested}
+        on.click={@light = requested}
+      >
+        "Reset"
+      </button>
+    </div>
+    <figure>
+      <Plot name={beetle.name()} shell={beetle.shell()} light={@light}/>
+      <Ruler/>
+      <figcaption><small>{@light.lamp.about}</small></figcaption>
+    </figure>
+  </div>
+}
+
+view LampIcon(lamp: Lamp) {
+  match lamp {
+    :window => <Icon name={icons.grid_2x2}/>
+    :candle => <Icon name={icons.flame}/>
+    :dusk => <Icon name={icons.moon_star}/>
+    :firefly => <Icon name={icons.sparkles}/>
+    :mercury => <Icon name={icons.zap}/>
+    :sodium => <Icon name={icons.lamp_ceiling}/>
+  }
+}
+
+view Ruler() {
+  <div class="ruler" aria-hidden="true">
+    for nanometers in 400..=700 by 100 {
+      share = (F64(nanometers) - spectrum.shortest) / (spectrum.longest - spectrum.shortest)
+      <small style.left="{100.0 * share}%">"{nanometers}"</small>
+    }
+    <small style.left="95%">"nm"</small>
+  </div>
+}
