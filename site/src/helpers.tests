@@ -13,7 +13,7 @@ pub fn open_game() -> BrowserTab {
 // The hue at a point on a canvas, given as shares of its width and height. It's none if that's
 // bare.
 pub fn hue_at(tab: BrowserTab, canvas: Str, across: F64, down: F64) -> Hue? {
-  wait(50ms)
+  wait(400ms)  // The beetles are painted a frame apart.
   box = tab.bounding_box(css(canvas))
   pixel = tab.color_at(css(canvas), across * box.width, down * box.height)
   if pixel.a < 128 { return none }

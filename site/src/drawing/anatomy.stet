@@ -8,14 +8,7 @@ pub type Plate = wing_cases | thorax | head | eye
 data End { length: F64, taper: F64 }
 
 // A segment is a flattened egg, which is widest at its center.
-pub type Segment {
-  pub plate: Plate,
-  center: Vector,
-  half_width: F64,
-  height: F64,
-  front: End,
-  rear: End,
-}
+type Segment { plate: Plate, center: Vector, half_width: F64, height: F64, front: End, rear: End }
 
 fn eye(x: F64) -> Segment {
   end = End { length: 0.062, taper: 1.0 }
@@ -29,7 +22,7 @@ fn eye(x: F64) -> Segment {
   }
 }
 
-pub const segments: List<Segment> = [
+const segments: List<Segment> = [
   Segment {
     plate: :wing_cases,
     center: Vector {},
@@ -59,7 +52,7 @@ pub const segments: List<Segment> = [
 ]
 
 // `along` runs from 0 at the front to 1 at the rear, and `around` is in turns from the top.
-pub fn Segment.point(self, along: F64, around: F64) -> Vector {
+fn Segment.point(self, along: F64, around: F64) -> Vector {
   end = if along < 0.5 { @front } else { @rear }
   girth = (along * pi).sin().abs().pow(end.taper)
   @center + Vector {
@@ -69,9 +62,31 @@ pub fn Segment.point(self, along: F64, around: F64) -> Vector {
   }
 }
 
-pub fn Segment.normal(self, along: F64, around: F64) -> Vector {
+fn Segment.normal(self, along: F64, around: F64) -> Vector {
   // A tip is a single point, so its slope is taken from just beside it.
   near = along.clamp(0.002, 0.997)
   here = @point(near, around)
   (@point(near + 0.001, around) - here).cross(@point(near, around + 0.001) - here).unit()
+}
+
+// A segment is cut into this many strips each way.
+const strips = 36
+
+pub data Vertex { spot: Vector, normal: Vector }
+
+// The rings go from the front to the rear, and each ends where it began.
+pub data Mesh { plate: Plate, rings: List<List<Vertex>> }
+
+pub fn meshes() -> List<Mesh> {
+  segments.map(segment => {
+    rings = List.filled_by(strips + 1, strip => segment.ring(F64(strip) / F64(strips)))
+    Mesh { plate: segment.plate, rings }
+  })
+}
+
+fn Segment.ring(self, along: F64) -> List<Vertex> {
+  List.filled_by(strips + 1, strip => {
+    around = F64(strip % strips) / F64(strips)
+    Vertex { spot: @point(along, around), normal: @normal(along, around) }
+  })
 }

@@ -1,5 +1,5 @@
 // Paints a beetle's body a pixel at a time, since each pixel sees the shell at its own angle.
-import ./anatomy { Plate, Segment }
+import ./anatomy { Mesh, Plate, Vertex }
 import ./gloss
 import ./sheen { Sheen }
 import ./space { Axes, Vector }
@@ -7,16 +7,13 @@ import ./space { Axes, Vector }
 // A picture reaches this far from the beetle's center, which leaves room for its legs.
 pub const reach = 1.2
 
-// A segment is cut into this many strips each way.
-const strips = 36
-
 // `spot` and `normal` are on the beetle. `pixel` is in the picture, with z toward the viewer.
 data Corner { spot: Vector, normal: Vector, pixel: Vector }
 
 type Picture { size: Size, axes: Axes, sheen: Sheen, pixels: List<u8>, depths: List<F64> }
 
 // Returns a square picture, with bytes for the red, green, blue and alpha of each pixel.
-pub fn paint(sheen: Sheen, axes: Axes, size: Size) -> List<u8> {
+pub fn paint(meshes: [Mesh], sheen: Sheen, axes: Axes, size: Size) -> List<u8> {
   var picture = Picture {
     size,
     axes,
@@ -25,33 +22,27 @@ pub fn paint(sheen: Sheen, axes: Axes, size: Size) -> List<u8> {
     depths: List.filled(size * size, -reach),
   }
 
-  for segment in anatomy.segments { picture.add_segment(segment) }
+  for mesh in meshes { picture.add_mesh(mesh) }
   take picture.pixels
 }
 
-fn Picture.add_segment(edit self, segment: Segment) {
-  var above = @ring(segment, 0)
-  for strip in 1..=strips {
-    below = @ring(segment, strip)
-    for i in 0..strips {
-      @add_triangle(segment.plate, above[i], above[i + 1], below[i])
-      @add_triangle(segment.plate, above[i + 1], below[i + 1], below[i])
+fn Picture.add_mesh(edit self, mesh: Mesh) {
+  rings = mesh.rings.map(ring => ring.map(vertex => @corner(vertex)))
+  for strip in 1..rings.size {
+    above = rings[strip - 1]
+    below = rings[strip]
+    for i in 1..above.size {
+      @add_triangle(mesh.plate, above[i - 1], above[i], below[i - 1])
+      @add_triangle(mesh.plate, above[i], below[i], below[i - 1])
     }
-
-    above = below
   }
 }
 
-fn Picture.ring(self, segment: Segment, strip: Int) -> List<Corner> {
+fn Picture.corner(self, vertex: Vertex) -> Corner {
   half = F64(@size) / 2.0
-  along = F64(strip) / F64(strips)
-  List.filled_by(strips + 1, i => {
-    around = F64(i % strips) / F64(strips)
-    spot = segment.point(along, around)
-    seen = @axes.place(spot)
-    pixel = Vector { x: half + half * seen.x / reach, y: half - half * seen.y / reach, z: seen.z }
-    Corner { spot, normal: segment.normal(along, around), pixel }
-  })
+  seen = @axes.place(vertex.spot)
+  pixel = Vector { x: half + half * seen.x / reach, y: half - half * seen.y / reach, z: seen.z }
+  Corner { spot: vertex.spot, normal: vertex.normal, pixel }
 }
 
 // This is twice the area of a triangle, and is negative if its corners run counterclockwise.

@@ -9,7 +9,12 @@ fn color_at(pixels: [u8], column: Int, row: Int) -> Color {
 }
 
 fn painted(record: Record, lamp: Lamp, degrees: F64) -> List<u8> {
-  paint(Sheen(record.grow(:oak), lamp), Lean { degrees, heading: 0.0 }.axes(), 120)
+  paint(
+    anatomy.meshes(),
+    Sheen(record.grow(:oak), lamp),
+    Lean { degrees, heading: 0.0 }.axes(),
+    120,
+  )
 }
 
 test "one beetle is painted green at the window and red by candle" {

@@ -2,15 +2,33 @@
 import browser
 import math { tau }
 import ../beetle { Beetle }
-import ../lamps { Light }
+import ../lamps { Lamp, Light }
+import ../layers { Shell }
+import ./anatomy
 import ./body
 import ./limbs { Bone }
 import ./sheen { Sheen }
 import ./space { Axes, Lean, usual_heading }
 
-// `size` is the canvas's own width in pixels. It's shown at about half of that, to smooth the
-// edges.
-pub view Specimen(beetle: Beetle, light: Light, size: Size, heading: F64 = usual_heading) {
+// A canvas is shown at about half of its own size, which smooths its edges.
+pub table Scale | pixels: Size {
+  small         | 220
+  large         | 600
+}
+
+live meshes = anatomy.meshes()
+
+var last_turn = 0.0
+
+// Painting a whole cabinet at once would freeze the page, so its beetles get a frame each.
+fn take_turn(frame: F64) -> Bool {
+  is_free = @last_turn != frame
+  @last_turn = frame
+  is_free
+}
+
+pub view Specimen(beetle: Beetle, light: Light, scale: Scale, heading: F64 = usual_heading) {
+  var is_on_screen = true
   live shell = beetle.shell()
   live lamp = light.lamp
   live sheen = Sheen(@shell, @lamp)
@@ -18,46 +36,53 @@ pub view Specimen(beetle: Beetle, light: Light, size: Size, heading: F64 = usual
 
   // The body is slow to paint, so it's kept until it changes, and only the limbs are drawn afresh.
   fn animate(canvas: HTMLCanvasElement) {
+    IntersectionObserver(entries => for entry in entries { @is_on_screen = entry.is_intersecting })
+      .observe(canvas)
     pen = canvas.get_context("2d") else return
-    kept = OffscreenCanvas(size, size)
-    kept_pen = kept.get_context("2d") else return
-    var painted: (Sheen, Axes)? = none
-    var seconds = 0.0
+    kept = OffscreenCanvas(scale.pixels, scale.pixels)
+    var painted: (Shell, Lamp, Axes)? = none
     loop {
-      is_lively = not Window.matches_media("(prefers-reduced-motion: reduce)")
-      has_changed = painted != (@sheen, @axes)
-      if has_changed {
-        kept_pen.put_image_data(ImageData(body.paint(@sheen, @axes, size), size, size), 0, 0)
-        painted = (@sheen, @axes)
+      frame = await Window.next_frame()
+      is_still = Window.matches_media("(prefers-reduced-motion: reduce)")
+      if painted != (@shell, @lamp, @axes) {
+        // The old picture goes at once, so that it's never seen under the wrong lamp.
+        pen.clear_rect(0, 0, scale.pixels, scale.pixels)
+        painted = none
+        if scale == :small and not take_turn(frame) { continue }
+        paint_body(kept, @sheen, @axes)
+        painted = (@shell, @lamp, @axes)
+      } else if is_still or not @is_on_screen {
+        continue
       }
 
-      if has_changed or is_lively {
-        pen.clear_rect(0, 0, size, size)
-
-        // Each beetle keeps its own time, or they would all march in step.
-        draw_limbs(pen, limbs.bones(seconds + 2.9 * F64(beetle.id)), @sheen, @axes, F64(size))
-        pen.draw_image(kept, 0, 0)
-      }
-
-      now = await Window.next_frame()
-      if is_lively { seconds = now / 1000.0 }
+      // Each beetle keeps its own time, or they would all march in step.
+      seconds = (if is_still { 0.0 } else { frame / 1000.0 }) + 2.9 * F64(beetle.id)
+      pen.clear_rect(0, 0, scale.pixels, scale.pixels)
+      draw_limbs(pen, limbs.bones(seconds), @sheen, @axes)
+      pen.draw_image(kept, 0, 0)
     }
   }
 
   <canvas
     class="specimen"
-    width={size}
-    height={size}
+    width={scale.pixels}
+    height={scale.pixels}
     role="img"
     aria-label="{beetle.name()} {light.phrase()}"
     on.mount={await animate(element)}
   ></canvas>
 }
 
-fn draw_limbs(pen: CanvasRenderingContext2D, bones: [Bone], sheen: Sheen, axes: Axes, size: F64) {
-  scale = size / 2.0 / body.reach
+fn paint_body(canvas: OffscreenCanvas, sheen: Sheen, axes: Axes) {
+  pen = canvas.get_context("2d") else return
+  size = canvas.width
+  pen.put_image_data(ImageData(body.paint(@meshes, sheen, axes, size), size, size), 0, 0)
+}
+
+fn draw_limbs(pen: CanvasRenderingContext2D, bones: [Bone], sheen: Sheen, axes: Axes) {
+  half = F64(pen.canvas.width) / 2.0
   placed = bones.map(bone => Bone { ..bone, from: axes.place(bone.from), to: axes.place(bone.to) })
-  pen.set_transform(scale, 0, 0, -scale, size / 2.0, size / 2.0)
+  pen.set_transform(half / body.reach, 0, 0, -half / body.reach, half, half)
 
   // A limb is round, so its edges are seen at a slant, and its middle is seen face on.
   for (girth, facing, shade) in [(1.0, 0.8, 0.45), (0.4, 1.0, 0.85)] {
@@ -72,15 +97,8 @@ fn fill_bone(pen: CanvasRenderingContext2D, bone: Bone, girth: F64) {
   middle = (bone.from + bone.to) / 2.0
   span = bone.to - bone.from
   half_length = span.x.hypot(span.y) * (0.36 + 0.22 * girth)
+  half_width = girth * bone.width / 2.0
   pen.begin_path()
-  pen.ellipse(
-    middle.x,
-    middle.y,
-    half_length,
-    girth * bone.width / 2.0,
-    span.y.atan2(span.x),
-    0,
-    tau,
-  )
+  pen.ellipse(middle.x, middle.y, half_length, half_width, span.y.atan2(span.x), 0, tau)
   pen.fill()
 }

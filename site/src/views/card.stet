@@ -2,7 +2,7 @@
 import icons { Icon }
 import ../beetle { Beetle }
 import ../drawing/plot { Plot }
-import ../drawing/specimen { Specimen }
+import ../drawing/specimen { Scale, Specimen }
 import ../lamps { Light }
 import ../layers { Record }
 import ../requests { Request }
@@ -17,7 +17,7 @@ pub view Card(beetle: Beetle) {
 
   <li class="jewel" aria-label={beetle.name()} class.inspected={session.inspected == beetle}>
     <button class="plain showcase" aria-label="Inspect {beetle.name()}" on.click={inspect()}>
-      <TwoLights beetle={beetle} request={session.request} size={220}/>
+      <TwoLights beetle={beetle} request={session.request} scale={:small}/>
       <Plot name={beetle.name()} shell={beetle.shell()} light={Light { lamp: :window }}/>
     </button>
     <div class="label">
@@ -27,12 +27,12 @@ pub view Card(beetle: Beetle) {
   </li>
 }
 
-pub view TwoLights(beetle: Beetle, request: Request, size: Size) {
+pub view TwoLights(beetle: Beetle, request: Request, scale: Scale) {
   <span class="two-lights">
     for i, wish in request.wishes() key i {
       hue = sight.color(beetle.shell(), wish.light).hue()
       <span class="lit lit-{wish.light.lamp.name}">
-        <Specimen beetle={beetle} light={wish.light} size={size}/>
+        <Specimen beetle={beetle} light={wish.light} scale={scale}/>
         <span class="seen-as" class.met={hue == wish.hue}>
           {hue.name}
           if hue == wish.hue { <Icon name={icons.check} aria-label="as requested"/> }

@@ -44,7 +44,7 @@ pub view Stage(side: Str, beetle: Beetle, requested: Light) {
       on.pointerup={@drag = none}
       on.pointercancel={@drag = none}
     >
-      <Specimen beetle={beetle} light={@light} heading={@heading} size={600}/>
+      <Specimen beetle={beetle} light={@light} heading={@heading} scale={:large}/>
       <p class="verdict">
         <span
           class="swatch"
