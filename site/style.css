@@ -79,6 +79,9 @@ section > header > button { margin-inline-start: auto; }
 .jewel.inspected { border-color: var(--brass); }
 .showcase { display: block; width: 100%; padding: 0; outline-offset: -3px; cursor: zoom-in; }
 .jewel:has(.showcase:focus-visible) { outline: 2px solid var(--brass); }
+.moves { display: flex; border-top: 1px solid var(--edge); }
+.moves button { flex: 1; border-radius: 0; outline-offset: -2px; }
+.moves button[aria-pressed="true"] { background: var(--brass); color: var(--velvet); }
 
 /* The bench */
 
@@ -108,3 +111,22 @@ section > header > button { margin-inline-start: auto; }
 .layers dd { margin: 0; }
 .layers .films { display: flex; height: 1.3rem; margin-block: 0.3rem; }
 .films i { transform: skewX(-14deg); background: linear-gradient(90deg, #e9eef0b0 50%, #e9eef018 50%); }
+
+/* The nursery */
+
+.nursery > header { align-items: center; scroll-margin: 1rem; }
+.larvae { display: grid; grid-template-columns: repeat(auto-fit, minmax(6.2rem, 1fr)); gap: 0.6rem 0; margin: 0; padding: 0.8rem 0.3rem; border-radius: 8px; list-style: none; background: var(--velvet); }
+.larvae li { display: grid; justify-items: center; margin: 0; font-size: 0.85rem; }
+.larvae svg { width: 5rem; margin-bottom: 0.3rem; overflow: visible; fill: var(--velvet); stroke: var(--foreground); transition: scale 1.2s; }
+.eating svg { scale: 1.3; }
+.diets { display: flex; flex-wrap: wrap; gap: 0.4rem; }
+.diets button[aria-pressed="true"] { border-color: var(--brass); background: var(--edge); color: var(--brass); }
+
+@media (prefers-reduced-motion: no-preference) {
+  .larvae g { animation: wriggle 0.7s ease-in-out infinite alternate; }
+  .eating g { animation-duration: 0.2s; }
+  .nursery .jewel { animation: emerge 0.6s ease-out; }
+}
+
+@keyframes wriggle { to { translate: 1px -4px; } }
+@keyframes emerge { from { opacity: 0; } }

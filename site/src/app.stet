@@ -1,5 +1,7 @@
+import widgets/toasts
 import ./views/bench { Bench }
 import ./views/cabinet { Cabinet }
+import ./views/nursery { Nursery }
 
 view Page() {
   <div class="page dark">
@@ -14,8 +16,10 @@ view Page() {
     <main>
       <Bench/>
       <div class="room">
+        <Nursery/>
         <Cabinet/>
       </div>
     </main>
+    <toasts.ToastList/>
   </div>
 }

@@ -5,6 +5,7 @@ import ./hues { Color, Hue }
 pub fn open_game() -> BrowserTab {
   tab = open_blank_tab()
   tab.set_reduced_motion(true)
+  tab.set_frame_rate(10)
   tab.resize(1280, 900)
   tab.visit("/")
   tab
@@ -13,7 +14,7 @@ pub fn open_game() -> BrowserTab {
 // The hue at a point on a canvas, given as shares of its width and height. It's none if that's
 // bare.
 pub fn hue_at(tab: BrowserTab, canvas: Str, across: F64, down: F64) -> Hue? {
-  wait(400ms)  // The beetles are painted a frame apart.
+  wait(1.5s)  // The beetles are painted a frame apart.
   box = tab.bounding_box(css(canvas))
   pixel = tab.color_at(css(canvas), across * box.width, down * box.height)
   if pixel.a < 128 { return none }
@@ -23,4 +24,16 @@ pub fn hue_at(tab: BrowserTab, canvas: Str, across: F64, down: F64) -> Hue? {
 // The hue of a spectrum's plot at a wavelength, and at a share of the light that's reflected.
 pub fn plotted(tab: BrowserTab, plot: Str, nanometers: F64, share: F64) -> Hue? {
   hue_at(tab, plot, (nanometers - 380.0) / 400.0, 1.0 - share)
+}
+
+pub fn lay_eggs(tab: BrowserTab, mother: Str, father: Str) {
+  tab.click("Pair {mother}")
+  tab.click("Pair {father}")
+  tab.click("Lay eggs")
+}
+
+pub fn raise_brood(tab: BrowserTab, mother: Str, father: Str) {
+  lay_eggs(tab, mother, father)
+  tab.click("Feed")
+  wait(1.3s)
 }

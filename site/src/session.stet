@@ -1,7 +1,9 @@
 // The saved game, and what the player is looking at.
 import storage
+import widgets/toasts
 import ./collectors
-import ./game { Game }
+import ./game { Game, Refusal }
+import ./layers { Diet }
 
 live saved = storage.slot("beetles", Game())
 
@@ -15,3 +17,43 @@ var inspected_id = 0
 pub live inspected = @current.find(@inspected_id) else (@current.young + @current.cabinet).first()
 
 pub fn inspect(id: Int) { @inspected_id = id }
+
+var paired_ids: List<Int> = []
+
+pub live pair = @paired_ids.filter_map(id => @current.find(id))
+
+// A third choice replaces the first.
+pub fn toggle_paired(id: Int) {
+  ids = @pair.map(beetle => beetle.id)
+  @paired_ids = if ids.has(id) { ids.filter(other => other != id) } else { ids + [id] }
+  if @paired_ids.size > 2 { _ = @paired_ids.remove(0) }
+}
+
+pub fn breed() {
+  [mother, father] = @pair.map(beetle => beetle.id) else return
+  seed = new_seed()
+  @saved.change(it => it.breed(mother, father, seed)) catch refusal { return explain(refusal) }
+  @paired_ids = []
+}
+
+pub fn feed(diet: Diet) {
+  @saved.change(it => it.feed(diet)) catch refusal { return explain(refusal) }
+  if @current.young.first() is some(eldest) { inspect(eldest.id) }
+}
+
+pub fn keep(id: Int) {
+  @saved.change(it => it.keep(id)) catch refusal { explain(refusal) }
+}
+
+fn new_seed() -> Int { Random.below(1_000_000_000) }
+
+fn explain(refusal: Refusal) { toasts.show(reason(refusal), kind: :warning) }
+
+table reason(refusal: Refusal) -> Str {
+  :gone         => "That beetle is no longer here."
+  :same_beetle  => "It takes two beetles to breed."
+  :nursery_busy => "Feed the larvae that you have first."
+  :no_larvae    => "Those larvae have already been fed."
+  :cabinet_full => "There isn't room in the cabinet. Release a beetle first."
+  :wrong_colors => "The collector hands it back. It has to be right under both lights."
+}

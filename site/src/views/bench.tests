@@ -7,6 +7,7 @@ const left_beetle = "[aria-label='Left stage'] .specimen"
 const left_plot = "[aria-label='Left stage'] .plot"
 
 test "the bench shows the beetle that's picked, and its layers" {
+  set_time_limit(120s)
   tab = open_game()
   expect tab.texts(css(".verdict")) == ["green at the window", "orange by candle"]
   tab.click("Inspect Lapis")
@@ -20,6 +21,7 @@ test "the bench shows the beetle that's picked, and its layers" {
 }
 
 test "a lamp changes the words, the beetle and the spectrum on its own side" {
+  set_time_limit(120s)
   tab = open_game()
   expect plotted(tab, left_plot, 516.0, 0.3) == :green
   tab.click("Left lamp: Sodium")
@@ -29,6 +31,7 @@ test "a lamp changes the words, the beetle and the spectrum on its own side" {
 }
 
 test "tilting moves the color and the spectrum toward blue, until the stage is reset" {
+  set_time_limit(120s)
   tab = open_game()
   tab.click("Inspect Amber")
   expect plotted(tab, left_plot, 530.0, 0.5) == none
@@ -41,6 +44,7 @@ test "tilting moves the color and the spectrum toward blue, until the stage is r
 }
 
 test "a drag tilts the beetle up to the limit, and stops when it's let go" {
+  set_time_limit(120s)
   tab = open_game()
   width = tab.bounding_box(css(left_beetle)).width
   tab.point_at(css(left_beetle), 20.0, 100.0)

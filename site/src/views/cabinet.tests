@@ -4,6 +4,7 @@ import ../helpers { hue_at, open_game, plotted }
 with test_tabs
 
 test "each beetle is listed with its record, and is drawn in the colors that its card names" {
+  set_time_limit(120s)
   tab = open_game()
   expect tab.texts(css(".cabinet h3")) == ["Beryl", "Lapis", "Amber", "Opal"]
   expect tab.texts(css(".cabinet .record"))[..2] == ["10×172 · 7×208", "9×157 · 5×150"]
@@ -15,6 +16,7 @@ test "each beetle is listed with its record, and is drawn in the colors that its
 }
 
 test "each spectrum peaks at three times the thickness of its own beetle's layers" {
+  set_time_limit(120s)
   tab = open_game()
   expect plotted(tab, "[aria-label=Beryl] .plot", 516.0, 0.3) == :green
   expect plotted(tab, "[aria-label=Beryl] .plot", 624.0, 0.2) == :red

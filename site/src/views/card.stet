@@ -9,10 +9,16 @@ import ../requests { Request }
 import ../session
 import ../sight
 
-pub view Card(beetle: Beetle) {
+// The children are buttons, to go beside Pair.
+pub view Card(beetle: Beetle, children: view()) {
   fn inspect() {
     session.inspect(beetle.id)
     Window.scroll_into_view("bench")
+  }
+
+  fn toggle_paired() {
+    session.toggle_paired(beetle.id)
+    if session.pair.size == 2 { Window.scroll_into_view("pairing") }
   }
 
   <li class="jewel" aria-label={beetle.name()} class.inspected={session.inspected == beetle}>
@@ -23,6 +29,18 @@ pub view Card(beetle: Beetle) {
     <div class="label">
       <h3>{beetle.name()}</h3>
       <small class="record">{summary(beetle.record)}</small>
+    </div>
+    <div class="moves">
+      <button
+        class="ghost small"
+        aria-label="Pair {beetle.name()}"
+        aria-pressed={session.pair.has(beetle)}
+        disabled={session.current.larvae is not none}
+        on.click={toggle_paired()}
+      >
+        <Icon name={icons.heart}/>"Pair"
+      </button>
+      children()
     </div>
   </li>
 }

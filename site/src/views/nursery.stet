@@ -1,0 +1,114 @@
+// Where a pair is chosen, its larvae are fed, and the young come out.
+import icons { Icon }
+import ../beetle { Beetle, Larvae, name_of }
+import ../layers { Diet, Record }
+import ../optics
+import ../session
+import ./card { Card, summary }
+
+pub view Nursery() {
+  <section class="nursery" aria-label="Nursery" tabindex="-1">
+    if session.current.larvae is some(larvae) {
+      <Feeding larvae={larvae}/>
+    } else {
+      <Pairing young={session.current.young}/>
+    }
+  </section>
+}
+
+view Pairing(young: [Beetle]) {
+  <header id="pairing">
+    <h2>"Nursery"</h2>
+    <p role="status">
+      match session.pair {
+        [mother, father] => "{mother.name()} and {father.name()} are paired."
+        [single] => "Choose a mate for {single.name()}."
+        else => "Press Pair on two beetles to breed them."
+      }
+    </p>
+    <button class="primary small" disabled={session.pair.size < 2} on.click={session.breed()}>
+      <Icon name={icons.egg}/>"Lay eggs"
+    </button>
+  </header>
+  if not young.is_empty() {
+    <ul class="jewels">
+      for beetle in young {
+        <Card beetle={beetle}>
+          <button
+            class="ghost small"
+            aria-label="Keep {beetle.name()}"
+            on.click={session.keep(beetle.id)}
+          >
+            "Keep"
+          </button>
+        </Card>
+      }
+    </ul>
+    <small>
+      "When the next eggs are laid, any of these that aren't kept or paired will fly off."
+    </small>
+  }
+}
+
+view Feeding(larvae: Larvae) {
+  var diet = Diet.oak
+
+  action feed() {
+    skip if running
+
+    await sleep(1.2s)
+    session.feed(@diet)
+  }
+
+  <header>
+    <h2>"Nursery"</h2>
+    <p role="status">
+      "The larvae of {name_of(larvae.mother)} and {name_of(larvae.father)} are hungry."
+    </p>
+  </header>
+  <ul class="larvae" class.eating={feed.running}>
+    for i, record in larvae.records key i { <Larva record={record} diet={@diet}/> }
+  </ul>
+  <small>
+    "Under each is what it inherited, and the wavelengths that it will reflect on this diet. "
+    "A richer leaf stretches its layers, but not its children's."
+  </small>
+  <div class="diets" role="group" aria-label="Diet">
+    for choice in Diet.all {
+      <button aria-pressed={@diet == choice} disabled={feed.running} on.click={@diet = choice}>
+        "{choice.label} " <small>{stretch(choice)}</small>
+      </button>
+    }
+    <button class="primary end" autofocus aria-busy={feed.running} on.click={feed()}>
+      <Icon name={icons.leaf}/>"Feed"
+    </button>
+  </div>
+}
+
+fn stretch(diet: Diet) -> Text {
+  if diet.stretch_percent < 0 { "−{-diet.stretch_percent}%" } else { "+{diet.stretch_percent}%" }
+}
+
+// A larva has no shell yet, and so no color. It's drawn in outline.
+view Larva(record: Record, diet: Diet) {
+  live shell = record.grow(diet)
+
+  <li>
+    <svg viewBox="0 0 100 44" aria-hidden="true">
+      for i, radius in [7, 10, 12, 13, 13, 12, 11, 9] key i {
+        <g style.animation-delay="{-110 * (i + record.outer.thickness)}ms">
+          <ellipse cx={16 + 10 * i} cy={38 - radius} rx="8" ry={radius}/>
+          <circle
+            cx={if i == 7 { 89 } else { 14 + 10 * i }}
+            cy="29"
+            r={if i == 7 { 1.5 } else { 0.5 }}
+          />
+        </g>
+      }
+    </svg>
+    <small class="record">{summary(record)}</small>
+    <span class="peaks">
+      "{optics.peak(@shell.outer).to_fixed(0)} · {optics.peak(@shell.inner).to_fixed(0)} nm"
+    </span>
+  </li>
+}

@@ -1,0 +1,72 @@
+import test_tabs { BrowserTab, css, wait }
+import ../helpers { lay_eggs, open_game, raise_brood }
+
+with test_tabs
+
+fn status(tab: BrowserTab) -> Text { tab.texts(css(".nursery [role=status]")).join("") }
+
+test "eggs need two beetles, and a third choice replaces the first" {
+  set_time_limit(120s)
+  tab = open_game()
+  tab.click("Pair Beryl")
+  expect status(tab) == "Choose a mate for Beryl." and tab.is_disabled("Lay eggs")
+  tab.click("Pair Lapis")
+  tab.click("Pair Opal")
+  expect status(tab) == "Lapis and Opal are paired." and not tab.is_disabled("Lay eggs")
+  tab.click("Pair Opal")
+  expect status(tab) == "Choose a mate for Lapis." and tab.is_disabled("Lay eggs")
+}
+
+test "a diet stretches the shell as the nursery said it would, and leaves the records alone" {
+  set_time_limit(120s)
+  tab = open_game()
+  lay_eggs(tab, "Beryl", "Opal")
+  records = tab.texts(css(".larvae .record"))
+  (count, thickness) = records[0].cut(' ').0.cut_text("×")
+  inherited = thickness?.to_int() else panic("a record has a thickness")
+  grown = (F64(inherited) * 1.04).to_fixed(1)
+  peak = (F64(inherited) * 3.12).to_fixed(0)
+  tab.click("Fig +4%")
+  expect tab.texts(css(".peaks"))[0].starts_with("{peak} · ")
+  tab.click("Feed")
+  wait(1.3s)
+  expect tab.texts(css(".nursery .jewel .record")) == records
+  expect tab.texts(css(".origin")) == ["Child of Beryl and Opal, raised on fig"]
+  expect tab.texts(css(".inherited"))[0] == "Passes on {count} layers of {inherited} nm"
+  expect tab.texts(css(".grown"))[0] == "Grown to {grown} nm, reflecting {peak} nm"
+}
+
+test "a meal that's cut off by a reload leaves the same larvae, and a second press adds no brood" {
+  set_time_limit(120s)
+  tab = open_game()
+  lay_eggs(tab, "Beryl", "Opal")
+  records = tab.texts(css(".larvae .record"))
+  tab.click("Feed")
+  tab.reload()
+  expect tab.texts(css(".larvae .record")) == records
+  tab.double_click("Feed")
+  wait(2.5s)
+  expect tab.count(css(".nursery .jewel")) == 6 and tab.count(css(".toast")) == 0
+}
+
+test "the young that are kept or paired move to the cabinet" {
+  set_time_limit(120s)
+  tab = open_game()
+  raise_brood(tab, "Beryl", "Opal")
+  tab.click("Keep Onyx")
+  lay_eggs(tab, "Jasper", "Lapis")
+  expect tab.texts(css(".jewel h3")) == ["Beryl", "Lapis", "Amber", "Opal", "Onyx", "Jasper"]
+}
+
+test "two tabs that feed the same larvae at once raise one brood" {
+  set_time_limit(120s)
+  tab = open_game()
+  lay_eggs(tab, "Beryl", "Opal")
+  other = open_game()
+  other.click("Lichen −4%")
+  tab.click("Feed")
+  other.click("Feed")
+  wait(1.5s)
+  expect tab.count(css(".nursery .jewel")) == 6
+  expect other.texts(css(".jewel")) == tab.texts(css(".jewel"))
+}
