@@ -80,7 +80,7 @@ section > header > button { margin-inline-start: auto; }
 .showcase { display: block; width: 100%; padding: 0; outline-offset: -3px; cursor: zoom-in; }
 .jewel:has(.showcase:focus-visible) { outline: 2px solid var(--brass); }
 .moves { display: flex; border-top: 1px solid var(--edge); }
-.moves button { flex: 1; border-radius: 0; outline-offset: -2px; }
+.moves button { flex: 1; padding-inline: 0; border-radius: 0; outline-offset: -2px; }
 .moves button[aria-pressed="true"] { background: var(--brass); color: var(--velvet); }
 
 /* The bench */
@@ -130,3 +130,20 @@ section > header > button { margin-inline-start: auto; }
 
 @keyframes wriggle { to { translate: 1px -4px; } }
 @keyframes emerge { from { opacity: 0; } }
+
+/* The collector's letter */
+
+.letter { gap: 0.35rem; padding-bottom: 0.7rem; border: 0; border-radius: 4px; color: #2a2118; background: linear-gradient(160deg, #f1e7d0, #e0d0ac); }
+.letter small { color: #5c4d39; }
+.letter button:not(.primary) { border: 1px solid #2a211850; background: none; color: inherit; }
+.letter button.primary { background: #1c5c34; color: white; }
+.letter footer { display: flex; align-items: center; gap: 0.6rem; }
+.letter footer button { flex: none; }
+.words { font: italic 1.08rem/1.35 var(--font-heading); }
+.wishes { display: grid; grid-template-columns: repeat(auto-fit, minmax(15rem, 1fr)); gap: 0 0.7rem; margin: 0; padding: 0; list-style: none; }
+.wishes li { display: grid; grid-template-columns: auto 1fr; column-gap: 0.5rem; margin: 0; }
+.wishes strong { grid-column: 2; align-self: end; font: 600 1.1rem/1.2 var(--font-heading); }
+.wishes strong::first-letter { text-transform: uppercase; }
+.wheel { grid-area: 1 / 1 / 3; width: 4.3rem; }
+.judgment { color: #8a2f1c; }
+.judgment.met { color: #1c5c34; }

@@ -1,6 +1,7 @@
 import widgets/toasts
 import ./views/bench { Bench }
 import ./views/cabinet { Cabinet }
+import ./views/letter { Letter }
 import ./views/nursery { Nursery }
 
 view Page() {
@@ -16,6 +17,7 @@ view Page() {
     <main>
       <Bench/>
       <div class="room">
+        <Letter/>
         <Nursery/>
         <Cabinet/>
       </div>

@@ -1,12 +1,41 @@
+import json
 import test_tabs { BrowserTab, css, open_blank_tab, wait }
+import ./beetle { Beetle }
+import ./collectors
 import ./hues { Color, Hue }
+import ./layers { Record }
 
 // The beetles are kept still, so that their frames cost nothing.
-pub fn open_game() -> BrowserTab {
+fn quiet_tab() -> BrowserTab {
   tab = open_blank_tab()
   tab.set_reduced_motion(true)
   tab.set_frame_rate(10)
   tab.resize(1280, 900)
+  tab
+}
+
+pub fn open_game() -> BrowserTab {
+  tab = quiet_tab()
+  tab.visit("/")
+  tab
+}
+
+// Opens a game with these records in its cabinet, in which some requests have been met already.
+pub fn open_saved(records: [Record], delivered: Size = 0) -> BrowserTab {
+  cabinet = List.filled_by(records.size, id => Beetle { id, record: records[id] })
+  given = List.filled_by(delivered, i => Beetle {
+    id: records.size + i,
+    record: collectors.request(i).example,
+  })
+
+  saved = json.fill(
+    `{"cabinet": ?, "delivered": ?, "next_id": ?}`,
+    cabinet,
+    given,
+    records.size + delivered,
+  )
+  tab = quiet_tab()
+  tab.store(:local, "beetles", saved)
   tab.visit("/")
   tab
 }

@@ -45,6 +45,11 @@ pub fn keep(id: Int) {
   @saved.change(it => it.keep(id)) catch refusal { explain(refusal) }
 }
 
+pub fn offer(id: Int) {
+  gift = @saved.change(it => it.offer(id)) catch refusal { return explain(refusal) }
+  inspect(gift.id)
+}
+
 fn new_seed() -> Int { Random.below(1_000_000_000) }
 
 fn explain(refusal: Refusal) { toasts.show(reason(refusal), kind: :warning) }

@@ -41,6 +41,15 @@ pub view Card(beetle: Beetle, children: view()) {
         <Icon name={icons.heart}/>"Pair"
       </button>
       children()
+      if session.request.is_met_by(beetle.shell()) {
+        <button
+          class="primary small"
+          aria-label="Offer {beetle.name()} to the collector"
+          on.click={session.offer(beetle.id)}
+        >
+          "Offer"
+        </button>
+      }
     </div>
   </li>
 }

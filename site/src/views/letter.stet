@@ -1,0 +1,53 @@
+// The request that's open, and how the beetle on the bench measures up to it.
+import ../beetle { Beetle }
+import ../collectors
+import ../drawing/wheel { Wheel }
+import ../requests { Wish }
+import ../session
+import ../sight
+
+pub view Letter() {
+  live number = session.request_number + 1
+
+  <section id="letter" class="letter light" aria-label="Request">
+    <header>
+      <h2>{session.request.collector}</h2>
+      <small class="end">
+        "Request {@number}"
+        if @number <= collectors.written.size { " of {collectors.written.size}" }
+      </small>
+    </header>
+    <p class="words">"“{session.request.letter}”"</p>
+    <ul class="wishes">
+      for i, wish in session.request.wishes() key i {
+        <WishRow wish={wish} beetle={session.inspected}/>
+      }
+    </ul>
+    <footer>
+      if session.inspected is some(beetle) {
+        <button
+          class="small end"
+          class.primary={session.request.is_met_by(beetle.shell())}
+          on.click={session.offer(beetle.id)}
+        >
+          "Offer {beetle.name()}"
+        </button>
+      }
+    </footer>
+  </section>
+}
+
+view WishRow(wish: Wish, beetle: Beetle?) {
+  <li>
+    <strong>{wish.phrase()}</strong>
+    if beetle is some(shown) {
+      color = sight.color(shown.shell(), wish.light)
+      <Wheel wanted={wish.hue} color={color}/>
+      if color.hue() == wish.hue {
+        <span class="judgment met">"Yes, {shown.name()} is {wish.hue.name}."</span>
+      } else {
+        <span class="judgment">"No, {shown.name()} is {color.hue().name}."</span>
+      }
+    }
+  </li>
+}

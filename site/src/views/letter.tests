@@ -1,0 +1,53 @@
+import test_tabs { css }
+import ../helpers { hue_at, open_game, open_saved }
+import ../layers { Record }
+
+with test_tabs
+
+test "the Countess refuses a beetle that's right under one light, and keeps one that's right under both" {
+  set_time_limit(120s)
+  tab = open_saved(
+    [Record((8, 175), (8, 175)), Record((8, 216), (8, 216)), Record((12, 166), (14, 220))],
+    delivered: 3,
+  )
+  expect tab.texts(css(".wishes strong")) == ["Green at the window", "Red by candle"]
+  expect tab.texts(css(".judgment")) == ["Yes, Beryl is green.", "No, Beryl is green."]
+  tab.click("Offer Beryl")
+  expect tab.is_visible("The collector hands it back. It has to be right under both lights.")
+  tab.click("Inspect Lapis")
+  expect tab.texts(css(".judgment")) == ["No, Lapis is red.", "Yes, Lapis is red."]
+  tab.click("Offer Lapis")
+  expect tab.is_visible("Request 4 of 10") and tab.count(css(".jewel .primary")) == 1
+  tab.click("Offer Amber to the collector")
+  expect tab.is_visible("Request 5 of 10")
+  expect tab.texts(css(".cabinet h3")) == ["Beryl", "Lapis", "Peridot"]
+}
+
+test "a collector looks under the named lights, however the bench is set" {
+  set_time_limit(120s)
+  tab = open_game()
+  tab.click("Right lamp: Firefly")
+  expect tab.texts(css(".verdict strong")) == ["green", "gold"]
+  expect tab.texts(css(".judgment")) == ["Yes, Beryl is green.", "No, Beryl is orange."]
+  tab.click("Offer Beryl")
+  expect tab.is_visible("Request 1 of 10")
+}
+
+test "the next request sets the bench to its own lights" {
+  set_time_limit(120s)
+  tab = open_saved([Record((9, 164), (9, 188))])
+  tab.click("Left lamp: Dusk")
+  tab.click("Offer Beryl")
+  verdicts = tab.texts(css(".verdict"))
+  expect verdicts[0].ends_with("at the window")
+    and verdicts[1].ends_with("at the window, tilted 50°")
+}
+
+test "the wheel is solid where the wanted hue is, and at the beetle's own color" {
+  set_time_limit(120s)
+  tab = open_saved([Record((8, 216), (8, 216))])
+  wheel = ".wishes li:last-child .wheel"
+  expect hue_at(tab, wheel, 0.65, 0.24) == :gold
+  expect hue_at(tab, wheel, 0.35, 0.24) == none
+  expect hue_at(tab, wheel, 0.92, 0.5) == :red
+}
