@@ -147,3 +147,11 @@ section > header > button { margin-inline-start: auto; }
 .wheel { grid-area: 1 / 1 / 3; width: 4.3rem; }
 .judgment { color: #8a2f1c; }
 .judgment.met { color: #1c5c34; }
+
+/* Dialogs */
+
+dialog.thanks { display: grid; gap: 0.8rem; width: min(40rem, 100vw - 1rem); max-width: none; text-align: center; }
+.thanks > * { margin: 0; }
+.thanks h2 { font-size: 1.8rem; }
+.thanks .lit { padding-block: 1rem 0.5rem; }
+.thanks button { justify-self: center; }

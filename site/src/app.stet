@@ -1,4 +1,5 @@
 import widgets/toasts
+import ./views/album { Album, Thanks }
 import ./views/bench { Bench }
 import ./views/cabinet { Cabinet }
 import ./views/letter { Letter }
@@ -20,8 +21,10 @@ view Page() {
         <Letter/>
         <Nursery/>
         <Cabinet/>
+        <Album/>
       </div>
     </main>
+    <Thanks/>
     <toasts.ToastList/>
   </div>
 }

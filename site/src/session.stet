@@ -1,9 +1,11 @@
 // The saved game, and what the player is looking at.
 import storage
 import widgets/toasts
+import ./beetle { Beetle }
 import ./collectors
 import ./game { Game, Refusal }
 import ./layers { Diet }
+import ./requests { Request }
 
 live saved = storage.slot("beetles", Game())
 
@@ -45,9 +47,21 @@ pub fn keep(id: Int) {
   @saved.change(it => it.keep(id)) catch refusal { explain(refusal) }
 }
 
+pub data Sale { beetle: Beetle, request: Request, gift: Beetle }
+
+// This is the latest offer that was accepted, until its thanks have been read.
+pub var sale: Sale? = none
+
 pub fn offer(id: Int) {
   gift = @saved.change(it => it.offer(id)) catch refusal { return explain(refusal) }
+  number = @current.delivered.size - 1
+  @sale = Sale { beetle: @current.delivered[number], request: collectors.request(number), gift }
   inspect(gift.id)
+}
+
+pub fn read_next_letter() {
+  @sale = none
+  Window.scroll_into_view("letter")
 }
 
 fn new_seed() -> Int { Random.below(1_000_000_000) }

@@ -1,0 +1,56 @@
+// The beetles that collectors have accepted, and the thanks for the latest.
+import widgets/dialog
+import ../beetle { Beetle }
+import ../collectors
+import ../drawing/plot { Plot }
+import ../lamps { Light }
+import ../requests { Request }
+import ../session
+import ./card { TwoLights }
+
+pub view Album() {
+  if session.current.delivered.is_empty() { return }
+  <section class="album" aria-label="Album">
+    <header><h2>"Album"</h2><small>"These live with their collectors now."</small></header>
+    <ul class="jewels">
+      for number, beetle in session.current.delivered { <Entry number={number} beetle={beetle}/> }
+    </ul>
+  </section>
+}
+
+view Entry(number: Size, beetle: Beetle) {
+  live request = collectors.request(number)
+
+  <li class="jewel">
+    <TwoLights beetle={beetle} request={@request} scale={:small}/>
+    <Plot name={beetle.name()} shell={beetle.shell()} light={Light { lamp: :window }}/>
+    <div class="label">
+      <h3>{@request.collector}</h3>
+      <small>{feat(beetle, @request)}</small>
+    </div>
+  </li>
+}
+
+fn feat(beetle: Beetle, request: Request) -> Text {
+  "{beetle.name()} is {request.first.phrase()}, and {request.second.phrase()}."
+}
+
+pub view Thanks() {
+  sale = session.sale else return
+  is_finale = sale.request == collectors.written.last()
+
+  <dialog.AlertDialog class="thanks" aria-label="Accepted" on.close={session.read_next_letter()}>
+    <h2>
+      if is_finale { "You are a Fellow of the Society" } else { "Accepted with delight" }
+    </h2>
+    <TwoLights beetle={sale.beetle} request={sale.request} scale={:large}/>
+    <p class="words">{feat(sale.beetle, sale.request)}</p>
+    <p>
+      "In return you are sent {sale.gift.name()}, whose inner layers may suit the next request."
+      if is_finale {
+        " The letters will keep coming for as long as you answer them."
+      }
+    </p>
+    <button class="primary" on.click={session.read_next_letter()}>"Open the next letter"</button>
+  </dialog.AlertDialog>
+}
