@@ -1,7 +1,7 @@
 // The saved game, and what the player is looking at.
 import storage
 import widgets/toasts
-import ./beetle { Beetle }
+import ./beetle { Beetle, name_of }
 import ./collectors
 import ./game { Game, Refusal }
 import ./layers { Diet }
@@ -45,6 +45,22 @@ pub fn feed(diet: Diet) {
 
 pub fn keep(id: Int) {
   @saved.change(it => it.keep(id)) catch refusal { explain(refusal) }
+}
+
+// Only the latest release can be undone, so a new one takes the last one's toast away.
+pub action release(id: Int) {
+  restart if running
+
+  @saved.change(it => it.release(id)) catch refusal { return explain(refusal) }
+  if await toasts.show_with_button("{name_of(id)} flies off.", "Undo") {
+    @saved.change(it => it.recall(id)) catch refusal { explain(refusal) }
+  }
+}
+
+pub fn catch_wild() {
+  seed = new_seed()
+  caught = @saved.change(it => it.catch_wild(seed)) catch refusal { return explain(refusal) }
+  inspect(caught.id)
 }
 
 pub data Sale { beetle: Beetle, request: Request, gift: Beetle }

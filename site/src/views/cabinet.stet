@@ -1,3 +1,4 @@
+import icons { Icon }
 import ../game { cabinet_places }
 import ../session
 import ./card { Card }
@@ -7,9 +8,23 @@ pub view Cabinet() {
     <header>
       <h2>"Cabinet"</h2>
       <small>"{session.current.cabinet.size} of {cabinet_places} places"</small>
+      <button class="small" on.click={session.catch_wild()}>
+        <Icon name={icons.bug}/>"Catch a wild one"
+      </button>
     </header>
     <ul class="jewels">
-      for beetle in session.current.cabinet { <Card beetle={beetle}/> }
+      for beetle in session.current.cabinet {
+        <Card beetle={beetle}>
+          // The next card slides under the pointer, so a double click would release that one too.
+          <button
+            class="ghost small"
+            aria-label="Release {beetle.name()}"
+            on.click={if event.click_count < 2 { session.release(beetle.id) }}
+          >
+            "Release"
+          </button>
+        </Card>
+      }
     </ul>
   </section>
 }

@@ -1,5 +1,6 @@
 import test_tabs { css }
-import ../helpers { hue_at, open_game, plotted }
+import ../helpers { hue_at, open_game, open_saved, plotted, raise_brood }
+import ../layers { Record }
 
 with test_tabs
 
@@ -23,4 +24,35 @@ test "each spectrum peaks at three times the thickness of its own beetle's layer
   expect plotted(tab, "[aria-label=Beryl] .plot", 468.0, 0.4) == none
   expect plotted(tab, "[aria-label=Lapis] .plot", 468.0, 0.4) == :blue
   expect plotted(tab, "[aria-label=Lapis] .plot", 624.0, 0.2) == none
+}
+
+test "a double click releases one beetle, which leaves its pair, and Undo brings it back" {
+  set_time_limit(120s)
+  tab = open_game()
+  tab.click("Pair Beryl")
+  tab.click("Pair Opal")
+  tab.double_click("Release Beryl")
+  expect tab.texts(css(".cabinet h3")) == ["Lapis", "Amber", "Opal"]
+  expect tab.is_visible("3 of 24 places") and tab.is_disabled("Lay eggs")
+  expect tab.texts(css(".bench h2")) == ["Lapis"]
+  tab.click("Undo")
+  expect tab.texts(css(".cabinet h3")) == ["Lapis", "Amber", "Opal", "Beryl"]
+}
+
+test "a player who has released everything can begin again from the wild" {
+  set_time_limit(120s)
+  tab = open_saved([])
+  expect tab.is_visible("The bench is bare. Catch a wild beetle to look at.")
+  tab.click("Catch a wild one")
+  tab.click("Catch a wild one")
+  raise_brood(tab, "Beryl", "Lapis")
+  expect tab.count(css(".nursery .jewel")) == 6
+}
+
+test "a full cabinet says what to do" {
+  set_time_limit(120s)
+  tab = open_saved(List.filled(24, Record((2, 150), (2, 150))))
+  tab.click("Catch a wild one")
+  expect tab.is_visible("There isn't room in the cabinet. Release a beetle first.")
+  expect tab.is_visible("24 of 24 places")
 }
