@@ -15,11 +15,10 @@ pub view Cabinet() {
     <ul class="jewels">
       for beetle in session.current.cabinet {
         <Card beetle={beetle}>
-          // The next card slides under the pointer, so a double click would release that one too.
           <button
             class="ghost small"
             aria-label="Release {beetle.name()}"
-            on.click={if event.click_count < 2 { session.release(beetle.id) }}
+            on.click={session.release(beetle.id)}
           >
             "Release"
           </button>
