@@ -13,6 +13,13 @@ pub live current = @saved.value
 pub live request_number = @current.delivered.size
 pub live request = collectors.request(@request_number)
 
+// A hint is for one request, so that the next isn't spoiled.
+var hinted_number: Int? = none
+
+pub live hint = if @hinted_number == @request_number { some(@request.example.grow(:oak)) } else { none }
+
+pub fn toggle_hint() { @hinted_number = if @hint is none { @request_number } else { none } }
+
 var inspected_id = 0
 
 // If the beetle on the bench has gone, perhaps in another tab, another takes its place.

@@ -5,6 +5,7 @@ import ../drawing/wheel { Wheel }
 import ../requests { Wish }
 import ../session
 import ../sight
+import ./card { summary }
 
 pub view Letter() {
   live number = session.request_number + 1
@@ -24,6 +25,18 @@ pub view Letter() {
       }
     </ul>
     <footer>
+      <button
+        class="small"
+        aria-pressed={session.hint is not none}
+        on.click={session.toggle_hint()}
+      >
+        "Hint"
+      </button>
+      if session.hint is not none {
+        <small class="hint">
+          "Breed toward the dashed spectrum, which is {summary(session.request.example)}."
+        </small>
+      }
       if session.inspected is some(beetle) {
         <button
           class="small end"

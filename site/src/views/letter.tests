@@ -1,4 +1,4 @@
-import test_tabs { css }
+import test_tabs { BrowserTab, css }
 import ../helpers { hue_at, open_game, open_saved }
 import ../layers { Record }
 
@@ -50,4 +50,30 @@ test "the wheel is solid where the wanted hue is, and at the beetle's own color"
   expect hue_at(tab, wheel, 0.65, 0.24) == :gold
   expect hue_at(tab, wheel, 0.35, 0.24) == none
   expect hue_at(tab, wheel, 0.92, 0.5) == :red
+}
+
+// The first hint's hump comes down between 570 and 620 nm, where Lapis reflects next to nothing.
+fn shows_dashes(tab: BrowserTab) -> Bool {
+  plot = css("[aria-label='Left stage'] .plot")
+  box = tab.bounding_box(plot)
+  for nanometers in 570..620 by 2 {
+    for share in [0.2, 0.24, 0.28] {
+      x = box.width * F64(nanometers - 380) / 400.0
+      if tab.color_at(plot, x, box.height * (1.0 - share)).a > 0 { return true }
+    }
+  }
+
+  false
+}
+
+test "a hint is written and drawn, and isn't left on for the next request" {
+  set_time_limit(120s)
+  tab = open_saved([Record((9, 164), (9, 188)), Record((9, 157), (5, 150))])
+  tab.click("Inspect Lapis")
+  expect not shows_dashes(tab)
+  tab.click("Hint")
+  expect tab.texts(css(".hint")) == ["Breed toward the dashed spectrum, which is 9×164 · 9×188."]
+  expect shows_dashes(tab)
+  tab.click("Offer Beryl to the collector")
+  expect tab.count(css(".hint")) == 0
 }

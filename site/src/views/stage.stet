@@ -7,6 +7,7 @@ import ../drawing/specimen { Specimen }
 import ../lamps { Lamp, Light, steepest_tilt }
 import ../sight
 import ../spectrum
+import ../session
 
 // A drag across the whole stage turns the beetle this far.
 const degrees_across = 180.0
@@ -86,7 +87,7 @@ pub view Stage(side: Str, beetle: Beetle, requested: Light) {
       </button>
     </div>
     <figure>
-      <Plot name={beetle.name()} shell={beetle.shell()} light={@light}/>
+      <Plot name={beetle.name()} shell={beetle.shell()} light={@light} hint={session.hint}/>
       <Ruler/>
       <figcaption><small>{@light.lamp.about}</small></figcaption>
     </figure>
