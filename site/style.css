@@ -155,3 +155,8 @@ dialog.thanks { display: grid; gap: 0.8rem; width: min(40rem, 100vw - 1rem); max
 .thanks h2 { font-size: 1.8rem; }
 .thanks .lit { padding-block: 1rem 0.5rem; }
 .thanks button { justify-self: center; }
+
+dialog.guide { width: min(38rem, 100vw - 1rem); max-width: none; }
+.guide > * { margin: 0; outline: none; }
+.guide h3 { margin-block: 1rem 0.2rem; font-size: 1.15rem; color: var(--brass); }
+.guide button { margin-top: 1.2rem; }

@@ -1,20 +1,18 @@
+import widgets/dialog
 import widgets/toasts
+import ./session
 import ./views/album { Album, Thanks }
 import ./views/bench { Bench }
 import ./views/cabinet { Cabinet }
 import ./views/letter { Letter }
+import ./views/masthead { Masthead }
 import ./views/nursery { Nursery }
+
+claim before session.erase_game() { dialog.confirm returned true }
 
 view Page() {
   <div class="page dark">
-    <header class="masthead">
-      <hgroup>
-        <h1>
-          "Beetles of " <span class="by-day">"Two"</span> " " <span class="by-night">"Lights"</span>
-        </h1>
-        <p>"Breed one that is green at the window and red by candle."</p>
-      </hgroup>
-    </header>
+    <Masthead/>
     <main>
       <Bench/>
       <div class="room">
@@ -25,6 +23,7 @@ view Page() {
       </div>
     </main>
     <Thanks/>
+    <dialog.ConfirmDialog/>
     <toasts.ToastList/>
   </div>
 }

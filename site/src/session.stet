@@ -1,5 +1,6 @@
 // The saved game, and what the player is looking at.
 import storage
+import widgets/dialog
 import widgets/toasts
 import ./beetle { Beetle, name_of }
 import ./collectors
@@ -9,6 +10,7 @@ import ./requests { Request }
 
 live saved = storage.slot("beetles", Game())
 
+pub live is_save_unreadable = @saved.is_unreadable
 pub live current = @saved.value
 pub live request_number = @current.delivered.size
 pub live request = collectors.request(@request_number)
@@ -85,6 +87,21 @@ pub fn offer(id: Int) {
 pub fn read_next_letter() {
   @sale = none
   Window.scroll_into_view("letter")
+}
+
+pub action start_over() {
+  skip if running
+
+  detail = "Your cabinet, your nursery and your album will be emptied."
+  if await dialog.confirm("Begin a new game?", detail: detail, accept: "Release them all", is_destructive: true) {
+    erase_game()
+  }
+}
+
+pub fn erase_game() {
+  release.stop()
+  @saved.set(Game())
+  (@hinted_number, @inspected_id, @paired_ids) = (none, 0, [])
 }
 
 fn new_seed() -> Int { Random.below(1_000_000_000) }

@@ -1,0 +1,65 @@
+import test_tabs { BrowserTab, css, wait }
+import ./helpers { lay_eggs, open_game, raise_brood }
+
+with test_tabs
+
+test "the game outlasts a reload, and starts over only when that's confirmed" {
+  set_time_limit(120s)
+  tab = open_game()
+  raise_brood(tab, "Beryl", "Amber")
+  tab.reload()
+  tab.click("Start over")
+  tab.click("Cancel")
+  expect tab.is_visible("1 brood raised") and tab.count(css(".jewel")) == 10
+  tab.click("Pair Opal")
+  tab.click("Release Lapis")
+  expect tab.is_visible("Undo")
+  tab.click("Start over")
+  tab.click("Release them all")
+  expect tab.texts(css(".jewel h3")) == ["Beryl", "Lapis", "Amber", "Opal"]
+  expect tab.is_visible("0 broods raised") and not tab.is_visible("Undo")
+  expect tab.is_visible("Press Pair on two beetles to breed them.")
+}
+
+test "a save that can't be read is reported, and a new game is offered" {
+  set_time_limit(120s)
+  tab = open_game()
+  expect tab.count(css(".alert")) == 0
+  tab.store(:local, "beetles", `{"cabinet": 7}`)
+  tab.reload()
+  expect tab.count(css(".alert")) == 1 and tab.count(css(".jewel")) == 4
+}
+
+test "the page and its guide fit a phone" {
+  set_time_limit(120s)
+  tab = open_game()
+  tab.resize(360, 740)
+  lay_eggs(tab, "Beryl", "Amber")
+  expect not tab.overflows_horizontally(css("html"))
+  tab.click("Field guide")
+  expect tab.is_visible("Color without pigment") and tab.bounding_box(css(".guide")).width <= 360.0
+  tab.click("Back to the beetles")
+  expect not tab.is_visible("Color without pigment")
+}
+
+// The opacity along a line that crosses the right antenna.
+fn antenna(tab: BrowserTab) -> List<Int> {
+  wait(500ms)
+  canvas = css("[aria-label='Left stage'] .specimen")
+  width = tab.bounding_box(canvas).width
+  List.filled_by(30, i => Int(tab.color_at(canvas, width * (0.52 + F64(i) / 200.0), width * 0.1).a))
+}
+
+test "the beetles move, unless the player has asked for less motion" {
+  set_time_limit(120s)
+  tab = open_game()
+  resting = antenna(tab)
+  expect antenna(tab) == resting
+  tab.set_reduced_motion(false)
+  expect antenna(tab) != resting
+}
+
+test "random use never breaks the page" {
+  set_time_limit(120s)
+  open_game().run_random_steps(40)
+}
