@@ -39,6 +39,14 @@ pub fn Game.new() -> Game {
 }
 
 pub fn Game.find(self, id: Int) -> Beetle? {
+  claim if result is some(found) {
+    found.id == id and (@cabinet.has(found) or @young.has(found))
+  }
+
+  claim if result is none {
+    every beetle in @cabinet + @young { beetle.id != id }
+  }
+
   (@cabinet + @young).first_where(beetle => beetle.id == id)
 }
 
@@ -120,7 +128,8 @@ pub fn Game.catch_wild(edit self, seed: Int) -> Beetle {
   caught
 }
 
-// The collector keeps the beetle, and sends a gift that takes its place. That gift is the result.
+// The collector keeps the beetle, and sends a gift, which is the result. That goes in the cabinet
+// if there's room, and otherwise waits among the young.
 pub fn Game.offer(edit self, id: Int) -> Beetle {
   spec offered = old @find(id)
   claim succeeds == (offered is some(beetle) and shows_both_colors(beetle, old @request()))
@@ -131,15 +140,20 @@ pub fn Game.offer(edit self, id: Int) -> Beetle {
   claim if fails { identical(self, old self) }
 
   // However an offer ends, the player has as many beetles to breed from as before.
-  claim @cabinet.size == old @cabinet.size and @young.size == old @young.size
+  claim @cabinet.size + @young.size == old @cabinet.size + old @young.size
 
   chosen = @find(id) else fail Refusal.gone
   if not @request().is_met_by(chosen.shell()) { fail Refusal.wrong_colors }
+  if @cabinet.find(chosen) is some(at) {
+    _ = @cabinet.remove(at)
+  } else {
+    _ = @young.remove(@young.find(chosen) else panic("it's in one list or the other"))
+  }
+
   @delivered.push(chosen)
   gift = Beetle { id: @next_id, record: head_start(@request(), @delivered.size), origin: :gift }
   @next_id += 1
-  @cabinet = @cabinet.map(beetle => if beetle.id == id { gift } else { beetle })
-  @young = @young.map(beetle => if beetle.id == id { gift } else { beetle })
+  if @has_room() { @cabinet.push(gift) } else { @young.push(gift) }
   gift
 }
 

@@ -52,6 +52,17 @@ test "only the latest release can be undone, and only once" {
   expect ids(game.cabinet) == [2, 3, 1]
 }
 
+test "a gift goes in the cabinet if there's room, so that it doesn't fly off with the young" {
+  is_full = each(false, true)
+  var game = with_young()
+  game.young[0].record = game.request().example
+  game.young[0].diet = :oak
+  if is_full { game.fill_cabinet() }
+  gift = game.offer(4)
+  expect game.find(4) is none and ids(game.delivered) == [4]
+  expect game.young.has(gift) == is_full and game.cabinet.has(gift) != is_full
+}
+
 test "no written request is met by a beetle that the player was simply given" {
   for number, request in collectors.written {
     expect not request.is_met_by(head_start(request, number).grow(:oak))
