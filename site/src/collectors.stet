@@ -9,6 +9,7 @@ pub const written: List<Request> = [
   Request {
     collector: "Mrs. Odile Fenn, milliner",
     letter: "It is to ride on a hat, so it must suit a garden party and also the supper afterward.",
+    thanks: "It is the talk of the season",
     first: Wish(:green, :window),
     second: Wish(:gold, :candle),
     example: Record((9, 164), (9, 188)),
@@ -16,6 +17,7 @@ pub const written: List<Request> = [
   Request {
     collector: "Mr. Tobias Quill, conjuror",
     letter: "I want to change a beetle before their very eyes, with nothing but a turn of the wrist.",
+    thanks: "Even I cannot see how it is done",
     first: Wish(:red, :window),
     second: Wish(:green, :window, tilt: 50),
     example: Record((10, 208), (10, 216)),
@@ -23,6 +25,7 @@ pub const written: List<Request> = [
   Request {
     collector: "Captain Ines Marlow, retired",
     letter: "I miss the sea by day, and the port lantern by night. I have room for only one beetle.",
+    thanks: "I can almost smell the tide",
     first: Wish(:blue, :window),
     second: Wish(:red, :candle),
     example: Record((10, 156), (10, 232)),
@@ -30,13 +33,15 @@ pub const written: List<Request> = [
   Request {
     collector: "The Countess Alexandra Orlova",
     letter: "My grandmother had a stone that was an emerald at noon and a ruby at dinner. They tell me that no living thing can do it. Breed me the Beetle of Two Lights.",
+    thanks: "At last, the Beetle of Two Lights",
     first: Wish(:green, :window),
     second: Wish(:red, :candle),
-    example: Record((12, 166), (14, 220)),
+    example: Record((14, 167), (16, 221)),
   },
   Request {
     collector: "Dr. Emeka Voss, electrician",
     letter: "My patrons believe that one light is as good as another. I should like to upset them.",
+    thanks: "They were most upset",
     first: Wish(:red, :candle),
     second: Wish(:violet, :mercury),
     example: Record((10, 140), (10, 220)),
@@ -44,6 +49,7 @@ pub const written: List<Request> = [
   Request {
     collector: "A gentleman who gives no name",
     letter: "It should pass for a leaf by day. Under the street lamps, it should not be seen at all.",
+    thanks: "We never met",
     first: Wish(:green, :window),
     second: Wish(:black, :sodium),
     example: Record((6, 166), (10, 172)),
@@ -51,6 +57,7 @@ pub const written: List<Request> = [
   Request {
     collector: "Miss Hotaru Lind, poet",
     letter: "I have written of a rose that turns to gold when the fireflies come. Please make it true.",
+    thanks: "So it was not a lie after all",
     first: Wish(:rose, :window),
     second: Wish(:gold, :firefly),
     example: Record((7, 141), (7, 199)),
@@ -58,6 +65,7 @@ pub const written: List<Request> = [
   Request {
     collector: "Brother Anselm, bell ringer",
     letter: "Our rule forbids color during working hours. It says nothing about after vespers.",
+    thanks: "The Abbot suspects nothing",
     first: Wish(:silver, :window),
     second: Wish(:blue, :dusk),
     example: Record((6, 156), (6, 198)),
@@ -65,6 +73,7 @@ pub const written: List<Request> = [
   Request {
     collector: "The Misses Pell, twins",
     letter: "We have never agreed about anything, and we do not intend to begin with a beetle.",
+    thanks: "We love it, for opposite reasons",
     first: Wish(:violet, :mercury),
     second: Wish(:green, :candle, tilt: 50),
     example: Record((10, 144), (10, 205)),
@@ -72,6 +81,7 @@ pub const written: List<Request> = [
   Request {
     collector: "The Royal Society of Coleopterists",
     letter: "The Countess is insufferable. Send us her beetle backward, and we shall make you a Fellow.",
+    thanks: "You are a Fellow of the Society",
     first: Wish(:red, :window),
     second: Wish(:green, :mercury),
     example: Record((6, 162), (14, 208)),

@@ -40,9 +40,7 @@ pub view Thanks() {
   is_finale = sale.request == collectors.written.last()
 
   <dialog.AlertDialog class="thanks" aria-label="Accepted" on.close={session.read_next_letter()}>
-    <h2>
-      if is_finale { "You are a Fellow of the Society" } else { "Accepted with delight" }
-    </h2>
+    <h2>{sale.request.thanks}</h2>
     <TwoLights beetle={sale.beetle} request={sale.request} scale={:large}/>
     <p class="words">{feat(sale.beetle, sale.request)}</p>
     <p>
