@@ -89,8 +89,8 @@ section > header > button { margin-inline-start: auto; }
   .bench { position: sticky; top: 0.5rem; max-height: calc(100dvh - 1rem); overflow-y: auto; }
 }
 
-.stages, .layers { display: grid; grid-template-columns: repeat(2, minmax(0, 1fr)); gap: 0.7rem; margin: 0; }
-.stage { overflow: hidden; border-radius: 8px; background: var(--velvet); }
+.stages { display: grid; grid-template-columns: repeat(2, minmax(0, 1fr)); gap: 0.7rem; margin: 0; }
+.stage { container-type: inline-size; overflow: hidden; border-radius: 8px; background: var(--velvet); }
 .stage .lit { padding: 0.8rem 0 0.5rem; cursor: grab; touch-action: pan-y; user-select: none; }
 .stage .lit:active { cursor: grabbing; }
 .verdict { text-align: center; font: italic 1.1rem/1.4 var(--font-heading); }
@@ -106,11 +106,23 @@ section > header > button { margin-inline-start: auto; }
 .ruler small { position: absolute; translate: -50%; font-size: 0.7rem; white-space: nowrap; }
 .stage figcaption { min-height: 2.7rem; margin: 0; padding: 0 0.6rem 0.3rem; line-height: 1.2; }
 
-.layers > div { display: block; }
+.layers { display: grid; grid-template-columns: minmax(0, 1fr); gap: 0.6rem; margin: 0; }
+.layers > div { display: grid; grid-template: auto auto / 1fr 1fr; grid-auto-flow: column; column-gap: 0.7rem; }
 .layers dt { font: 1.05rem var(--font-heading); color: var(--brass); }
 .layers dd { margin: 0; }
-.layers .films { display: flex; height: 1.3rem; margin-block: 0.3rem; }
+.layers .films { display: flex; height: 1.2rem; padding-inline: 0.2rem; }
 .films i { transform: skewX(-14deg); background: linear-gradient(90deg, #e9eef0b0 50%, #e9eef018 50%); }
+
+/* On a narrow stage the verdict always has room for two lines, so that the slider never moves. */
+@container (width < 19rem) {
+  .verdict { min-height: 2.4em; padding-inline: 0.3rem; align-content: center; font-size: 1rem; line-height: 1.2; }
+}
+
+@media (max-width: 34rem) {
+  .layers > div { grid-template-columns: 1fr 3fr; }
+  .ruler small { font-size: 0.6rem; }
+  .nursery > header > p { order: 1; flex-basis: 100%; }
+}
 
 /* The nursery */
 
@@ -145,7 +157,7 @@ section > header > button { margin-inline-start: auto; }
 .wishes strong { grid-column: 2; align-self: end; font: 600 1.1rem/1.2 var(--font-heading); }
 .wishes strong::first-letter { text-transform: uppercase; }
 .wheel { grid-area: 1 / 1 / 3; width: 4.3rem; }
-.judgment { color: #8a2f1c; }
+.judgment { grid-column: 2; color: #8a2f1c; }
 .judgment.met { color: #1c5c34; }
 
 /* Dialogs */

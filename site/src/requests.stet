@@ -17,7 +17,14 @@ pub fn Wish.is_met_by(self, shell: Shell) -> Bool { sight.color(shell, @light).h
 
 // The example is a record that meets both wishes on a diet of oak. It shows that the request can be
 // met, and serves as the hint.
-pub data Request { collector: Text, letter: Text, thanks: Text = "Accepted with delight", first: Wish, second: Wish, example: Record }
+pub data Request {
+  collector: Text,
+  letter: Text,
+  thanks: Text = "Accepted with delight",
+  first: Wish,
+  second: Wish,
+  example: Record,
+}
 
 pub fn Request.wishes(self) -> List<Wish> { [@first, @second] }
 

@@ -18,9 +18,15 @@ pub live request = collectors.request(@request_number)
 // A hint is for one request, so that the next isn't spoiled.
 var hinted_number: Int? = none
 
-pub live hint = if @hinted_number == @request_number { some(@request.example.grow(:oak)) } else { none }
+pub live hint = if @hinted_number == @request_number {
+  some(@request.example.grow(:oak))
+} else {
+  none
+}
 
-pub fn toggle_hint() { @hinted_number = if @hint is none { @request_number } else { none } }
+pub fn toggle_hint() {
+  @hinted_number = if @hint is none { @request_number } else { none }
+}
 
 var inspected_id = 0
 
@@ -93,7 +99,12 @@ pub action start_over() {
   skip if running
 
   detail = "Your cabinet, your nursery and your album will be emptied."
-  if await dialog.confirm("Begin a new game?", detail: detail, accept: "Release them all", is_destructive: true) {
+  if await dialog.confirm(
+    "Begin a new game?",
+    detail: detail,
+    accept: "Release them all",
+    is_destructive: true,
+  ) {
     erase_game()
   }
 }

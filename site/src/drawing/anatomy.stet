@@ -7,7 +7,8 @@ pub type Plate = wing_cases | thorax | head | eye
 // One end of a segment. A taper of 1 is round, and a smaller one is squarer.
 data End { length: F64, taper: F64 }
 
-// A segment is a flattened egg, which is widest at its center.
+// A segment is a flattened egg, which is widest at its center. The flatter it is, the more of it
+// shows the color that a collector judges.
 type Segment { plate: Plate, center: Vector, half_width: F64, height: F64, front: End, rear: End }
 
 fn eye(x: F64) -> Segment {
@@ -27,7 +28,7 @@ const segments: List<Segment> = [
     plate: :wing_cases,
     center: Vector {},
     half_width: 0.41,
-    height: 0.18,
+    height: 0.125,
     front: End { length: 0.27, taper: 0.5 },
     rear: End { length: 0.92, taper: 1.0 },
   },
@@ -35,7 +36,7 @@ const segments: List<Segment> = [
     plate: :thorax,
     center: Vector { y: 0.35 },
     half_width: 0.335,
-    height: 0.15,
+    height: 0.105,
     front: End { length: 0.26, taper: 0.75 },
     rear: End { length: 0.11, taper: 0.55 },
   },
@@ -43,7 +44,7 @@ const segments: List<Segment> = [
     plate: :head,
     center: Vector { y: 0.62 },
     half_width: 0.165,
-    height: 0.085,
+    height: 0.065,
     front: End { length: 0.17, taper: 0.85 },
     rear: End { length: 0.1, taper: 0.8 },
   },

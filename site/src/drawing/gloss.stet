@@ -43,7 +43,7 @@ fn pits(spot: Vector) -> Relief {
 
 // The layers aren't perfectly flat, which makes a shell sparkle.
 fn grain(spot: Vector) -> Vector {
-  scatter((spot.x * 190.0).round(), (spot.y * 190.0).round()) * 0.045
+  scatter((spot.x * 190.0).round(), (spot.y * 190.0).round()) * 0.035
 }
 
 // An offset of up to a half each way, which looks random but is always the same for a cell.
@@ -57,7 +57,7 @@ fn fraction(value: F64) -> F64 { value - value.floor() }
 
 // The lamp fills the room with light, and is itself mirrored up and to the left.
 fn lighting(facing: Vector, lamp: Lamp) -> F64 {
-  (x, y) = (facing.x + 0.2, facing.y - 0.06)
+  (x, y) = (1.4 * facing.x + 0.2, 1.4 * facing.y - 0.06)
   distance = (x * x + y * y).sqrt()
   room = 0.5 + 0.55 * ramp(distance, 0.62, 0.1)
   mirrored = if lamp == :window {

@@ -24,7 +24,12 @@ pub view Card(beetle: Beetle, children: view()) {
   <li class="jewel" aria-label={beetle.name()} class.inspected={session.inspected == beetle}>
     <button class="plain showcase" aria-label="Inspect {beetle.name()}" on.click={inspect()}>
       <TwoLights beetle={beetle} request={session.request} scale={:small}/>
-      <Plot name={beetle.name()} shell={beetle.shell()} light={Light { lamp: :window }} hint={session.hint}/>
+      <Plot
+        name={beetle.name()}
+        shell={beetle.shell()}
+        light={Light { lamp: :window }}
+        hint={session.hint}
+      />
     </button>
     <div class="label">
       <h3>{beetle.name()}</h3>
