@@ -1,5 +1,6 @@
 import widgets/dialog
 import widgets/toasts
+import widgets/tooltips
 import ./session
 import ./views/album { Album, Thanks }
 import ./views/bench { Bench }
@@ -25,5 +26,6 @@ view Page() {
     <Thanks/>
     <dialog.ConfirmDialog/>
     <toasts.ToastList/>
+    <tooltips.Tooltips/>
   </div>
 }

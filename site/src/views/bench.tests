@@ -56,3 +56,14 @@ test "a drag tilts the beetle up to the limit, and stops when it's let go" {
   tab.point_at(css(left_beetle), 20.0, 100.0)
   expect tab.value("Left tilt") == "70"
 }
+
+test "a drag goes on from the slider's tilt" {
+  set_time_limit(120s)
+  tab = open_game()
+  tab.type("Left tilt", "20")
+  step = tab.bounding_box(css(left_beetle)).width / 6.0
+  tab.point_at(css(left_beetle), 100.0, 100.0)
+  tab.pointer_down()
+  tab.point_at(css(left_beetle), 100.0 + step * 0.825, 100.0 - step * 0.565)
+  expect tab.value("Left tilt") == "50"
+}

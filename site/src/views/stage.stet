@@ -1,8 +1,9 @@
 // One side of the bench, where a beetle can be tilted under any lamp.
+import extra/gestures
 import icons { Icon }
 import ../beetle { Beetle }
 import ../drawing/plot { Plot }
-import ../drawing/space { usual_heading }
+import ../drawing/space { Vector, usual_heading }
 import ../drawing/specimen { Specimen }
 import ../lamps { Lamp, Light, steepest_tilt }
 import ../sight
@@ -12,29 +13,24 @@ import ../session
 // A drag across the whole stage turns the beetle this far.
 const degrees_across = 180.0
 
-// `x` and `y` are the lean so far, in degrees, before it's rounded.
-data Drag { pointer: Int, x: F64, y: F64 }
-
 pub view Stage(side: Str, beetle: Beetle, requested: Light) {
   var light = requested
   var heading = usual_heading
-  var drag: Drag? = none
+  var pointers = gestures.Pointers.new()
+  var pull = Vector {}  // How far a drag has leaned the beetle each way, in degrees.
   live color = sight.color(beetle.shell(), @light)
 
   fn grab(event: PointerEvent) {
     if event.button != 0 { return }
-    tilt = F64(@light.tilt)
-    @drag = Drag { pointer: event.id, x: tilt * @heading.cos(), y: tilt * @heading.sin() }
+    @pointers.press(event)
+    @pull = Vector { x: @heading.cos(), y: @heading.sin() } * F64(@light.tilt)
   }
 
   fn turn(event: PointerEvent) {
-    held = @drag else return
-    if held.pointer != event.id { return }
-    x = held.x + event.dx * degrees_across / event.width
-    y = held.y - event.dy * degrees_across / event.width
-    @drag = Drag { ..held, x, y }
-    @heading = y.atan2(x)
-    @light.tilt = x.hypot(y).round().to_int_clamped(0, steepest_tilt)
+    motion = @pointers.move(event) else return
+    @pull += Vector { x: motion.dx, y: -motion.dy } * (degrees_across / event.width)
+    @heading = @pull.y.atan2(@pull.x)
+    @light.tilt = @pull.x.hypot(@pull.y).round().to_int_clamped(0, steepest_tilt)
   }
 
   <div class="stage" role="group" aria-label="{side} stage">
@@ -42,8 +38,8 @@ pub view Stage(side: Str, beetle: Beetle, requested: Light) {
       class="lit lit-{@light.lamp.name}"
       on.pointerdown={grab(event)}
       on.pointermove={turn(event)}
-      on.pointerup={@drag = none}
-      on.pointercancel={@drag = none}
+      on.pointerup={@pointers.lift(event)}
+      on.pointercancel={@pointers.cancel(event)}
     >
       <Specimen beetle={beetle} light={@light} heading={@heading} scale={:large}/>
       <p class="verdict">
@@ -61,7 +57,7 @@ pub view Stage(side: Str, beetle: Beetle, requested: Light) {
           class="plain"
           aria-label="{side} lamp: {lamp.label}"
           aria-pressed={@light.lamp == lamp}
-          title={lamp.label}
+          data-tip={lamp.label}
           on.click={@light.lamp = lamp}
         >
           <LampIcon lamp={lamp}/>
