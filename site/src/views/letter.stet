@@ -9,6 +9,7 @@ import ./card { summary }
 
 pub view Letter() {
   live number = session.request_number + 1
+  live is_met = session.inspected is some(beetle) and session.request.is_met_by(beetle.shell())
 
   <section id="letter" class="letter light" aria-label="Request">
     <header>
@@ -32,17 +33,15 @@ pub view Letter() {
       >
         "Hint"
       </button>
-      if session.hint is not none {
+      if @is_met {
+        <small>"Just right. The collector will keep it, and send you another."</small>
+      } else if session.hint is not none {
         <small class="hint">
           "Breed toward the dashed spectrum, which is {summary(session.request.example)}."
         </small>
       }
       if session.inspected is some(beetle) {
-        <button
-          class="small end"
-          class.primary={session.request.is_met_by(beetle.shell())}
-          on.click={session.offer(beetle.id)}
-        >
+        <button class="small end" class.primary={@is_met} on.click={session.offer(beetle.id)}>
           "Offer {beetle.name()}"
         </button>
       }

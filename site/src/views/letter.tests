@@ -37,6 +37,7 @@ test "the next request sets the bench to its own lights" {
   set_time_limit(120s)
   tab = open_saved([Record((9, 164), (9, 188))])
   tab.click("Left lamp: Dusk")
+  expect tab.is_visible("Just right. The collector will keep it, and send you another.")
   tab.click("Offer Beryl")
   verdicts = tab.texts(css(".verdict"))
   expect verdicts[0].ends_with("at the window")
