@@ -3,7 +3,7 @@ import test_tabs { BrowserTab, css, open_blank_tab, wait }
 import ./beetle { Beetle }
 import ./collectors
 import ./hues { Color, Hue }
-import ./layers { Record }
+import ./layers { Diet, Record }
 
 // The beetles are kept still, so that their frames cost nothing.
 fn quiet_tab() -> BrowserTab {
@@ -21,8 +21,8 @@ pub fn open_game() -> BrowserTab {
 }
 
 // Opens a game with these records in its cabinet, in which some requests have been met already.
-pub fn open_saved(records: [Record], delivered: Size = 0) -> BrowserTab {
-  cabinet = List.filled_by(records.size, id => Beetle { id, record: records[id] })
+pub fn open_saved(records: [Record], delivered: Size = 0, diet: Diet = :oak) -> BrowserTab {
+  cabinet = List.filled_by(records.size, id => Beetle { id, record: records[id], diet })
   given = List.filled_by(delivered, i => Beetle {
     id: records.size + i,
     record: collectors.request(i).example,

@@ -1,5 +1,5 @@
 import test_tabs { BrowserTab, css }
-import ../helpers { hue_at, open_game, open_saved }
+import ../helpers { hue_at, open_game, open_saved, plotted }
 import ../layers { Record }
 
 with test_tabs
@@ -77,4 +77,22 @@ test "a hint is written and drawn, and isn't left on for the next request" {
   expect shows_dashes(tab)
   tab.click("Offer Beryl to the collector")
   expect tab.count(css(".hint")) == 0
+}
+
+test "every drawing and judgment is of the shell as it grew, and not of the record" {
+  set_time_limit(120s)
+
+  // On oak this would peak at 600 nm and be orange, but fig moves that to 624.
+  tab = open_saved([Record((8, 200), (8, 200))], delivered: 1, diet: :fig)
+  expect tab.texts(css(".verdict strong")) == ["red", "green"]
+  expect tab.texts(css(".cabinet .seen-as")) == ["red", "green"]
+  expect tab.texts(css(".judgment")) == ["Yes, Beryl is red.", "Yes, Beryl is green."]
+  for place in [".cabinet", "[aria-label='Left stage']"] {
+    expect hue_at(tab, "{place} [aria-label='Beryl at the window']", 0.515, 0.5) == :red
+    expect plotted(tab, "{place} .plot", 640.0, 0.6) == :red
+    expect plotted(tab, "{place} .plot", 580.0, 0.6) == none
+  }
+
+  tab.click("Offer Beryl to the collector")
+  expect tab.is_visible("Request 3 of 10")
 }
