@@ -1,6 +1,6 @@
 // One side of the bench, where a beetle can be tilted under any lamp.
-import extra/gestures
 import icons { Icon }
+import extra/gestures
 import ../beetle { Beetle }
 import ../drawing/plot { Plot }
 import ../drawing/space { Vector, usual_heading }
