@@ -11,3 +11,11 @@ test "one light out of two isn't enough" {
   expect two_lights.first.is_met_by(always_green) and not two_lights.is_met_by(always_green)
   expect two_lights.second.is_met_by(always_red) and not two_lights.is_met_by(always_red)
 }
+
+test "the Countess refuses a beetle that's one nanometer into orange by candle" {
+  just_red = Record((14, 167), (16, 221)).grow(:oak)
+  just_orange = Record((14, 167), (16, 222)).grow(:oak)
+  expect sight.color(just_orange, Light { lamp: :window }).hue() == :green
+  expect sight.color(just_orange, Light { lamp: :candle }).hue() == :orange
+  expect request(3).is_met_by(just_red) and not request(3).is_met_by(just_orange)
+}

@@ -11,10 +11,17 @@ pub type Hue = red | orange | gold | green | turquoise | blue | violet | rose | 
 const faintest = 56
 
 pub fn Color.hue(self) -> Hue {
+  claim every hue: Hue { (result == hue) == is_called(self, hue) }
+
   // Nobody is told that a beetle is red, green or blue unless that's the strongest light in it.
   claim if result == :red { @red > @green and @red > @blue }
   claim if result == :green { @green > @red and @green > @blue }
   claim if result == :blue { @blue > @red and @blue > @green }
+
+  // A word for a mix of two lights is used only if the third is the weakest.
+  claim if result is :orange | :gold { @blue < @red and @blue < @green }
+  claim if result == :turquoise { @red < @green and @red < @blue }
+  claim if result is :violet | :rose { @green < @red and @green < @blue }
 
   most = Int(max(@red, max(@green, @blue)))
   spread = most - Int(min(@red, min(@green, @blue)))
@@ -37,6 +44,43 @@ table hue_at(degrees: Int) -> Hue {
   195..=254 => :blue
   255..=294 => :violet
   else      => :rose
+}
+
+// What each word means. Collectors judge by these borders, and saved albums are labeled by them, so
+// they're stated here a second time, with no rounding and nothing that's shared with the code.
+spec fn is_called(color: Color, hue: Hue) -> Bool {
+  (red, green, blue) = (Int(color.red), Int(color.green), Int(color.blue))
+  (strongest, weakest) = (max(max(red, green), blue), min(min(red, green), blue))
+  if strongest <= 55 { return hue == :black }
+  if 4 * weakest > 3 * strongest { return hue == :silver }
+
+  // The angle runs from 0° to 360°, and is counted in parts of a degree, to keep it whole.
+  degree = strongest - weakest
+  angle = if red >= green >= blue {
+    60 * (green - blue)
+  } else if green >= red >= blue {
+    60 * degree + 60 * (green - red)
+  } else if green >= blue >= red {
+    120 * degree + 60 * (blue - red)
+  } else if blue >= green >= red {
+    180 * degree + 60 * (blue - green)
+  } else if blue >= red >= green {
+    240 * degree + 60 * (red - green)
+  } else {
+    300 * degree + 60 * (red - blue)
+  }
+
+  match hue {
+    :red => angle > 339 * degree or angle < 18 * degree
+    :orange => 18 * degree <= angle < 41 * degree
+    :gold => 41 * degree <= angle <= 74 * degree
+    :green => 74 * degree < angle < 165 * degree
+    :turquoise => 165 * degree <= angle <= 194 * degree
+    :blue => 194 * degree < angle < 255 * degree
+    :violet => 255 * degree <= angle < 295 * degree
+    :rose => 295 * degree <= angle <= 339 * degree
+    :silver | :black => false
+  }
 }
 
 expect Color { red: 220, green: 20, blue: 60 }.hue() == :red
