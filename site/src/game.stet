@@ -23,6 +23,30 @@ pub type Game {
   next_id: Int,
 }
   claim @cabinet.size <= cabinet_places
+  // A meal replaces the young, so there are none for it to lose.
+  claim @larvae is none or @young.is_empty()
+  // An id names one beetle in one place, so that no move can act on the wrong one.
+  // allow(slow-guard): the longest list gains one beetle for each request that's met by hand.
+  claim has_good_ids(@cabinet, @next_id)
+    and has_good_ids(@young, @next_id)
+    and has_good_ids(@delivered, @next_id)
+  // allow(slow-guard): the cabinet holds at most 24.
+  claim every one in @young { lacks(@cabinet, one.id) }
+  // allow(slow-guard): the cabinet holds at most 24, and the young are one brood.
+  claim every one in @delivered { lacks(@cabinet, one.id) and lacks(@young, one.id) }
+  claim if @last_released is some(one) {
+    one.id < @next_id
+      and lacks(@cabinet, one.id)
+      and lacks(@young, one.id)
+      and lacks(@delivered, one.id)
+  }
+
+// No two have the same id, and none has an id that's yet to be given out.
+fn has_good_ids(beetles: [Beetle], next_id: Int) -> Bool {
+  every at, beetle in beetles { beetle.id < next_id and lacks(beetles[..at], beetle.id) }
+}
+
+fn lacks(beetles: [Beetle], id: Int) -> Bool { beetles.all(beetle => beetle.id != id) }
 
 pub Game is Json
 
@@ -142,12 +166,30 @@ pub fn Game.offer(edit self, id: Int) -> Beetle {
   // However an offer ends, the player has as many beetles to breed from as before.
   claim @cabinet.size + @young.size == old @cabinet.size + old @young.size
 
+  // The one that was offered leaves, the gift arrives, and all the others stay where they were.
+  claim if succeeds { @find(id) is none and @find(result.id) == result }
+  claim if succeeds {
+    (cabinet, young) = (without(old @cabinet, id), without(old @young, id))
+    if cabinet.size < 24 {
+      @cabinet == cabinet + [result] and @young == young
+    } else {
+      @cabinet == cabinet and @young == young + [result]
+    }
+  }
+
+  claim @larvae == old @larvae and @last_released == old @last_released
+
   chosen = @find(id) else fail Refusal.gone
   if not @request().is_met_by(chosen.shell()) { fail Refusal.wrong_colors }
   if @cabinet.find(chosen) is some(at) {
+    proof removes_just_one(@cabinet, at, @next_id)
+    proof removes_none(@young, id)
     _ = @cabinet.remove(at)
   } else {
-    _ = @young.remove(@young.find(chosen) else panic("it's in one list or the other"))
+    at = @young.find(chosen) else panic("it's in one list or the other")
+    proof removes_just_one(@young, at, @next_id)
+    proof removes_none(@cabinet, id)
+    _ = @young.remove(at)
   }
 
   @delivered.push(chosen)
@@ -155,6 +197,29 @@ pub fn Game.offer(edit self, id: Int) -> Beetle {
   @next_id += 1
   if @has_room() { @cabinet.push(gift) } else { @young.push(gift) }
   gift
+}
+
+spec fn without(beetles: [Beetle], id: Int) -> [Beetle] {
+  beetles.filter(beetle => beetle.id != id)
+}
+
+proof fn removes_none(beetles: [Beetle], id: Int) {
+  require lacks(beetles, id)
+  claim without(beetles, id) == beetles
+
+  filter_all(beetles, beetle => beetle.id != id)
+}
+
+proof fn removes_just_one(beetles: [Beetle], at: Int, next_id: Int) {
+  require has_good_ids(beetles, next_id), 0 <= at < beetles.size
+  claim without(beetles, beetles[at].id) == beetles[..at] + beetles[at + 1..]
+
+  id = beetles[at].id
+  removes_none(beetles[..at], id)
+  removes_none(beetles[at + 1..], id)
+  prove beetles == beetles[..at] + [beetles[at]] + beetles[at + 1..]
+  filter_join(beetles[..at], [beetles[at]], beetle => beetle.id != id)
+  filter_join(beetles[..at] + [beetles[at]], beetles[at + 1..], beetle => beetle.id != id)
 }
 
 spec fn shows_both_colors(beetle: Beetle, request: Request) -> Bool {

@@ -63,6 +63,38 @@ test "a gift goes in the cabinet if there's room, so that it doesn't fly off wit
   expect game.young.has(gift) == is_full and game.cabinet.has(gift) != is_full
 }
 
+test "of two beetles with the same layers, the collector takes the one that's offered" {
+  (offered, left) = each((1, [0, 2, 3, 10]), (2, [0, 1, 3, 10]))
+  var game = with_young()
+  for twin in 1..=2 { game.cabinet[twin].record = game.request().example }
+  _ = game.offer(offered)
+  expect ids(game.delivered) == [offered]
+  expect ids(game.cabinet) == left and ids(game.young) == [4, 5, 6, 7, 8, 9]
+}
+
+fn is_readable(cabinet: [Int], young: [Int], delivered: [Int], released: Int) -> Bool {
+  saved = json.fill(
+    `{"cabinet": ?, "young": ?, "delivered": ?, "last_released": ?, "next_id": 5}`,
+    cabinet.map(numbered),
+    young.map(numbered),
+    delivered.map(numbered),
+    numbered(released),
+  )
+  json.try_decode<Game>(saved) is not none
+}
+
+fn numbered(id: Int) -> Beetle { Beetle { id, record: Record((2, 150), (2, 150)) } }
+
+// A save is refused if two beetles share an id, or will once the next is given out.
+test is_readable {
+  [0, 1], [2], [3], 4 => true
+  [0, 0], [2], [3], 4 => false
+  [0, 1], [1], [3], 4 => false
+  [0, 1], [2], [2], 4 => false
+  [0, 1], [2], [3], 3 => false
+  [0, 5], [2], [3], 4 => false
+}
+
 test "no written request is met by a beetle that the player was simply given" {
   for number, request in collectors.written {
     expect not request.is_met_by(head_start(request, number).grow(:oak))
