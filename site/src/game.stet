@@ -80,7 +80,11 @@ pub fn Game.has_room(self) -> Bool { @cabinet.size < cabinet_places }
 
 // A parent that's still among the young moves to the cabinet, and the rest of them fly off.
 pub fn Game.breed(edit self, mother_id: Int, father_id: Int, seed: Int) {
-  claim if fails { identical(self, old self) }
+  spec paired = (old @young).filter(beetle => beetle.id == mother_id or beetle.id == father_id)
+  spec has_both = old @find(mother_id) is not none and old @find(father_id) is not none
+  spec is_ready = old @larvae is none and old @cabinet.size + paired.size <= 24
+  claim succeeds == (has_both and mother_id != father_id and is_ready)
+  claim if fails { identical(self, old self) } else { @cabinet == old @cabinet + paired }
   claim if succeeds {
     is_brood_of(@larvae, old @find(mother_id), old @find(father_id), seed)
   }
@@ -106,7 +110,9 @@ spec fn is_brood_of(larvae: Larvae?, mother: Beetle?, father: Beetle?, seed: Int
 
 pub fn Game.feed(edit self, diet: Diet) {
   claim fails == (old @larvae is none)
+  claim if fails { identical(self, old self) } else { @larvae is none }
   claim if old @larvae is some(larvae) { @young.map(adult => adult.record) == larvae.records }
+  claim if succeeds { @young.all(adult => adult.diet == diet) }
   claim @cabinet == old @cabinet and @delivered == old @delivered
 
   larvae = @larvae.take() else fail Refusal.no_larvae
@@ -116,24 +122,44 @@ pub fn Game.feed(edit self, diet: Diet) {
 }
 
 pub fn Game.keep(edit self, id: Int) {
-  claim if fails { identical(self, old self) }
-  claim @delivered == old @delivered
+  claim succeeds == (not lacks(old @young, id) and old @cabinet.size < 24)
+  claim if fails { identical(self, old self) } else { @young == without(old @young, id) }
+  claim if succeeds {
+    old @find(id) is some(kept) and @cabinet == old @cabinet + [kept]
+  }
+
+  claim @larvae == old @larvae and @delivered == old @delivered
 
   at = @young.find_where(beetle => beetle.id == id) else fail Refusal.gone
   if not @has_room() { fail Refusal.cabinet_full }
+  proof removes_just_one(@young, at, @next_id)
   @cabinet.push(@young.remove(at))
 }
 
 pub fn Game.release(edit self, id: Int) {
-  claim @delivered == old @delivered
+  claim fails == lacks(old @cabinet, id)
+  claim if fails { identical(self, old self) }
+  claim if succeeds {
+    @cabinet == without(old @cabinet, id) and @last_released == old @find(id)
+  }
+
+  claim @young == old @young and @larvae == old @larvae and @delivered == old @delivered
 
   at = @cabinet.find_where(beetle => beetle.id == id) else fail Refusal.gone
+  proof removes_just_one(@cabinet, at, @next_id)
   @last_released = @cabinet.remove(at)
 }
 
 // Undoes the latest release.
 pub fn Game.recall(edit self, id: Int) {
-  claim @delivered == old @delivered
+  spec latest = old @last_released
+  claim succeeds == (latest?.id == id and old @cabinet.size < 24)
+  claim if fails { identical(self, old self) }
+  claim if succeeds {
+    latest is some(beetle) and @cabinet == old @cabinet + [beetle]
+  }
+
+  claim @young == old @young and @larvae == old @larvae and @delivered == old @delivered
 
   released = @last_released else fail Refusal.gone
   if released.id != id { fail Refusal.gone }
@@ -143,7 +169,9 @@ pub fn Game.recall(edit self, id: Int) {
 }
 
 pub fn Game.catch_wild(edit self, seed: Int) -> Beetle {
-  claim @delivered == old @delivered
+  claim succeeds == (old @cabinet.size < 24)
+  claim if fails { identical(self, old self) } else { @cabinet == old @cabinet + [result] }
+  claim @young == old @young and @larvae == old @larvae and @delivered == old @delivered
 
   if not @has_room() { fail Refusal.cabinet_full }
   caught = Beetle { id: @next_id, record: heredity.wild(seed) }
