@@ -43,6 +43,7 @@ pub data Shell { outer: GrownStack, inner: GrownStack }
 
 pub fn Record.grow(self, diet: Diet) -> Shell {
   claim is_slight_stretch(@outer, result.outer) and is_slight_stretch(@inner, result.inner)
+  claim is_stretched_by(diet, @outer, result.outer) and is_stretched_by(diet, @inner, result.inner)
 
   Shell { outer: @outer.grow(diet), inner: @inner.grow(diet) }
 }
@@ -54,6 +55,18 @@ fn Stack.grow(self, diet: Diet) -> GrownStack {
 // No layer is added or lost, and none changes by more than 4%.
 spec fn is_slight_stretch(stack: Stack, grown: GrownStack) -> Bool {
   grown.count == stack.count and stack.thickness * 960 <= grown.picometers <= stack.thickness * 1040
+}
+
+spec fn is_stretched_by(diet: Diet, stack: Stack, grown: GrownStack) -> Bool {
+  thousandths = match diet {
+    :lichen => 960
+    :fern => 980
+    :oak => 1000
+    :clover => 1020
+    :fig => 1040
+  }
+
+  grown.picometers == stack.thickness * thousandths
 }
 
 expect Record((8, 200), (3, 150)).grow(:fig).outer.nanometers() == 208.0

@@ -1,5 +1,6 @@
 import test_tabs { BrowserTab, css, wait }
-import ../helpers { lay_eggs, open_game, raise_brood }
+import ../helpers { lay_eggs, open_game, open_saved, raise_brood }
+import ../layers { Diet, Record }
 
 with test_tabs
 
@@ -26,6 +27,8 @@ test "a diet stretches the shell as the nursery said it would, and leaves the re
   inherited = thickness?.to_int() else panic("a record has a thickness")
   grown = (F64(inherited) * 1.04).to_fixed(1)
   peak = (F64(inherited) * 3.12).to_fixed(0)
+  expect tab.texts(css(".diets [aria-pressed]"))
+    == ["Lichen −4%", "Fern −2%", "Oak +0%", "Clover +2%", "Fig +4%"]
   tab.click("Fig +4%")
   expect tab.texts(css(".peaks"))[0].starts_with("{peak} · ")
   tab.click("Feed")
@@ -34,6 +37,20 @@ test "a diet stretches the shell as the nursery said it would, and leaves the re
   expect tab.texts(css(".origin")) == ["Child of Beryl and Opal, raised on fig"]
   expect tab.texts(css(".inherited"))[0] == "Passes on {count} layers of {inherited} nm"
   expect tab.texts(css(".grown"))[0] == "Grown to {grown} nm, reflecting {peak} nm"
+}
+
+// These parents grew to 240 or 260 nm, and larvae that took after that would lie around it.
+test "larvae take after their parents' records, and not after their stretched shells" {
+  set_time_limit(120s)
+  tab = open_saved(List.filled(2, Record((9, 250), (9, 250))), diet: each(Diet.lichen, Diet.fig))
+  lay_eggs(tab, "Beryl", "Lapis")
+  records = tab.texts(css(".larvae .record"))
+  expect records.size == 6
+  for record in records {
+    for stack in record.split_text(" · ") {
+      expect stack.cut_text("×").1?.to_int() is some(242..=258)
+    }
+  }
 }
 
 test "a meal that's cut off by a reload leaves the same larvae, and a second press adds no brood" {
