@@ -1,14 +1,21 @@
 import ./hues { Hue }
+import ./lamps { Tilt }
 import ./layers { Diet, Record }
 
-// The place of a lamp's light on the CIE diagram.
-fn chromaticity(light: Spectrum) -> (F64, F64) {
+// The X, Y and Z of some light.
+fn tristimulus(light: Spectrum) -> (F64, F64, F64) {
   var x = 0.0, y = 0.0, z = 0.0
   for sample, power in light {
     response = observer.response(sample)
     (x, y, z) = (x + power * response.0, y + power * response.1, z + power * response.2)
   }
 
+  (x, y, z)
+}
+
+// The place of a lamp's light on the CIE diagram.
+fn chromaticity(light: Spectrum) -> (F64, F64) {
+  (x, y, z) = tristimulus(light)
   (x / (x + y + z), y / (x + y + z))
 }
 
@@ -56,4 +63,36 @@ test "a diet can tip a color over to its neighbor" {
 test "light that's beyond the screen keeps its hue" {
   expect Shine { red: 4.0, green: 2.0, blue: -1.0 }.on_screen()
     == Color { red: 255, green: 188, blue: 0 }
+  expect Shine { red: -1.0, green: 4.0, blue: 2.0 }.on_screen()
+    == Color { red: 0, green: 255, blue: 188 }
+  expect Shine { red: 2.0, green: -1.0, blue: 4.0 }.on_screen()
+    == Color { red: 188, green: 0, blue: 255 }
+}
+
+// This goes from the screen's primaries back to X, Y and Z, which is the opposite way to the code.
+test "a shine looks just like the light that the shell reflects" (
+  record: Record,
+  diet: Diet,
+  tilt: Tilt,
+) {
+  shell = record.grow(diet)
+  shares = optics.reflectance(shell, F64(tilt))
+  for lamp in Lamp.all {
+    light = lamp.light()
+    white = tristimulus(light).1
+    (x, y, z) = tristimulus(List.filled_by(81, sample => light[sample] * shares[sample]))
+    Shine { red, green, blue } = shine(shell, lamp, F64(tilt))
+    expect (0.4124 * red + 0.3576 * green + 0.1805 * blue).is_near(x / white, 0.0002)
+    expect (0.2126 * red + 0.7152 * green + 0.0722 * blue).is_near(y / white, 0.0002)
+    expect (0.0193 * red + 0.1192 * green + 0.9505 * blue).is_near(z / white, 0.0002)
+  }
+}
+
+test "the light that a screen gives for each of its levels is shown at that level" {
+  for level in 0..=255 {
+    share = F64(level) / 255.0
+    light = if share <= 0.04045 { share / 12.92 } else { ((share + 0.055) / 1.055).pow(2.4) }
+    expect Shine { red: light, green: light, blue: light }.on_screen()
+      == Color { red: u8(level), green: u8(level), blue: u8(level) }
+  }
 }
