@@ -45,8 +45,12 @@ fn Lamp.power_at(self, nanometers: F64) -> F64 {
 }
 
 // The lamp's light, scaled so that its strongest wavelength is 1.
-pub fn Lamp.light(self) -> Spectrum {
-  powers = spectrum.sampled(nanometers => @power_at(nanometers))
+pub fn Lamp.light(self) -> Spectrum { lights[Int(self)] }
+
+const lights: List<Spectrum> = Lamp.all.map(scaled_light)
+
+fn scaled_light(lamp: Lamp) -> Spectrum {
+  powers = spectrum.sampled(nanometers => lamp.power_at(nanometers))
   strongest = powers.max() else panic("a spectrum has samples")
   powers.map(power => power / strongest)
 }

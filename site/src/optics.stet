@@ -3,7 +3,7 @@
 // Each layer is a dense film on an airy film of the same thickness. The stacks lie in clear chitin,
 // whose surface bends light without reflecting any, and what passes through them is lost.
 import math { tau }
-import ./layers { GrownStack, Shell }
+import ./layers { GrownStack, LayerCount, Shell }
 import ./spectrum { Spectrum }
 
 // These are refractive indexes.
@@ -13,20 +13,31 @@ const chitin = 1.5
 
 type Polarization = across | along
 
-// `sine` is that of the angle in the air, from which Snell's law gives the angle in each film.
-data Ray { wavelength: F64, sine: F64, polarization: Polarization }
+// A material, and the cosine of the angle at which light crosses it.
+data Medium { index: F64, cosine: F64 }
 
-fn Ray.cosine_in(self, index: F64) -> F64 { (1.0 - (@sine / index).powi(2)).sqrt() }
+// `degrees` is the angle in the air, from which Snell's law gives the angle inside.
+fn Medium.new(index: F64, degrees: F64) -> Medium {
+  Medium { index, cosine: (1.0 - (degrees.to_radians().sin() / index).powi(2)).sqrt() }
+}
 
-fn Ray.admittance_in(self, index: F64) -> F64 {
-  match @polarization {
-    :across => index * @cosine_in(index)
-    :along => index / @cosine_in(index)
+fn Medium.admittance(self, polarization: Polarization) -> F64 {
+  match polarization {
+    :across => @index * @cosine
+    :along => @index / @cosine
   }
 }
 
+// The sine and cosine are of the phase that a wave gains in the film, however it's polarized.
+data Film { medium: Medium, sine: F64, cosine: F64 }
+
+fn Medium.film(self, stack: GrownStack, wavelength: F64) -> Film {
+  phase = tau * @index * (stack.nanometers() / 2.0) * @cosine / wavelength
+  Film { medium: self, sine: phase.sin(), cosine: phase.cos() }
+}
+
 // The matrix [a, ib; ic, d]. Films that absorb nothing keep that form, so four reals are enough.
-data Transfer { a: F64 = 1.0, b: F64 = 0.0, c: F64 = 0.0, d: F64 = 1.0 }
+data Transfer { a: F64, b: F64, c: F64, d: F64 }
 
 fn Transfer.over(self, below: Transfer) -> Transfer {
   Transfer {
@@ -37,36 +48,51 @@ fn Transfer.over(self, below: Transfer) -> Transfer {
   }
 }
 
-fn through_film(ray: Ray, index: F64, thickness: F64) -> Transfer {
-  phase = tau * index * thickness * ray.cosine_in(index) / ray.wavelength
-  admittance = ray.admittance_in(index)
-  (sine, cosine) = (phase.sin(), phase.cos())
-  Transfer { a: cosine, b: sine / admittance, c: sine * admittance, d: cosine }
+fn through_film(film: Film, polarization: Polarization) -> Transfer {
+  admittance = film.medium.admittance(polarization)
+  Transfer { a: film.cosine, b: film.sine / admittance, c: film.sine * admittance, d: film.cosine }
 }
 
-fn through_stack(ray: Ray, stack: GrownStack) -> Transfer {
-  half = stack.nanometers() / 2.0
-  layer = through_film(ray, dense, half).over(through_film(ray, airy, half))
-  var whole = Transfer {}
-  for _ in 0..stack.count { whole = whole.over(layer) }
-  whole
+fn through_stack(films: (Film, Film), count: LayerCount, polarization: Polarization) -> Transfer {
+  layer = through_film(films.0, polarization).over(through_film(films.1, polarization))
+
+  // By Abelès' formula, a power of the layer's matrix needs only two Chebyshev polynomials.
+  var previous = 0.0, latest = 1.0
+  for _ in 1..count {
+    next = (layer.a + layer.d) * latest - previous
+    previous = latest
+    latest = next
+  }
+
+  Transfer {
+    a: layer.a * latest - previous,
+    b: layer.b * latest,
+    c: layer.c * latest,
+    d: layer.d * latest - previous,
+  }
 }
 
-fn reflected_share(shell: Shell, ray: Ray) -> F64 {
-  Transfer { a, b, c, d } = through_stack(ray, shell.outer).over(through_stack(ray, shell.inner))
-  around = ray.admittance_in(chitin)
-  reflected = (a - d).powi(2) + (b * around - c / around).powi(2)
-  arriving = (a + d).powi(2) + (b * around + c / around).powi(2)
+// `around` is the admittance of what lies above and below.
+fn Transfer.reflected_share(self, around: F64) -> F64 {
+  reflected = (@a - @d).powi(2) + (@b * around - @c / around).powi(2)
+  arriving = (@a + @d).powi(2) + (@b * around + @c / around).powi(2)
   reflected / arriving
 }
 
 // The share of unpolarized light that's reflected, for a view that's `degrees` from face on.
 pub fn reflectance(shell: Shell, degrees: F64) -> Spectrum {
-  sine = degrees.to_radians().sin()
+  (upper, lower, around) = (Medium(dense, degrees), Medium(airy, degrees), Medium(chitin, degrees))
   spectrum.sampled(wavelength => {
-    across = reflected_share(shell, Ray { wavelength, sine, polarization: :across })
-    along = reflected_share(shell, Ray { wavelength, sine, polarization: :along })
-    (across + along) / 2.0
+    outer = (upper.film(shell.outer, wavelength), lower.film(shell.outer, wavelength))
+    inner = (upper.film(shell.inner, wavelength), lower.film(shell.inner, wavelength))
+    var total = 0.0
+    for polarization in Polarization.all {
+      total += through_stack(outer, shell.outer.count, polarization)
+        .over(through_stack(inner, shell.inner.count, polarization))
+        .reflected_share(around.admittance(polarization))
+    }
+
+    total / 2.0
   })
 }
 
