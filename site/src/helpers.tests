@@ -66,3 +66,27 @@ pub fn raise_brood(tab: BrowserTab, mother: Str, father: Str) {
   tab.click("Feed")
   wait(1.3s)
 }
+
+// A color's offset from gray. Scaling the color or adding white changes only the offset's length.
+fn tint(color: Color) -> (F64, F64) {
+  (red, green, blue) = (F64(color.red), F64(color.green), F64(color.blue))
+  (red - (green + blue) / 2.0, (green - blue) * F64(0.75).sqrt())
+}
+
+// Whether `drawn` has just the hue of `color`, but for the rounding of its channels.
+pub fn is_shade_of(drawn: Color, color: Color) -> Bool {
+  ((x, y), (toward_x, toward_y)) = (tint(drawn), tint(color))
+  scale = max(0.0, x * toward_x + y * toward_y) / max(1e-9, toward_x.hypot(toward_y).powi(2))
+  (x - scale * toward_x).hypot(y - scale * toward_y) <= 1.0
+}
+
+fn is_shade_of_amber(red: u8, green: u8, blue: u8) -> Bool {
+  is_shade_of(Color { red, green, blue }, Color { red: 200, green: 100, blue: 0 })
+}
+
+test is_shade_of_amber {
+  100, 50, 0    => true
+  255, 205, 155 => true
+  100, 53, 0    => false
+  0, 100, 200   => false
+}

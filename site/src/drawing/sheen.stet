@@ -4,28 +4,25 @@ import ../lamps { Lamp }
 import ../layers { Shell }
 import ../sight
 
-// A sodium lamp's single wavelength makes narrow fringes, which fewer steps would blur.
-const steps = 40
+// This is in degrees from face on.
+const edge_on = 90
 
 // All that draws a beetle takes its colors from one of these, and can only shade them.
 pub type Sheen { pub readonly lamp: Lamp, colors: List<Color> }
 
-// The steps are even in sqrt(1 - cosine), which is close to the angle and much quicker to find.
+// A color can change sharply within one degree, so each tilt that can be judged has its own entry.
 pub fn Sheen.new(shell: Shell, lamp: Lamp) -> Sheen {
-  colors = List.filled_by(steps + 1, step => {
-    cosine = 1.0 - (F64(step) / F64(steps)).powi(2)
-    sight.shine(shell, lamp, cosine.acos().to_degrees()).on_screen()
-  })
-
+  colors =
+    List.filled_by(edge_on + 1, degrees => sight.shine(shell, lamp, F64(degrees)).on_screen())
   Sheen { lamp, colors }
 }
 
 // `facing` is the cosine of the viewing angle. `shade` scales the channels alike, so that neither a
 // shadow nor a highlight has a hue of its own.
 pub fn Sheen.color(self, facing: F64, shade: F64) -> Color {
-  place = (1.0 - facing.clamp(0.0, 1.0)).sqrt() * F64(steps)
-  step = place.to_int_clamped(0, steps - 1)
-  share = place - F64(step)
+  degrees = facing.clamp(0.0, 1.0).acos().to_degrees()
+  step = degrees.to_int_clamped(0, edge_on - 1)
+  share = degrees - F64(step)
   from = @colors[step]
   to = @colors[step + 1]
   red = between(from.red, to.red, share)
