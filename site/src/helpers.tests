@@ -2,6 +2,7 @@ import json
 import test_tabs { BrowserTab, css, open_blank_tab, wait }
 import ./beetle { Beetle }
 import ./collectors
+import ./drawing/sheen { Sheen }
 import ./hues { Color, Hue }
 import ./layers { Diet, Record }
 
@@ -73,11 +74,27 @@ fn tint(color: Color) -> (F64, F64) {
   (red - (green + blue) / 2.0, (green - blue) * F64(0.75).sqrt())
 }
 
-// Whether `drawn` has just the hue of `color`, but for the rounding of its channels.
-pub fn is_shade_of(drawn: Color, color: Color) -> Bool {
+// Whether `drawn` has just the hue of `color`, but for rounding. Each time that the channels are
+// rounded, the offset can move by 1.
+pub fn is_shade_of(drawn: Color, color: Color, roundings: Int = 1) -> Bool {
   ((x, y), (toward_x, toward_y)) = (tint(drawn), tint(color))
   scale = max(0.0, x * toward_x + y * toward_y) / max(1e-9, toward_x.hypot(toward_y).powi(2))
-  (x - scale * toward_x).hypot(y - scale * toward_y) <= 1.0
+  (x - scale * toward_x).hypot(y - scale * toward_y) <= F64(roundings)
+}
+
+// Whether `drawn` has the hue of the shell at some angle in this range of degrees.
+pub fn is_shade_between(drawn: Color, sheen: Sheen, from: F64, to: F64) -> Bool {
+  var degrees = max(from, 0.0)
+  while degrees <= to {
+    // The color is made as bright as it can be, so that its own rounding isn't magnified.
+    facing = degrees.to_radians().cos()
+    Color { red, green, blue } = sheen.color(facing, 1.0)
+    bright = sheen.color(facing, 255.0 / (F64(max(red, max(green, blue))) + 0.5))
+    if is_shade_of(drawn, bright, roundings: 2) { return true }
+    degrees += 0.02
+  }
+
+  false
 }
 
 fn is_shade_of_amber(red: u8, green: u8, blue: u8) -> Bool {

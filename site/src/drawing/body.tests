@@ -1,3 +1,4 @@
+import ../helpers { is_shade_between }
 import ../hues { Color }
 import ../lamps { Lamp }
 import ../layers { Record }
@@ -33,5 +34,14 @@ test "the body has no holes, and nothing is painted around it" {
   for column in 0..120 {
     if 41 <= column < 79 { expect pixels[4 * (60 * 120 + column) + 3] == 255 }
     if column < 39 or column > 80 { expect pixels[4 * (60 * 120 + column) + 3] == 0 }
+  }
+}
+
+test "under a lamp with one wavelength, no pixel has any other hue" {
+  record = Record((8, 200), (8, 230))
+  sheen = Sheen(record.grow(:oak), :sodium)
+  pixels = painted(record, :sodium, each(0.0, 35.0, 70.0))
+  for row in 0..120 {
+    for column in 0..120 { expect is_shade_between(color_at(pixels, column, row), sheen, 0.0, 90.0) }
   }
 }
