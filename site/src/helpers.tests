@@ -41,6 +41,26 @@ pub fn open_saved(records: [Record], delivered: Size = 0, diet: Diet = :oak) -> 
   tab
 }
 
+// A canvas that's read by its own pixels, whatever size it's shown at.
+pub type Canvas { tab: BrowserTab, target: Text, pub readonly width: Size, pub readonly height: Size }
+
+pub fn Canvas.new(tab: BrowserTab, selector: Str) -> Canvas {
+  target = css(selector)
+  width = tab.attribute(target, "width")?.to_int() else panic("a canvas has a width")
+  height = tab.attribute(target, "height")?.to_int() else panic("a canvas has a height")
+  Canvas { tab, target, width, height }
+}
+
+// This is none if the pixel is bare.
+pub fn Canvas.pixel(self, column: Int, row: Int) -> Color? {
+  box = @tab.bounding_box(@target)
+  x = (F64(column) + 0.5) * box.width / F64(@width)
+  y = (F64(row) + 0.5) * box.height / F64(@height)
+  found = @tab.color_at(@target, x, y)
+  if found.a < 128 { return none }
+  Color { red: u8(found.r), green: u8(found.g), blue: u8(found.b) }
+}
+
 // The hue at a point on a canvas, given as shares of its width and height. It's none if that's
 // bare.
 pub fn hue_at(tab: BrowserTab, canvas: Str, across: F64, down: F64) -> Hue? {

@@ -1,0 +1,81 @@
+import test_tabs { BrowserTab, css, wait }
+import ../helpers { Canvas, open_saved }
+import ../hues { Color }
+import ../layers { Record }
+import ../sight
+
+with test_tabs
+
+fn axes_for(light: Light) -> Axes {
+  Lean { degrees: F64(light.tilt), heading: usual_heading }.axes()
+}
+
+fn body_for(shell: Shell, light: Light, size: Size) -> List<u8> {
+  body.paint(anatomy.meshes(), Sheen(shell, light.lamp), axes_for(light), size)
+}
+
+fn levels(color: Color, shade: F64) -> List<F64> {
+  [color.red, color.green, color.blue].map(level => F64(level) * shade)
+}
+
+// Reads the middle of each bone that the body doesn't cover.
+fn expect_limbs(canvas: Canvas, shell: Shell, light: Light) {
+  middle = levels(sight.color(shell, Light { lamp: light.lamp }), 0.85)
+  edge = levels(sight.color(shell, Light { lamp: light.lamp, tilt: 37 }), 0.45)
+  cover = body_for(shell, light, 600)
+  var bare_bones = 0
+  for bone in limbs.bones(0.0) {
+    spot = axes_for(light).place((bone.from + bone.to) / 2.0) * (300.0 / body.reach)
+    (column, row) =
+      ((300.0 + spot.x).to_int_clamped(0, 599), (300.0 - spot.y).to_int_clamped(0, 599))
+    if cover[4 * (600 * row + column) + 3] != 0 { continue }
+    bare_bones += 1
+    drawn = canvas.pixel(column, row) else panic("a bone isn't drawn")
+    for channel, level in levels(drawn, 1.0) {
+      // On a thin bone, some of the edge falls in the same pixel.
+      other = if bone.width > 0.04 { middle[channel] } else { edge[channel] }
+      expect min(middle[channel], other) - 1.0 <= level <= max(middle[channel], other) + 1.0
+    }
+  }
+
+  expect bare_bones >= 40
+}
+
+test "every leg and antenna has the shell's color under the lamp" {
+  set_time_limit(120s)
+  record = Record((12, 160), (14, 212))
+  tab = open_saved([record], diet: :fig)
+  canvas = Canvas(tab, "[aria-label='Left stage'] .specimen")
+  for (lamp, tilt) in [(Lamp.window, 0), (Lamp.candle, 0), (Lamp.dusk, 30)] {
+    tab.click("Left lamp: {lamp.label}")
+    tab.type("Left tilt", "{tilt}")
+    wait(500ms)
+    expect_limbs(canvas, record.grow(:fig), Light { lamp, tilt })
+  }
+}
+
+// Compares a slanting line of pixels with a body that's painted here.
+fn expect_body(tab: BrowserTab, place: Str, shell: Shell, light: Light) {
+  wait(1.5s)
+  canvas = Canvas(tab, "{place} [aria-label='Beryl {light.phrase()}']")
+  size = canvas.width
+  pixels = body_for(shell, light, size)
+  for step in 0..8 {
+    (column, row) = (size * (47 + step) / 100, size * (36 + 4 * step) / 100)
+    at = 4 * (size * row + column)
+    expect canvas.pixel(column, row)
+      == Color { red: pixels[at], green: pixels[at + 1], blue: pixels[at + 2] }
+  }
+}
+
+test "wherever a beetle is shown, it's painted for its own shell, lamp and tilt" {
+  set_time_limit(120s)
+  record = Record((10, 138), (10, 197))
+  tab = open_saved([record], delivered: 8, diet: :fig)
+  lights = [Light { lamp: :mercury }, Light { lamp: :candle, tilt: 50 }]
+  for place in [".bench", ".cabinet", ".thanks", ".album"] {
+    if place == ".thanks" { tab.click("Offer Beryl") }
+    if place == ".album" { tab.click("Open the next letter") }
+    for light in lights { expect_body(tab, place, record.grow(:fig), light) }
+  }
+}
