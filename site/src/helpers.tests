@@ -51,13 +51,13 @@ pub fn Canvas.new(tab: BrowserTab, selector: Str) -> Canvas {
   Canvas { tab, target, width, height }
 }
 
-// This is none if the pixel is bare.
+// This is none unless the pixel is solid.
 pub fn Canvas.pixel(self, column: Int, row: Int) -> Color? {
   box = @tab.bounding_box(@target)
   x = (F64(column) + 0.5) * box.width / F64(@width)
   y = (F64(row) + 0.5) * box.height / F64(@height)
   found = @tab.color_at(@target, x, y)
-  if found.a < 128 { return none }
+  if found.a < 255 { return none }
   Color { red: u8(found.r), green: u8(found.g), blue: u8(found.b) }
 }
 

@@ -1,5 +1,9 @@
 import test_tabs { css }
-import ../helpers { hue_at, open_game, plotted }
+import ../helpers { hue_at, open_game, open_saved, plotted }
+import ../hues { Color }
+import ../lamps { Lamp, Light }
+import ../layers { Record }
+import ../sight
 
 with test_tabs
 
@@ -41,6 +45,24 @@ test "tilting moves the color and the spectrum toward blue, until the stage is r
   expect plotted(tab, left_plot, 530.0, 0.5) == :green
   tab.click("Reset the left stage to the collector's light")
   expect tab.value("Left tilt") == "0"
+}
+
+test "the swatch and the word are of the judged color, under every lamp" {
+  set_time_limit(120s)
+  record = Record((12, 132), (13, 204))
+  tab = open_saved([record], diet: :clover)
+  for (side, tilt) in [("Left", 0), ("Right", 40)] {
+    stage = "[aria-label='{side} stage']"
+    tab.type("{side} tilt", "{tilt}")
+    for lamp in Lamp.all {
+      tab.click("{side} lamp: {lamp.label}")
+      judged = sight.color(record.grow(:clover), Light { lamp, tilt })
+      Color { red, green, blue } = judged
+      expect tab.attribute(css("{stage} .swatch"), "style")
+        == "background-color: rgb({red}, {green}, {blue});"
+      expect tab.texts(css("{stage} .verdict strong")) == [judged.hue().name]
+    }
+  }
 }
 
 test "a drag tilts the beetle up to the limit, and stops when it's let go" {

@@ -1,6 +1,8 @@
 import test_tabs { BrowserTab, css }
-import ../helpers { hue_at, open_game, open_saved, plotted }
+import ../helpers { Canvas, hue_at, open_game, open_saved, plotted }
+import ../lamps { Light }
 import ../layers { Record }
+import ../sight
 
 with test_tabs
 
@@ -51,6 +53,19 @@ test "the wheel is solid where the wanted hue is, and at the beetle's own color"
   expect hue_at(tab, wheel, 0.65, 0.24) == :gold
   expect hue_at(tab, wheel, 0.35, 0.24) == none
   expect hue_at(tab, wheel, 0.92, 0.5) == :red
+}
+
+test "each wheel's dot has just the color that's judged under its own light" {
+  set_time_limit(120s)
+  tab = open_game()
+  beryl = Record((10, 172), (7, 208)).grow(:oak)
+
+  // At the window Beryl is at 84° and three quarters of the way out, and by candle at 32° on the
+  // rim.
+  expect Canvas(tab, ".wishes li:first-child .wheel").pixel(68, 24)
+    == sight.color(beryl, Light { lamp: :window })
+  expect Canvas(tab, ".wishes li:last-child .wheel").pixel(110, 35)
+    == sight.color(beryl, Light { lamp: :candle })
 }
 
 // The first hint's hump comes down between 570 and 620 nm, where Lapis reflects next to nothing.
