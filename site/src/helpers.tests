@@ -21,6 +21,14 @@ pub fn open_game() -> BrowserTab {
   tab
 }
 
+pub fn open_phone() -> BrowserTab {
+  tab = quiet_tab()
+  tab.add_touch_screen()
+  tab.resize(390, 800)
+  tab.visit("/")
+  tab
+}
+
 // Opens a game with these records in its cabinet, in which some requests have been met already.
 pub fn open_saved(records: [Record], delivered: Size = 0, diet: Diet = :oak) -> BrowserTab {
   cabinet = List.filled_by(records.size, id => Beetle { id, record: records[id], diet })

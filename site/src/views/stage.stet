@@ -5,7 +5,7 @@ import ../beetle { Beetle }
 import ../drawing/plot { Plot }
 import ../drawing/space { Vector, usual_heading }
 import ../drawing/specimen { Specimen }
-import ../lamps { Lamp, Light, steepest_tilt }
+import ../lamps { Lamp, Light, Tilt, steepest_tilt }
 import ../sight
 import ../spectrum
 import ../session
@@ -18,10 +18,12 @@ pub view Stage(side: Str, beetle: Beetle, requested: Light) {
   var heading = usual_heading
   var pointers = gestures.Pointers.new()
   var pull = Vector {}  // How far a drag has leaned the beetle each way, in degrees.
+  var before_drag: (Tilt, F64) = (requested.tilt, usual_heading)
   live color = sight.color(beetle.shell(), @light)
 
   fn grab(event: PointerEvent) {
     if event.button != 0 { return }
+    if @pointers.count() == 0 { @before_drag = (@light.tilt, @heading) }
     @pointers.press(event)
     @pull = Vector { x: @heading.cos(), y: @heading.sin() } * F64(@light.tilt)
   }
@@ -33,13 +35,19 @@ pub view Stage(side: Str, beetle: Beetle, requested: Light) {
     @light.tilt = @pull.x.hypot(@pull.y).round().to_int_clamped(0, steepest_tilt)
   }
 
+  // A swipe starts as a drag, and is canceled once the browser sees that it's meant to scroll.
+  fn undo_drag(event: PointerEvent) {
+    if @pointers.count() > 0 { (@light.tilt, @heading) = @before_drag }
+    @pointers.cancel(event)
+  }
+
   <div class="stage" role="group" aria-label="{side} stage">
     <div
       class="lit lit-{@light.lamp.name}"
       on.pointerdown={grab(event)}
       on.pointermove={turn(event)}
       on.pointerup={@pointers.lift(event)}
-      on.pointercancel={@pointers.cancel(event)}
+      on.pointercancel={undo_drag(event)}
     >
       <Specimen beetle={beetle} light={@light} heading={@heading} scale={:large}/>
       <p class="verdict">
