@@ -101,6 +101,9 @@ const strangers: List<(Text, Text)> = [
 
 // This is the most startling change among a dozen that really happen.
 fn invented(number: Size) -> Request {
+  // However long the game goes on, nobody asks for a beetle that can't exist.
+  claim result.is_met_by(result.example.grow(:oak))
+
   var rng = random.new(number)
   (collector, letter) = strangers[number % strangers.size]
   ideas = List.filled_by(12, _ => {

@@ -19,3 +19,27 @@ test "the Countess refuses a beetle that's one nanometer into orange by candle" 
   expect sight.color(just_orange, Light { lamp: :candle }).hue() == :orange
   expect request(3).is_met_by(just_red) and not request(3).is_met_by(just_orange)
 }
+
+fn wishes_of(number: Size) -> Text {
+  request(number).wishes().map(wish => wish.phrase()).join("; ")
+}
+
+// A saved album finds each request by its number, so a change here would relabel its beetles.
+test wishes_of {
+  0  => "green at the window; gold by candle"
+  1  => "red at the window; green at the window, tilted 50°"
+  2  => "blue at the window; red by candle"
+  3  => "green at the window; red by candle"
+  4  => "red by candle; violet under mercury"
+  5  => "green at the window; black under sodium"
+  6  => "rose at the window; gold by firefly"
+  7  => "silver at the window; blue at dusk"
+  8  => "violet under mercury; green by candle, tilted 50°"
+  9  => "red at the window; green under mercury"
+  10 => "violet at dusk; orange under sodium, tilted 40°"
+  11 => "violet at dusk; green under mercury, tilted 60°"
+  12 => "orange under sodium; blue at the window, tilted 50°"
+  13 => "blue at dusk; orange under sodium, tilted 50°"
+  14 => "gold at dusk; turquoise at the window, tilted 60°"
+  15 => "gold by firefly; blue at dusk, tilted 60°"
+}
