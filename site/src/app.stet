@@ -11,6 +11,17 @@ import ./views/nursery { Nursery }
 
 claim before session.erase_game() { dialog.confirm returned true }
 
+// Only the moves and Start over write to the saved game.
+claim never uses Storage.set except [
+  session.breed,
+  session.feed,
+  session.keep,
+  session.release,
+  session.catch_wild,
+  session.offer,
+  session.erase_game,
+]
+
 view Page() {
   <div class="page dark">
     <Masthead/>
