@@ -50,7 +50,12 @@ pub fn open_saved(records: [Record], delivered: Size = 0, diet: Diet = :oak) -> 
 }
 
 // A canvas that's read by its own pixels, whatever size it's shown at.
-pub type Canvas { tab: BrowserTab, target: Text, pub readonly width: Size, pub readonly height: Size }
+pub type Canvas {
+  tab: BrowserTab,
+  target: Text,
+  pub readonly width: Size,
+  pub readonly height: Size,
+}
 
 pub fn Canvas.new(tab: BrowserTab, selector: Str) -> Canvas {
   target = css(selector)
@@ -112,14 +117,17 @@ pub fn is_shade_of(drawn: Color, color: Color, roundings: Int = 1) -> Bool {
 
 // Whether `drawn` has the hue of the shell at some angle in this range of degrees.
 pub fn is_shade_between(drawn: Color, sheen: Sheen, from: F64, to: F64) -> Bool {
-  var degrees = max(from, 0.0)
-  while degrees <= to {
-    // The color is made as bright as it can be, so that its own rounding isn't magnified.
-    facing = degrees.to_radians().cos()
-    Color { red, green, blue } = sheen.color(facing, 1.0)
-    bright = sheen.color(facing, 255.0 / (F64(max(red, max(green, blue))) + 0.5))
-    if is_shade_of(drawn, bright, roundings: 2) { return true }
-    degrees += 0.02
+  // A coarse search is usually enough, and is much quicker.
+  for step in [1.0, 0.02] {
+    var degrees = max(from, 0.0)
+    while degrees <= to {
+      // The color is made as bright as it can be, so that its own rounding isn't magnified.
+      facing = degrees.to_radians().cos()
+      Color { red, green, blue } = sheen.color(facing, 1.0)
+      bright = sheen.color(facing, 255.0 / (F64(max(red, max(green, blue))) + 0.5))
+      if is_shade_of(drawn, bright, roundings: 2) { return true }
+      degrees += step
+    }
   }
 
   false

@@ -42,6 +42,8 @@ test "under a lamp with one wavelength, no pixel has any other hue" {
   sheen = Sheen(record.grow(:oak), :sodium)
   pixels = painted(record, :sodium, each(0.0, 35.0, 70.0))
   for row in 0..120 {
-    for column in 0..120 { expect is_shade_between(color_at(pixels, column, row), sheen, 0.0, 90.0) }
+    for column in 0..120 {
+      expect is_shade_between(color_at(pixels, column, row), sheen, 0.0, 90.0)
+    }
   }
 }
