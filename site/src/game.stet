@@ -206,6 +206,9 @@ pub fn Game.offer(edit self, id: Int) -> Beetle {
   }
 
   claim @larvae == old @larvae and @last_released == old @last_released
+  claim if succeeds {
+    result.record.inner.thickness == @request().example.inner.thickness
+  }
 
   chosen = @find(id) else fail Refusal.gone
   if not @request().is_met_by(chosen.shell()) { fail Refusal.wrong_colors }

@@ -1,6 +1,6 @@
 import test_tabs { BrowserTab }
 import ../helpers { Canvas, open_saved, plotted }
-import ../hues { Hue }
+import ../hues { Color, Hue }
 import ../layers { Record }
 
 with test_tabs
@@ -27,6 +27,25 @@ test "wherever a spectrum is shown, its curve is what that shell reflects" {
   tab.click("Offer Beryl")
   tab.click("Open the next letter")
   expect_curve(tab, ".album", record.grow(:fig), Light { lamp: :window })
+}
+
+test "a hint's dashes follow the example's spectrum on oak, at the stage's own tilt" {
+  set_time_limit(120s)
+  tab = open_saved([Record((2, 130), (2, 130))], delivered: 1)
+  tab.click("Hint")
+  for (side, degrees) in [("Left", 0.0), ("Right", 50.0)] {
+    canvas = Canvas(tab, "[aria-label='{side} stage'] .plot")
+    var on_peak = 0, dashed = 0
+    for sample, share in optics.reflectance(Record((10, 208), (10, 216)).grow(:oak), degrees) {
+      if share < 0.25 { continue }
+      on_peak += 1
+      pixel = canvas.pixel(7 * sample, (138.0 - 136.0 * share).to_int_clamped(0, 139))
+      if pixel == (Color { red: 255, green: 212, blue: 121 }) { dashed += 1 }
+    }
+
+    // Nearly half of the line is gaps.
+    expect 3 * dashed > on_peak
+  }
 }
 
 test "the rainbow is lit just where the lamp has light to give" {

@@ -6,6 +6,8 @@ import ../sight
 
 with test_tabs
 
+const just_right = "Just right. The collector will keep it, and send you another."
+
 test "the Countess refuses a beetle that's right under one light, and keeps one that's right under both" {
   set_time_limit(120s)
   tab = open_saved(
@@ -14,10 +16,12 @@ test "the Countess refuses a beetle that's right under one light, and keeps one 
   )
   expect tab.texts(css(".wishes strong")) == ["Green at the window", "Red by candle"]
   expect tab.texts(css(".judgment")) == ["Yes, Beryl is green.", "No, Beryl is green."]
+  expect not tab.is_visible(just_right)
   tab.click("Offer Beryl")
   expect tab.is_visible("The collector hands it back. It has to be right under both lights.")
   tab.click("Inspect Lapis")
   expect tab.texts(css(".judgment")) == ["No, Lapis is red.", "Yes, Lapis is red."]
+  expect not tab.is_visible(just_right)
   tab.click("Offer Lapis")
   expect tab.is_visible("Request 4 of 10") and tab.count(css(".jewel .primary")) == 1
   tab.click("Offer Amber to the collector")
@@ -39,7 +43,7 @@ test "the next request sets the bench to its own lights" {
   set_time_limit(120s)
   tab = open_saved([Record((9, 164), (9, 188))])
   tab.click("Left lamp: Dusk")
-  expect tab.is_visible("Just right. The collector will keep it, and send you another.")
+  expect tab.is_visible(just_right)
   tab.click("Offer Beryl")
   verdicts = tab.texts(css(".verdict"))
   expect verdicts[0].ends_with("at the window")

@@ -31,6 +31,9 @@ test "a diet stretches the shell as the nursery said it would, and leaves the re
     == ["Lichen −4%", "Fern −2%", "Oak +0%", "Clover +2%", "Fig +4%"]
   tab.click("Fig +4%")
   expect tab.texts(css(".peaks"))[0].starts_with("{peak} · ")
+  inner =
+    records[0].cut_last(' ').1?.cut_text("×").1?.to_int() else panic("a record has two stacks")
+  expect tab.texts(css(".peaks"))[0].ends_with(" · {(F64(inner) * 3.12).to_fixed(0)} nm")
   tab.click("Feed")
   wait(1.3s)
   expect tab.texts(css(".nursery .jewel .record")) == records
@@ -64,6 +67,15 @@ test "a meal that's cut off by a reload leaves the same larvae, and a second pre
   tab.double_click("Feed")
   wait(2.5s)
   expect tab.count(css(".nursery .jewel")) == 6 and tab.count(css(".toast")) == 0
+}
+
+test "the same pair has a different brood the next time" {
+  set_time_limit(120s)
+  tab = open_game()
+  raise_brood(tab, "Beryl", "Opal")
+  first = tab.texts(css(".nursery .record"))
+  raise_brood(tab, "Beryl", "Opal")
+  expect tab.is_visible("2 broods raised") and tab.texts(css(".nursery .record")) != first
 }
 
 test "the young that are kept or paired move to the cabinet" {

@@ -51,6 +51,21 @@ fn across_the_back(tab: BrowserTab) -> List<Color?> {
   List.filled_by(5, i => canvas.pixel(260 + 20 * i, 300))
 }
 
+test "the beetle leans the way that it's dragged" {
+  set_time_limit(120s)
+  way = each(-1, 1)
+  tab = open_phone()
+  tab.finger_down(left_beetle, 85.0, 80.0)
+  tab.finger_move(left_beetle, 85.0 + F64(way) * 50.0 * degree(tab), 80.0)
+  tab.finger_up()
+  wait(500ms)
+
+  // Beryl is green where its side now faces the viewer, and not where that has turned away.
+  canvas = Canvas(tab, "[aria-label='Left stage'] .specimen")
+  expect canvas.pixel(300 - 55 * way, 300)?.hue() == :green
+  expect canvas.pixel(300 + 55 * way, 300) is some(far_side) and far_side.hue() != :green
+}
+
 test "a touch that's interrupted puts the beetle back as it lay, and the next one works" {
   set_time_limit(120s)
   tab = open_phone()
