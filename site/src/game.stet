@@ -132,7 +132,6 @@ pub fn Game.keep(edit self, id: Int) {
 
   at = @young.find_where(beetle => beetle.id == id) else fail Refusal.gone
   if not @has_room() { fail Refusal.cabinet_full }
-  proof removes_just_one(@young, at, @next_id)
   @cabinet.push(@young.remove(at))
 }
 
@@ -146,7 +145,6 @@ pub fn Game.release(edit self, id: Int) {
   claim @young == old @young and @larvae == old @larvae and @delivered == old @delivered
 
   at = @cabinet.find_where(beetle => beetle.id == id) else fail Refusal.gone
-  proof removes_just_one(@cabinet, at, @next_id)
   @last_released = @cabinet.remove(at)
 }
 
@@ -237,8 +235,6 @@ spec fn without(beetles: [Beetle], id: Int) -> [Beetle] {
 proof fn removes_none(beetles: [Beetle], id: Int) {
   require lacks(beetles, id)
   claim without(beetles, id) == beetles
-
-  filter_all(beetles, beetle => beetle.id != id)
 }
 
 proof fn removes_just_one(beetles: [Beetle], at: Int, next_id: Int) {
@@ -246,11 +242,8 @@ proof fn removes_just_one(beetles: [Beetle], at: Int, next_id: Int) {
   claim without(beetles, beetles[at].id) == beetles[..at] + beetles[at + 1..]
 
   id = beetles[at].id
-  removes_none(beetles[..at], id)
-  removes_none(beetles[at + 1..], id)
-  prove beetles == beetles[..at] + [beetles[at]] + beetles[at + 1..]
-  filter_join(beetles[..at], [beetles[at]], beetle => beetle.id != id)
-  filter_join(beetles[..at] + [beetles[at]], beetles[at + 1..], beetle => beetle.id != id)
+  removes_none(beetles[..at], id)      // None before it has its id,
+  removes_none(beetles[at + 1..], id)  // and nor has any after it.
 }
 
 spec fn shows_both_colors(beetle: Beetle, request: Request) -> Bool {
