@@ -56,3 +56,15 @@ test "a full cabinet says what to do" {
   expect tab.is_visible("There isn't room in the cabinet. Release a beetle first.")
   expect tab.is_visible("24 of 24 places")
 }
+
+test "an Undo that finds the cabinet full can be tried again, once there's room" {
+  set_time_limit(120s)
+  tab = open_saved(List.filled(24, Record((2, 150), (2, 150))))
+  tab.click("Release Beryl")
+  tab.click("Catch a wild one")
+  tab.click("Undo")
+  tab.click("Release Lapis")
+  expect not tab.texts(css(".cabinet h3")).has("Beryl")
+  tab.click("Bring back Beryl")
+  expect tab.texts(css(".cabinet h3"))[22..] == ["Rutile", "Beryl"]
+}
