@@ -137,6 +137,20 @@ test "whatever is played, no beetle is in two places, and none ever changes" (mo
   expect json.try_decode<Game>(json.encode(game)) == game
 }
 
+test "whatever is played after a release, making room is enough to undo it" (moves: List<Move>) {
+  var game = with_young()
+  beryl = game.cabinet[0]
+  game.release(0)
+  for seed, move in moves {
+    game.play(move, seed) catch _ {}
+  }
+
+  game.fill_cabinet()
+  game.release(game.cabinet[23].id)
+  if not (game.cabinet + game.delivered).has(beryl) { game.recall(0) }
+  expect (game.cabinet + game.delivered).count(one => one == beryl) == 1
+}
+
 fn gap(stack: Stack, wanted: Stack) -> Int {
   (stack.thickness - wanted.thickness).abs() + 2 * (stack.count - wanted.count).abs()
 }
