@@ -50,6 +50,7 @@ The game is saved in the browser. The page is written in Stet, whose pages are e
 - Light comes from all around, so tilting changes the color and never loses the reflection. The eye adjusts to a lamp's brightness, but not to its color. Dusk, firefly and mercury are sketches of the real spectra.
 - A named light is a lamp and a tilt. A collector judges the top of the back, and has ten words for colors, which hues.stet defines.
 - Legs and antennae are round, so they're drawn with the face-on color in the middle and a slanting one at the edge, whatever the tilt.
+- An Undo that finds the cabinet full becomes **Bring back**, which waits while you make room.
 - A drag that the browser cancels, as it does when a swipe turns out to be a scroll, is undone.
 - The first rule is taken to be about beetles. The cloth behind them, the color wheels and the rest of the page have ordinary colors, and larvae are drawn in outline.
 

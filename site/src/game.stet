@@ -19,7 +19,6 @@ pub type Game {
   // These went to the collectors, in the order of their requests.
   pub readonly delivered: List<Beetle> = [],
   pub readonly broods: Int = 0,
-  last_released: Beetle? = none,
   next_id: Int,
 }
   claim @cabinet.size <= cabinet_places
@@ -34,12 +33,6 @@ pub type Game {
   claim every one in @young { lacks(@cabinet, one.id) }
   // allow(slow-guard): the cabinet holds at most 24, and the young are one brood.
   claim every one in @delivered { lacks(@cabinet, one.id) and lacks(@young, one.id) }
-  claim if @last_released is some(one) {
-    one.id < @next_id
-      and lacks(@cabinet, one.id)
-      and lacks(@young, one.id)
-      and lacks(@delivered, one.id)
-  }
 
 // No two have the same id, and none has an id that's yet to be given out.
 fn has_good_ids(beetles: [Beetle], next_id: Int) -> Bool {
@@ -48,7 +41,7 @@ fn has_good_ids(beetles: [Beetle], next_id: Int) -> Bool {
 
 fn lacks(beetles: [Beetle], id: Int) -> Bool { beetles.all(beetle => beetle.id != id) }
 
-pub Game is Json
+pub Game is Json { removed = ["last_released"] }
 
 pub fn Game.new() -> Game {
   Game {
@@ -135,35 +128,36 @@ pub fn Game.keep(edit self, id: Int) {
   @cabinet.push(@young.remove(at))
 }
 
-pub fn Game.release(edit self, id: Int) {
+// What it takes to undo a release. Only a release makes one, and no later move can spoil it.
+pub type Released { pub readonly beetle: Beetle }
+
+pub fn Game.release(edit self, id: Int) -> Released {
   claim fails == lacks(old @cabinet, id)
   claim if fails { identical(self, old self) }
   claim if succeeds {
-    @cabinet == without(old @cabinet, id) and @last_released == old @find(id)
+    @cabinet == without(old @cabinet, id) and old @find(id) == result.beetle
   }
 
   claim @young == old @young and @larvae == old @larvae and @delivered == old @delivered
 
   at = @cabinet.find_where(beetle => beetle.id == id) else fail Refusal.gone
-  @last_released = @cabinet.remove(at)
+  Released { beetle: @cabinet.remove(at) }
 }
 
-// Undoes the latest release.
-pub fn Game.recall(edit self, id: Int) {
-  spec latest = old @last_released
-  claim succeeds == (latest?.id == id and old @cabinet.size < 24)
+// Undoes a release.
+pub fn Game.recall(edit self, released: Released) {
+  spec wanted = released.beetle.id
+  spec is_free =
+    wanted < old @next_id and old @find(wanted) is none and lacks(old @delivered, wanted)
+  claim succeeds == (is_free and old @cabinet.size < 24)
   claim if fails { identical(self, old self) }
-  claim if succeeds {
-    latest is some(beetle) and @cabinet == old @cabinet + [beetle]
-  }
-
+  claim if succeeds { @cabinet == old @cabinet + [released.beetle] }
   claim @young == old @young and @larvae == old @larvae and @delivered == old @delivered
 
-  released = @last_released else fail Refusal.gone
-  if released.id != id { fail Refusal.gone }
+  id = released.beetle.id
+  if id >= @next_id or not lacks(@cabinet + @young + @delivered, id) { fail Refusal.gone }
   if not @has_room() { fail Refusal.cabinet_full }
-  @cabinet.push(released)
-  @last_released = none
+  @cabinet.push(released.beetle)
 }
 
 pub fn Game.catch_wild(edit self, seed: Int) -> Beetle {
@@ -203,7 +197,7 @@ pub fn Game.offer(edit self, id: Int) -> Beetle {
     }
   }
 
-  claim @larvae == old @larvae and @last_released == old @last_released
+  claim @larvae == old @larvae
   claim if succeeds {
     result.record.inner.thickness == @request().example.inner.thickness
   }

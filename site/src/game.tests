@@ -33,23 +33,23 @@ test "young that are kept or paired stay, and the rest fly off" {
 
 test "a full cabinet takes no more, but its own beetles can still breed" {
   var game = with_young()
-  game.release(3)
+  opal = game.release(3)
   game.fill_cabinet()
   expect game.keep(4) fails Refusal.cabinet_full
   expect game.catch_wild(1) fails Refusal.cabinet_full
-  expect game.recall(3) fails Refusal.cabinet_full
+  expect game.recall(opal) fails Refusal.cabinet_full
   expect game.breed(0, 4, 1) fails Refusal.cabinet_full
   game.breed(0, 1, 1)
 }
 
-test "only the latest release can be undone, and only once" {
+test "each release can be undone, but only once" {
   var game = Game()
-  game.release(0)
-  game.release(1)
-  expect game.recall(0) fails Refusal.gone
-  game.recall(1)
-  expect game.recall(1) fails Refusal.gone
-  expect ids(game.cabinet) == [2, 3, 1]
+  beryl = game.release(0)
+  lapis = game.release(1)
+  game.recall(lapis)
+  expect game.recall(lapis) fails Refusal.gone
+  game.recall(beryl)
+  expect ids(game.cabinet) == [2, 3, 1, 0]
 }
 
 test "a gift goes in the cabinet if there's room, so that it doesn't fly off with the young" {
@@ -72,13 +72,12 @@ test "of two beetles with the same layers, the collector takes the one that's of
   expect ids(game.cabinet) == left and ids(game.young) == [4, 5, 6, 7, 8, 9]
 }
 
-fn is_readable(cabinet: [Int], young: [Int], delivered: [Int], released: Int) -> Bool {
+fn is_readable(cabinet: [Int], young: [Int], delivered: [Int]) -> Bool {
   saved = json.fill(
-    `{"cabinet": ?, "young": ?, "delivered": ?, "last_released": ?, "next_id": 5}`,
+    `{"cabinet": ?, "young": ?, "delivered": ?, "next_id": 5}`,
     cabinet.map(numbered),
     young.map(numbered),
     delivered.map(numbered),
-    numbered(released),
   )
   json.try_decode<Game>(saved) is not none
 }
@@ -87,12 +86,16 @@ fn numbered(id: Int) -> Beetle { Beetle { id, record: Record((2, 150), (2, 150))
 
 // A save is refused if two beetles share an id, or will once the next is given out.
 test is_readable {
-  [0, 1], [2], [3], 4 => true
-  [0, 0], [2], [3], 4 => false
-  [0, 1], [1], [3], 4 => false
-  [0, 1], [2], [2], 4 => false
-  [0, 1], [2], [3], 3 => false
-  [0, 5], [2], [3], 4 => false
+  [0, 1], [2], [3] => true
+  [0, 0], [2], [3] => false
+  [0, 1], [1], [3] => false
+  [0, 1], [2], [2] => false
+  [0, 5], [2], [3] => false
+}
+
+test "an older save, which has the last beetle released, is still read" {
+  saved = json.fill(`{"cabinet": [?], "last_released": ?, "next_id": 2}`, numbered(0), numbered(1))
+  expect json.decode<Game>(saved).cabinet == [numbered(0)]
 }
 
 test "no written request is met by a beetle that the player was simply given" {
@@ -113,22 +116,22 @@ type Move =
   | catch_wild
   | offer(Id)
 
-fn Game.play(edit self, move: Move, seed: Int) {
+fn Game.play(edit self, move: Move, seed: Int, edit released: Map<Int, Released>) {
   match move {
     :breed(mother, father) => @breed(mother, father, seed)
     :feed(diet) => @feed(diet)
     :keep(id) => @keep(id)
-    :release(id) => @release(id)
-    :recall(id) => @recall(id)
+    :release(id) => released[id] = @release(id)
+    :recall(id) => if released.get(id) is some(one) { @recall(one) }
     :catch_wild => _ = @catch_wild(seed)
     :offer(id) => _ = @offer(id)
   }
 }
 
 test "whatever is played, no beetle is in two places, and none ever changes" (moves: List<Move>) {
-  var game = with_young(), first_seen = Map<Int, Beetle>()
+  var game = with_young(), first_seen = Map<Int, Beetle>(), released = Map<Int, Released>()
   for seed, move in moves {
-    game.play(move, seed) catch _ {}
+    game.play(move, seed, edit released) catch _ {}
     all = game.cabinet + game.young + game.delivered
     expect Set.of(ids(all)).size == all.size
     for one in all { expect first_seen.get_or_insert(one.id, one) == one }
@@ -138,17 +141,17 @@ test "whatever is played, no beetle is in two places, and none ever changes" (mo
 }
 
 test "whatever is played after a release, making room is enough to undo it" (moves: List<Move>) {
-  var game = with_young()
+  var game = with_young(), others = Map<Int, Released>()
   beryl = game.cabinet[0]
-  game.release(0)
+  released = game.release(0)
   for seed, move in moves {
-    game.play(move, seed) catch _ {}
+    game.play(move, seed, edit others) catch _ {}
   }
 
   game.fill_cabinet()
-  game.release(game.cabinet[23].id)
-  if not (game.cabinet + game.delivered).has(beryl) { game.recall(0) }
-  expect (game.cabinet + game.delivered).count(one => one == beryl) == 1
+  _ = game.release(game.cabinet[23].id)
+  game.recall(released)
+  expect game.cabinet.last() == beryl
 }
 
 fn gap(stack: Stack, wanted: Stack) -> Int {
@@ -166,7 +169,7 @@ fn Game.breed_toward(edit self, wanted: Record, seed: Int) {
       .min_by(one => gap(one.record.outer, wanted.outer) + 3 * gap(one.record.inner, wanted.inner))
     else panic("there are two beetles")
   for spare in @cabinet[4..].filter(one => one != mother and one != father) {
-    if @cabinet.size > 20 { @release(spare.id) }
+    if @cabinet.size > 20 { _ = @release(spare.id) }
   }
 
   @breed(mother.id, father.id, seed)

@@ -4,7 +4,7 @@ import widgets/dialog
 import widgets/toasts
 import ./beetle { Beetle, name_of }
 import ./collectors
-import ./game { Game, Refusal }
+import ./game { Game, Refusal, Released }
 import ./layers { Diet }
 import ./requests { Request }
 
@@ -62,14 +62,33 @@ pub fn keep(id: Int) {
   @saved.change(it => it.keep(id)) catch refusal { explain(refusal) }
 }
 
-// Only the latest release can be undone, so a new one takes the last one's toast away.
+// A new release takes the last one's Undo away, or the toasts would pile up over the cabinet.
 pub action release(id: Int) {
   restart if running
 
-  @saved.change(it => it.release(id)) catch refusal { return explain(refusal) }
-  if await toasts.show_with_button("{name_of(id)} flies off.", "Undo") {
-    @saved.change(it => it.recall(id)) catch refusal { explain(refusal) }
+  released = @saved.change(it => it.release(id)) catch refusal { return explain(refusal) }
+  if await toasts.show_with_button("{name_of(id)} flies off.", "Undo") { recall(released) }
+}
+
+// If the beetle's place has been filled, it waits while the player makes room.
+action recall(released: Released) {
+  overlap if running
+
+  name = released.beetle.name()
+  while not @current.has_room() {
+    is_wanted = await toasts.show_with_button(reason(:cabinet_full), "Bring back {name}", kind: :warning, duration: 0s)
+    if not is_wanted { return }
   }
+
+  @saved.change(it => it.recall(released)) catch refusal { explain(refusal) }
+}
+
+// A new game has nothing to undo, whichever tab began it.
+task drop_undos {
+  run while @current == Game()
+
+  release.stop()
+  recall.stop()
 }
 
 pub fn catch_wild() {
@@ -110,7 +129,6 @@ pub action start_over() {
 }
 
 pub fn erase_game() {
-  release.stop()
   @saved.set(Game())
   (@hinted_number, @inspected_id, @paired_ids) = (none, 0, [])
 }

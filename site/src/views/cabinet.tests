@@ -1,4 +1,4 @@
-import test_tabs { css }
+import test_tabs { BrowserTab, css, wait }
 import ../helpers { hue_at, open_game, open_saved, plotted, raise_brood }
 import ../layers { Record }
 
@@ -57,14 +57,33 @@ test "a full cabinet says what to do" {
   expect tab.is_visible("24 of 24 places")
 }
 
-test "an Undo that finds the cabinet full can be tried again, once there's room" {
-  set_time_limit(120s)
+fn undo_with_no_room() -> BrowserTab {
   tab = open_saved(List.filled(24, Record((2, 150), (2, 150))))
   tab.click("Release Beryl")
   tab.click("Catch a wild one")
   tab.click("Undo")
+  wait(1s)
+  tab
+}
+
+test "an Undo that finds the cabinet full can be tried again, once there's room" {
+  set_time_limit(120s)
+  tab = undo_with_no_room()
+  tab.click("Bring back Beryl")
+  tab.hover("Catch a wild one")  // A toast's time stands still under the pointer.
+  wait(15s)
   tab.click("Release Lapis")
   expect not tab.texts(css(".cabinet h3")).has("Beryl")
   tab.click("Bring back Beryl")
   expect tab.texts(css(".cabinet h3"))[22..] == ["Rutile", "Beryl"]
+}
+
+test "a beetle that's waiting for room can't join a new game, whichever tab begins it" {
+  set_time_limit(120s)
+  tab = undo_with_no_room()
+  expect tab.is_visible("Bring back Beryl")
+  eraser = if each(false, true) { open_game() } else { tab }
+  eraser.click("Start over")
+  eraser.click("Release them all")
+  expect not tab.is_visible("Bring back Beryl")
 }
