@@ -99,3 +99,19 @@ test "two tabs that feed the same larvae at once raise one brood" {
   expect tab.count(css(".nursery .jewel")) == 6
   expect other.texts(css(".jewel")) == tab.texts(css(".jewel"))
 }
+
+test "a meal that another tab got in ahead of isn't given to the next brood" {
+  set_time_limit(120s)
+  tab = open_game()
+  lay_eggs(tab, "Beryl", "Opal")
+  other = open_game()
+  other.click("Feed")
+  wait(1s)
+  tab.click("Fig +4%")
+  tab.click("Feed")
+  wait(300ms)
+  lay_eggs(other, "Lapis", "Amber")
+  wait(2s)
+  expect status(tab) == "The larvae of Lapis and Amber are hungry."
+  expect tab.is_visible("Those larvae have already been fed.")
+}
