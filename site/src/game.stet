@@ -101,10 +101,11 @@ spec fn is_brood_of(larvae: Larvae?, mother: Beetle?, father: Beetle?, seed: Int
   brood.records == heredity.brood(her.record, him.record, seed)
 }
 
-pub fn Game.feed(edit self, diet: Diet) {
-  claim fails == (old @larvae is none)
+// The diet was chosen for the `hungry` larvae, which another tab may have fed since.
+pub fn Game.feed(edit self, hungry: Larvae, diet: Diet) {
+  claim succeeds == (old @larvae == hungry)
   claim if fails { identical(self, old self) } else { @larvae is none }
-  claim if old @larvae is some(larvae) { @young.map(adult => adult.record) == larvae.records }
+  claim if succeeds { @young.map(adult => adult.record) == hungry.records }
   claim if succeeds { @young.all(adult => adult.diet == diet) }
   claim @cabinet == old @cabinet and @delivered == old @delivered
 

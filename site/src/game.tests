@@ -1,7 +1,9 @@
+fn Game.hungry(self) -> Larvae { @larvae else panic("eggs have been laid") }
+
 fn with_young() -> Game {
   var game = Game()
   game.breed(0, 1, 7)
-  game.feed(:fig)
+  game.feed(game.hungry(), :fig)
   game
 }
 
@@ -13,13 +15,14 @@ fn Game.fill_cabinet(edit self) {
 
 test "a brood is laid once and fed once, by two different beetles" {
   var game = Game()
-  expect game.feed(:oak) fails Refusal.no_larvae
+  expect game.feed(mate(game.cabinet[0], game.cabinet[1], 7), :oak) fails Refusal.no_larvae
   expect game.breed(1, 1, 7) fails Refusal.same_beetle
   expect game.breed(1, 99, 7) fails Refusal.gone
   game.breed(0, 1, 7)
   expect game.breed(2, 3, 7) fails Refusal.nursery_busy
-  game.feed(:fig)
-  expect game.feed(:fig) fails Refusal.no_larvae
+  larvae = game.hungry()
+  game.feed(larvae, :fig)
+  expect game.feed(larvae, :fig) fails Refusal.no_larvae
   expect ids(game.young) == [4, 5, 6, 7, 8, 9] and game.broods == 1
   expect game.young.all(beetle => beetle.diet == :fig and beetle.origin == :bred(0, 1))
 }
@@ -119,7 +122,7 @@ type Move =
 fn Game.play(edit self, move: Move, seed: Int, edit released: Map<Int, Released>) {
   match move {
     :breed(mother, father) => @breed(mother, father, seed)
-    :feed(diet) => @feed(diet)
+    :feed(diet) => if @larvae is not none { @feed(@hungry(), diet) }
     :keep(id) => @keep(id)
     :release(id) => released[id] = @release(id)
     :recall(id) => if released.get(id) is some(one) { @recall(one) }
@@ -173,7 +176,7 @@ fn Game.breed_toward(edit self, wanted: Record, seed: Int) {
   }
 
   @breed(mother.id, father.id, seed)
-  @feed(:oak)
+  @feed(@hungry(), :oak)
 }
 
 test "a player who follows the hints pleases each collector within twenty broods" {

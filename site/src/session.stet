@@ -2,7 +2,7 @@
 import storage
 import widgets/dialog
 import widgets/toasts
-import ./beetle { Beetle, name_of }
+import ./beetle { Beetle, Larvae, name_of }
 import ./collectors
 import ./game { Game, Refusal, Released }
 import ./layers { Diet }
@@ -53,8 +53,8 @@ pub fn breed() {
   @paired_ids = []
 }
 
-pub fn feed(diet: Diet) {
-  @saved.change(it => it.feed(diet)) catch refusal { return explain(refusal) }
+pub fn feed(hungry: Larvae, diet: Diet) {
+  @saved.change(it => it.feed(hungry, diet)) catch refusal { return explain(refusal) }
   if @current.young.first() is some(eldest) { inspect(eldest.id) }
 }
 
@@ -76,7 +76,12 @@ action recall(released: Released) {
 
   name = released.beetle.name()
   while not @current.has_room() {
-    is_wanted = await toasts.show_with_button(reason(:cabinet_full), "Bring back {name}", kind: :warning, duration: 0s)
+    is_wanted = await toasts.show_with_button(
+      reason(:cabinet_full),
+      "Bring back {name}",
+      kind: :warning,
+      duration: 0s,
+    )
     if not is_wanted { return }
   }
 

@@ -53,11 +53,11 @@ view Pairing(young: [Beetle]) {
 view Feeding(larvae: Larvae) {
   var diet = Diet.oak
 
-  action feed() {
+  action feed(hungry: Larvae) {
     skip if running
 
     await sleep(1.2s)
-    session.feed(@diet)
+    session.feed(hungry, @diet)
   }
 
   <header>
@@ -79,7 +79,7 @@ view Feeding(larvae: Larvae) {
         "{choice.label} " <small>{stretch(choice)}</small>
       </button>
     }
-    <button class="primary end" autofocus aria-busy={feed.running} on.click={feed()}>
+    <button class="primary end" autofocus aria-busy={feed.running} on.click={feed(larvae)}>
       <Icon name={icons.leaf}/>"Feed"
     </button>
   </div>
