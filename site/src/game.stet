@@ -109,8 +109,9 @@ pub fn Game.feed(edit self, hungry: Larvae, diet: Diet) {
   claim if succeeds { @young.all(adult => adult.diet == diet) }
   claim @cabinet == old @cabinet and @delivered == old @delivered
 
-  larvae = @larvae.take() else fail Refusal.no_larvae
-  @young = larvae.raise(diet, @next_id)
+  if @larvae != hungry { fail Refusal.no_larvae }
+  @larvae = none
+  @young = hungry.raise(diet, @next_id)
   @next_id += @young.size
   @broods += 1
 }
