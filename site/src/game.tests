@@ -108,6 +108,11 @@ test "no written request is met by a beetle that the player was simply given" {
   }
 }
 
+test "the eleventh collector's gift can't just be handed on to the twelfth" {
+  request = collectors.request(11)
+  expect not request.is_met_by(head_start(request, 11).grow(:oak))
+}
+
 type Id = Int where 0 <= it <= 12
 
 type Move =
