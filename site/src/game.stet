@@ -200,6 +200,9 @@ pub fn Game.offer(edit self, id: Int) -> Beetle {
   }
 
   claim @larvae == old @larvae
+
+  // The gift is a start on the next request, and never the answer to it.
+  claim if succeeds { not shows_both_colors(result, @request()) }
   claim if succeeds {
     result.record.inner.thickness == @request().example.inner.thickness
   }
