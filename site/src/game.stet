@@ -253,5 +253,14 @@ spec fn shows_both_colors(beetle: Beetle, request: Request) -> Bool {
 
 // A wild beetle whose inner stack is too shallow for a request, but of just the right thickness.
 fn head_start(request: Request, seed: Int) -> Record {
-  Record { ..heredity.wild(seed), inner: Stack { ..request.example.inner, count: 3 } }
+  claim result.inner.thickness == request.example.inner.thickness
+  claim not request.is_met_by(result.grow(:oak))
+
+  inner = Stack { ..request.example.inner, count: 3 }
+  for attempt in 0..1000 {
+    record = Record { ..heredity.wild(seed + attempt), inner }
+    if not request.is_met_by(record.grow(:oak)) { return record }
+  }
+
+  panic("no request is met whatever the outer stack")
 }

@@ -113,6 +113,13 @@ test "the eleventh collector's gift can't just be handed on to the twelfth" {
   expect not request.is_met_by(head_start(request, 11).grow(:oak))
 }
 
+// The last two take the most attempts of the first 8,000, at 17 and 19.
+test "a gift is found even for a request that's easy to meet" {
+  number = each(12, 15, 1548, 4642)
+  request = collectors.request(number)
+  expect not request.is_met_by(head_start(request, number).grow(:oak))
+}
+
 type Id = Int where 0 <= it <= 12
 
 type Move =
