@@ -7,3 +7,24 @@ test "the purest silver is marked in the silver part, and not in the black" {
   (x, y) = place(color)
   expect color.hue() == :silver and color_at(x, y).hue() == :silver
 }
+
+// Whether any of the pixels that touch the dot's middle is solid.
+fn is_solid_at(pixels: [u8], dot: (F64, F64)) -> Bool {
+  column = (center + radius * dot.0).to_int_clamped(1, size - 2)
+  row = (center - radius * dot.1).to_int_clamped(1, size - 2)
+  [-1, 0, 1].any(
+    down => [-1, 0, 1].any(across => pixels[4 * (size * (row + down) + column + across) + 3] == 255)
+  )
+}
+
+test "every color's dot lands in the part that's solid for its own word" {
+  discs = Hue.all.map(disc)
+  for red in 0..=255 by 5 {
+    for green in 0..=255 by 5 {
+      for blue in 0..=255 by 5 {
+        color = Color { red: u8(red), green: u8(green), blue: u8(blue) }
+        expect is_solid_at(discs[Int(color.hue())], place(color))
+      }
+    }
+  }
+}
