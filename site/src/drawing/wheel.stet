@@ -6,6 +6,7 @@ import ../hues { Color, Hue }
 const size = 128
 const center = 64.0
 const radius = 54.0
+const hub = 0.14  // This is a share of the radius.
 
 pub view Wheel(wanted: Hue, color: Color) {
   var canvas: HTMLCanvasElement? = none
@@ -47,10 +48,10 @@ fn disc(wanted: Hue) -> List<u8> {
   pixels
 }
 
-// Red is on the right, and colors pale toward the middle. The hub stands for every black.
+// Red is on the right, and colors pale toward the hub, which stands for every black.
 fn color_at(x: F64, y: F64) -> Color {
-  purity = x.hypot(y)
-  if purity < 0.14 { return Color { red: 0, green: 0, blue: 0 } }
+  purity = (x.hypot(y) - hub) / (1.0 - hub)
+  if purity < 0.0 { return Color { red: 0, green: 0, blue: 0 } }
   turns = y.atan2(x) / tau
   Color {
     red: channel(turns, purity),
@@ -70,7 +71,8 @@ fn place(color: Color) -> (F64, F64) {
   (red, green, blue) = (F64(color.red), F64(color.green), F64(color.blue))
   most = max(red, max(green, blue))
   spread = most - min(red, min(green, blue))
-  if color.hue() == :black or spread == 0.0 { return (0.0, 0.0) }
+  if color.hue() == :black { return (0.0, 0.0) }
+  if spread == 0.0 { return (hub, 0.0) }
   sixths = if most == red {
     (green - blue) / spread
   } else if most == green {
@@ -80,7 +82,8 @@ fn place(color: Color) -> (F64, F64) {
   }
 
   angle = sixths * tau / 6.0
-  (angle.cos() * spread / most, angle.sin() * spread / most)
+  distance = hub + (1.0 - hub) * spread / most
+  (angle.cos() * distance, angle.sin() * distance)
 }
 
 test "a color is marked where the wheel has that color" {

@@ -64,7 +64,7 @@ test "each wheel's dot has just the color that's judged under its own light" {
   tab = open_game()
   beryl = Record((10, 172), (7, 208)).grow(:oak)
 
-  // At the window Beryl is at 84° and three quarters of the way out, and by candle at 32° on the
+  // At the window Beryl is at 84° and four fifths of the way out, and by candle at 32° on the
   // rim.
   expect Canvas(tab, ".wishes li:first-child .wheel").pixel(68, 24)
     == sight.color(beryl, Light { lamp: :window })
