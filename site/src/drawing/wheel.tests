@@ -28,3 +28,11 @@ test "every color's dot lands in the part that's solid for its own word" {
     }
   }
 }
+
+// The paper is at its darkest at #e0d0ac.
+test "the solid part stands out from the letter's paper" {
+  for pixel in disc(each(Hue.all)).chunks(4) {
+    darker = max(0xe0 - Int(pixel[0]), max(0xd0 - Int(pixel[1]), 0xac - Int(pixel[2])))
+    expect pixel[3] < 255 or darker >= 40
+  }
+}
