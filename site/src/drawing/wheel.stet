@@ -63,7 +63,8 @@ fn color_at(x: F64, y: F64) -> Color {
 // A channel is full within a sixth of a turn of its own direction, and gone by a third.
 fn channel(turns: F64, purity: F64) -> u8 {
   missing = (6.0 * (turns - turns.round()).abs() - 1.0).clamp(0.0, 1.0)
-  u8((205.0 * (1.0 - purity * missing)).round().to_int_clamped(0, 255))
+  full = 130.0 + 75.0 * purity  // A pale color has to be darker, to show on the paper.
+  u8((full * (1.0 - purity * missing)).round().to_int_clamped(0, 255))
 }
 
 // This is the inverse of `color_at`.
