@@ -82,6 +82,7 @@ section > header > button { margin-inline-start: auto; }
 .moves { display: flex; border-top: 1px solid var(--edge); }
 .moves button { flex: 1; padding-inline: 0; border-radius: 0; outline-offset: -2px; }
 .moves button[aria-pressed="true"] { background: var(--brass); color: var(--velvet); }
+.moves button:is([aria-pressed="true"], .primary) { outline-color: var(--velvet); outline-offset: -4px; }
 
 /* The bench */
 
@@ -169,6 +170,7 @@ dialog.thanks { display: grid; gap: 0.8rem; width: min(40rem, 100vw - 1rem); max
 .thanks button { justify-self: center; }
 
 dialog.guide { width: min(38rem, 100vw - 1rem); max-width: none; }
-.guide > * { margin: 0; outline: none; }
+.guide > * { margin: 0; }
+.guide h2 { outline: none; }
 .guide h3 { margin-block: 1rem 0.2rem; font-size: 1.15rem; color: var(--brass); }
 .guide button { margin-top: 1.2rem; }
