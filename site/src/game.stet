@@ -83,7 +83,7 @@ pub fn Game.breed(edit self, mother_id: Int, father_id: Int, seed: Int) {
   }
 
   claim every kept in old @cabinet { @cabinet.has(kept) }
-  claim @delivered == old @delivered
+  claim @delivered == old @delivered and @next_id == old @next_id
 
   if @larvae is not none { fail Refusal.nursery_busy }
   if mother_id == father_id { fail Refusal.same_beetle }
@@ -99,6 +99,7 @@ pub fn Game.breed(edit self, mother_id: Int, father_id: Int, seed: Int) {
 spec fn is_brood_of(larvae: Larvae?, mother: Beetle?, father: Beetle?, seed: Int) -> Bool {
   (some(brood), some(her), some(him)) = (larvae, mother, father) else return false
   brood.records == heredity.brood(her.record, him.record, seed)
+    and (brood.mother, brood.father) == (her.id, him.id)
 }
 
 // The diet was chosen for the `hungry` larvae, which another tab may have fed since.
@@ -107,7 +108,8 @@ pub fn Game.feed(edit self, hungry: Larvae, diet: Diet) {
   claim if fails { identical(self, old self) } else { @larvae is none }
   claim if succeeds { @young.map(adult => adult.record) == hungry.records }
   claim if succeeds { @young.all(adult => adult.diet == diet) }
-  claim @cabinet == old @cabinet and @delivered == old @delivered
+  claim if succeeds { @young.all(adult => adult.id >= old @next_id) }
+  claim @cabinet == old @cabinet and @delivered == old @delivered and @next_id >= old @next_id
 
   if @larvae != hungry { fail Refusal.no_larvae }
   @larvae = none
@@ -123,7 +125,7 @@ pub fn Game.keep(edit self, id: Int) {
     old @find(id) is some(kept) and @cabinet == old @cabinet + [kept]
   }
 
-  claim @larvae == old @larvae and @delivered == old @delivered
+  claim @larvae == old @larvae and @delivered == old @delivered and @next_id == old @next_id
 
   at = @young.find_where(beetle => beetle.id == id) else fail Refusal.gone
   if not @has_room() { fail Refusal.cabinet_full }
@@ -141,6 +143,7 @@ pub fn Game.release(edit self, id: Int) -> Released {
   }
 
   claim @young == old @young and @larvae == old @larvae and @delivered == old @delivered
+  claim @next_id == old @next_id
 
   at = @cabinet.find_where(beetle => beetle.id == id) else fail Refusal.gone
   Released { beetle: @cabinet.remove(at) }
@@ -155,6 +158,7 @@ pub fn Game.recall(edit self, released: Released) {
   claim if fails { identical(self, old self) }
   claim if succeeds { @cabinet == old @cabinet + [released.beetle] }
   claim @young == old @young and @larvae == old @larvae and @delivered == old @delivered
+  claim @next_id == old @next_id
 
   id = released.beetle.id
   if id >= @next_id or not lacks(@cabinet + @young + @delivered, id) { fail Refusal.gone }
@@ -165,6 +169,7 @@ pub fn Game.recall(edit self, released: Released) {
 pub fn Game.catch_wild(edit self, seed: Int) -> Beetle {
   claim succeeds == (old @cabinet.size < 24)
   claim if fails { identical(self, old self) } else { @cabinet == old @cabinet + [result] }
+  claim if succeeds { result.id >= old @next_id }
   claim @young == old @young and @larvae == old @larvae and @delivered == old @delivered
 
   if not @has_room() { fail Refusal.cabinet_full }
@@ -178,7 +183,8 @@ pub fn Game.catch_wild(edit self, seed: Int) -> Beetle {
 // if there's room, and otherwise waits among the young.
 pub fn Game.offer(edit self, id: Int) -> Beetle {
   spec offered = old @find(id)
-  claim succeeds == (offered is some(beetle) and shows_both_colors(beetle, old @request()))
+  spec asked = collectors.request(old @delivered.size)  // The album files it under this request.
+  claim succeeds == (offered is some(beetle) and shows_both_colors(beetle, asked))
   claim if succeeds {
     offered is some(beetle) and @delivered == old @delivered + [beetle]
   }
@@ -189,7 +195,10 @@ pub fn Game.offer(edit self, id: Int) -> Beetle {
   claim @cabinet.size + @young.size == old @cabinet.size + old @young.size
 
   // The one that was offered leaves, the gift arrives, and all the others stay where they were.
-  claim if succeeds { @find(id) is none and @find(result.id) == result }
+  claim if succeeds {
+    @find(id) is none and @find(result.id) == result and result.id >= old @next_id
+  }
+
   claim if succeeds {
     (cabinet, young) = (without(old @cabinet, id), without(old @young, id))
     if cabinet.size < 24 {
