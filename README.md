@@ -12,8 +12,17 @@ The game is saved in the browser. The page is written in Stet, whose pages are e
 
     stet run --watch    # serves the page, and needs Node 22.15 or later
     stet test           # runs the tests, of which the page's need Chromium
+    test/focus.py       # checks that the focus can be seen, as `stet test --scripts` does too
     stet prove          # proves the claims
     stet release        # writes the site to site/dist
+
+## Questions for the owner
+
+1. **Should requests go on getting stranger after the tenth?** Each invented one is the most startling of a dozen ideas, but they don't build up. The 32nd letter repeats an earlier one, and 38% of wild beetles meet the 16th. Picking rarer ones would relabel saved albums, which keep only a request's number.
+2. **Should a beetle be harder to lose?** Undo lasts for ten seconds, or until the next release or a reload. Lay eggs doesn't ask before the young fly off, even if one meets the request, or is a gift that found the cabinet full. The page could ask first.
+3. **Should the save outlast a browser that's killed?** That can now lose the last minute of play. Stet has a safer storage area, but saved games would have to be moved there.
+4. **Is the drawing near enough to "computed from the viewing angle"?** Limbs ignore the tilt. Between whole degrees a shell is a blend, and on an extreme one under mercury its weak channel was 74 levels off. A finer table would make every beetle slower to draw. Nothing is judged by either.
+5. **Should the judged colors be refined?** Dusk, firefly and mercury are sketches, and the CIE table hasn't been checked against a published copy. Sodium is a narrow band, though the bench calls it one wavelength. Three borders (74°, 194° and 339°) are a degree lower than the table in hues.stet suggests. Changing any of these would change which beetles are accepted.
 
 ## The rules that it keeps
 
@@ -26,7 +35,7 @@ The game is saved in the browser. The page is written in Stet, whose pages are e
 
 **Diet never changes the layer records that are passed to offspring.**
 
-- Proved: with the same luck, two parents have the same larvae whatever they were raised on. Feeding gives adults exactly the records that they had as larvae and the diet that was chosen, and changes no beetle in the cabinet.
+- Proved: with the same luck, two parents have the same larvae whatever they were raised on. Feeding gives adults exactly the records that they had as larvae and the diet that was chosen, and changes no beetle in the cabinet. A meal is refused unless the larvae that it was chosen for are still there.
 - Proved: a diet adds or removes no layer, and changes each thickness by exactly −4%, −2%, 0, 2% or 4%, from lichen to fig. Each of a child's stacks is within 2 layers and 8 nm of its mother's, its father's or their average.
 - Only tested: that the page breeds the pair and feeds the leaf that you chose, that it shows those records and stretches, and how often a stack comes from each parent.
 
@@ -34,15 +43,16 @@ The game is saved in the browser. The page is written in Stet, whose pages are e
 
 - Proved: an offer succeeds exactly when you have that beetle and its grown shell has the wanted hue under each of the two lights. A refused offer changes nothing, and no other move delivers a beetle. Working out the hue is only tested, as above.
 - Proved: the beetle that's accepted is the one that you offered. It leaves, one gift arrives, and all your other beetles stay as they were, in the same order.
+- Checked on every call: a gift doesn't already meet the next request. That such a gift can be found is only tested.
 - Proved: for every invented request, there's a record that meets it on oak. That doesn't say how long it takes to breed.
-- Only tested: that the letter shows the request that's judged, and that the bench's lamps don't sway it. Each written request has a record that meets it, and the first 30 requests each ask for two different hues. In three trial games a simple player meets each written request within 20 broods.
+- Only tested: that the letter shows the request that's judged, and that the bench's lamps don't sway it. Each written request has a record that meets it, and the first 30 requests each ask for two different hues. A color's dot lands in the part of the wheel that's solid for its word, to within a pixel. In three trial games a simple player meets each written request within 20 broods.
 
 **No beetle is lost, copied or mixed up.**
 
 - Proved: no two beetles share an id, and the cabinet never holds more than 24. Both are also checked when a save is read, and one that breaks them is reported as unreadable.
-- Proved: exactly when breeding, feeding, keeping, releasing, undoing a release and catching are allowed, and that a refused move changes nothing. Each adds to the cabinet, or takes from it, just the beetles that it's about.
+- Proved: exactly when breeding, feeding, keeping, releasing, undoing a release and catching are allowed, and that a refused move changes nothing. Each adds to the cabinet, or takes from it, just the beetles that it's about. A new beetle never takes the id of one that has gone.
 - Proved: Start over erases the game only after you confirm. The compiler checks that nothing else writes to the save, apart from the six functions in `session` that make the moves.
-- Only tested: that those functions make the right move, that unkept young fly off, saving, playing in two tabs, and tilting by mouse, finger and slider.
+- Only tested: that those functions make the right move, that an Undo waits for room, saving, playing in two tabs, tilting by mouse, finger and slider, and that the keyboard's focus can be seen.
 
 ## What was decided
 
