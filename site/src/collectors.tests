@@ -1,3 +1,5 @@
+import ./heredity
+
 test "each request asks for a change of color that a beetle can really make" {
   asked = request(each(0..30))
   expect asked.is_met_by(asked.example.grow(:oak))
@@ -43,3 +45,11 @@ test wishes_of {
   14 => "gold at dusk; turquoise at the window, tilted 60°"
   15 => "gold by firefly; blue at dusk, tilted 60°"
 }
+
+test "at most 1 wild beetle in 100 meets the 16th request" {
+  sixteenth = request(15)
+  caught = List.filled_by(1000, heredity.wild)
+  expect caught.count(record => sixteenth.is_met_by(record.grow(:oak))) <= 10
+}
+
+test "the 40th request isn't the 39th again" { expect wishes_of(39) != wishes_of(38) }
