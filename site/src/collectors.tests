@@ -1,7 +1,11 @@
+import random
 import ./heredity
+import ./hues { Hue }
+
+const letters_tried = 300
 
 test "each request asks for a change of color that a beetle can really make" {
-  asked = request(each(0..30))
+  asked = request(each(0..letters_tried))
   expect asked.is_met_by(asked.example.grow(:oak))
   expect asked.first.hue != asked.second.hue and asked.first.light != asked.second.light
 }
@@ -53,3 +57,89 @@ test "at most 1 wild beetle in 100 meets the 16th request" {
 }
 
 test "the 40th request isn't the 39th again" { expect wishes_of(39) != wishes_of(38) }
+
+// Counts the records that meet a request on oak, looking at them only once under each light.
+type Census { records: List<Record>, hues: Map<Light, List<Hue>> = Map() }
+
+fn Census.hues_under(edit self, light: Light) -> List<Hue> {
+  if @hues.get(light) is some(known) { return known }
+  found = @records.map(record => sight.color(record.grow(:oak), light).hue())
+  @hues[light] = found
+  found
+}
+
+fn Census.meeting(edit self, asked: Request) -> Int {
+  first = @hues_under(asked.first.light)
+  second = @hues_under(asked.second.light)
+  var count = 0
+  for at in 0..@records.size {
+    if first[at] == asked.first.hue and second[at] == asked.second.hue { count += 1 }
+  }
+
+  count
+}
+
+fn any_record(seed: Int) -> Record {
+  var rng = random.new(seed)
+  Record((rng.between(2, 24), rng.between(125, 280)), (rng.between(2, 24), rng.between(125, 280)))
+}
+
+// These are numbered as the page shows them, from 1.
+const later_letters: List<Size> = List.filled_by(letters_tried - 10, i => 11 + i) + [500]
+
+test "requests are met by ever fewer of all records, until it levels off at the 31st" {
+  set_time_limit(120s)
+  var census = Census { records: List.filled_by(20_000, any_record) }
+  for shown in later_letters {
+    count = census.meeting(request(shown - 1))
+    match shown {
+      11..=20 => expect 100 <= count <= 200
+      21..=30 => expect 50 <= count <= 100
+      else => expect count <= 50
+    }
+  }
+}
+
+test "after the tenth, at most 1 wild beetle in 100 meets a request" {
+  set_time_limit(120s)
+  var census = Census { records: List.filled_by(5000, heredity.wild) }
+  for shown in later_letters { expect census.meeting(request(shown - 1)) <= 50 }
+}
+
+fn colors_and_lamps(asked: Request) -> List<Text> {
+  asked.wishes().map(wish => "{wish.hue.name} {wish.light.lamp.phrase}").sorted()
+}
+
+fn is_like_the_countess(first: Wish, second: Wish) -> Bool {
+  colors_and_lamps(Request { ..written[3], first, second }) == colors_and_lamps(written[3])
+}
+
+test is_like_the_countess {
+  Wish(:green, :window), Wish(:red, :candle, tilt: 50) => true
+  Wish(:red, :candle), Wish(:green, :window, tilt: 60) => true
+  Wish(:green, :window), Wish(:red, :dusk)             => false
+}
+
+test "no request asks for the same colors under the same lamps as any of the 100 before it" {
+  asked = List.filled_by(letters_tried, number => colors_and_lamps(request(number)))
+  for number, latest in asked { expect not asked[max(0, number - 100)..number].has(latest) }
+}
+
+test "after the tenth, a hint has bright colors, and is still right if it's a nanometer out" {
+  for shown in later_letters {
+    asked = request(shown - 1)
+    for wish in asked.wishes() {
+      color = sight.color(asked.example.grow(:oak), wish.light)
+      expect wish.hue == :black or max(color.red, max(color.green, color.blue)) >= 100
+    }
+
+    for outer_slip in -1..=1 {
+      for inner_slip in -1..=1 {
+        var near = copy asked.example
+        near.outer.thickness += outer_slip
+        near.inner.thickness += inner_slip
+        expect asked.is_met_by(near.grow(:oak))
+      }
+    }
+  }
+}

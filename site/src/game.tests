@@ -191,10 +191,11 @@ fn Game.breed_toward(edit self, wanted: Record, seed: Int) {
   @feed(@hungry(), :oak)
 }
 
-test "a player who follows the hints pleases each collector within twenty broods" {
+test "following the hints meets each of ten requests within 20 broods, and 30 more within 40" {
   luck = each(1000, 2000, 3000)
   var game = Game()
-  for request in collectors.written {
+  for number in 0..40 {
+    request = game.request()
     start = game.broods
     loop {
       if game.young.first_where(one => request.is_met_by(one.shell())) is some(winner) {
@@ -203,7 +204,7 @@ test "a player who follows the hints pleases each collector within twenty broods
       }
 
       game.breed_toward(request.example, luck + game.broods)
-      expect game.broods - start <= 20
+      expect game.broods - start <= if number < 10 { 20 } else { 40 }
     }
   }
 }
