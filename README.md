@@ -1,6 +1,6 @@
 # Beetles of Two Lights
 
-A game about breeding beetles that have no pigment. Each shell is two stacks of clear layers, and its color is worked out by thin-film optics. Ten collectors ask for ever stranger changes of color, and the fourth wants the beetle of the title: green at the window and red by candle. After the tenth, the page invents more.
+A game about breeding beetles that have no pigment. Each shell is two stacks of clear layers, and its color is worked out by thin-film optics. Ten collectors ask for ever stranger changes of color, and the fourth wants the beetle of the title: green at the window and red by candle. After the tenth, the letters go on for ever, and ask for rarer changes.
 
 1. Read the collector's letter. **Hint** draws a spectrum that would do.
 2. Press **Pair** on two beetles, **Lay eggs**, and choose a leaf to **Feed** the larvae.
@@ -8,21 +8,13 @@ A game about breeding beetles that have no pigment. Each shell is two stacks of 
 4. **Keep** or pair the promising young, since the rest fly off when the next eggs are laid. The cabinet holds 24.
 5. **Offer** a beetle that has both colors. The collector keeps it, and sends you another.
 
-The game is saved in the browser. The page is written in Stet, whose pages are experimental, and it has been tried only in Chromium.
+The game is saved in the browser. A killed browser may lose the last minute of play. The page is written in Stet, whose pages are experimental, and it has been tried only in Chromium.
 
     stet run --watch    # serves the page, and needs Node 22.15 or later
     stet test           # runs the tests, of which the page's need Chromium
     test/focus.py       # checks that the focus can be seen, as `stet test --scripts` does too
     stet prove          # proves the claims
     stet release        # writes the site to site/dist
-
-## Questions for the owner
-
-1. **Should requests go on getting stranger after the tenth?** Each invented one is the most startling of a dozen ideas, but they don't build up. The 32nd letter repeats an earlier one, and 38% of wild beetles meet the 16th. Picking rarer ones would relabel saved albums, which keep only a request's number.
-2. **Should a beetle be harder to lose?** Undo lasts for ten seconds, or until the next release or a reload. Lay eggs doesn't ask before the young fly off, even if one meets the request, or is a gift that found the cabinet full. The page could ask first.
-3. **Should the save outlast a browser that's killed?** That can now lose the last minute of play. Stet has a safer storage area, but saved games would have to be moved there.
-4. **Is the drawing near enough to "computed from the viewing angle"?** Limbs ignore the tilt. Between whole degrees a shell is a blend, and on an extreme one under mercury its weak channel was 74 levels off. A finer table would make every beetle slower to draw. Nothing is judged by either.
-5. **Should the judged colors be refined?** Dusk, firefly and mercury are sketches, and the CIE table hasn't been checked against a published copy. Sodium is a narrow band, though the bench calls it one wavelength. Three borders (74°, 194° and 339°) are a degree lower than the table in hues.stet suggests. Changing any of these would change which beetles are accepted.
 
 ## The rules that it keeps
 
@@ -44,8 +36,18 @@ The game is saved in the browser. The page is written in Stet, whose pages are e
 - Proved: an offer succeeds exactly when you have that beetle and its grown shell has the wanted hue under each of the two lights. A refused offer changes nothing, and no other move delivers a beetle. Working out the hue is only tested, as above.
 - Proved: the beetle that's accepted is the one that you offered. It leaves, one gift arrives, and all your other beetles stay as they were, in the same order.
 - Checked on every call: a gift doesn't already meet the next request. That such a gift can be found is only tested.
-- Proved: for every invented request, there's a record that meets it on oak. That doesn't say how long it takes to breed.
-- Only tested: that the letter shows the request that's judged, and that the bench's lamps don't sway it. Each written request has a record that meets it, and the first 30 requests each ask for two different hues. A color's dot lands in the part of the wheel that's solid for its word, to within a pixel. In three trial games a simple player meets each written request within 20 broods.
+- Only tested: that the letter shows the request that's judged, and that the bench's lamps don't sway it. A color's dot lands in the part of the wheel that's solid for its word, to within a pixel.
+
+**Every request can be met, and after the tenth they get rarer, and then level off.** A request's *share* is the part of all possible records that meet it on oak. It's between 1/200 and 1/100 for requests 11 to 20, and between 1/400 and 1/200 for 21 to 30. From the 31st it's at most 1/400, and it levels off there: 121 such requests go round.
+
+- Proved: every request after the tenth is met by its hint on oak, and asks for two different colors. The build checks that of each row in their table.
+- Only tested, on the first 300 letters, which take in every row: their shares, on 20,000 records, and that at most 1 wild beetle in 100 meets one. None asks for the same colors under the same lamps as any of the 100 before it, in either order, whatever the tilts. Each hint still meets its request if either stack is 1 nm out, and shows each wanted color but black with a channel of at least 100.
+- Only tested: each of the ten written requests is met by its hint. In three trial games, a simple player who follows the hints meets each of those within 20 broods, and each of requests 11 to 40 within 40.
+
+**An album entry always shows the request that its beetle was accepted for.** An earlier version of the page had other letters after the tenth. A game that it saved keeps those in its album, and its open letter and hint. The rarer letters begin with its next, and may repeat its old ones.
+
+- Proved: no move changes which of a game's letters are old ones, and an old letter's hint meets it on oak.
+- Only tested: that the album shows those letters, and that the first 300 of each kind haven't changed. A save knows them only by number.
 
 **No beetle is lost, copied or mixed up.**
 
@@ -60,12 +62,14 @@ The game is saved in the browser. The page is written in Stet, whose pages are e
 - Light comes from all around, so tilting changes the color and never loses the reflection. The eye adjusts to a lamp's brightness, but not to its color. Dusk, firefly and mercury are sketches of the real spectra.
 - A named light is a lamp and a tilt. A collector judges the top of the back, and has ten words for colors, which hues.stet defines.
 - Legs and antennae are round, so they're drawn with the face-on color in the middle and a slanting one at the edge, whatever the tilt.
-- An Undo that finds the cabinet full becomes **Bring back**, which waits while you make room.
+- The limbs, and the blend between whole degrees, are near enough, since nothing is judged by them.
+- The lamps, the eye's table and the hue borders, including 74°, 194° and 339°, stay as they are, so that no beetle changes color.
+- Undo lasts for ten seconds, or until the next release or a reload. An Undo that finds the cabinet full becomes **Bring back**, which waits while you make room.
 - A drag that the browser cancels, as it does when a swipe turns out to be a scroll, is undone.
 - The first rule is taken to be about beetles. The cloth behind them, the color wheels and the rest of the page have ordinary colors, and larvae are drawn in outline.
 
 ## The code
 
-In site/src, the rules have no vars or views: `layers`, `heredity`, `beetle` and `game` for breeding, `spectrum`, `optics`, `lamps`, `observer`, `sight` and `hues` for color, and `requests` and `collectors` for the letters. `session` holds the saved game, `drawing/` paints the canvases, and `views/` has the markup.
+In site/src, the rules have no vars or views: `layers`, `heredity`, `beetle` and `game` for breeding, `spectrum`, `optics`, `lamps`, `observer`, `sight` and `hues` for color, and `requests`, `collectors`, `rarities` and `old_letters` for the letters. `session` holds the saved game, `drawing/` paints the canvases, and `views/` has the markup. scout/ is the search that found the rarities, and isn't part of the page.
 
 The page uses Stet's look, icons, dialogs, toasts, tooltips and gestures. It leaves extra/data_table, since the cabinet is a tray of pictures with no columns, and widgets/tabs, since the letter, nursery and cabinet are meant to be seen together.

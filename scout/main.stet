@@ -43,10 +43,12 @@ fn any_record(seed: Int) -> Record {
   )
 }
 
-// It doesn't take too many broods to get to, and there's room to miss on every side.
+// A gift brings the inner thickness, but the rest has to be bred, so it can't be far from a wild
+// beetle's. There's also room to miss on every side.
 fn is_in_reach(record: Record) -> Bool {
+  if record.outer.thickness > 245 { return false }
   [record.outer, record.inner].all(
-    stack => 3 <= stack.count <= 18 and thinnest + 3 <= stack.thickness <= thickest - 3
+    stack => 3 <= stack.count <= 16 and thinnest + 3 <= stack.thickness <= thickest - 3
   )
 }
 

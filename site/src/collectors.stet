@@ -1,9 +1,8 @@
-// The collectors' letters, in the order that they come. After the written ones, more are invented.
-import random { Rng }
-import ./lamps { Lamp, Light }
+// The collectors' letters, in the order that they come. After the written ones come the rarities.
 import ./layers { Record }
+import ./old_letters
+import ./rarities { Rarity, rarity }
 import ./requests { Request, Wish }
-import ./sight
 
 pub const written: List<Request> = [
   Request {
@@ -89,7 +88,27 @@ pub const written: List<Request> = [
 ]
 
 // The first request is number 0.
-pub fn request(number: Size) -> Request { written.get(number) else invented(number) }
+pub fn request(number: Size) -> Request {
+  // However long the game goes on, nobody asks for a beetle that can't exist.
+  claim if number >= 10 { result.is_met_by(result.example.grow(:oak)) }
+  claim if number >= 10 { result.first.hue != result.second.hue }
+
+  if number < written.size { return written[number] }
+  (collector, letter) = stranger(number)
+  Rarity { first, second, example } = rarity(number - written.size)
+  Request { collector, letter, first, second, example }
+}
+
+// A request in a game whose first `old_count` letters came from the earlier page.
+pub fn sent(number: Size, old_count: Int) -> Request {
+  claim if number >= 10 { result.is_met_by(result.example.grow(:oak)) }
+
+  if number < written.size or number >= old_count { return request(number) }
+  (collector, letter) = stranger(number)
+  old_letters.invented(number, collector, letter)
+}
+
+fn stranger(number: Size) -> (Text, Text) { strangers[number % strangers.size] }
 
 const strangers: List<(Text, Text)> = [
   ("A lighthouse keeper", "I saw it once in a dream, and have not slept properly since."),
@@ -98,39 +117,3 @@ const strangers: List<(Text, Text)> = [
   ("The opera's wardrobe mistress", "The soprano has changed her mind again."),
   ("A professor of optics", "I have proved this impossible, and would be glad to be wrong."),
 ]
-
-// This is the most startling change among a dozen that really happen.
-fn invented(number: Size) -> Request {
-  // However long the game goes on, nobody asks for a beetle that can't exist.
-  claim result.is_met_by(result.example.grow(:oak))
-
-  var rng = random.new(number)
-  (collector, letter) = strangers[number % strangers.size]
-  ideas = List.filled_by(12, _ => {
-    example = Record(
-      (rng.between(6, 14), rng.between(135, 190)),
-      (rng.between(6, 14), rng.between(185, 260)),
-    )
-    lamps = rng.sample(Lamp.all, 2)
-    first = observed(example, Light { lamp: lamps[0] })
-    second = observed(example, Light { lamp: lamps[1], tilt: 10 * rng.between(3, 6) })
-    Request { collector, letter, first, second, example }
-  })
-
-  ideas.max_by(strangeness) else panic("there are a dozen ideas")
-}
-
-fn observed(record: Record, light: Light) -> Wish {
-  Wish { hue: sight.color(record.grow(:oak), light).hue(), light }
-}
-
-// A change comes first if a diet that's a little wrong doesn't spoil it, since it's then fair.
-fn strangeness(idea: Request) -> (Bool, Bool, Int) {
-  is_fair = idea.is_met_by(idea.example.grow(:fern)) or idea.is_met_by(idea.example.grow(:clover))
-  from = sight.color(idea.example.grow(:oak), idea.first.light)
-  to = sight.color(idea.example.grow(:oak), idea.second.light)
-  distance = (Int(from.red) - to.red).abs()
-    + (Int(from.green) - to.green).abs()
-    + (Int(from.blue) - to.blue).abs()
-  (idea.first.hue != idea.second.hue, is_fair, distance)
-}

@@ -1,11 +1,17 @@
+import codec
+import json
 import random
+import sha256
 import ./heredity
 import ./hues { Hue }
+import ./lamps { Light }
+import ./sight
 
+// This takes in every rarity, and the first 100 letters after the rarest have begun again.
 const letters_tried = 300
 
 test "each request asks for a change of color that a beetle can really make" {
-  asked = request(each(0..letters_tried))
+  asked = sent(each(0..letters_tried), each(0, 30))
   expect asked.is_met_by(asked.example.grow(:oak))
   expect asked.first.hue != asked.second.hue and asked.first.light != asked.second.light
 }
@@ -26,9 +32,9 @@ test "the Countess refuses a beetle that's one nanometer into orange by candle" 
   expect request(3).is_met_by(just_red) and not request(3).is_met_by(just_orange)
 }
 
-fn wishes_of(number: Size) -> Text {
-  request(number).wishes().map(wish => wish.phrase()).join("; ")
-}
+fn phrases(asked: Request) -> Text { asked.wishes().map(wish => wish.phrase()).join("; ") }
+
+fn wishes_of(number: Size) -> Text { phrases(request(number)) }
 
 // A saved album finds each request by its number, so a change here would relabel its beetles.
 test wishes_of {
@@ -42,12 +48,36 @@ test wishes_of {
   7  => "silver at the window; blue at dusk"
   8  => "violet under mercury; green by candle, tilted 50°"
   9  => "red at the window; green under mercury"
+  10 => "turquoise at dusk; rose by candle, tilted 40°"
+  13 => "black under sodium; red by firefly, tilted 50°"
+}
+
+fn old_wishes_of(number: Size) -> Text { phrases(sent(number, number + 1)) }
+
+test old_wishes_of {
+  9  => "red at the window; green under mercury"
   10 => "violet at dusk; orange under sodium, tilted 40°"
   11 => "violet at dusk; green under mercury, tilted 60°"
   12 => "orange under sodium; blue at the window, tilted 50°"
   13 => "blue at dusk; orange under sodium, tilted 50°"
   14 => "gold at dusk; turquoise at the window, tilted 60°"
   15 => "gold by firefly; blue at dusk, tilted 60°"
+  34 => "green at the window; red by candle, tilted 50°"
+}
+
+fn fingerprint(old_count: Int) -> Text {
+  lines = List.filled_by(300, number => {
+    asked = sent(number, old_count)
+    "{asked.collector}|{asked.letter}|{phrases(asked)}|{json.encode(asked.example)}"
+  })
+
+  codec.hex(sha256.sha256(lines.join("\n")))
+}
+
+// This pins 300 letters and hints of each kind. The old ones' sum was taken on the earlier page.
+test fingerprint {
+  0   => "fd9c59730611b170b3a775e5fa8aac49c22ff4d1b6665bcd42c726a4a3b048e3"
+  300 => "a43ffe165b5503ebe614febe196c1febed83554fc5df02f9a1fdd0a52d24d7f2"
 }
 
 test "at most 1 wild beetle in 100 meets the 16th request" {

@@ -20,6 +20,8 @@ pub type Game {
   pub readonly delivered: List<Beetle> = [],
   pub readonly broods: Int = 0,
   next_id: Int,
+  // The first offer fixes this. See `old_letter_count`.
+  first_new_letter: Int? = none,
 }
   claim @cabinet.size <= cabinet_places
   // A meal replaces the young, so there are none for it to lose.
@@ -33,6 +35,8 @@ pub type Game {
   claim every one in @young { lacks(@cabinet, one.id) }
   // allow(slow-guard): the cabinet holds at most 24, and the young are one brood.
   claim every one in @delivered { lacks(@cabinet, one.id) and lacks(@young, one.id) }
+  // The album finds a request by its number and by this, so no move can relabel an entry.
+  claim every method { @old_letter_count() == old @old_letter_count() }
 
 // No two have the same id, and none has an id that's yet to be given out.
 fn has_good_ids(beetles: [Beetle], next_id: Int) -> Bool {
@@ -67,7 +71,11 @@ pub fn Game.find(self, id: Int) -> Beetle? {
   (@cabinet + @young).first_where(beetle => beetle.id == id)
 }
 
-pub fn Game.request(self) -> Request { collectors.request(@delivered.size) }
+// A game from the earlier page keeps the letters in its album, and the one that was open. In a new
+// game this comes to 1, which changes nothing, since both pages have the same first letter.
+pub fn Game.old_letter_count(self) -> Int { @first_new_letter else (@delivered.size + 1) }
+
+pub fn Game.request(self) -> Request { collectors.sent(@delivered.size, @old_letter_count()) }
 
 pub fn Game.has_room(self) -> Bool { @cabinet.size < cabinet_places }
 
@@ -182,8 +190,9 @@ pub fn Game.catch_wild(edit self, seed: Int) -> Beetle {
 // The collector keeps the beetle, and sends a gift, which is the result. That goes in the cabinet
 // if there's room, and otherwise waits among the young.
 pub fn Game.offer(edit self, id: Int) -> Beetle {
+  // The album files it under this request.
+  spec asked = collectors.sent(old @delivered.size, old @old_letter_count())
   spec offered = old @find(id)
-  spec asked = collectors.request(old @delivered.size)  // The album files it under this request.
   claim succeeds == (offered is some(beetle) and shows_both_colors(beetle, asked))
   claim if succeeds {
     offered is some(beetle) and @delivered == old @delivered + [beetle]
@@ -229,6 +238,7 @@ pub fn Game.offer(edit self, id: Int) -> Beetle {
     _ = @young.remove(at)
   }
 
+  @first_new_letter = @old_letter_count()
   @delivered.push(chosen)
   gift = Beetle { id: @next_id, record: head_start(@request(), @delivered.size), origin: :gift }
   @next_id += 1

@@ -109,15 +109,54 @@ test "no written request is met by a beetle that the player was simply given" {
 }
 
 test "the eleventh collector's gift can't just be handed on to the twelfth" {
-  request = collectors.request(11)
+  request = collectors.sent(11, each(0, 12))
   expect not request.is_met_by(head_start(request, 11).grow(:oak))
 }
 
-// The last two take the most attempts of the first 8,000, at 17 and 19.
+// These are old letters. The last two take the most attempts of the first 8,000, at 17 and 19.
 test "a gift is found even for a request that's easy to meet" {
   number = each(12, 15, 1548, 4642)
-  request = collectors.request(number)
+  request = collectors.sent(number, number + 1)
   expect not request.is_met_by(head_start(request, number).grow(:oak))
+}
+
+// Offers the hint's own beetle. The gift takes its place at the end of the cabinet.
+fn Game.please_collector(edit self) -> Beetle {
+  @cabinet[3].record = @request().example
+  @offer(@cabinet[3].id)
+}
+
+fn Game.reloaded(self) -> Game {
+  json.try_decode<Game>(json.encode(self)) else panic("it reads")
+}
+
+test "a new game gets only new letters, each with a gift that's a start and not an answer" {
+  var game = Game()
+  for number in 1..=500 {
+    gift = game.please_collector()
+    if number < 20 { game = game.reloaded() }
+    expect game.request() == collectors.request(number)
+    expect not game.request().is_met_by(gift.shell())
+    expect gift.record.inner.thickness == game.request().example.inner.thickness
+  }
+}
+
+test "a game from the earlier page keeps its open letter, and gets new ones from the next" {
+  count = each(0, 9, 10, 11, 12, 150)
+  var game = json.decode<Game>(
+    json.fill(
+      `{"cabinet": ?, "delivered": ?, "next_id": ?}`,
+      List.filled_by(4, numbered),
+      List.filled_by(count, i => numbered(4 + i)),
+      4 + count,
+    )
+  )
+  expect game.request() == collectors.sent(count, 1000)
+  for number in count + 1..=count + 3 {
+    _ = game.please_collector()
+    game = game.reloaded()
+    expect game.request() == collectors.request(number) and game.old_letter_count() == count + 1
+  }
 }
 
 type Id = Int where 0 <= it <= 12

@@ -30,11 +30,12 @@ pub fn open_phone() -> BrowserTab {
 }
 
 // Opens a game with these records in its cabinet, in which some requests have been met already.
+// It's saved as the earlier page did, so its letters are old ones, up to the one that's open.
 pub fn open_saved(records: [Record], delivered: Size = 0, diet: Diet = :oak) -> BrowserTab {
   cabinet = List.filled_by(records.size, id => Beetle { id, record: records[id], diet })
   given = List.filled_by(delivered, i => Beetle {
     id: records.size + i,
-    record: collectors.request(i).example,
+    record: collectors.sent(i, delivered).example,
   })
 
   saved = json.fill(

@@ -13,7 +13,8 @@ live saved = storage.slot("beetles", Game())
 pub live is_save_unreadable = @saved.is_unreadable
 pub live current = @saved.value
 pub live request_number = @current.delivered.size
-pub live request = collectors.request(@request_number)
+pub live old_letter_count = @current.old_letter_count()
+pub live request = collectors.sent(@request_number, @old_letter_count)
 
 // A hint is for one request, so that the next isn't spoiled.
 var hinted_number: Int? = none
@@ -110,7 +111,8 @@ pub var sale: Sale? = none
 pub fn offer(id: Int) {
   gift = @saved.change(it => it.offer(id)) catch refusal { return explain(refusal) }
   number = @current.delivered.size - 1
-  @sale = Sale { beetle: @current.delivered[number], request: collectors.request(number), gift }
+  answered = collectors.sent(number, @old_letter_count)
+  @sale = Sale { beetle: @current.delivered[number], request: answered, gift }
   inspect(gift.id)
 }
 

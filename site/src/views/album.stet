@@ -19,7 +19,7 @@ pub view Album() {
 }
 
 view Entry(number: Size, beetle: Beetle) {
-  live request = collectors.request(number)
+  live request = collectors.sent(number, session.old_letter_count)
 
   <li class="jewel">
     <TwoLights beetle={beetle} request={@request} scale={:small}/>

@@ -1,6 +1,9 @@
-import test_tabs { css, wait }
+import json
+import test_tabs { BrowserTab, css, wait }
 import ../collectors
+import ../game { Game }
 import ../helpers { hue_at, open_saved }
+import ../layers { Record }
 
 with test_tabs
 
@@ -28,4 +31,42 @@ test "the tenth beetle earns a fellowship, and the letters go on" {
   expect tab.is_visible("Request 11")
   tab.click("Offer Lapis to the collector")
   expect tab.is_visible("Accepted with delight")
+}
+
+fn wishes(tab: BrowserTab) -> List<Text> { tab.texts(css(".wishes strong")) }
+
+fn feats(tab: BrowserTab) -> List<Text> { tab.texts(css(".album .label small")) }
+
+test "a game from the earlier page keeps its album, letter and hint, and goes on to new letters" {
+  set_time_limit(120s)
+  tab = open_saved([Record((8, 186), (8, 186)), collectors.request(13).example], delivered: 12)
+  before = feats(tab)
+  expect before[10] == "Mica is violet at dusk, and orange under sodium, tilted 40°."
+  expect tab.texts(css(".letter h2")) == ["A forger of rare gems"]
+  expect wishes(tab) == ["Orange under sodium", "Blue at the window, tilted 50°"]
+  tab.click("Inspect Lapis")
+  tab.click("Hint")
+  expect tab.texts(css(".hint")) == ["Breed toward the dashed spectrum, which is 8×181 · 9×193."]
+  tab.click("Offer Beryl to the collector")
+  forgers = "Beryl is orange under sodium, and blue at the window, tilted 50°."
+  expect tab.texts(css(".thanks .words")) == [forgers]
+  tab.reload()
+  expect wishes(tab) == ["Black under sodium", "Red by firefly, tilted 50°"]
+  tab.click("Offer Lapis to the collector")
+  tab.reload()
+  expect feats(tab)[..12] == before
+  expect feats(tab)[12..]
+    == [forgers, "Lapis is black under sodium, and red by firefly, tilted 50°."]
+  expect tab.texts(css(".album h3"))[10..13]
+    == ["A lighthouse keeper", "The Ambassador's astrologer", "A forger of rare gems"]
+}
+
+test "Start over leaves the old letters behind" {
+  set_time_limit(120s)
+  tab = open_saved([Record((8, 186), (8, 186))], delivered: 12)
+  tab.click("Offer Beryl")
+  tab.click("Open the next letter")
+  tab.click("Start over")
+  tab.click("Release them all")
+  expect json.try_decode<Game>(tab.stored(:local, "beetles") else "") == Game()
 }
