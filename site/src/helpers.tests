@@ -3,6 +3,7 @@ import test_tabs { BrowserTab, css, open_blank_tab, wait }
 import ./beetle { Beetle }
 import ./collectors
 import ./drawing/sheen { Sheen }
+import ./game { Game }
 import ./hues { Color, Hue }
 import ./layers { Diet, Record }
 
@@ -48,6 +49,11 @@ pub fn open_saved(records: [Record], delivered: Size = 0, diet: Diet = :oak) -> 
   tab.store(:local, "beetles", saved)
   tab.visit("/")
   tab
+}
+
+pub fn saved_game(tab: BrowserTab) -> Game {
+  saved = tab.stored(:local, "beetles") else panic("the game is saved")
+  json.try_decode<Game>(saved) else panic("the save can be read")
 }
 
 // A canvas that's read by its own pixels, whatever size it's shown at.

@@ -1,8 +1,7 @@
-import json
 import test_tabs { BrowserTab, css, wait }
 import ../collectors
 import ../game { Game }
-import ../helpers { hue_at, open_saved }
+import ../helpers { hue_at, open_saved, saved_game }
 import ../layers { Record }
 
 with test_tabs
@@ -68,5 +67,5 @@ test "Start over leaves the old letters behind" {
   tab.click("Open the next letter")
   tab.click("Start over")
   tab.click("Release them all")
-  expect json.try_decode<Game>(tab.stored(:local, "beetles") else "") == Game()
+  expect saved_game(tab) == Game()
 }

@@ -1,5 +1,6 @@
+import json
 import test_tabs { BrowserTab, css }
-import ../helpers { Canvas, hue_at, open_game, open_saved, plotted }
+import ../helpers { Canvas, hue_at, open_game, open_saved, plotted, saved_game }
 import ../lamps { Light }
 import ../layers { Record }
 import ../sight
@@ -114,4 +115,17 @@ test "every drawing and judgment is of the shell as it grew, and not of the reco
 
   tab.click("Offer Beryl to the collector")
   expect tab.is_visible("Request 3 of 10")
+}
+
+test "a beetle isn't accepted for a letter that this tab hasn't shown yet" {
+  set_time_limit(120s)
+  tab = open_saved([Record((10, 208), (10, 216)), Record((9, 164), (9, 188))])
+  var elsewhere = saved_game(tab)
+  _ = elsewhere.offer(1)
+  tab.store(:local, "beetles", json.encode(elsewhere), is_heard: false)
+  expect tab.is_visible("Request 1 of 10")
+  tab.click("Offer Beryl")
+  expect saved_game(tab) == elsewhere
+  expect tab.is_visible("That letter is no longer open. Read the new one first.")
+  expect tab.is_visible("Request 2 of 10")
 }
