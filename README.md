@@ -40,8 +40,8 @@ The game is saved in the browser. A killed browser may lose the last minute of p
 
 **Every request can be met, and after the tenth they get rarer, and then level off.** A request's *share* is the part of all possible records that meet it on oak. It's between 1/200 and 1/100 for requests 11 to 20, and between 1/400 and 1/200 for 21 to 30. From the 31st it's at most 1/400, and it levels off there: 121 such requests go round.
 
-- Proved: every request after the tenth is met by its hint on oak, and asks for two different colors. The build checks that of each row in their table.
-- Only tested, on the first 300 letters, which take in every row: their shares, on 20,000 records, and that at most 1 wild beetle in 100 meets one. None asks for the same colors under the same lamps as any of the 100 before it, in either order, whatever the tilts. Each hint still meets its request if either stack is 1 nm out, and shows each wanted color but black with a channel of at least 100.
+- Proved: every request after the tenth is met by its hint on oak.
+- Only tested, on the first 300 letters, which take in every row: their shares, on 20,000 records, and that at most 1 wild beetle in 100 meets one. Each asks for two different colors, and none for the same colors under the same lamps as any of the 100 before it, in either order, whatever the tilts. Each hint still meets its request if either stack is 1 nm out, and shows each wanted color but black with a channel of at least 100.
 - Only tested: each of the ten written requests is met by its hint. In three trial games, a simple player who follows the hints meets each of those within 20 broods, and each of requests 11 to 40 within 40.
 
 **An album entry always shows the request that its beetle was accepted for.** An earlier version of the page had other letters after the tenth. A game that it saved keeps those in its album, and its open letter and hint. The rarer letters begin with its next, and may repeat its old ones.

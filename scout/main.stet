@@ -125,9 +125,11 @@ fn Idea.needs_a_new_beetle(self, hints: [Record]) -> Bool {
   not hints.has(@hint) and not hints[hints.size - 10..].any(recent => @change.is_made_by(recent))
 }
 
-fn source(wish: Wish) -> Text {
-  tilt = if wish.light.tilt == 0 { "" } else { ", {wish.light.tilt}" }
-  "Wish(:{wish.hue.name}, :{wish.light.lamp.name}{tilt})"
+fn Idea.row(self) -> Text {
+  Change { first, second } = @change
+  stacks = [@hint.outer, @hint.inner].map(stack => "({stack.count}, {stack.thickness})").join(", ")
+  lamps = ":{first.light.lamp.name}, :{second.light.lamp.name}"
+  "  Rarity({stacks}, {lamps}, {second.light.tilt}),  // {first.hue.name} to {second.hue.name}"
 }
 
 fn main() -> u8 {
@@ -143,18 +145,15 @@ fn main() -> u8 {
   var hints = collectors.written.map(one => one.example)
   for level in levels {
     for _ in 0..level.rows {
-      Idea { change, hint, .. } = ideas
+      chosen = ideas
           .filter(idea => level.easiest <= idea.one_in <= level.hardest)
           .filter(idea => not asked.any(other => other.is_like(idea.change)))
           .filter(idea => idea.needs_a_new_beetle(hints))
           .min_by(idea => idea.change.staleness(asked))
         else panic("a level has too few ideas")
-      stacks = [hint.outer, hint.inner].map(stack => "({stack.count}, {stack.thickness})")
-      Console.print(
-        "  Rarity({source(change.first)}, {source(change.second)}, {stacks.join(", ")}),"
-      )
-      asked.push(change)
-      hints.push(hint)
+      Console.print(chosen.row())
+      asked.push(chosen.change)
+      hints.push(chosen.hint)
     }
 
     Console.print("")

@@ -2,7 +2,7 @@
 import ./layers { Record }
 import ./old_letters
 import ./rarities { Rarity, rarity }
-import ./requests { Request, Wish }
+import ./requests { Request, Wish, observed }
 
 pub const written: List<Request> = [
   Request {
@@ -91,12 +91,17 @@ pub const written: List<Request> = [
 pub fn request(number: Size) -> Request {
   // However long the game goes on, nobody asks for a beetle that can't exist.
   claim if number >= 10 { result.is_met_by(result.example.grow(:oak)) }
-  claim if number >= 10 { result.first.hue != result.second.hue }
 
   if number < written.size { return written[number] }
   (collector, letter) = stranger(number)
-  Rarity { first, second, example } = rarity(number - written.size)
-  Request { collector, letter, first, second, example }
+  Rarity { example, first, second } = rarity(number - written.size)
+  Request {
+    collector,
+    letter,
+    first: observed(example, first),
+    second: observed(example, second),
+    example,
+  }
 }
 
 // A request in a game whose first `old_count` letters came from the earlier page.

@@ -3,7 +3,7 @@
 import random
 import ./lamps { Lamp, Light }
 import ./layers { Record }
-import ./requests { Request, Wish }
+import ./requests { Request, observed }
 import ./sight
 
 // This is the most startling change among a dozen that really happen.
@@ -23,10 +23,6 @@ pub fn invented(number: Size, collector: Str, letter: Str) -> Request {
   })
 
   ideas.max_by(strangeness) else panic("there are a dozen ideas")
-}
-
-fn observed(record: Record, light: Light) -> Wish {
-  Wish { hue: sight.color(record.grow(:oak), light).hue(), light }
 }
 
 // A change comes first if a diet that's a little wrong doesn't spoil it, since it's then fair.

@@ -11,6 +11,11 @@ pub fn Wish.new(hue: Hue, lamp: Lamp, tilt: Tilt = 0) -> Wish {
   Wish { hue, light: Light { lamp, tilt } }
 }
 
+// The wish that this record meets on oak.
+pub fn observed(record: Record, light: Light) -> Wish {
+  Wish { hue: sight.color(record.grow(:oak), light).hue(), light }
+}
+
 pub fn Wish.phrase(self) -> Text { "{@hue.name} {@light.phrase()}" }
 
 pub fn Wish.is_met_by(self, shell: Shell) -> Bool { sight.color(shell, @light).hue() == @hue }
