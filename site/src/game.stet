@@ -188,12 +188,14 @@ pub fn Game.catch_wild(edit self, seed: Int) -> Beetle {
 }
 
 // The collector keeps the beetle, and sends a gift, which is the result. That goes in the cabinet
-// if there's room, and otherwise waits among the young.
-pub fn Game.offer(edit self, id: Int) -> Beetle {
+// if there's room, and otherwise waits among the young. The player was reading the `shown` letter,
+// which another tab may have answered since.
+pub fn Game.offer(edit self, id: Int, shown: Request) -> Beetle {
   // The album files it under this request.
   spec asked = collectors.sent(old @delivered.size, old @old_letter_count())
   spec offered = old @find(id)
-  claim succeeds == (offered is some(beetle) and shows_both_colors(beetle, asked))
+  claim succeeds
+    == (shown == asked and offered is some(beetle) and shows_both_colors(beetle, shown))
   claim if succeeds {
     offered is some(beetle) and @delivered == old @delivered + [beetle]
   }

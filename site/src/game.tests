@@ -61,7 +61,7 @@ test "a gift goes in the cabinet if there's room, so that it doesn't fly off wit
   game.young[0].record = game.request().example
   game.young[0].diet = :oak
   if is_full { game.fill_cabinet() }
-  gift = game.offer(4)
+  gift = game.offer(4, game.request())
   expect game.find(4) is none and ids(game.delivered) == [4]
   expect game.young.has(gift) == is_full and game.cabinet.has(gift) != is_full
 }
@@ -70,7 +70,7 @@ test "of two beetles with the same layers, the collector takes the one that's of
   (offered, left) = each((1, [0, 2, 3, 10]), (2, [0, 1, 3, 10]))
   var game = with_young()
   for twin in 1..=2 { game.cabinet[twin].record = game.request().example }
-  _ = game.offer(offered)
+  _ = game.offer(offered, game.request())
   expect ids(game.delivered) == [offered]
   expect ids(game.cabinet) == left and ids(game.young) == [4, 5, 6, 7, 8, 9]
 }
@@ -123,7 +123,7 @@ test "a gift is found even for a request that's easy to meet" {
 // Offers the hint's own beetle. The gift takes its place at the end of the cabinet.
 fn Game.please_collector(edit self) -> Beetle {
   @cabinet[3].record = @request().example
-  @offer(@cabinet[3].id)
+  @offer(@cabinet[3].id, @request())
 }
 
 fn Game.reloaded(self) -> Game {
@@ -178,7 +178,7 @@ fn Game.play(edit self, move: Move, seed: Int, edit released: Map<Int, Released>
     :release(id) => released[id] = @release(id)
     :recall(id) => if released.get(id) is some(one) { @recall(one) }
     :catch_wild => _ = @catch_wild(seed)
-    :offer(id) => _ = @offer(id)
+    :offer(id) => _ = @offer(id, @request())
   }
 }
 
@@ -238,7 +238,7 @@ test "following the hints meets each of ten requests within 20 broods, and 30 mo
     start = game.broods
     loop {
       if game.young.first_where(one => request.is_met_by(one.shell())) is some(winner) {
-        _ = game.offer(winner.id)
+        _ = game.offer(winner.id, request)
         break
       }
 

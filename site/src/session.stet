@@ -109,10 +109,10 @@ pub data Sale { beetle: Beetle, request: Request, gift: Beetle }
 pub var sale: Sale? = none
 
 pub fn offer(id: Int) {
-  gift = @saved.change(it => it.offer(id)) catch refusal { return explain(refusal) }
+  shown = @request
+  gift = @saved.change(it => it.offer(id, shown)) catch refusal { return explain(refusal) }
   number = @current.delivered.size - 1
-  answered = collectors.sent(number, @old_letter_count)
-  @sale = Sale { beetle: @current.delivered[number], request: answered, gift }
+  @sale = Sale { beetle: @current.delivered[number], request: shown, gift }
   inspect(gift.id)
 }
 

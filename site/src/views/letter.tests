@@ -121,7 +121,7 @@ test "a beetle isn't accepted for a letter that this tab hasn't shown yet" {
   set_time_limit(120s)
   tab = open_saved([Record((10, 208), (10, 216)), Record((9, 164), (9, 188))])
   var elsewhere = saved_game(tab)
-  _ = elsewhere.offer(1)
+  _ = elsewhere.offer(1, elsewhere.request())
   tab.store(:local, "beetles", json.encode(elsewhere), is_heard: false)
   expect tab.is_visible("Request 1 of 10")
   tab.click("Offer Beryl")
