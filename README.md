@@ -33,7 +33,7 @@ The game is saved in the browser. A killed browser may lose the last minute of p
 
 **A collector accepts a beetle only when it meets the request under both named lights.**
 
-- Proved: an offer succeeds exactly when you have that beetle and its grown shell has the wanted hue under each of the two lights. A refused offer changes nothing, and no other move delivers a beetle. Working out the hue is only tested, as above.
+- Proved: an offer succeeds exactly when the letter that you saw is still open, you have that beetle, and its grown shell has the wanted hue under each of the two lights. A refused offer changes nothing, and no other move delivers a beetle. Working out the hue is only tested, as above.
 - Proved: the beetle that's accepted is the one that you offered. It leaves, one gift arrives, and all your other beetles stay as they were, in the same order.
 - Checked on every call: a gift doesn't already meet the next request. That such a gift can be found is only tested.
 - Only tested: that the letter shows the request that's judged, and that the bench's lamps don't sway it. A color's dot lands in the part of the wheel that's solid for its word, to within a pixel.

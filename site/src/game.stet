@@ -9,7 +9,7 @@ import ./sight
 
 pub const cabinet_places = 24
 
-pub type Refusal = gone | same_beetle | nursery_busy | no_larvae | cabinet_full | wrong_colors
+pub type Refusal = gone | same_beetle | nursery_busy | no_larvae | cabinet_full | wrong_colors | letter_closed
 
 pub type Game {
   pub readonly cabinet: List<Beetle>,
@@ -228,7 +228,8 @@ pub fn Game.offer(edit self, id: Int, shown: Request) -> Beetle {
   }
 
   chosen = @find(id) else fail Refusal.gone
-  if not @request().is_met_by(chosen.shell()) { fail Refusal.wrong_colors }
+  if shown != @request() { fail Refusal.letter_closed }
+  if not shown.is_met_by(chosen.shell()) { fail Refusal.wrong_colors }
   if @cabinet.find(chosen) is some(at) {
     proof removes_just_one(@cabinet, at, @next_id)
     proof removes_none(@young, id)

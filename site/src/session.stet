@@ -151,4 +151,5 @@ table reason(refusal: Refusal) -> Str {
   :no_larvae    => "Those larvae have already been fed."
   :cabinet_full => "There isn't room in the cabinet. Release a beetle first."
   :wrong_colors => "The collector hands it back. It has to be right under both lights."
+  :letter_closed => "That letter is no longer open. Read the new one first."
 }
