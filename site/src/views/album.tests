@@ -69,3 +69,19 @@ test "Start over leaves the old letters behind" {
   tab.click("Release them all")
   expect saved_game(tab) == Game()
 }
+
+test "a tab that still has the earlier page doesn't relabel the album when it saves" {
+  set_time_limit(120s)
+  tab = open_saved([Record((8, 186), (8, 186)), collectors.request(13).example], delivered: 12)
+  for name in ["Beryl", "Lapis"] {
+    tab.click("Offer {name} to the collector")
+    tab.reload()
+  }
+
+  // That page drops the field that it doesn't know.
+  before = feats(tab)
+  saved = tab.stored(:local, "beetles") else panic("the game is saved")
+  expect saved.contains(`,"first_new_letter":13`)
+  tab.store(:local, "beetles", saved.replace(`,"first_new_letter":13`, ""))
+  expect feats(tab) == before
+}
