@@ -9,7 +9,14 @@ import ./sight
 
 pub const cabinet_places = 24
 
-pub type Refusal = gone | same_beetle | nursery_busy | no_larvae | cabinet_full | wrong_colors | letter_closed
+pub type Refusal =
+  | gone
+  | same_beetle
+  | nursery_busy
+  | no_larvae
+  | cabinet_full
+  | wrong_colors
+  | letter_closed
 
 pub type Game {
   pub readonly cabinet: List<Beetle>,

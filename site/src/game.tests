@@ -141,21 +141,32 @@ test "a new game gets only new letters, each with a gift that's a start and not 
   }
 }
 
+fn from_earlier_page(count: Size) -> Game {
+  delivered =
+    List.filled_by(count, i => Beetle { id: 4 + i, record: collectors.sent(i, count).example })
+  saved =
+    json.fill(`{"cabinet": ?, "delivered": ?, "next_id": ?}`, Game().cabinet, delivered, 4 + count)
+  json.try_decode<Game>(saved) else panic("it reads")
+}
+
 test "a game from the earlier page keeps its open letter, and gets new ones from the next" {
   count = each(0, 9, 10, 11, 12, 150)
-  var game = json.decode<Game>(
-    json.fill(
-      `{"cabinet": ?, "delivered": ?, "next_id": ?}`,
-      List.filled_by(4, numbered),
-      List.filled_by(count, i => numbered(4 + i)),
-      4 + count,
-    )
-  )
+  var game = from_earlier_page(count)
   expect game.request() == collectors.sent(count, 1000)
   for number in count + 1..=count + 3 {
     _ = game.please_collector()
     game = game.reloaded()
     expect game.request() == collectors.request(number) and game.old_letter_count() == count + 1
+  }
+}
+
+test "wherever the new letters began, that's found again after the earlier page saves" {
+  var game = from_earlier_page(each(0..40))
+  for _ in 0..12 { _ = game.please_collector() }
+  forgetful = Game { ..game, first_new_letter: none }
+  for number in 0..=game.delivered.size {
+    expect collectors.sent(number, forgetful.old_letter_count())
+      == collectors.sent(number, game.old_letter_count())
   }
 }
 
