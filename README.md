@@ -48,6 +48,7 @@ The game is saved in the browser. A killed browser may lose the last minute of p
 
 - Proved: no move changes which of a game's letters are old ones, and an old letter's hint meets it on oak.
 - Only tested: that the album shows those letters, and that the first 300 of each kind haven't changed. A save knows them only by number.
+- Only tested: if a tab that still has the earlier page saves the game, the new letters are taken to begin at the first beetle in the album that meets only its new one. If the first to answer a new letter meets the old one too, it's shown under that.
 
 **No beetle is lost, copied or mixed up.**
 

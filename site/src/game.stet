@@ -80,7 +80,20 @@ pub fn Game.find(self, id: Int) -> Beetle? {
 
 // A game from the earlier page keeps the letters in its album, and the one that was open. In a new
 // game this comes to 1, which changes nothing, since both pages have the same first letter.
-pub fn Game.old_letter_count(self) -> Int { @first_new_letter else (@delivered.size + 1) }
+pub fn Game.old_letter_count(self) -> Int {
+  @first_new_letter else first_new_answer(@delivered) else (@delivered.size + 1)
+}
+
+// A tab that still has the earlier page drops `first_new_letter` when it saves. That shows in the
+// album, as a beetle that the earlier page would have refused.
+fn first_new_answer(delivered: [Beetle]) -> Int? {
+  for number, beetle in delivered {
+    if not collectors.request(number).is_met_by(beetle.shell()) { continue }
+    if not collectors.sent(number, number + 1).is_met_by(beetle.shell()) { return number }
+  }
+
+  none
+}
 
 pub fn Game.request(self) -> Request { collectors.sent(@delivered.size, @old_letter_count()) }
 
