@@ -79,3 +79,39 @@ test "wherever a beetle is shown, it's painted for its own shell, lamp and tilt"
     for light in lights { expect_body(tab, place, record.grow(:fig), light) }
   }
 }
+
+// The tests' tabs have ten frames a second.
+fn wait_frames(count: Int) { wait(100ms * count) }
+
+fn is_drawn(tab: BrowserTab, canvas: Str) -> Bool {
+  box = tab.bounding_box(css(canvas))
+  tab.color_at(css(canvas), 0.52 * box.width, 0.5 * box.height).a == 255
+}
+
+fn has_both_pictures(tab: BrowserTab, card: Str) -> Bool {
+  is_drawn(tab, "{card} .lit:first-child canvas") and is_drawn(tab, "{card} .lit:last-child canvas")
+}
+
+// The selector of each card whose pictures are at least partly in the window.
+fn cards_in_view(tab: BrowserTab) -> List<Text> {
+  var cards = List<Text>()
+  for place in [".cabinet", ".album"] {
+    for at, box in tab.bounding_boxes(css("{place} .lit:first-child canvas")) {
+      if -box.height < box.y < 900.0 { cards.push("{place} .jewel:nth-child({at + 1})") }
+    }
+  }
+
+  cards
+}
+
+test "neither a new card nor the end of a long album waits for the rest of it" {
+  set_time_limit(120s)
+  tab = open_saved(List.filled(2, Record((9, 157), (5, 150))), delivered: 150)
+  tab.click("Catch a wild one")
+  wait_frames(30)
+  expect has_both_pictures(tab, ".cabinet .jewel:nth-child(3)")
+  tab.scroll_by(css(".letter"), 0.0, 100_000.0)
+  wait_frames(60)
+  expect cards_in_view(tab).has(".album .jewel:nth-child(150)")
+  for card in cards_in_view(tab) { expect has_both_pictures(tab, card) }
+}
