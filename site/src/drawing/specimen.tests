@@ -115,3 +115,23 @@ test "neither a new card nor the end of a long album waits for the rest of it" {
   expect cards_in_view(tab).has(".album .jewel:nth-child(150)")
   for card in cards_in_view(tab) { expect has_both_pictures(tab, card) }
 }
+
+// It takes a frame for each picture in view, and a few to notice which those are.
+fn expect_prompt_pictures(tab: BrowserTab) {
+  cards = cards_in_view(tab)
+  expect cards.size >= 3
+  wait_frames(2 * cards.size + 3)
+  for card in cards { expect has_both_pictures(tab, card) }
+}
+
+test "wherever the page is scrolled, the beetles in view wait only for each other" {
+  set_time_limit(120s)
+  (kept, delivered) = each((2, 60), (23, 30))
+  tab = open_saved(List.filled(kept, Record((9, 157), (5, 150))), delivered: delivered)
+  tab.click("Catch a wild one")
+  expect_prompt_pictures(tab)
+  for distance in [100_000.0, -1200.0] {
+    tab.scroll_by(css("body"), 0.0, distance)
+    expect_prompt_pictures(tab)
+  }
+}
