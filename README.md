@@ -66,6 +66,7 @@ The game is saved in the browser. A killed browser may lose the last minute of p
 - The limbs, and the blend between whole degrees, are near enough, since nothing is judged by them.
 - The lamps, the eye's table and the hue borders, including 74°, 194° and 339°, stay as they are, so that no beetle changes color.
 - Undo lasts for ten seconds, or until the next release or a reload. An Undo that finds the cabinet full becomes **Bring back**, which waits while you make room.
+- The cards' pictures are painted one to a frame, and those on the screen never wait for those that aren't. That's only tested.
 - A drag that the browser cancels, as it does when a swipe turns out to be a scroll, is undone.
 - The first rule is taken to be about beetles. The cloth behind them, the color wheels and the rest of the page have ordinary colors, and larvae are drawn in outline.
 

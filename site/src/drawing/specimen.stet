@@ -18,17 +18,20 @@ pub table Scale | pixels: Size {
 
 live meshes = anatomy.meshes()
 
-var last_turn = 0.0
+var last_turn_on_screen = 0.0
+var last_turn_off_screen = 0.0
 
-// Painting a whole cabinet at once would freeze the page, so its beetles get a frame each.
-fn take_turn(frame: F64) -> Bool {
-  is_free = @last_turn != frame
-  @last_turn = frame
-  is_free
+// Painting a whole cabinet at once would freeze the page, so its beetles get a frame each. Those
+// that are off the screen get one only after a frame that none on it wanted.
+fn take_turn(frame: F64, previous_frame: F64, is_on_screen: Bool) -> Bool {
+  if is_on_screen { return replace(edit @last_turn_on_screen, frame) != frame }
+  @last_turn_on_screen < previous_frame and replace(edit @last_turn_off_screen, frame) != frame
 }
 
+fn is_still() -> Bool { Window.matches_media("(prefers-reduced-motion: reduce)") }
+
 pub view Specimen(beetle: Beetle, light: Light, scale: Scale, heading: F64 = usual_heading) {
-  var is_on_screen = true
+  var is_on_screen = false
   live shell = beetle.shell()
   live lamp = light.lamp
   live sheen = Sheen(@shell, @lamp)
@@ -41,22 +44,22 @@ pub view Specimen(beetle: Beetle, light: Light, scale: Scale, heading: F64 = usu
     pen = canvas.get_context("2d") else return
     kept = OffscreenCanvas(scale.pixels, scale.pixels)
     var painted: (Shell, Lamp, Axes)? = none
+    var frame = 0.0
     loop {
+      previous_frame = frame
       frame = await Window.next_frame()
-      is_still = Window.matches_media("(prefers-reduced-motion: reduce)")
       if painted != (@shell, @lamp, @axes) {
         // The old picture goes at once, so that it's never seen under the wrong lamp.
-        pen.clear_rect(0, 0, scale.pixels, scale.pixels)
-        painted = none
-        if scale == :small and not take_turn(frame) { continue }
+        if painted.take() is not none { pen.clear_rect(0, 0, scale.pixels, scale.pixels) }
+        if scale == :small and not take_turn(frame, previous_frame, @is_on_screen) { continue }
         paint_body(kept, @sheen, @axes)
         painted = (@shell, @lamp, @axes)
-      } else if is_still or not @is_on_screen {
+      } else if not @is_on_screen or is_still() {
         continue
       }
 
       // Each beetle keeps its own time, or they would all march in step.
-      seconds = (if is_still { 0.0 } else { frame / 1000.0 }) + 2.9 * F64(beetle.id)
+      seconds = (if is_still() { 0.0 } else { frame / 1000.0 }) + 2.9 * F64(beetle.id)
       pen.clear_rect(0, 0, scale.pixels, scale.pixels)
       draw_limbs(pen, limbs.bones(seconds), @sheen, @axes)
       pen.draw_image(kept, 0, 0)

@@ -135,3 +135,11 @@ test "wherever the page is scrolled, the beetles in view wait only for each othe
     expect_prompt_pictures(tab)
   }
 }
+
+test "the beetles out of view are painted afterward, so that they're ready to be scrolled to" {
+  set_time_limit(120s)
+  tab = open_saved(List.filled(12, Record((9, 157), (5, 150))), delivered: 1)
+  expect not cards_in_view(tab).has(".album .jewel:nth-child(1)")
+  wait_frames(30)
+  expect has_both_pictures(tab, ".album .jewel:nth-child(1)")
+}
