@@ -5,7 +5,7 @@ A game about breeding beetles that have no pigment. Each shell is two stacks of 
 1. Read the collector's letter. **Hint** draws a spectrum that would do.
 2. Press **Pair** on two beetles, **Lay eggs**, and choose a leaf to **Feed** the larvae.
 3. Click any adult to put it on the bench. Drag to tilt it, and try the six lamps. With a finger, start the drag sideways, since a swipe up or down scrolls the page.
-4. **Keep** or pair the promising young, since the rest fly off when the next eggs are laid. The cabinet holds 24.
+4. **Keep** or pair the promising young, since the rest fly off when the next eggs are laid. You're asked first if that would lose a winner or a gift. The cabinet holds 24.
 5. **Offer** a beetle that has both colors. The collector keeps it, and sends you another.
 
 The game is saved in the browser. A killed browser may lose the last minute of play. The page is written in Stet, whose pages are experimental, and it has been tried only in Chromium.
@@ -49,6 +49,12 @@ The game is saved in the browser. A killed browser may lose the last minute of p
 - Proved: no move changes which of a game's letters are old ones, and an old letter's hint meets it on oak.
 - Only tested: that the album shows those letters, and that the first 300 of each kind haven't changed. A save knows them only by number.
 - Only tested: if a tab that still has the earlier page saves the game, the new letters are taken to begin at the first beetle in the album that meets only its new one. If the first to answer a new letter meets the old one too, it's shown under that.
+
+**No winner or gift flies off at Lay eggs unless you agreed to lose that very beetle.** A winner is a beetle that meets the open request.
+
+- Proved: breeding loses no winner or gift but those that it's told you gave up. If any others would fly off, perhaps because of another tab, it changes nothing and lists exactly those. It does that only if there's no other reason to refuse, and a paired beetle doesn't count.
+- Proved: the page gives up no beetle unless you answered yes to a question.
+- Only tested: that the question names the beetles that are then given up, that declining leaves the pair chosen, and that the page says why if it lays nothing after you agree.
 
 **No beetle is lost, copied or mixed up.**
 

@@ -11,9 +11,13 @@ import ./views/nursery { Nursery }
 
 claim before session.erase_game() { dialog.confirm returned true }
 
+claim before session.lay_eggs(_, _, given_up) {
+  given_up.is_empty() or dialog.confirm returned true
+}
+
 // Only the moves and Start over write to the saved game.
 claim never uses Storage.set except [
-  session.breed,
+  session.lay_eggs,
   session.feed,
   session.keep,
   session.release,

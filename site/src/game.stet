@@ -17,6 +17,7 @@ pub type Refusal =
   | cabinet_full
   | wrong_colors
   | letter_closed
+  | at_risk(List<Beetle>)
 
 pub type Game {
   pub readonly cabinet: List<Beetle>,
@@ -99,12 +100,29 @@ pub fn Game.request(self) -> Request { collectors.sent(@delivered.size, @old_let
 
 pub fn Game.has_room(self) -> Bool { @cabinet.size < cabinet_places }
 
-// A parent that's still among the young moves to the cabinet, and the rest of them fly off.
-pub fn Game.breed(edit self, mother_id: Int, father_id: Int, seed: Int) {
+// A parent that's still among the young moves to the cabinet, and the rest of them fly off. If
+// those include winners or gifts that the player hasn't `given_up`, the refusal lists them.
+pub fn Game.breed(edit self, mother_id: Int, father_id: Int, seed: Int, given_up: [Beetle] = []) {
   spec paired = (old @young).filter(beetle => beetle.id == mother_id or beetle.id == father_id)
   spec has_both = old @find(mother_id) is not none and old @find(father_id) is not none
   spec is_ready = old @larvae is none and old @cabinet.size + paired.size <= 24
-  claim succeeds == (has_both and mother_id != father_id and is_ready)
+  spec can_lay = has_both and mother_id != father_id and is_ready
+  spec leaving = (old @young).filter(beetle => beetle.id != mother_id and beetle.id != father_id)
+  spec missed =
+    leaving.filter(beetle => is_prized(beetle, old @request()) and not given_up.has(beetle))
+  claim succeeds == (can_lay and missed.is_empty())
+
+  // The player is asked about just those beetles, and only if nothing else is in the way.
+  claim (fails Refusal.at_risk(_)) == (can_lay and not missed.is_empty())
+  claim if fails Refusal.at_risk(named) { named == missed }
+
+  // No winner or gift is lost unless the player gave up that very beetle.
+  claim every beetle in old @young {
+    if is_prized(beetle, old @request()) {
+      @young.has(beetle) or @cabinet.has(beetle) or given_up.has(beetle)
+    }
+  }
+
   claim if fails { identical(self, old self) } else { @cabinet == old @cabinet + paired }
   claim if succeeds {
     is_brood_of(@larvae, old @find(mother_id), old @find(father_id), seed)
@@ -119,9 +137,20 @@ pub fn Game.breed(edit self, mother_id: Int, father_id: Int, seed: Int) {
   father = @find(father_id) else fail Refusal.gone
   moving = @young.filter(beetle => beetle.id == mother_id or beetle.id == father_id)
   if @cabinet.size + moving.size > cabinet_places { fail Refusal.cabinet_full }
+  flying = @young.filter(beetle => beetle.id != mother_id and beetle.id != father_id)
+  request = @request()
+  unasked = flying.filter(
+    beetle => (beetle.origin == :gift or request.is_met_by(beetle.shell()))
+      and not given_up.has(beetle)
+  )
+  if not unasked.is_empty() { fail Refusal.at_risk(unasked) }
   @cabinet += moving
   @young.clear()
   @larvae = mate(mother, father, seed)
+}
+
+spec fn is_prized(beetle: Beetle, request: Request) -> Bool {
+  shows_both_colors(beetle, request) or beetle.origin == :gift
 }
 
 spec fn is_brood_of(larvae: Larvae?, mother: Beetle?, father: Beetle?, seed: Int) -> Bool {

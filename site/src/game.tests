@@ -30,8 +30,23 @@ test "a brood is laid once and fed once, by two different beetles" {
 test "young that are kept or paired stay, and the rest fly off" {
   var game = with_young()
   game.keep(9)
-  game.breed(5, 2, 8)
+  game.breed(5, 2, 8, given_up: copy game.young)
   expect ids(game.cabinet) == [0, 1, 2, 3, 9, 5] and game.young.is_empty()
+}
+
+test "a winner or a gift flies off only if that very beetle was given up" {
+  var game = with_young()
+  game.young = ids(game.young).map(numbered)
+  for at in 0..=1 { game.young[at].record = game.request().example }
+  game.young[2].origin = :gift
+  (winner, twin, gift) = (game.young[0], game.young[1], game.young[2])
+  expect game.breed(0, 1, 7) fails Refusal.at_risk([winner, twin, gift])
+  expect game.breed(0, twin.id, 7) fails Refusal.at_risk([winner, gift])
+  expect game.breed(0, 1, 7, given_up: [winner, gift]) fails Refusal.at_risk([twin])
+  expect game.breed(4, 5, 7, given_up: [numbered(gift.id)]) fails Refusal.at_risk([gift])
+  expect game.breed(0, 99, 7) fails Refusal.gone
+  game.breed(0, 1, 7, given_up: [gift, twin, winner])
+  expect game.young.is_empty()
 }
 
 test "a full cabinet takes no more, but its own beetles can still breed" {
@@ -42,7 +57,7 @@ test "a full cabinet takes no more, but its own beetles can still breed" {
   expect game.catch_wild(1) fails Refusal.cabinet_full
   expect game.recall(opal) fails Refusal.cabinet_full
   expect game.breed(0, 4, 1) fails Refusal.cabinet_full
-  game.breed(0, 1, 1)
+  game.breed(0, 1, 1, given_up: copy game.young)
 }
 
 test "each release can be undone, but only once" {
@@ -193,7 +208,7 @@ type Move =
 
 fn Game.play(edit self, move: Move, seed: Int, edit released: Map<Int, Released>) {
   match move {
-    :breed(mother, father) => @breed(mother, father, seed)
+    :breed(mother, father) => @breed(mother, father, seed, given_up: copy @young)
     :feed(diet) => if @larvae is not none { @feed(@hungry(), diet) }
     :keep(id) => @keep(id)
     :release(id) => released[id] = @release(id)
@@ -247,7 +262,7 @@ fn Game.breed_toward(edit self, wanted: Record, seed: Int) {
     if @cabinet.size > 20 { _ = @release(spare.id) }
   }
 
-  @breed(mother.id, father.id, seed)
+  @breed(mother.id, father.id, seed, given_up: all)
   @feed(@hungry(), :oak)
 }
 

@@ -45,6 +45,16 @@ pub fn open_saved(records: [Record], delivered: Size = 0, diet: Diet = :oak) -> 
     given,
     records.size + delivered,
   )
+  open_json(saved)
+}
+
+// Opens a game at its first request.
+pub fn open_nursery(cabinet: [Beetle], young: [Beetle]) -> BrowserTab {
+  next_id = cabinet.size + young.size
+  open_json(json.fill(`{"cabinet": ?, "young": ?, "next_id": ?}`, cabinet, young, next_id))
+}
+
+fn open_json(saved: Str) -> BrowserTab {
   tab = quiet_tab()
   tab.store(:local, "beetles", saved)
   tab.visit("/")

@@ -47,11 +47,42 @@ pub fn toggle_paired(id: Int) {
   if @paired_ids.size > 2 { _ = @paired_ids.remove(0) }
 }
 
-pub fn breed() {
+pub action breed() {
+  skip if running
+
   [mother, father] = @pair.map(beetle => beetle.id) else return
+  lay_eggs(mother, father, []) catch refusal {
+    :at_risk(named) = refusal else return explain(refusal)
+    if await dialog.confirm(
+      "Let {names(named)} fly off?",
+      detail: "{merits(named)} Once the eggs are laid, there's no calling the young back.",
+      accept: "Lay eggs anyway",
+      is_destructive: true,
+    ) {
+      lay_eggs(mother, father, named) catch later { explain(later) }
+    }
+  }
+}
+
+pub fn lay_eggs(mother: Int, father: Int, given_up: [Beetle]) {
   seed = new_seed()
-  @saved.change(it => it.breed(mother, father, seed)) catch refusal { return explain(refusal) }
+  @saved.change(it => it.breed(mother, father, seed, given_up: given_up))
   @paired_ids = []
+}
+
+fn names(beetles: [Beetle]) -> Text {
+  var others = beetles.map(beetle => beetle.name())
+  last = others.pop() else panic("a question is about some beetle")
+  if others.is_empty() { last } else { "{others.join(", ")} and {last}" }
+}
+
+fn merits(at_risk: [Beetle]) -> Text {
+  at_risk
+    .map(beetle => match beetle.origin {
+      :gift => "{beetle.name()} is a collector's gift."
+      else => "{beetle.name()} meets the open request."
+    })
+    .join(" ")
 }
 
 pub fn feed(hungry: Larvae, diet: Diet) {
@@ -144,7 +175,7 @@ fn new_seed() -> Int { Random.below(1_000_000_000) }
 
 fn explain(refusal: Refusal) { toasts.show(reason(refusal), kind: :warning) }
 
-table reason(refusal: Refusal) -> Str {
+table reason(refusal: Refusal) -> Text {
   :gone          => "That beetle is no longer here."
   :same_beetle   => "It takes two beetles to breed."
   :nursery_busy  => "Feed the larvae that you have first."
@@ -152,4 +183,5 @@ table reason(refusal: Refusal) -> Str {
   :cabinet_full  => "There isn't room in the cabinet. Release a beetle first."
   :wrong_colors  => "The collector hands it back. It has to be right under both lights."
   :letter_closed => "That letter is no longer open. Read the new one first."
+  :at_risk(more) => "No eggs were laid, since {names(more)} would now fly off. {merits(more)}"
 }

@@ -1,5 +1,7 @@
 import test_tabs { BrowserTab, css, wait }
-import ../helpers { lay_eggs, open_game, open_saved, raise_brood }
+import ../beetle { Beetle }
+import ../game { Game }
+import ../helpers { lay_eggs, open_game, open_nursery, open_saved, raise_brood, saved_game }
 import ../layers { Diet, Record }
 
 with test_tabs
@@ -114,4 +116,84 @@ test "a meal that another tab got in ahead of isn't given to the next brood" {
   wait(2s)
   expect status(tab) == "The larvae of Lapis and Amber are hungry."
   expect tab.is_visible("Those larvae have already been fed.")
+}
+
+const winning = Record((9, 164), (9, 188))
+const dull = Record((2, 150), (2, 150))
+
+fn beetles(records: [Record], first_id: Int = 0) -> List<Beetle> {
+  List.filled_by(records.size, i => Beetle { id: first_id + i, record: records[i] })
+}
+
+fn questions(tab: BrowserTab) -> List<Text> { tab.texts(css("dialog h2")) }
+
+test "Lay eggs asks before a winner flies off, and declining changes nothing" {
+  set_time_limit(120s)
+  tab = open_nursery(Game().cabinet, beetles([winning, dull, dull], first_id: 4))
+  before = saved_game(tab)
+  lay_eggs(tab, "Beryl", "Lapis")
+  expect questions(tab) == ["Let Jasper fly off?"]
+  if each(false, true) { tab.press("escape") } else { tab.click("Cancel") }
+  expect saved_game(tab) == before and status(tab) == "Beryl and Lapis are paired."
+  expect tab.count(css(".nursery .jewel")) == 3 and tab.count(css(".larvae li")) == 0
+  tab.click("Lay eggs")
+  tab.click("Lay eggs anyway")
+  expect tab.count(css(".nursery .jewel")) == 0 and tab.count(css(".larvae li")) == 6
+}
+
+test "a paired winner isn't asked about" {
+  set_time_limit(120s)
+  tab = open_nursery(Game().cabinet, beetles([winning, dull, dull], first_id: 4))
+  lay_eggs(tab, "Jasper", "Beryl")
+  expect questions(tab).is_empty() and tab.count(css(".larvae li")) == 6
+}
+
+test "the question names each winner that would fly off" {
+  set_time_limit(120s)
+  tab = open_nursery(
+    Game().cabinet,
+    beetles([winning, winning, dull, winning, winning], first_id: 4),
+  )
+  lay_eggs(tab, "Zircon", "Beryl")
+  expect questions(tab) == ["Let Jasper, Onyx and Topaz fly off?"]
+}
+
+test "a gift among the young is asked about, unless the eggs would be refused anyway" {
+  set_time_limit(120s)
+  tab = open_nursery(beetles(List.filled(24, dull)), beetles([winning, dull], first_id: 24))
+  tab.click("Offer Rutile to the collector")
+  tab.click("Open the next letter")
+  lay_eggs(tab, "Beryl", "Lapis")
+  expect questions(tab) == ["Let Kyanite fly off?"]
+  expect tab.has_text(css("dialog"), "Kyanite is a collector's gift.")
+  tab.click("Cancel")
+  tab.click("Pair Jet")
+  tab.click("Lay eggs")
+  expect tab.is_visible("There isn't room in the cabinet. Release a beetle first.")
+  expect questions(tab).is_empty() and tab.texts(css(".nursery h3")) == ["Jet", "Kyanite"]
+}
+
+test "agreeing doesn't cover a winner that another tab has raised since" {
+  set_time_limit(120s)
+  tab = open_nursery(beetles([dull, dull, winning, winning]), beetles([winning, dull], first_id: 4))
+  lay_eggs(tab, "Beryl", "Lapis")
+  other = open_game()
+  other.click("Keep Jasper")
+  raise_brood(other, "Amber", "Opal")
+  expect other.count(css(".nursery .jewel .primary")) > 0
+  before = saved_game(other)
+  expect questions(tab) == ["Let Jasper fly off?"]
+  tab.click("Lay eggs anyway")
+  expect saved_game(tab) == before and tab.count(css(".nursery .jewel")) == 6
+  expect tab.has_text(css(".toast"), "No eggs were laid, since ")
+  expect tab.has_text(css(".toast"), " meets the open request.") and questions(tab).is_empty()
+}
+
+test "agreeing still lays the eggs if another tab has only kept the winner" {
+  set_time_limit(120s)
+  tab = open_nursery(Game().cabinet, beetles([winning, dull], first_id: 4))
+  lay_eggs(tab, "Beryl", "Lapis")
+  open_game().click("Keep Jasper")
+  tab.click("Lay eggs anyway")
+  expect tab.count(css(".larvae li")) == 6 and tab.texts(css(".cabinet h3")).has("Jasper")
 }
