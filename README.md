@@ -41,14 +41,14 @@ The game is saved in the browser. A killed browser may lose the last minute of p
 **Every request can be met, and after the tenth they get rarer, and then level off.** A request's *share* is the part of all possible records that meet it on oak. It's between 1/200 and 1/100 for requests 11 to 20, and between 1/400 and 1/200 for 21 to 30. From the 31st it's at most 1/400, and it levels off there: 121 such requests go round.
 
 - Proved: every request after the tenth is met by its hint on oak.
-- Only tested, on the first 300 letters, which take in every row: their shares, on 20,000 records, and that at most 1 wild beetle in 100 meets one. Each asks for two different colors, and none for the same colors under the same lamps as any of the 100 before it, in either order, whatever the tilts. Each hint still meets its request if either stack is 1 nm out, and shows each wanted color but black with a channel of at least 100.
+- Only tested, on letters 11 to 300, which include every one that goes round: their shares, on 20,000 records, and that at most 1 wild beetle in 100 meets one. Each asks for two different colors, and none for the same colors under the same lamps as any of the 100 before it, in either order, whatever the tilts. Each hint still meets its request if either stack is 1 nm out, and shows each wanted color but black with a channel of at least 100.
 - Only tested: each of the ten written requests is met by its hint. In three trial games, a simple player who follows the hints meets each of those within 20 broods, and each of requests 11 to 40 within 40.
 
 **An album entry always shows the request that its beetle was accepted for.** An earlier version of the page had other letters after the tenth. A game that it saved keeps those in its album, and its open letter and hint. The rarer letters begin with its next, and may repeat its old ones.
 
 - Proved: no move changes which of a game's letters are old ones, and an old letter's hint meets it on oak.
 - Only tested: that the album shows those letters, and that the first 300 of each kind haven't changed. A save knows them only by number.
-- Only tested: if a tab that still has the earlier page saves the game, the new letters are taken to begin at the first beetle in the album that meets only its new one. If the first to answer a new letter meets the old one too, it's shown under that.
+- Only tested, with one exception: a tab that still has the earlier page erases the record of where the new letters began, whenever it saves. They're then taken to begin at the first beetle in the album that meets only its new letter. So if the very first to answer a new letter happens to meet the old one too, it's shown under the old one.
 
 **No winner or gift flies off at Lay eggs unless you agreed to lose that very beetle.** A winner is a beetle that meets the open request.
 
@@ -69,10 +69,11 @@ The game is saved in the browser. A killed browser may lose the last minute of p
 - Light comes from all around, so tilting changes the color and never loses the reflection. The eye adjusts to a lamp's brightness, but not to its color. Dusk, firefly and mercury are sketches of the real spectra.
 - A named light is a lamp and a tilt. A collector judges the top of the back, and has ten words for colors, which hues.stet defines.
 - Legs and antennae are round, so they're drawn with the face-on color in the middle and a slanting one at the edge, whatever the tilt.
+- The later requests come from a table, since measuring a share as a letter opens would stall the page.
 - The limbs, and the blend between whole degrees, are near enough, since nothing is judged by them.
 - The lamps, the eye's table and the hue borders, including 74°, 194° and 339°, stay as they are, so that no beetle changes color.
 - Undo lasts for ten seconds, or until the next release or a reload. An Undo that finds the cabinet full becomes **Bring back**, which waits while you make room.
-- The cards' pictures are painted one to a frame, and those on the screen never wait for those that aren't. That's only tested.
+- The cards' pictures are painted one to a frame, and those on the screen never wait for those that aren't. That's only tested. The album's labels and spectra are still made as the page loads.
 - A drag that the browser cancels, as it does when a swipe turns out to be a scroll, is undone.
 - The first rule is taken to be about beetles. The cloth behind them, the color wheels and the rest of the page have ordinary colors, and larvae are drawn in outline.
 
