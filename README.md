@@ -50,7 +50,15 @@ The game is saved in the browser. A killed browser may lose the last minute of p
 - Only tested: that the album shows those letters, and that the first 300 of each kind haven't changed. A save knows them only by number.
 - Only tested, with one exception: a tab that still has the earlier page erases the record of where the new letters began, whenever it saves. They're then taken to begin at the first beetle in the album that meets only its new letter. So if the very first to answer a new letter happens to meet the old one too, it's shown under the old one.
 
-**No winner or gift flies off at Lay eggs unless you agreed to lose that very beetle.** A winner is a beetle that meets the open request.
+**The three lowest-numbered unanswered requests are open, and each is answered at most once.** An offer is judged by the letter in hand alone. A gift is a start on the letter that has just arrived, and meets none of the three.
+
+**The purse is 5 guineas, plus one fee for each answered request, less the shown price of each thing that you chose and got. It's never negative.** Requests 1 to 10 pay 3, 11 to 20 pay 5, 21 to 30 pay 7, and later ones 9. The loupe costs 2, once for each brood. An album beetle costs 3 to hire as a parent, when the eggs are laid. A beetle that's delivered while it's paired leaves the pair.
+
+**The loupe never lies.** Each adult has exactly the colors that were forecast for the leaf that it ate.
+
+**Once this page has saved a game, no earlier page can change it.** An older save keeps its beetles, larvae, album, open letter and hint. The next two requests join its desk, and its purse is 5 plus its album's fees.
+
+**No winner or gift flies off at Lay eggs unless you agreed to lose that very beetle.** A winner is a beetle that meets any open letter.
 
 - Proved: breeding loses no winner or gift but those that it's told you gave up. If any others would fly off, perhaps because of another tab, it changes nothing and lists exactly those. It does that only if there's no other reason to refuse, and a paired beetle doesn't count.
 - Proved: the page gives up no beetle unless you answered yes to a question.
