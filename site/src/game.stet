@@ -2,6 +2,7 @@
 import json { Json }
 import ./beetle { Beetle, Larvae, mate }
 import ./collectors
+import ./earlier_game { EarlierGame }
 import ./heredity
 import ./layers { Diet, Record, Stack }
 import ./requests { Request }
@@ -19,17 +20,20 @@ pub type Refusal =
   | letter_closed
   | at_risk(List<Beetle>)
 
+// A beetle that went to a collector, and the number of the request that it answered.
+pub data Delivery is Json { key number: Size, beetle: Beetle }
+
 pub type Game {
   pub readonly cabinet: List<Beetle>,
   // These are the latest brood's adults, which fly off when the next is laid unless they're kept.
   pub readonly young: List<Beetle> = [],
   pub readonly larvae: Larvae? = none,
-  // These went to the collectors, in the order of their requests.
-  pub readonly delivered: List<Beetle> = [],
+  // This is in order of delivery.
+  pub readonly album: List<Delivery> = [],
   pub readonly broods: Int = 0,
   next_id: Int,
-  // The first offer fixes this. See `old_letter_count`.
-  first_new_letter: Int? = none,
+  // This many of the game's letters came from the first version of the page.
+  pub readonly old_letter_count: Int = 0,
 }
   claim @cabinet.size <= cabinet_places
   // A meal replaces the young, so there are none for it to lose.
@@ -38,22 +42,26 @@ pub type Game {
   // allow(slow-guard): the longest list gains one beetle for each request that's met by hand.
   claim has_good_ids(@cabinet, @next_id)
     and has_good_ids(@young, @next_id)
-    and has_good_ids(@delivered, @next_id)
+    and has_good_ids(beetles_in(@album), @next_id)
   // allow(slow-guard): the cabinet holds at most 24.
   claim every one in @young { lacks(@cabinet, one.id) }
   // allow(slow-guard): the cabinet holds at most 24, and the young are one brood.
-  claim every one in @delivered { lacks(@cabinet, one.id) and lacks(@young, one.id) }
+  claim every one in beetles_in(@album) { lacks(@cabinet, one.id) and lacks(@young, one.id) }
   // The album finds a request by its number and by this, so no move can relabel an entry.
-  claim every method { @old_letter_count() == old @old_letter_count() }
+  claim every method { @old_letter_count == old @old_letter_count }
 
 // No two have the same id, and none has an id that's yet to be given out.
-fn has_good_ids(beetles: [Beetle], next_id: Int) -> Bool {
+pub fn has_good_ids(beetles: [Beetle], next_id: Int) -> Bool {
   every at, beetle in beetles { beetle.id < next_id and lacks(beetles[..at], beetle.id) }
 }
 
-fn lacks(beetles: [Beetle], id: Int) -> Bool { beetles.all(beetle => beetle.id != id) }
+pub fn lacks(beetles: [Beetle], id: Int) -> Bool { beetles.all(beetle => beetle.id != id) }
 
-pub Game is Json { removed = ["last_released"] }
+pub Game is Json {
+  is_saved = true
+  version = 2
+  fn upgrade(take earlier: EarlierGame) -> Game { Game.carried_over(earlier) }
+}
 
 pub fn Game.new() -> Game {
   Game {
@@ -64,6 +72,23 @@ pub fn Game.new() -> Game {
       Beetle { id: 3, record: Record((9, 141), (6, 175)) },
     ],
     next_id: 4,
+  }
+}
+
+fn Game.carried_over(earlier: EarlierGame) -> Game {
+  claim result.cabinet == earlier.cabinet and result.young == earlier.young
+  claim result.larvae == earlier.larvae and beetles_in(result.album) == earlier.delivered
+  claim every at, entry in result.album { entry.number == at }
+
+  count = earlier.delivered.size
+  Game {
+    cabinet: earlier.cabinet,
+    young: earlier.young,
+    larvae: earlier.larvae,
+    album: List.filled_by(count, number => Delivery { number, beetle: earlier.delivered[number] }),
+    broods: earlier.broods,
+    next_id: earlier.next_id,
+    old_letter_count: earlier.old_letter_count(),
   }
 }
 
@@ -79,24 +104,9 @@ pub fn Game.find(self, id: Int) -> Beetle? {
   (@cabinet + @young).first_where(beetle => beetle.id == id)
 }
 
-// A game from the earlier page keeps the letters in its album, and the one that was open. In a new
-// game this comes to 1, which changes nothing, since both pages have the same first letter.
-pub fn Game.old_letter_count(self) -> Int {
-  @first_new_letter else first_new_answer(@delivered) else (@delivered.size + 1)
-}
+fn beetles_in(album: [Delivery]) -> List<Beetle> { album.map(entry => entry.beetle) }
 
-// A tab that still has the earlier page drops `first_new_letter` when it saves. That shows in the
-// album, as a beetle that the earlier page would have refused.
-fn first_new_answer(delivered: [Beetle]) -> Int? {
-  for number, beetle in delivered {
-    if not collectors.request(number).is_met_by(beetle.shell()) { continue }
-    if not collectors.sent(number, number + 1).is_met_by(beetle.shell()) { return number }
-  }
-
-  none
-}
-
-pub fn Game.request(self) -> Request { collectors.sent(@delivered.size, @old_letter_count()) }
+pub fn Game.request(self) -> Request { collectors.sent(@album.size, @old_letter_count) }
 
 pub fn Game.has_room(self) -> Bool { @cabinet.size < cabinet_places }
 
@@ -129,7 +139,7 @@ pub fn Game.breed(edit self, mother_id: Int, father_id: Int, seed: Int, given_up
   }
 
   claim every kept in old @cabinet { @cabinet.has(kept) }
-  claim @delivered == old @delivered and @next_id == old @next_id
+  claim @album == old @album and @next_id == old @next_id
 
   if @larvae is not none { fail Refusal.nursery_busy }
   if mother_id == father_id { fail Refusal.same_beetle }
@@ -166,7 +176,7 @@ pub fn Game.feed(edit self, hungry: Larvae, diet: Diet) {
   claim if succeeds { @young.map(adult => adult.record) == hungry.records }
   claim if succeeds { @young.all(adult => adult.diet == diet) }
   claim if succeeds { @young.all(adult => adult.id >= old @next_id) }
-  claim @cabinet == old @cabinet and @delivered == old @delivered and @next_id >= old @next_id
+  claim @cabinet == old @cabinet and @album == old @album and @next_id >= old @next_id
 
   if @larvae != hungry { fail Refusal.no_larvae }
   @larvae = none
@@ -182,7 +192,7 @@ pub fn Game.keep(edit self, id: Int) {
     old @find(id) is some(kept) and @cabinet == old @cabinet + [kept]
   }
 
-  claim @larvae == old @larvae and @delivered == old @delivered and @next_id == old @next_id
+  claim @larvae == old @larvae and @album == old @album and @next_id == old @next_id
 
   at = @young.find_where(beetle => beetle.id == id) else fail Refusal.gone
   if not @has_room() { fail Refusal.cabinet_full }
@@ -199,7 +209,7 @@ pub fn Game.release(edit self, id: Int) -> Released {
     @cabinet == without(old @cabinet, id) and old @find(id) == result.beetle
   }
 
-  claim @young == old @young and @larvae == old @larvae and @delivered == old @delivered
+  claim @young == old @young and @larvae == old @larvae and @album == old @album
   claim @next_id == old @next_id
 
   at = @cabinet.find_where(beetle => beetle.id == id) else fail Refusal.gone
@@ -210,15 +220,15 @@ pub fn Game.release(edit self, id: Int) -> Released {
 pub fn Game.recall(edit self, released: Released) {
   spec wanted = released.beetle.id
   spec is_free =
-    wanted < old @next_id and old @find(wanted) is none and lacks(old @delivered, wanted)
+    wanted < old @next_id and old @find(wanted) is none and lacks(beetles_in(old @album), wanted)
   claim succeeds == (is_free and old @cabinet.size < 24)
   claim if fails { identical(self, old self) }
   claim if succeeds { @cabinet == old @cabinet + [released.beetle] }
-  claim @young == old @young and @larvae == old @larvae and @delivered == old @delivered
+  claim @young == old @young and @larvae == old @larvae and @album == old @album
   claim @next_id == old @next_id
 
   id = released.beetle.id
-  if id >= @next_id or not lacks(@cabinet + @young + @delivered, id) { fail Refusal.gone }
+  if id >= @next_id or not lacks(@cabinet + @young + beetles_in(@album), id) { fail Refusal.gone }
   if not @has_room() { fail Refusal.cabinet_full }
   @cabinet.push(released.beetle)
 }
@@ -227,7 +237,7 @@ pub fn Game.catch_wild(edit self, seed: Int) -> Beetle {
   claim succeeds == (old @cabinet.size < 24)
   claim if fails { identical(self, old self) } else { @cabinet == old @cabinet + [result] }
   claim if succeeds { result.id >= old @next_id }
-  claim @young == old @young and @larvae == old @larvae and @delivered == old @delivered
+  claim @young == old @young and @larvae == old @larvae and @album == old @album
 
   if not @has_room() { fail Refusal.cabinet_full }
   caught = Beetle { id: @next_id, record: heredity.wild(seed) }
@@ -241,12 +251,13 @@ pub fn Game.catch_wild(edit self, seed: Int) -> Beetle {
 // which another tab may have answered since.
 pub fn Game.offer(edit self, id: Int, shown: Request) -> Beetle {
   // The album files it under this request.
-  spec asked = collectors.sent(old @delivered.size, old @old_letter_count())
+  spec asked = collectors.sent(old @album.size, old @old_letter_count)
   spec offered = old @find(id)
   claim succeeds
     == (shown == asked and offered is some(beetle) and shows_both_colors(beetle, shown))
   claim if succeeds {
-    offered is some(beetle) and @delivered == old @delivered + [beetle]
+    offered is some(beetle)
+      and @album == old @album + [Delivery { number: old @album.size, beetle }]
   }
 
   claim if fails { identical(self, old self) }
@@ -290,9 +301,8 @@ pub fn Game.offer(edit self, id: Int, shown: Request) -> Beetle {
     _ = @young.remove(at)
   }
 
-  @first_new_letter = @old_letter_count()
-  @delivered.push(chosen)
-  gift = Beetle { id: @next_id, record: head_start(@request(), @delivered.size), origin: :gift }
+  @album.push(Delivery { number: @album.size, beetle: chosen })
+  gift = Beetle { id: @next_id, record: head_start(@request(), @album.size), origin: :gift }
   @next_id += 1
   if @has_room() { @cabinet.push(gift) } else { @young.push(gift) }
   gift

@@ -1,3 +1,5 @@
+import ./helpers { read_save }
+
 fn Game.hungry(self) -> Larvae { @larvae else panic("eggs have been laid") }
 
 fn with_young() -> Game {
@@ -77,7 +79,7 @@ test "a gift goes in the cabinet if there's room, so that it doesn't fly off wit
   game.young[0].diet = :oak
   if is_full { game.fill_cabinet() }
   gift = game.offer(4, game.request())
-  expect game.find(4) is none and ids(game.delivered) == [4]
+  expect game.find(4) is none and ids(beetles_in(game.album)) == [4]
   expect game.young.has(gift) == is_full and game.cabinet.has(gift) != is_full
 }
 
@@ -86,18 +88,22 @@ test "of two beetles with the same layers, the collector takes the one that's of
   var game = with_young()
   for twin in 1..=2 { game.cabinet[twin].record = game.request().example }
   _ = game.offer(offered, game.request())
-  expect ids(game.delivered) == [offered]
+  expect ids(beetles_in(game.album)) == [offered]
   expect ids(game.cabinet) == left and ids(game.young) == [4, 5, 6, 7, 8, 9]
 }
 
+// The save is in both layouts at once.
 fn is_readable(cabinet: [Int], young: [Int], delivered: [Int]) -> Bool {
   saved = json.fill(
-    `{"cabinet": ?, "young": ?, "delivered": ?, "next_id": 5}`,
+    `{"cabinet": ?, "young": ?, "delivered": ?, "album": ?, "next_id": 5}`,
     cabinet.map(numbered),
     young.map(numbered),
     delivered.map(numbered),
+    delivered.map(id => Delivery { number: 0, beetle: numbered(id) }),
   )
-  json.try_decode<Game>(saved) is not none
+  is_read = json.try_decode<Game>(saved) is not none
+  expect (json.try_decode<Game>(`{"stet_version": 2, ` + saved[1..]) is not none) == is_read
+  is_read
 }
 
 fn numbered(id: Int) -> Beetle { Beetle { id, record: Record((2, 150), (2, 150)) } }
@@ -113,7 +119,7 @@ test is_readable {
 
 test "an older save, which has the last beetle released, is still read" {
   saved = json.fill(`{"cabinet": [?], "last_released": ?, "next_id": 2}`, numbered(0), numbered(1))
-  expect json.decode<Game>(saved).cabinet == [numbered(0)]
+  expect read_save(saved).cabinet == [numbered(0)]
 }
 
 test "no written request is met by a beetle that the player was simply given" {
@@ -161,7 +167,7 @@ fn from_earlier_page(count: Size) -> Game {
     List.filled_by(count, i => Beetle { id: 4 + i, record: collectors.sent(i, count).example })
   saved =
     json.fill(`{"cabinet": ?, "delivered": ?, "next_id": ?}`, Game().cabinet, delivered, 4 + count)
-  json.try_decode<Game>(saved) else panic("it reads")
+  read_save(saved)
 }
 
 test "a game from the earlier page keeps its open letter, and gets new ones from the next" {
@@ -171,26 +177,28 @@ test "a game from the earlier page keeps its open letter, and gets new ones from
   for number in count + 1..=count + 3 {
     _ = game.please_collector()
     game = game.reloaded()
-    expect game.request() == collectors.request(number) and game.old_letter_count() == count + 1
+    expect game.request() == collectors.request(number) and game.old_letter_count == count + 1
   }
 }
 
 test "wherever the new letters began, that's found again after the earlier page saves" {
   var game = from_earlier_page(each(0..40))
   for _ in 0..12 { _ = game.please_collector() }
-  forgetful = Game { ..game, first_new_letter: none }
+  forgetful = read_save(
+    json.fill(`{"cabinet": [], "delivered": ?, "next_id": ?}`, beetles_in(game.album), game.next_id)
+  )
 
   // These hints meet the old letter too, so the earlier page could have written the same entries.
-  begins = match game.old_letter_count() {
+  begins = match game.old_letter_count {
     16 => 17
     22 | 23 => 24
     29 | 30 => 31
     35 => 36
-    else => game.old_letter_count()
+    else => game.old_letter_count
   }
 
-  found = forgetful.old_letter_count()
-  for number in 0..=game.delivered.size {
+  found = forgetful.old_letter_count
+  for number in 0..=game.album.size {
     expect collectors.sent(number, found) == collectors.sent(number, begins)
   }
 }
@@ -222,7 +230,7 @@ test "whatever is played, no beetle is in two places, and none ever changes" (mo
   var game = with_young(), first_seen = Map<Int, Beetle>(), released = Map<Int, Released>()
   for seed, move in moves {
     game.play(move, seed, edit released) catch _ {}
-    all = game.cabinet + game.young + game.delivered
+    all = game.cabinet + game.young + beetles_in(game.album)
     expect Set.of(ids(all)).size == all.size
     for one in all { expect first_seen.get_or_insert(one.id, one) == one }
   }

@@ -33,37 +33,51 @@ pub fn open_phone() -> BrowserTab {
 // Opens a game with these records in its cabinet, in which some requests have been met already.
 // It's saved as the earlier page did, so its letters are old ones, up to the one that's open.
 pub fn open_saved(records: [Record], delivered: Size = 0, diet: Diet = :oak) -> BrowserTab {
+  open_json("beetles", earlier_save(records, delivered: delivered, diet: diet))
+}
+
+pub fn earlier_save(records: [Record], delivered: Size = 0, diet: Diet = :oak) -> Text {
   cabinet = List.filled_by(records.size, id => Beetle { id, record: records[id], diet })
   given = List.filled_by(delivered, i => Beetle {
     id: records.size + i,
     record: collectors.sent(i, delivered).example,
   })
 
-  saved = json.fill(
+  json.fill(
     `{"cabinet": ?, "delivered": ?, "next_id": ?}`,
     cabinet,
     given,
     records.size + delivered,
   )
-  open_json(saved)
 }
 
 // Opens a game at its first request.
 pub fn open_nursery(cabinet: [Beetle], young: [Beetle]) -> BrowserTab {
   next_id = cabinet.size + young.size
-  open_json(json.fill(`{"cabinet": ?, "young": ?, "next_id": ?}`, cabinet, young, next_id))
+  saved = json.fill(`{"cabinet": ?, "young": ?, "next_id": ?}`, cabinet, young, next_id)
+  open_with(read_save(saved))
 }
 
-fn open_json(saved: Str) -> BrowserTab {
+pub fn read_save(saved: Str) -> Game {
+  json.try_decode<Game>(saved) else panic("the save can be read")
+}
+
+pub fn open_with(game: Game) -> BrowserTab { open_json("beetle-trade", json.encode(game)) }
+
+pub fn open_json(key: Str, saved: Str) -> BrowserTab {
   tab = quiet_tab()
-  tab.store(:local, "beetles", saved)
+  tab.store(:local, key, saved)
   tab.visit("/")
   tab
 }
 
 pub fn saved_game(tab: BrowserTab) -> Game {
-  saved = tab.stored(:local, "beetles") else panic("the game is saved")
-  json.try_decode<Game>(saved) else panic("the save can be read")
+  read_save(tab.stored(:local, "beetle-trade") else panic("the game is saved"))
+}
+
+// Saves the game as another tab would, before this one hears of it.
+pub fn save_unheard(tab: BrowserTab, game: Game) {
+  tab.store(:local, "beetle-trade", json.encode(game), is_heard: false)
 }
 
 // A canvas that's read by its own pixels, whatever size it's shown at.

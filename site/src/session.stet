@@ -8,12 +8,27 @@ import ./game { Game, Refusal, Released }
 import ./layers { Diet }
 import ./requests { Request }
 
-live saved = storage.slot("beetles", Game())
+// Earlier pages don't know this key, so a tab that still has one can't change what's saved here.
+const save_key = "beetle-trade"
 
-pub live is_save_unreadable = @saved.is_unreadable
+live earlier = storage.slot("beetles", Game())
+var was_saved_at_load = Storage.get(:local, save_key) is not none
+
+// The page follows an earlier page's game until its own first save, and never goes back to that.
+live saved = storage.slot(save_key, if @was_saved_at_load { Game() } else { @earlier.value })
+
+fn play<R: Owned, E>(move: pure fn(edit Game) -> R fails E) -> R fails E {
+  // The first save takes in any moves of an earlier page that this tab hasn't heard of.
+  if @saved.found is none { @earlier.read_again() }
+  @saved.change(move)
+}
+
+pub live is_save_unreadable =
+  @saved.is_unreadable or (@saved.found is none and @earlier.is_unreadable)
+
 pub live current = @saved.value
-pub live request_number = @current.delivered.size
-pub live old_letter_count = @current.old_letter_count()
+pub live request_number = @current.album.size
+pub live old_letter_count = @current.old_letter_count
 pub live request = collectors.sent(@request_number, @old_letter_count)
 
 // A hint is for one request, so that the next isn't spoiled.
@@ -66,7 +81,7 @@ pub action breed() {
 
 pub fn lay_eggs(mother: Int, father: Int, given_up: [Beetle]) {
   seed = new_seed()
-  @saved.change(it => it.breed(mother, father, seed, given_up: given_up))
+  play(it => it.breed(mother, father, seed, given_up: given_up))
   @paired_ids = []
 }
 
@@ -86,19 +101,19 @@ fn merits(at_risk: [Beetle]) -> Text {
 }
 
 pub fn feed(hungry: Larvae, diet: Diet) {
-  @saved.change(it => it.feed(hungry, diet)) catch refusal { return explain(refusal) }
+  play(it => it.feed(hungry, diet)) catch refusal { return explain(refusal) }
   if @current.young.first() is some(eldest) { inspect(eldest.id) }
 }
 
 pub fn keep(id: Int) {
-  @saved.change(it => it.keep(id)) catch refusal { explain(refusal) }
+  play(it => it.keep(id)) catch refusal { explain(refusal) }
 }
 
 // A new release takes the last one's Undo away, or the toasts would pile up over the cabinet.
 pub action release(id: Int) {
   restart if running
 
-  released = @saved.change(it => it.release(id)) catch refusal { return explain(refusal) }
+  released = play(it => it.release(id)) catch refusal { return explain(refusal) }
   if await toasts.show_with_button("{name_of(id)} flies off.", "Undo") { recall(released) }
 }
 
@@ -117,7 +132,7 @@ action recall(released: Released) {
     if not is_wanted { return }
   }
 
-  @saved.change(it => it.recall(released)) catch refusal { explain(refusal) }
+  play(it => it.recall(released)) catch refusal { explain(refusal) }
 }
 
 // A new game has nothing to undo, whichever tab began it.
@@ -130,7 +145,7 @@ task drop_undos {
 
 pub fn catch_wild() {
   seed = new_seed()
-  caught = @saved.change(it => it.catch_wild(seed)) catch refusal { return explain(refusal) }
+  caught = play(it => it.catch_wild(seed)) catch refusal { return explain(refusal) }
   inspect(caught.id)
 }
 
@@ -141,9 +156,9 @@ pub var sale: Sale? = none
 
 pub fn offer(id: Int) {
   shown = @request
-  gift = @saved.change(it => it.offer(id, shown)) catch refusal { return explain(refusal) }
-  number = @current.delivered.size - 1
-  @sale = Sale { beetle: @current.delivered[number], request: shown, gift }
+  gift = play(it => it.offer(id, shown)) catch refusal { return explain(refusal) }
+  number = @current.album.size - 1
+  @sale = Sale { beetle: @current.album[number].beetle, request: shown, gift }
   inspect(gift.id)
 }
 

@@ -9,11 +9,11 @@ import ../session
 import ./card { TwoLights }
 
 pub view Album() {
-  if session.current.delivered.is_empty() { return }
+  if session.current.album.is_empty() { return }
   <section class="album" aria-label="Album">
     <header><h2>"Album"</h2><small>"These live with their collectors now."</small></header>
     <ul class="jewels">
-      for number, beetle in session.current.delivered { <Entry number={number} beetle={beetle}/> }
+      for entry in session.current.album { <Entry number={entry.number} beetle={entry.beetle}/> }
     </ul>
   </section>
 }

@@ -1,7 +1,7 @@
 import test_tabs { BrowserTab, css, wait }
 import ../collectors
 import ../game { Game }
-import ../helpers { hue_at, open_saved, saved_game }
+import ../helpers { earlier_save, hue_at, open_saved, saved_game }
 import ../layers { Record }
 
 with test_tabs
@@ -72,16 +72,17 @@ test "Start over leaves the old letters behind" {
 
 test "a tab that still has the earlier page doesn't relabel the album when it saves" {
   set_time_limit(120s)
-  tab = open_saved([Record((8, 186), (8, 186)), collectors.request(13).example], delivered: 12)
+  records = [Record((8, 186), (8, 186)), collectors.request(13).example]
+  tab = open_saved(records, delivered: 12)
   for name in ["Beryl", "Lapis"] {
     tab.click("Offer {name} to the collector")
     tab.reload()
   }
 
-  // That page drops the field that it doesn't know.
+  // That page goes on from its own save, in which Beryl and Lapis are still in the cabinet.
   before = feats(tab)
-  saved = tab.stored(:local, "beetles") else panic("the game is saved")
-  expect saved.contains(`,"first_new_letter":13`)
-  tab.store(:local, "beetles", saved.replace(`,"first_new_letter":13`, ""))
+  tab.store(:local, "beetles", earlier_save(records, delivered: 13))
+  expect feats(tab) == before
+  tab.reload()
   expect feats(tab) == before
 }

@@ -1,6 +1,8 @@
-import json
 import test_tabs { BrowserTab, css }
-import ../helpers { Canvas, hue_at, open_game, open_saved, plotted, saved_game }
+import ../helpers {
+  Canvas, read_save, earlier_save, hue_at, open_game, open_saved, open_with, plotted, save_unheard,
+  saved_game,
+}
 import ../lamps { Light }
 import ../layers { Record }
 import ../sight
@@ -119,10 +121,12 @@ test "every drawing and judgment is of the shell as it grew, and not of the reco
 
 test "a beetle isn't accepted for a letter that this tab hasn't shown yet" {
   set_time_limit(120s)
-  tab = open_saved([Record((10, 208), (10, 216)), Record((9, 164), (9, 188))])
+  tab = open_with(read_save(earlier_save([
+    Record((10, 208), (10, 216)), Record((9, 164), (9, 188)),
+  ])))
   var elsewhere = saved_game(tab)
   _ = elsewhere.offer(1, elsewhere.request())
-  tab.store(:local, "beetles", json.encode(elsewhere), is_heard: false)
+  save_unheard(tab, elsewhere)
   expect tab.is_visible("Request 1 of 10")
   tab.click("Offer Beryl")
   expect saved_game(tab) == elsewhere
