@@ -5,10 +5,11 @@ import ./collectors
 import ./earlier_game { EarlierGame }
 import ./heredity
 import ./layers { Diet, Record, Stack }
-import ./requests { Request }
+import ./requests { OpenLetter, Request, is_winner }
 import ./sight
 
 pub const cabinet_places = 24
+const desk_places = 3
 
 pub type Refusal =
   | gone
@@ -30,6 +31,8 @@ pub type Game {
   pub readonly larvae: Larvae? = none,
   // This is in order of delivery.
   pub readonly album: List<Delivery> = [],
+  // These are the numbers of the open requests.
+  desk: List<Size> = [0, 1, 2],
   pub readonly broods: Int = 0,
   next_id: Int,
   // This many of the game's letters came from the first version of the page.
@@ -47,7 +50,21 @@ pub type Game {
   claim every one in @young { lacks(@cabinet, one.id) }
   // allow(slow-guard): the cabinet holds at most 24, and the young are one brood.
   claim every one in beetles_in(@album) { lacks(@cabinet, one.id) and lacks(@young, one.id) }
-  // The album finds a request by its number and by this, so no move can relabel an entry.
+  // Each request that has arrived is either open or answered, so the open ones are the three lowest
+  // that are unanswered.
+  claim @desk.size == 3 and @desk[0] < @desk[1] < @desk[2] < @album.size + 3
+  claim every entry in @album {
+    entry.number < @album.size + 3 and not @desk.has(entry.number)
+  }
+  // allow(slow-guard): the album gains one entry for each request that's met by hand.
+  claim every number in 0..@album.size + 3 { @desk.has(number) or is_answered(@album, number) }
+  // No request is answered twice.
+  // allow(slow-guard): the album gains one entry for each request that's met by hand.
+  claim every at, entry in @album { not is_answered(@album[..at], entry.number) }
+  // The album finds a request by its number and by this count, so no move can relabel an entry.
+  claim every method {
+    every at, entry in old @album { @album.get(at) == entry }
+  }
   claim every method { @old_letter_count == old @old_letter_count }
 
 // No two have the same id, and none has an id that's yet to be given out.
@@ -56,6 +73,12 @@ pub fn has_good_ids(beetles: [Beetle], next_id: Int) -> Bool {
 }
 
 pub fn lacks(beetles: [Beetle], id: Int) -> Bool { beetles.all(beetle => beetle.id != id) }
+
+fn beetles_in(album: [Delivery]) -> List<Beetle> { album.map(entry => entry.beetle) }
+
+fn is_answered(album: [Delivery], number: Int) -> Bool {
+  album.any(entry => entry.number == number)
+}
 
 pub Game is Json {
   is_saved = true
@@ -86,6 +109,7 @@ fn Game.carried_over(earlier: EarlierGame) -> Game {
     young: earlier.young,
     larvae: earlier.larvae,
     album: List.filled_by(count, number => Delivery { number, beetle: earlier.delivered[number] }),
+    desk: [count, count + 1, count + 2],
     broods: earlier.broods,
     next_id: earlier.next_id,
     old_letter_count: earlier.old_letter_count(),
@@ -104,9 +128,12 @@ pub fn Game.find(self, id: Int) -> Beetle? {
   (@cabinet + @young).first_where(beetle => beetle.id == id)
 }
 
-fn beetles_in(album: [Delivery]) -> List<Beetle> { album.map(entry => entry.beetle) }
+// The open letters, from the lowest number to the one that arrived last.
+pub fn Game.letters(self) -> List<OpenLetter> { letters_on(@desk, @old_letter_count) }
 
-pub fn Game.request(self) -> Request { collectors.sent(@album.size, @old_letter_count) }
+fn letters_on(desk: [Size], old_count: Int) -> List<OpenLetter> {
+  desk.map(number => OpenLetter { number, request: collectors.sent(number, old_count) })
+}
 
 pub fn Game.has_room(self) -> Bool { @cabinet.size < cabinet_places }
 
@@ -119,7 +146,7 @@ pub fn Game.breed(edit self, mother_id: Int, father_id: Int, seed: Int, given_up
   spec can_lay = has_both and mother_id != father_id and is_ready
   spec leaving = (old @young).filter(beetle => beetle.id != mother_id and beetle.id != father_id)
   spec missed =
-    leaving.filter(beetle => is_prized(beetle, old @request()) and not given_up.has(beetle))
+    leaving.filter(beetle => is_prized(beetle, old @letters()) and not given_up.has(beetle))
   claim succeeds == (can_lay and missed.is_empty())
 
   // The player is asked about just those beetles, and only if nothing else is in the way.
@@ -128,7 +155,7 @@ pub fn Game.breed(edit self, mother_id: Int, father_id: Int, seed: Int, given_up
 
   // No winner or gift is lost unless the player gave up that very beetle.
   claim every beetle in old @young {
-    if is_prized(beetle, old @request()) {
+    if is_prized(beetle, old @letters()) {
       @young.has(beetle) or @cabinet.has(beetle) or given_up.has(beetle)
     }
   }
@@ -148,9 +175,9 @@ pub fn Game.breed(edit self, mother_id: Int, father_id: Int, seed: Int, given_up
   moving = @young.filter(beetle => beetle.id == mother_id or beetle.id == father_id)
   if @cabinet.size + moving.size > cabinet_places { fail Refusal.cabinet_full }
   flying = @young.filter(beetle => beetle.id != mother_id and beetle.id != father_id)
-  request = @request()
+  letters = @letters()
   unasked = flying.filter(
-    beetle => (beetle.origin == :gift or request.is_met_by(beetle.shell()))
+    beetle => (beetle.origin == :gift or is_winner(beetle.shell(), letters))
       and not given_up.has(beetle)
   )
   if not unasked.is_empty() { fail Refusal.at_risk(unasked) }
@@ -159,8 +186,8 @@ pub fn Game.breed(edit self, mother_id: Int, father_id: Int, seed: Int, given_up
   @larvae = mate(mother, father, seed)
 }
 
-spec fn is_prized(beetle: Beetle, request: Request) -> Bool {
-  shows_both_colors(beetle, request) or beetle.origin == :gift
+spec fn is_prized(beetle: Beetle, letters: [OpenLetter]) -> Bool {
+  letters.any(letter => shows_both_colors(beetle, letter.request)) or beetle.origin == :gift
 }
 
 spec fn is_brood_of(larvae: Larvae?, mother: Beetle?, father: Beetle?, seed: Int) -> Bool {
@@ -249,15 +276,14 @@ pub fn Game.catch_wild(edit self, seed: Int) -> Beetle {
 // The collector keeps the beetle, and sends a gift, which is the result. That goes in the cabinet
 // if there's room, and otherwise waits among the young. The player was reading the `shown` letter,
 // which another tab may have answered since.
-pub fn Game.offer(edit self, id: Int, shown: Request) -> Beetle {
+pub fn Game.offer(edit self, id: Int, shown: OpenLetter) -> Beetle {
   // The album files it under this request.
-  spec asked = collectors.sent(old @album.size, old @old_letter_count)
+  spec asked = collectors.sent(shown.number, old @old_letter_count)
+  spec is_open = (old @desk).has(shown.number) and shown.request == asked
   spec offered = old @find(id)
-  claim succeeds
-    == (shown == asked and offered is some(beetle) and shows_both_colors(beetle, shown))
+  claim succeeds == (is_open and offered is some(beetle) and shows_both_colors(beetle, asked))
   claim if succeeds {
-    offered is some(beetle)
-      and @album == old @album + [Delivery { number: old @album.size, beetle }]
+    offered is some(beetle) and @album == old @album + [Delivery { number: shown.number, beetle }]
   }
 
   claim if fails { identical(self, old self) }
@@ -281,15 +307,22 @@ pub fn Game.offer(edit self, id: Int, shown: Request) -> Beetle {
 
   claim @larvae == old @larvae
 
-  // The gift is a start on the next request, and never the answer to it.
-  claim if succeeds { not shows_both_colors(result, @request()) }
   claim if succeeds {
-    result.record.inner.thickness == @request().example.inner.thickness
+    @desk == (old @desk).filter(number => number != shown.number) + [old @album.size + 3]
   }
 
+  // The gift is a start on the letter that has just arrived, and never the answer to any.
+  claim if succeeds {
+    every letter in @letters() { not shows_both_colors(result, letter.request) }
+  }
+
+  claim if succeeds {
+    result.record.inner.thickness == @letters()[2].request.example.inner.thickness
+  }
+
+  if not @letters().has(shown) { fail Refusal.letter_closed }
   chosen = @find(id) else fail Refusal.gone
-  if shown != @request() { fail Refusal.letter_closed }
-  if not shown.is_met_by(chosen.shell()) { fail Refusal.wrong_colors }
+  if not shown.request.is_met_by(chosen.shell()) { fail Refusal.wrong_colors }
   if @cabinet.find(chosen) is some(at) {
     proof removes_just_one(@cabinet, at, @next_id)
     proof removes_none(@young, id)
@@ -301,8 +334,10 @@ pub fn Game.offer(edit self, id: Int, shown: Request) -> Beetle {
     _ = @young.remove(at)
   }
 
-  @album.push(Delivery { number: @album.size, beetle: chosen })
-  gift = Beetle { id: @next_id, record: head_start(@request(), @album.size), origin: :gift }
+  @desk.retain(number => number != shown.number)
+  @desk.push(@album.size + desk_places)
+  @album.push(Delivery { number: shown.number, beetle: chosen })
+  gift = Beetle { id: @next_id, record: head_start(@letters(), @album.size), origin: :gift }
   @next_id += 1
   if @has_room() { @cabinet.push(gift) } else { @young.push(gift) }
   gift
@@ -332,16 +367,18 @@ spec fn shows_both_colors(beetle: Beetle, request: Request) -> Bool {
     and sight.color(shell, request.second.light).hue() == request.second.hue
 }
 
-// A wild beetle whose inner stack is too shallow for a request, but of just the right thickness.
-fn head_start(request: Request, seed: Int) -> Record {
-  claim result.inner.thickness == request.example.inner.thickness
-  claim not request.is_met_by(result.grow(:oak))
+// A wild beetle whose inner stack is too shallow for the newest letter, but of just the right
+// thickness.
+fn head_start(letters: [OpenLetter], seed: Int) -> Record {
+  require letters.size == desk_places
+  claim result.inner.thickness == letters[2].request.example.inner.thickness
+  claim not is_winner(result.grow(:oak), letters)
 
-  inner = Stack { ..request.example.inner, count: 3 }
+  inner = Stack { ..letters[desk_places - 1].request.example.inner, count: 3 }
   for attempt in 0..1000 {
     record = Record { ..heredity.wild(seed + attempt), inner }
-    if not request.is_met_by(record.grow(:oak)) { return record }
+    if not is_winner(record.grow(:oak), letters) { return record }
   }
 
-  panic("no request is met whatever the outer stack")
+  panic("no three requests are met whatever the outer stack")
 }

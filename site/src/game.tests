@@ -2,6 +2,8 @@ import ./helpers { read_save }
 
 fn Game.hungry(self) -> Larvae { @larvae else panic("eggs have been laid") }
 
+fn Game.request(self) -> Request { @letters()[0].request }
+
 fn with_young() -> Game {
   var game = Game()
   game.breed(0, 1, 7)
@@ -39,7 +41,8 @@ test "young that are kept or paired stay, and the rest fly off" {
 test "a winner or a gift flies off only if that very beetle was given up" {
   var game = with_young()
   game.young = ids(game.young).map(numbered)
-  for at in 0..=1 { game.young[at].record = game.request().example }
+  wanted = game.letters()[each(0..3)].request.example
+  for at in 0..=1 { game.young[at].record = wanted }
   game.young[2].origin = :gift
   (winner, twin, gift) = (game.young[0], game.young[1], game.young[2])
   expect game.breed(0, 1, 7) fails Refusal.at_risk([winner, twin, gift])
@@ -78,7 +81,7 @@ test "a gift goes in the cabinet if there's room, so that it doesn't fly off wit
   game.young[0].record = game.request().example
   game.young[0].diet = :oak
   if is_full { game.fill_cabinet() }
-  gift = game.offer(4, game.request())
+  gift = game.offer(4, game.letters()[0])
   expect game.find(4) is none and ids(beetles_in(game.album)) == [4]
   expect game.young.has(gift) == is_full and game.cabinet.has(gift) != is_full
 }
@@ -87,7 +90,7 @@ test "of two beetles with the same layers, the collector takes the one that's of
   (offered, left) = each((1, [0, 2, 3, 10]), (2, [0, 1, 3, 10]))
   var game = with_young()
   for twin in 1..=2 { game.cabinet[twin].record = game.request().example }
-  _ = game.offer(offered, game.request())
+  _ = game.offer(offered, game.letters()[0])
   expect ids(beetles_in(game.album)) == [offered]
   expect ids(game.cabinet) == left and ids(game.young) == [4, 5, 6, 7, 8, 9]
 }
@@ -95,7 +98,7 @@ test "of two beetles with the same layers, the collector takes the one that's of
 // The save is in both layouts at once.
 fn is_readable(cabinet: [Int], young: [Int], delivered: [Int]) -> Bool {
   saved = json.fill(
-    `{"cabinet": ?, "young": ?, "delivered": ?, "album": ?, "next_id": 5}`,
+    `{"cabinet": ?, "young": ?, "delivered": ?, "album": ?, "desk": [1, 2, 3], "next_id": 5}`,
     cabinet.map(numbered),
     young.map(numbered),
     delivered.map(numbered),
@@ -122,29 +125,92 @@ test "an older save, which has the last beetle released, is still read" {
   expect read_save(saved).cabinet == [numbered(0)]
 }
 
+// The gift for a desk meets none of its letters, and is a start on the last.
+fn expect_fair_gift(desk: [Size], old_count: Int) {
+  letters = letters_on(desk, old_count)
+  gift = head_start(letters, desk[2] - 2)
+  for letter in letters { expect not letter.request.is_met_by(gift.grow(:oak)) }
+  expect gift.inner == Stack { count: 3, thickness: letters[2].request.example.inner.thickness }
+}
+
 test "no written request is met by a beetle that the player was simply given" {
   for number, request in collectors.written {
-    expect not request.is_met_by(head_start(request, number).grow(:oak))
+    expect_fair_gift([number, number + 1, number + 2], 0)
     for founder in Game().cabinet { expect not request.is_met_by(founder.shell()) }
   }
 }
 
 test "the eleventh collector's gift can't just be handed on to the twelfth" {
-  request = collectors.sent(11, each(0, 12))
-  expect not request.is_met_by(head_start(request, 11).grow(:oak))
+  expect_fair_gift([11, 12, 13], each(0, 12))
 }
 
 // These are old letters. The last two take the most attempts of the first 8,000, at 17 and 19.
-test "a gift is found even for a request that's easy to meet" {
+test "a gift is found even for a request that's easy to meet, however long that stays open" {
+  set_time_limit(120s)
   number = each(12, 15, 1548, 4642)
-  request = collectors.sent(number, number + 1)
-  expect not request.is_met_by(head_start(request, number).grow(:oak))
+  for newest in number + 2..number + 145 {
+    expect_fair_gift([number, newest - 1, newest], number + 1)
+  }
 }
 
-// Offers the hint's own beetle. The gift takes its place at the end of the cabinet.
-fn Game.please_collector(edit self) -> Beetle {
-  @cabinet[3].record = @request().example
-  @offer(@cabinet[3].id, @request())
+test "a gift is found whichever two written letters are left open" {
+  set_time_limit(120s)
+  second = each(1..10)
+  for first in 0..second {
+    for newest in second + 1..151 { expect_fair_gift([first, second, newest], 0) }
+  }
+}
+
+// Offers the hint's own beetle for the letter at this place on the desk. The gift takes its place
+// at the end of the cabinet.
+fn Game.please_collector(edit self, place: Size = 0) -> Beetle {
+  letter = @letters()[place]
+  @cabinet[3].record = letter.request.example
+  @offer(@cabinet[3].id, letter)
+}
+
+// These are numbered as the page shows them, from 1.
+fn Game.open_numbers(self) -> List<Int> { @letters().map(letter => letter.number + 1) }
+
+test "an offer is judged by the letter in hand alone, and answers it just once" {
+  var game = Game()
+  for twin in 2..=3 { game.cabinet[twin].record = Record((10, 156), (10, 232)) }
+  (milliners, captains) = (game.letters()[0], game.letters()[2])
+  expect game.offer(3, milliners) fails Refusal.wrong_colors
+  gift = game.offer(3, captains)
+  expect game.open_numbers() == [1, 2, 4]
+  expect gift.record.inner == Stack { count: 3, thickness: 221 }
+  expect game.offer(2, captains) fails Refusal.letter_closed
+  expect game.offer(3, captains) fails Refusal.letter_closed
+  expect game.offer(2, OpenLetter { ..captains, number: 0 }) fails Refusal.letter_closed
+}
+
+test "a hard letter stays on the desk while the others go by" {
+  var game = Game()
+  for _ in 2..=31 { _ = game.please_collector(place: 1) }
+  expect game.reloaded().open_numbers() == [1, 32, 33]
+  _ = game.please_collector()
+  expect game.open_numbers() == [32, 33, 34] and game.album[30].number == 0
+}
+
+fn is_sound_desk(desk: [Size], answered: [Size]) -> Bool {
+  album =
+    List.filled_by(answered.size, id => Delivery { number: answered[id], beetle: numbered(id) })
+  saved = json.fill(
+    `{"stet_version": 2, "cabinet": [], "desk": ?, "album": ?, "next_id": 5}`,
+    desk,
+    album,
+  )
+  json.try_decode<Game>(saved) is not none
+}
+
+// A save is refused if it has lost a request, or has one twice.
+test is_sound_desk {
+  [0, 1, 4], [3, 2] => true
+  [0, 1, 2], [3, 2] => false
+  [0, 1, 5], [3, 2] => false
+  [0, 1, 4], [2, 2] => false
+  [0, 1], [3, 2]    => false
 }
 
 fn Game.reloaded(self) -> Game {
@@ -157,8 +223,8 @@ test "a new game gets only new letters, each with a gift that's a start and not 
     gift = game.please_collector()
     if number < 20 { game = game.reloaded() }
     expect game.request() == collectors.request(number)
-    expect not game.request().is_met_by(gift.shell())
-    expect gift.record.inner.thickness == game.request().example.inner.thickness
+    for letter in game.letters() { expect not letter.request.is_met_by(gift.shell()) }
+    expect gift.record.inner.thickness == collectors.request(number + 2).example.inner.thickness
   }
 }
 
@@ -173,7 +239,8 @@ fn from_earlier_page(count: Size) -> Game {
 test "a game from the earlier page keeps its open letter, and gets new ones from the next" {
   count = each(0, 9, 10, 11, 12, 150)
   var game = from_earlier_page(count)
-  expect game.request() == collectors.sent(count, 1000)
+  expect game.letters().map(letter => letter.request)
+    == [collectors.sent(count, 1000), collectors.request(count + 1), collectors.request(count + 2)]
   for number in count + 1..=count + 3 {
     _ = game.please_collector()
     game = game.reloaded()
@@ -222,7 +289,7 @@ fn Game.play(edit self, move: Move, seed: Int, edit released: Map<Int, Released>
     :release(id) => released[id] = @release(id)
     :recall(id) => if released.get(id) is some(one) { @recall(one) }
     :catch_wild => _ = @catch_wild(seed)
-    :offer(id) => _ = @offer(id, @request())
+    :offer(id) => _ = @offer(id, @letters()[0])
   }
 }
 
@@ -282,7 +349,7 @@ test "following the hints meets each of ten requests within 20 broods, and 30 mo
     start = game.broods
     loop {
       if game.young.first_where(one => request.is_met_by(one.shell())) is some(winner) {
-        _ = game.offer(winner.id, request)
+        _ = game.offer(winner.id, game.letters()[0])
         break
       }
 

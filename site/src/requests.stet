@@ -36,3 +36,11 @@ pub fn Request.wishes(self) -> List<Wish> { [@first, @second] }
 pub fn Request.is_met_by(self, shell: Shell) -> Bool {
   @first.is_met_by(shell) and @second.is_met_by(shell)
 }
+
+// A request on the desk. Two may have the same wishes, so it's the number that tells them apart.
+// That counts from 0, and the page shows it from 1.
+pub data OpenLetter { key number: Size, request: Request }
+
+pub fn is_winner(shell: Shell, letters: [OpenLetter]) -> Bool {
+  letters.any(letter => letter.request.is_met_by(shell))
+}

@@ -3,7 +3,6 @@ import storage
 import widgets/dialog
 import widgets/toasts
 import ./beetle { Beetle, Larvae, name_of }
-import ./collectors
 import ./game { Game, Refusal, Released }
 import ./layers { Diet }
 import ./requests { Request }
@@ -27,9 +26,11 @@ pub live is_save_unreadable =
   @saved.is_unreadable or (@saved.found is none and @earlier.is_unreadable)
 
 pub live current = @saved.value
-pub live request_number = @current.album.size
 pub live old_letter_count = @current.old_letter_count
-pub live request = collectors.sent(@request_number, @old_letter_count)
+pub live letters = @current.letters()
+pub live in_hand = @letters[0]
+pub live request_number = @in_hand.number
+pub live request = @in_hand.request
 
 // A hint is for one request, so that the next isn't spoiled.
 var hinted_number: Int? = none
@@ -95,7 +96,7 @@ fn merits(at_risk: [Beetle]) -> Text {
   at_risk
     .map(beetle => match beetle.origin {
       :gift => "{beetle.name()} is a collector's gift."
-      else => "{beetle.name()} meets the open request."
+      else => "{beetle.name()} meets an open request."
     })
     .join(" ")
 }
@@ -155,10 +156,10 @@ pub data Sale { beetle: Beetle, request: Request, gift: Beetle }
 pub var sale: Sale? = none
 
 pub fn offer(id: Int) {
-  shown = @request
+  shown = @in_hand
   gift = play(it => it.offer(id, shown)) catch refusal { return explain(refusal) }
-  number = @current.album.size - 1
-  @sale = Sale { beetle: @current.album[number].beetle, request: shown, gift }
+  latest = @current.album.size - 1
+  @sale = Sale { beetle: @current.album[latest].beetle, request: shown.request, gift }
   inspect(gift.id)
 }
 

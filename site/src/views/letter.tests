@@ -125,7 +125,7 @@ test "a beetle isn't accepted for a letter that this tab hasn't shown yet" {
     Record((10, 208), (10, 216)), Record((9, 164), (9, 188)),
   ])))
   var elsewhere = saved_game(tab)
-  _ = elsewhere.offer(1, elsewhere.request())
+  _ = elsewhere.offer(1, elsewhere.letters()[0])
   save_unheard(tab, elsewhere)
   expect tab.is_visible("Request 1 of 10")
   tab.click("Offer Beryl")

@@ -186,7 +186,7 @@ test "agreeing doesn't cover a winner that another tab has raised since" {
   tab.click("Lay eggs anyway")
   expect saved_game(tab) == before and tab.count(css(".nursery .jewel")) == 6
   expect tab.has_text(css(".toast"), "No eggs were laid, since ")
-  expect tab.has_text(css(".toast"), " meets the open request.") and questions(tab).is_empty()
+  expect tab.has_text(css(".toast"), " meets an open request.") and questions(tab).is_empty()
 }
 
 test "agreeing still lays the eggs if another tab has only kept the winner" {
