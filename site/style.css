@@ -71,7 +71,7 @@ section > header > button { margin-inline-start: auto; }
 /* Cards */
 
 .jewels { display: grid; grid-template-columns: repeat(auto-fill, minmax(10.2rem, 1fr)); gap: 0.6rem; margin: 0; padding: 0; list-style: none; }
-.jewel { margin: 0; overflow: hidden; border: 1px solid var(--edge); border-radius: 8px; background: var(--velvet); }
+.jewel { display: flex; flex-direction: column; margin: 0; overflow: hidden; border: 1px solid var(--edge); border-radius: 8px; background: var(--velvet); }
 .jewel .plot { height: 2.4rem; }
 .jewel .label { display: flex; flex-wrap: wrap; justify-content: space-between; align-items: baseline; gap: 0 0.4rem; padding: 0.35rem 0.5rem; }
 .jewel h3 { font-size: 1.05rem; }
@@ -79,7 +79,9 @@ section > header > button { margin-inline-start: auto; }
 .jewel.inspected { border-color: var(--brass); }
 .showcase { display: block; width: 100%; padding: 0; outline-offset: -3px; cursor: zoom-in; }
 .jewel:has(.showcase:focus-visible) { outline: 2px solid var(--brass); }
-.moves { display: flex; border-top: 1px solid var(--edge); }
+.also-meets { padding: 0 0.5rem 0.35rem; line-height: 1.25; color: var(--met); }
+.album .request-number { flex-basis: 100%; font-size: 0.8rem; color: var(--brass); }
+.moves { display: flex; margin-top: auto; border-top: 1px solid var(--edge); }
 .moves button { flex: 1; padding-inline: 0; border-radius: 0; outline-offset: -2px; }
 .moves button[aria-pressed="true"] { background: var(--brass); color: var(--velvet); }
 .moves button:is([aria-pressed="true"], .primary) { outline-color: var(--velvet); outline-offset: -4px; }
@@ -87,7 +89,8 @@ section > header > button { margin-inline-start: auto; }
 /* The bench */
 
 @media (min-width: 60.01rem) {
-  .bench { position: sticky; top: 0.5rem; max-height: calc(100dvh - 1rem); overflow-y: auto; }
+  main { grid-template-rows: auto 1fr; }
+  .bench { grid-area: 1 / 1 / 3; position: sticky; top: 0.5rem; max-height: calc(100dvh - 1rem); overflow-y: auto; }
 }
 
 .stages { display: grid; grid-template-columns: repeat(2, minmax(0, 1fr)); gap: 0.7rem; margin: 0; }
@@ -144,7 +147,22 @@ section > header > button { margin-inline-start: auto; }
 @keyframes wriggle { to { translate: 1px -4px; } }
 @keyframes emerge { from { opacity: 0; } }
 
-/* The collector's letter */
+/* The desk, and the letter in hand */
+
+.desk { gap: 0.5rem; }
+.desk [role="tablist"] { display: grid; grid-template-columns: repeat(3, minmax(0, 1fr)); gap: 0.4rem; margin: 0; overflow: visible; border: 0; box-shadow: none; }
+.desk [role="tab"] { display: grid; grid-template-columns: minmax(0, 1fr); align-content: start; gap: 0; height: auto; margin: 0; padding: 0.4rem 0.6rem 0.5rem; border: 1px solid var(--edge); border-radius: 4px; box-shadow: none; outline-offset: 1px; background: var(--velvet); color: var(--foreground); font-weight: 400; line-height: 1.3; text-align: start; white-space: normal; }
+.desk [role="tab"]:hover { border-color: var(--brass); }
+.desk [role="tab"][aria-selected="true"] { border-color: #f1e7d0; background: #f1e7d0; color: #2a2118; }
+.desk [role="tabpanel"] { margin: 0; padding: 0; }
+.number-line { display: flex; justify-content: space-between; color: var(--brass); }
+[aria-selected="true"] .number-line { color: #5c4d39; }
+.collector { margin-bottom: 0.15rem; font: 600 1rem/1.2 var(--font-heading); }
+.wish { font-size: 0.8rem; }
+
+@media (max-width: 34rem) {
+  .desk [role="tablist"] { grid-template-columns: minmax(0, 1fr); }
+}
 
 .letter { gap: 0.35rem; padding-bottom: 0.7rem; border: 0; border-radius: 4px; color: #2a2118; background: linear-gradient(160deg, #f1e7d0, #e0d0ac); }
 .letter small { color: #5c4d39; }

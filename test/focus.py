@@ -13,12 +13,12 @@ import zlib
 
 # Both beetles can be offered, and one is paired. The window is too tall to scroll.
 STEPS = """\
-tab = open_blank_tab(); tab.set_reduced_motion(true); tab.set_frame_rate(10); tab.resize(1280, 1000)
+tab = open_blank_tab(); tab.set_reduced_motion(true); tab.set_frame_rate(10); tab.resize(1280, 1200)
   record = `{"outer": {"count": 9, "thickness": 164}, "inner": {"count": 9, "thickness": 188}}`
     saved = `{"next_id": 2, "cabinet": [{"id": 0, "record": R}], "young": [{"id": 1, "record": R}]}`
       tab.store(:local, "beetles", saved.replace("R", record)); tab.visit("/")
         tab.click("Pair Beryl"); tab.click(css("h1")); wait(2s); tab.screenshot("focus-page")
-          for stop in 1..=27 { tab.press("tab"); tab.screenshot("focus-page-{stop}") }
+          for stop in 1..=29 { tab.press("tab"); tab.screenshot("focus-page-{stop}") }
             if not tab.is_focused("Offer Beryl to the collector") { panic("that's the last stop") }
           tab.press_in("Field guide", "enter"); wait(1s); tab.screenshot("focus-guide")
             tab.press("tab"); tab.screenshot("focus-guide-1")
@@ -75,7 +75,7 @@ if run.returncode != 0:
 
 unseen = [
     f"{screen}-{stop}"
-    for screen, stops in [("page", 27), ("guide", 1)]
+    for screen, stops in [("page", 29), ("guide", 1)]
     for stop in range(1, stops + 1)
     if not shows_a_ring(f"{screen}-{stop}", screen)
 ]

@@ -5,7 +5,7 @@ import ./session
 import ./views/album { Album, Thanks }
 import ./views/bench { Bench }
 import ./views/cabinet { Cabinet }
-import ./views/letter { Letter }
+import ./views/desk { Desk }
 import ./views/masthead { Masthead }
 import ./views/nursery { Nursery }
 
@@ -30,9 +30,9 @@ view Page() {
   <div class="page dark">
     <Masthead/>
     <main>
+      <Desk/>
       <Bench/>
       <div class="room">
-        <Letter/>
         <Nursery/>
         <Cabinet/>
         <Album/>

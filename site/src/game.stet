@@ -53,6 +53,7 @@ pub type Game {
   // Each request that has arrived is either open or answered, so the open ones are the three lowest
   // that are unanswered.
   claim @desk.size == 3 and @desk[0] < @desk[1] < @desk[2] < @album.size + 3
+  // allow(slow-guard): the desk holds three.
   claim every entry in @album {
     entry.number < @album.size + 3 and not @desk.has(entry.number)
   }

@@ -16,6 +16,10 @@ fn quiet_tab() -> BrowserTab {
   tab
 }
 
+// These meet the first request and the third.
+pub const for_milliner = Record((9, 164), (9, 188))
+pub const for_captain = Record((10, 156), (10, 232))
+
 pub fn open_game() -> BrowserTab {
   tab = quiet_tab()
   tab.visit("/")
@@ -56,6 +60,11 @@ pub fn open_nursery(cabinet: [Beetle], young: [Beetle]) -> BrowserTab {
   next_id = cabinet.size + young.size
   saved = json.fill(`{"cabinet": ?, "young": ?, "next_id": ?}`, cabinet, young, next_id)
   open_with(read_save(saved))
+}
+
+// A new game with these records in its cabinet too. The first of them is Jasper's.
+pub fn new_game_with(records: [Record]) -> Game {
+  read_save(earlier_save(Game().cabinet.map(founder => founder.record) + records))
 }
 
 pub fn read_save(saved: Str) -> Game {
@@ -118,6 +127,22 @@ pub fn hue_at(tab: BrowserTab, canvas: Str, across: F64, down: F64) -> Hue? {
 // The hue of a spectrum's plot at a wavelength, and at a share of the light that's reflected.
 pub fn plotted(tab: BrowserTab, plot: Str, nanometers: F64, share: F64) -> Hue? {
   hue_at(tab, plot, (nanometers - 380.0) / 400.0, 1.0 - share)
+}
+
+// Requests are numbered here as the page shows them, from 1.
+pub fn take_in_hand(tab: BrowserTab, number: Int) {
+  tab.click(css(".desk .request-number", text: "No. {number}"))
+}
+
+pub fn open_numbers(tab: BrowserTab) -> List<Int> {
+  tab.texts(css(".desk .request-number")).filter_map(text => text.strip_prefix("No. ")?.to_int())
+}
+
+// Offers a winner, and puts the thanks away.
+pub fn deliver(tab: BrowserTab, name: Str, number: Int) {
+  take_in_hand(tab, number)
+  tab.click("Offer {name} to the collector")
+  tab.click("Open the next letter")
 }
 
 pub fn lay_eggs(tab: BrowserTab, mother: Str, father: Str) {

@@ -5,7 +5,7 @@ import widgets/toasts
 import ./beetle { Beetle, Larvae, name_of }
 import ./game { Game, Refusal, Released }
 import ./layers { Diet }
-import ./requests { Request }
+import ./requests { OpenLetter }
 
 // Earlier pages don't know this key, so a tab that still has one can't change what's saved here.
 const save_key = "beetle-trade"
@@ -28,9 +28,21 @@ pub live is_save_unreadable =
 pub live current = @saved.value
 pub live old_letter_count = @current.old_letter_count
 pub live letters = @current.letters()
-pub live in_hand = @letters[0]
+
+var chosen_number: Int? = none
+
+pub live in_hand = @letters.first_where(letter => letter.number == @chosen_number) else @letters[0]
 pub live request_number = @in_hand.number
 pub live request = @in_hand.request
+
+pub fn take_in_hand(number: Int) { @chosen_number = number }
+
+// Or else the letter would come back into this hand when another tab started over.
+task forget_answered_choice {
+  run while @chosen_number is some(number) and number != @request_number
+
+  @chosen_number = none
+}
 
 // A hint is for one request, so that the next isn't spoiled.
 var hinted_number: Int? = none
@@ -150,7 +162,7 @@ pub fn catch_wild() {
   inspect(caught.id)
 }
 
-pub data Sale { beetle: Beetle, request: Request, gift: Beetle }
+pub data Sale { beetle: Beetle, answered: OpenLetter, gift: Beetle, arrived: OpenLetter }
 
 // This is the latest offer that was accepted, until its thanks have been read.
 pub var sale: Sale? = none
@@ -159,13 +171,14 @@ pub fn offer(id: Int) {
   shown = @in_hand
   gift = play(it => it.offer(id, shown)) catch refusal { return explain(refusal) }
   latest = @current.album.size - 1
-  @sale = Sale { beetle: @current.album[latest].beetle, request: shown.request, gift }
+  arrived = @letters.last() else panic("the desk is never bare")
+  @sale = Sale { beetle: @current.album[latest].beetle, answered: shown, gift, arrived }
   inspect(gift.id)
 }
 
 pub fn read_next_letter() {
   @sale = none
-  Window.scroll_into_view("letter")
+  Window.scroll_into_view("desk")
 }
 
 pub action start_over() {
@@ -184,7 +197,7 @@ pub action start_over() {
 
 pub fn erase_game() {
   @saved.set(Game())
-  (@hinted_number, @inspected_id, @paired_ids) = (none, 0, [])
+  (@chosen_number, @hinted_number, @inspected_id, @paired_ids) = (none, none, 0, [])
 }
 
 fn new_seed() -> Int { Random.below(1_000_000_000) }

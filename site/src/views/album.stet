@@ -25,6 +25,7 @@ view Entry(number: Size, beetle: Beetle) {
     <TwoLights beetle={beetle} request={@request} scale={:small}/>
     <Plot name={beetle.name()} shell={beetle.shell()} light={Light { lamp: :window }}/>
     <div class="label">
+      <span class="request-number">"Request {number + 1}"</span>
       <h3>{@request.collector}</h3>
       <small>{feat(beetle, @request)}</small>
     </div>
@@ -37,14 +38,16 @@ fn feat(beetle: Beetle, request: Request) -> Text {
 
 pub view Thanks() {
   sale = session.sale else return
-  is_finale = sale.request == collectors.written.last()
+  request = sale.answered.request
+  is_finale = request == collectors.written.last()
 
   <dialog.AlertDialog class="thanks" aria-label="Accepted" on.close={session.read_next_letter()}>
-    <h2>{sale.request.thanks}</h2>
-    <TwoLights beetle={sale.beetle} request={sale.request} scale={:large}/>
-    <p class="words">{feat(sale.beetle, sale.request)}</p>
+    <h2>{request.thanks}</h2>
+    <TwoLights beetle={sale.beetle} request={request} scale={:large}/>
+    <p class="words">{feat(sale.beetle, request)}</p>
     <p>
-      "In return you are sent {sale.gift.name()}, whose inner layers may suit the next request."
+      "In return you are sent {sale.gift.name()}, whose inner layers may suit request {sale.arrived.number + 1}, "
+      "which has just arrived."
       if is_finale {
         " The letters will keep coming for as long as you answer them."
       }

@@ -13,7 +13,7 @@ pub view Bench() {
         <small class="origin">{history(shown)}</small>
         <small class="end">"Drag to tilt"</small>
       </header>
-      // Each new request brings its own lights.
+      // Each letter brings its own lights.
       <div class="stages" key={session.request_number}>
         <Stage side="Left" beetle={shown} requested={session.request.first.light}/>
         <Stage side="Right" beetle={shown} requested={session.request.second.light}/>

@@ -11,6 +11,8 @@ import ../sight
 
 // The children are buttons, to go beside Pair.
 pub view Card(beetle: Beetle, children: view()) {
+  live met = session.letters.filter(letter => letter.request.is_met_by(beetle.shell()))
+
   fn inspect() {
     session.inspect(beetle.id)
     Window.scroll_into_view("bench")
@@ -35,6 +37,12 @@ pub view Card(beetle: Beetle, children: view()) {
       <h3>{beetle.name()}</h3>
       <small class="record">{summary(beetle.record)}</small>
     </div>
+    for letter in @met {
+      if letter == session.in_hand { continue }
+      <small class="also-meets">
+        "Meets request {letter.number + 1}: {letter.request.collector}"
+      </small>
+    }
     <div class="moves">
       <button
         class="ghost small"
@@ -46,7 +54,7 @@ pub view Card(beetle: Beetle, children: view()) {
         <Icon name={icons.heart}/>"Pair"
       </button>
       children()
-      if session.request.is_met_by(beetle.shell()) {
+      if @met.has(session.in_hand) {
         <button
           class="primary small"
           aria-label="Offer {beetle.name()} to the collector"

@@ -1,4 +1,4 @@
-// The request that's open, and how the beetle on the bench measures up to it.
+// The letter that's in hand, and how the beetle on the bench measures up to it.
 import ../beetle { Beetle }
 import ../collectors
 import ../drawing/wheel { Wheel }
@@ -11,7 +11,7 @@ pub view Letter() {
   live number = session.request_number + 1
   live is_met = session.inspected is some(beetle) and session.request.is_met_by(beetle.shell())
 
-  <section id="letter" class="letter light" aria-label="Request">
+  <section class="letter light" aria-label="Request">
     <header>
       <h2>{session.request.collector}</h2>
       <small class="end">

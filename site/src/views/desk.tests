@@ -1,0 +1,153 @@
+import test_tabs { BrowserTab, css }
+import ../helpers {
+  deliver, earlier_save, for_captain, for_milliner, lay_eggs, new_game_with, open_game, open_json,
+  open_numbers, open_phone, open_saved, open_with, save_unheard, saved_game, take_in_hand,
+}
+import ../layers { Record }
+
+with test_tabs
+
+fn in_hand(tab: BrowserTab) -> Text { tab.texts(css(".letter header small")).join("") }
+
+fn album_numbers(tab: BrowserTab) -> List<Text> { tab.texts(css(".album .request-number")) }
+
+test "a new game has three letters on the desk, and the first in hand" {
+  set_time_limit(120s)
+  tab = open_game()
+  expect open_numbers(tab) == [1, 2, 3] and in_hand(tab) == "Request 1 of 10"
+  expect tab.texts(css(".collector"))
+    == ["Mrs. Odile Fenn, milliner", "Mr. Tobias Quill, conjuror", "Captain Ines Marlow, retired"]
+  expect tab.texts(css(".wish")) == [
+    "green at the window", "gold by candle",
+    "red at the window", "green at the window, tilted 50°",
+    "blue at the window", "red by candle",
+  ]
+}
+
+test "the page follows the letter in hand, in its own tab alone, until a reload" {
+  set_time_limit(120s)
+  tab = open_game()
+  other = open_game()
+  tab.click("Hint")
+  take_in_hand(tab, 2)
+  expect in_hand(tab) == "Request 2 of 10" and in_hand(other) == "Request 1 of 10"
+  tab.click("Inspect Amber")
+  expect tab.value("Right tilt") == "50"
+  expect tab.texts(css(".judgment")) == ["No, Amber is orange.", "Yes, Amber is green."]
+  expect tab.texts(css("[aria-label=Amber] .seen-as")) == ["orange", "green"]
+  expect tab.count(css(".hint")) == 0
+  tab.click("Hint")
+  expect tab.texts(css(".hint")) == ["Breed toward the dashed spectrum, which is 10×208 · 10×216."]
+  other.click("Catch a wild one")
+  expect in_hand(tab) == "Request 2 of 10"
+  tab.reload()
+  expect in_hand(tab) == "Request 1 of 10"
+}
+
+test "the Captain's beetle is accepted only with the Captain's letter in hand" {
+  set_time_limit(120s)
+  tab = open_with(new_game_with([for_captain]))
+  before = saved_game(tab)
+  expect tab.texts(css("[aria-label=Jasper] .also-meets"))
+    == ["Meets request 3: Captain Ines Marlow, retired"]
+  tab.click("Inspect Jasper")
+  tab.click("Offer Jasper")
+  expect tab.is_visible("The collector hands it back. It has to be right under both lights.")
+  expect saved_game(tab) == before
+  take_in_hand(tab, 3)
+  expect tab.count(css(".also-meets")) == 0
+  deliver(tab, "Jasper", 3)
+  expect open_numbers(tab) == [1, 2, 4] and in_hand(tab) == "Request 1 of 10"
+  expect tab.texts(css("[aria-label=Zircon] .record"))[0].ends_with(" · 3×221")
+  expect tab.count(css(".also-meets, .jewel .primary")) == 0
+  tab.reload()
+  expect album_numbers(tab) == ["Request 3"]
+  expect tab.is_visible("Jasper is blue at the window, and red by candle.")
+}
+
+test "a letter that another tab answers leaves this tab's hand for good" {
+  set_time_limit(120s)
+  tab = open_with(new_game_with([for_captain]))
+  take_in_hand(tab, 3)
+  other = open_game()
+  deliver(other, "Jasper", 3)
+  expect in_hand(tab) == "Request 1 of 10"
+  other.click("Start over")
+  other.click("Release them all")
+  expect open_numbers(tab) == [1, 2, 3] and in_hand(tab) == "Request 1 of 10"
+}
+
+test "a beetle that meets two letters is a winner with a third in hand, and answers just one" {
+  set_time_limit(120s)
+  saved = earlier_save([Record((14, 167), (16, 221))], delivered: 3)
+  tab = open_json("beetles", saved.replace(`"cabinet"`, `"cabinet": [], "young"`))
+  tab.click("Catch a wild one")
+  tab.click("Catch a wild one")
+  take_in_hand(tab, 5)
+  expect tab.texts(css("[aria-label=Beryl] .also-meets")) == [
+    "Meets request 4: The Countess Alexandra Orlova",
+    "Meets request 6: A gentleman who gives no name",
+  ]
+  lay_eggs(tab, "Jasper", "Zircon")
+  expect tab.is_visible("Let Beryl fly off?")
+  tab.click("Cancel")
+  deliver(tab, "Beryl", 6)
+  expect open_numbers(tab) == [4, 5, 7] and album_numbers(tab)[3..] == ["Request 6"]
+}
+
+test "of two tabs that offer at once, both are accepted only if their letters differ" {
+  set_time_limit(120s)
+  var elsewhere = new_game_with([for_captain, for_captain, for_milliner])
+  tab = open_with(elsewhere)
+  _ = elsewhere.offer(4, elsewhere.letters()[2])
+  save_unheard(tab, elsewhere)
+  if each(false, true) {
+    deliver(tab, "Peridot", 1)
+    expect album_numbers(tab) == ["Request 3", "Request 1"] and open_numbers(tab) == [2, 4, 5]
+  } else {
+    take_in_hand(tab, 3)
+    tab.click("Offer Zircon to the collector")
+    expect tab.is_visible("That letter is no longer open. Read the new one first.")
+    expect saved_game(tab) == elsewhere and tab.texts(css(".cabinet h3")).has("Zircon")
+  }
+}
+
+const forgers_desk: List<Text> = [
+  "orange under sodium", "blue at the window, tilted 50°",
+  "black under sodium", "red by firefly, tilted 50°",
+  "rose by candle", "violet at dusk, tilted 50°",
+]
+
+fn expect_fifteenth_answered(tab: BrowserTab) {
+  expect open_numbers(tab) == [13, 14, 16] and tab.texts(css(".wish"))[..4] == forgers_desk[..4]
+  expect album_numbers(tab)[11..] == ["Request 12", "Request 15"]
+  expect tab.is_visible("Beryl is rose by candle, and violet at dusk, tilted 50°.")
+}
+
+test "a save from the first page keeps its old letter beside the new ones, until Start over" {
+  set_time_limit(120s)
+  rosy = Record((12, 150), (3, 244))
+  tab = open_saved([rosy], delivered: 12)
+  expect open_numbers(tab) == [13, 14, 15] and tab.texts(css(".wish")) == forgers_desk
+  deliver(tab, "Beryl", 15)
+  expect_fifteenth_answered(tab)
+  tab.store(:local, "beetles", earlier_save([rosy, Record((2, 150), (2, 150))], delivered: 12))
+  expect_fifteenth_answered(tab)
+  tab.reload()
+  expect_fifteenth_answered(tab)
+  tab.click("Start over")
+  tab.click("Release them all")
+  tab.reload()
+  expect open_numbers(tab) == [1, 2, 3] and album_numbers(tab).is_empty()
+}
+
+test "on a phone the desk is above the bench, and nothing scrolls sideways" {
+  set_time_limit(120s)
+  tab = open_phone()
+  desk = tab.bounding_box(css(".desk"))
+  expect desk.y + desk.height <= tab.bounding_box(css(".bench")).y
+  for width in [390, 320] {
+    tab.resize(width, 800)
+    for part in ["html", "[role=tablist]"] { expect not tab.overflows_horizontally(css(part)) }
+  }
+}
