@@ -155,6 +155,8 @@ section > header > button { margin-inline-start: auto; }
 .desk [role="tab"]:hover { border-color: var(--brass); }
 .desk [role="tab"][aria-selected="true"] { border-color: #f1e7d0; background: #f1e7d0; color: #2a2118; }
 .desk [role="tabpanel"] { margin: 0; padding: 0; }
+.purse { font: 1.1rem var(--font-heading); color: var(--brass); }
+.purse svg { margin-inline-end: 0.35rem; }
 .number-line { display: flex; justify-content: space-between; color: var(--brass); }
 [aria-selected="true"] .number-line { color: #5c4d39; }
 .collector { margin-bottom: 0.15rem; font: 600 1rem/1.2 var(--font-heading); }

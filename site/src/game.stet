@@ -3,6 +3,7 @@ import json { Json }
 import ./beetle { Beetle, Larvae, mate }
 import ./collectors
 import ./earlier_game { EarlierGame }
+import ./guineas { fee, opening_purse }
 import ./heredity
 import ./layers { Diet, Record, Stack }
 import ./requests { OpenLetter, Request, is_winner }
@@ -135,6 +136,8 @@ pub fn Game.letters(self) -> List<OpenLetter> { letters_on(@desk, @old_letter_co
 fn letters_on(desk: [Size], old_count: Int) -> List<OpenLetter> {
   desk.map(number => OpenLetter { number, request: collectors.sent(number, old_count) })
 }
+
+pub fn Game.purse(self) -> Int { opening_purse + @album.sum(entry => fee(entry.number)) }
 
 pub fn Game.has_room(self) -> Bool { @cabinet.size < cabinet_places }
 
@@ -288,6 +291,8 @@ pub fn Game.offer(edit self, id: Int, shown: OpenLetter) -> Beetle {
   }
 
   claim if fails { identical(self, old self) }
+
+  claim if succeeds { @purse() == old @purse() + fee(shown.number) }
 
   // However an offer ends, the player has as many beetles to breed from as before.
   claim @cabinet.size + @young.size == old @cabinet.size + old @young.size

@@ -188,9 +188,9 @@ test "an offer is judged by the letter in hand alone, and answers it just once" 
 test "a hard letter stays on the desk while the others go by" {
   var game = Game()
   for _ in 2..=31 { _ = game.please_collector(place: 1) }
-  expect game.reloaded().open_numbers() == [1, 32, 33]
+  expect game.reloaded().open_numbers() == [1, 32, 33] and game.purse() == 161
   _ = game.please_collector()
-  expect game.open_numbers() == [32, 33, 34] and game.album[30].number == 0
+  expect game.open_numbers() == [32, 33, 34] and game.album[30].number == 0 and game.purse() == 164
 }
 
 fn is_sound_desk(desk: [Size], answered: [Size]) -> Bool {

@@ -138,6 +138,10 @@ pub fn open_numbers(tab: BrowserTab) -> List<Int> {
   tab.texts(css(".desk .request-number")).filter_map(text => text.strip_prefix("No. ")?.to_int())
 }
 
+pub fn purse(tab: BrowserTab) -> Int? {
+  tab.texts(css(".purse"))[0].strip_prefix("Purse: ")?.cut(' ').0.to_int()
+}
+
 // Offers a winner, and puts the thanks away.
 pub fn deliver(tab: BrowserTab, name: Str, number: Int) {
   take_in_hand(tab, number)

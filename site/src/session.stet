@@ -27,6 +27,7 @@ pub live is_save_unreadable =
 
 pub live current = @saved.value
 pub live old_letter_count = @current.old_letter_count
+pub live purse = @current.purse()
 pub live letters = @current.letters()
 
 var chosen_number: Int? = none

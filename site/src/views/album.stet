@@ -3,6 +3,7 @@ import widgets/dialog
 import ../beetle { Beetle }
 import ../collectors
 import ../drawing/plot { Plot }
+import ../guineas { fee, in_words }
 import ../lamps { Light }
 import ../requests { Request }
 import ../session
@@ -46,8 +47,8 @@ pub view Thanks() {
     <TwoLights beetle={sale.beetle} request={request} scale={:large}/>
     <p class="words">{feat(sale.beetle, request)}</p>
     <p>
-      "In return you are sent {sale.gift.name()}, whose inner layers may suit request {sale.arrived.number + 1}, "
-      "which has just arrived."
+      "You are paid {in_words(fee(sale.answered.number))}, and sent {sale.gift.name()}, whose inner "
+      "layers may suit request {sale.arrived.number + 1}, which has just arrived."
       if is_finale {
         " The letters will keep coming for as long as you answer them."
       }

@@ -1,5 +1,7 @@
-// The three open letters, of which one is in hand.
+// The three open letters, of which one is in hand, and the purse.
+import icons { Icon }
 import widgets/tabs
+import ../guineas { fee, in_words }
 import ../session
 import ./letter { Letter }
 
@@ -8,6 +10,9 @@ pub view Desk() {
     <header>
       <h2>"Desk"</h2>
       <small>"Choose a letter to have in hand."</small>
+      <p class="purse end" role="status">
+        <Icon name={icons.coins}/>"Purse: {in_words(session.purse)}"
+      </p>
     </header>
     <tabs.Tabs
       id="letters"
@@ -19,6 +24,7 @@ pub view Desk() {
       view label(open) {
         <small class="number-line">
           <span class="request-number">"No. {open.number + 1}"</span>
+          <span class="fee">"Pays {in_words(fee(open.number))}"</span>
         </small>
         <strong class="collector">{open.request.collector}</strong>
         for i, wish in open.request.wishes() key i { <span class="wish">{wish.phrase()}</span> }

@@ -1,7 +1,7 @@
 import test_tabs { BrowserTab, css }
 import ../helpers {
   deliver, earlier_save, for_captain, for_milliner, lay_eggs, new_game_with, open_game, open_json,
-  open_numbers, open_phone, open_saved, open_with, save_unheard, saved_game, take_in_hand,
+  open_numbers, open_phone, open_saved, open_with, purse, save_unheard, saved_game, take_in_hand,
 }
 import ../layers { Record }
 
@@ -15,6 +15,7 @@ test "a new game has three letters on the desk, and the first in hand" {
   set_time_limit(120s)
   tab = open_game()
   expect open_numbers(tab) == [1, 2, 3] and in_hand(tab) == "Request 1 of 10"
+  expect purse(tab) == 5
   expect tab.texts(css(".collector"))
     == ["Mrs. Odile Fenn, milliner", "Mr. Tobias Quill, conjuror", "Captain Ines Marlow, retired"]
   expect tab.texts(css(".wish")) == [
@@ -57,7 +58,7 @@ test "the Captain's beetle is accepted only with the Captain's letter in hand" {
   take_in_hand(tab, 3)
   expect tab.count(css(".also-meets")) == 0
   deliver(tab, "Jasper", 3)
-  expect open_numbers(tab) == [1, 2, 4] and in_hand(tab) == "Request 1 of 10"
+  expect open_numbers(tab) == [1, 2, 4] and in_hand(tab) == "Request 1 of 10" and purse(tab) == 8
   expect tab.texts(css("[aria-label=Zircon] .record"))[0].ends_with(" · 3×221")
   expect tab.count(css(".also-meets, .jewel .primary")) == 0
   tab.reload()
@@ -91,7 +92,9 @@ test "a beetle that meets two letters is a winner with a third in hand, and answ
   lay_eggs(tab, "Jasper", "Zircon")
   expect tab.is_visible("Let Beryl fly off?")
   tab.click("Cancel")
+  expect purse(tab) == 14
   deliver(tab, "Beryl", 6)
+  expect purse(tab) == 17
   expect open_numbers(tab) == [4, 5, 7] and album_numbers(tab)[3..] == ["Request 6"]
 }
 
@@ -104,11 +107,13 @@ test "of two tabs that offer at once, both are accepted only if their letters di
   if each(false, true) {
     deliver(tab, "Peridot", 1)
     expect album_numbers(tab) == ["Request 3", "Request 1"] and open_numbers(tab) == [2, 4, 5]
+    expect purse(tab) == 11
   } else {
     take_in_hand(tab, 3)
     tab.click("Offer Zircon to the collector")
     expect tab.is_visible("That letter is no longer open. Read the new one first.")
     expect saved_game(tab) == elsewhere and tab.texts(css(".cabinet h3")).has("Zircon")
+    expect purse(tab) == 8
   }
 }
 
@@ -120,7 +125,7 @@ const forgers_desk: List<Text> = [
 
 fn expect_fifteenth_answered(tab: BrowserTab) {
   expect open_numbers(tab) == [13, 14, 16] and tab.texts(css(".wish"))[..4] == forgers_desk[..4]
-  expect album_numbers(tab)[11..] == ["Request 12", "Request 15"]
+  expect album_numbers(tab)[11..] == ["Request 12", "Request 15"] and purse(tab) == 50
   expect tab.is_visible("Beryl is rose by candle, and violet at dusk, tilted 50°.")
 }
 
@@ -129,6 +134,7 @@ test "a save from the first page keeps its old letter beside the new ones, until
   rosy = Record((12, 150), (3, 244))
   tab = open_saved([rosy], delivered: 12)
   expect open_numbers(tab) == [13, 14, 15] and tab.texts(css(".wish")) == forgers_desk
+  expect purse(tab) == 45
   deliver(tab, "Beryl", 15)
   expect_fifteenth_answered(tab)
   tab.store(:local, "beetles", earlier_save([rosy, Record((2, 150), (2, 150))], delivered: 12))
@@ -138,7 +144,18 @@ test "a save from the first page keeps its old letter beside the new ones, until
   tab.click("Start over")
   tab.click("Release them all")
   tab.reload()
-  expect open_numbers(tab) == [1, 2, 3] and album_numbers(tab).is_empty()
+  expect open_numbers(tab) == [1, 2, 3] and album_numbers(tab).is_empty() and purse(tab) == 5
+}
+
+test "each letter shows its own fee, and pays just that" {
+  set_time_limit(120s)
+  tab = open_saved([Record((14, 166), (8, 266))], delivered: 9)
+  expect tab.texts(css(".fee")) == ["Pays 3 guineas", "Pays 5 guineas", "Pays 5 guineas"]
+  expect purse(tab) == 32
+  take_in_hand(tab, 11)
+  tab.click("Offer Beryl")
+  expect tab.has_text(css(".thanks"), "You are paid 5 guineas") and purse(tab) == 37
+  expect tab.has_text(css(".thanks"), "may suit request 13,")
 }
 
 test "on a phone the desk is above the bench, and nothing scrolls sideways" {
