@@ -132,9 +132,11 @@ section > header > button { margin-inline-start: auto; }
 
 .nursery > header { align-items: center; scroll-margin: 1rem; }
 .larvae { display: grid; grid-template-columns: repeat(auto-fit, minmax(6.2rem, 1fr)); gap: 0.6rem 0; margin: 0; padding: 0.8rem 0.3rem; border-radius: 8px; list-style: none; background: var(--velvet); }
-.larvae li { display: grid; justify-items: center; margin: 0; font-size: 0.85rem; }
-.larvae svg { width: 5rem; margin-bottom: 0.3rem; overflow: visible; fill: var(--velvet); stroke: var(--foreground); transition: scale 1.2s; }
-.eating svg { scale: 1.3; }
+.larvae li { display: grid; align-content: start; justify-items: center; margin: 0; font-size: 0.85rem; }
+.larvae li > svg { width: 5rem; margin-bottom: 0.3rem; overflow: visible; fill: var(--velvet); stroke: var(--foreground); transition: scale 1.2s; }
+.eating li > svg { scale: 1.3; }
+.forecast { font: italic 1rem/1.4 var(--font-heading); }
+.winner, .promise.met { color: var(--met); }
 .diets { display: flex; flex-wrap: wrap; gap: 0.4rem; }
 .diets button[aria-pressed="true"] { border-color: var(--brass); background: var(--edge); color: var(--brass); }
 

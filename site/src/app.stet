@@ -18,6 +18,7 @@ claim before session.lay_eggs(_, _, given_up) {
 // Only the moves and Start over write to the saved game.
 claim never uses Storage.set except [
   session.lay_eggs,
+  session.buy_loupe,
   session.feed,
   session.keep,
   session.release,

@@ -3,9 +3,10 @@ import json { Json }
 import ./beetle { Beetle, Larvae, mate }
 import ./collectors
 import ./earlier_game { EarlierGame }
-import ./guineas { fee, opening_purse }
+import ./guineas { fee, loupe_price, opening_purse }
 import ./heredity
 import ./layers { Diet, Record, Stack }
+import ./loupe { Forecast }
 import ./requests { OpenLetter, Request, is_winner }
 import ./sight
 
@@ -20,6 +21,8 @@ pub type Refusal =
   | cabinet_full
   | wrong_colors
   | letter_closed
+  | already_paid
+  | too_dear(price: Int, purse: Int)
   | at_risk(List<Beetle>)
 
 // A beetle that went to a collector, and the number of the request that it answered.
@@ -30,10 +33,13 @@ pub type Game {
   // These are the latest brood's adults, which fly off when the next is laid unless they're kept.
   pub readonly young: List<Beetle> = [],
   pub readonly larvae: Larvae? = none,
+  pub readonly has_loupe: Bool = false,
   // This is in order of delivery.
   pub readonly album: List<Delivery> = [],
   // These are the numbers of the open requests.
   desk: List<Size> = [0, 1, 2],
+  // The purse isn't stored. It's worked out from the album and from this.
+  spent: Int = 0,
   pub readonly broods: Int = 0,
   next_id: Int,
   // This many of the game's letters came from the first version of the page.
@@ -68,6 +74,12 @@ pub type Game {
     every at, entry in old @album { @album.get(at) == entry }
   }
   claim every method { @old_letter_count == old @old_letter_count }
+  // The purse is never negative, and every move but these is free.
+  claim 0 <= @spent <= opening_purse + earnings(@album)
+  claim every method except [offer, buy_loupe] { @purse() == old @purse() }
+  // A loupe is for the larvae in the nursery, and lasts until they're fed.
+  claim if @has_loupe { @larvae is not none }
+  claim every method except [buy_loupe, feed] { @has_loupe == old @has_loupe }
 
 // No two have the same id, and none has an id that's yet to be given out.
 pub fn has_good_ids(beetles: [Beetle], next_id: Int) -> Bool {
@@ -82,6 +94,8 @@ fn is_answered(album: [Delivery], number: Int) -> Bool {
   album.any(entry => entry.number == number)
 }
 
+fn earnings(album: [Delivery]) -> Int { album.sum(entry => fee(entry.number)) }
+
 pub Game is Json {
   is_saved = true
   version = 2
@@ -89,6 +103,8 @@ pub Game is Json {
 }
 
 pub fn Game.new() -> Game {
+  claim result.purse() == 5 and result.album.is_empty()
+
   Game {
     cabinet: [
       Beetle { id: 0, record: Record((10, 172), (7, 208)) },
@@ -104,6 +120,7 @@ fn Game.carried_over(earlier: EarlierGame) -> Game {
   claim result.cabinet == earlier.cabinet and result.young == earlier.young
   claim result.larvae == earlier.larvae and beetles_in(result.album) == earlier.delivered
   claim every at, entry in result.album { entry.number == at }
+  claim result.spent == 0 and not result.has_loupe
 
   count = earlier.delivered.size
   Game {
@@ -137,7 +154,11 @@ fn letters_on(desk: [Size], old_count: Int) -> List<OpenLetter> {
   desk.map(number => OpenLetter { number, request: collectors.sent(number, old_count) })
 }
 
-pub fn Game.purse(self) -> Int { opening_purse + @album.sum(entry => fee(entry.number)) }
+pub fn Game.purse(self) -> Int {
+  claim result == 5 + @album.sum(entry => fee(entry.number)) - @spent and result >= 0
+
+  opening_purse + earnings(@album) - @spent
+}
 
 pub fn Game.has_room(self) -> Bool { @cabinet.size < cabinet_places }
 
@@ -200,6 +221,46 @@ spec fn is_brood_of(larvae: Larvae?, mother: Beetle?, father: Beetle?, seed: Int
     and (brood.mother, brood.father) == (her.id, him.id)
 }
 
+// The player was looking at the `shown` larvae, which another tab may have paid for or fed since.
+pub fn Game.buy_loupe(edit self, shown: Larvae) {
+  claim succeeds == (old @larvae == shown and not old @has_loupe and old @purse() >= 2)
+  claim if fails { identical(self, old self) } else { @purse() == old @purse() - 2 }
+  claim if succeeds {
+    identical(self, Game { ..old self, has_loupe: true, spent: @spent })
+  }
+
+  if @larvae != shown { fail Refusal.no_larvae }
+  if @has_loupe { fail Refusal.already_paid }
+  @check_purse(loupe_price)
+  @spent += loupe_price
+  @has_loupe = true
+}
+
+fn Game.check_purse(self, price: Int) {
+  if price > @purse() { fail Refusal.too_dear(price, @purse()) }
+}
+
+// What the loupe shows of each larva, if it has been bought.
+pub fn Game.forecast(self, diet: Diet, in_hand: Request) -> List<Forecast>? {
+  claim (result is not none) == @has_loupe
+
+  if not @has_loupe { return none }
+  hungry = try @larvae
+  letters = @letters()
+  hungry.records.map(larva => Forecast(larva, diet, in_hand, letters))
+}
+
+spec fn came_true(
+  forecast: Forecast,
+  adult: Beetle,
+  in_hand: Request,
+  letters: [OpenLetter],
+) -> Bool {
+  forecast.first == sight.color(adult.shell(), in_hand.first.light)
+    and forecast.second == sight.color(adult.shell(), in_hand.second.light)
+    and forecast.is_winner == letters.any(letter => shows_both_colors(adult, letter.request))
+}
+
 // The diet was chosen for the `hungry` larvae, which another tab may have fed since.
 pub fn Game.feed(edit self, hungry: Larvae, diet: Diet) {
   claim succeeds == (old @larvae == hungry)
@@ -209,8 +270,17 @@ pub fn Game.feed(edit self, hungry: Larvae, diet: Diet) {
   claim if succeeds { @young.all(adult => adult.id >= old @next_id) }
   claim @cabinet == old @cabinet and @album == old @album and @next_id >= old @next_id
 
+  // The loupe never lies, whichever letter was in hand.
+  claim every in_hand: Request {
+    if succeeds and (old self).forecast(diet, in_hand) is some(foreseen) {
+      foreseen.size == @young.size
+        and every at, adult in @young { came_true(foreseen[at], adult, in_hand, @letters()) }
+    }
+  }
+
   if @larvae != hungry { fail Refusal.no_larvae }
   @larvae = none
+  @has_loupe = false
   @young = hungry.raise(diet, @next_id)
   @next_id += @young.size
   @broods += 1

@@ -1,6 +1,7 @@
 // What the collectors pay, and what things cost.
 
 pub const opening_purse = 5
+pub const loupe_price = 2
 
 // The first request is number 0.
 pub table fee(number: Size) -> Int {

@@ -67,6 +67,13 @@ pub fn new_game_with(records: [Record]) -> Game {
   read_save(earlier_save(Game().cabinet.map(founder => founder.record) + records))
 }
 
+// Sets one field of a game's save.
+pub fn amended(game: Game, field: Str, value: Str) -> Game {
+  var saved = json.parse(json.encode(game)).root().tree()
+  expect saved.put(field, json.parse(value).root().tree())
+  read_save(json.encode_deep(saved))
+}
+
 pub fn read_save(saved: Str) -> Game {
   json.try_decode<Game>(saved) else panic("the save can be read")
 }

@@ -4,6 +4,7 @@ import widgets/dialog
 import widgets/toasts
 import ./beetle { Beetle, Larvae, name_of }
 import ./game { Game, Refusal, Released }
+import ./guineas { in_words }
 import ./layers { Diet }
 import ./requests { OpenLetter }
 
@@ -114,6 +115,10 @@ fn merits(at_risk: [Beetle]) -> Text {
     .join(" ")
 }
 
+pub fn buy_loupe(shown: Larvae) {
+  play(it => it.buy_loupe(shown)) catch refusal { explain(refusal) }
+}
+
 pub fn feed(hungry: Larvae, diet: Diet) {
   play(it => it.feed(hungry, diet)) catch refusal { return explain(refusal) }
   if @current.young.first() is some(eldest) { inspect(eldest.id) }
@@ -213,5 +218,7 @@ table reason(refusal: Refusal) -> Text {
   :cabinet_full  => "There isn't room in the cabinet. Release a beetle first."
   :wrong_colors  => "The collector hands it back. It has to be right under both lights."
   :letter_closed => "That letter is no longer open. Read the new one first."
+  :already_paid => "You already have the loupe for those larvae."
+  :too_dear(price, held) => "You can't afford that. It costs {in_words(price)}, and you have {held}."
   :at_risk(more) => "No eggs were laid, since {names(more)} would now fly off. {merits(more)}"
 }

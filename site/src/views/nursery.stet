@@ -1,10 +1,13 @@
 // Where a pair is chosen, its larvae are fed, and the young come out.
 import icons { Icon }
 import ../beetle { Beetle, Larvae, name_of }
+import ../guineas { in_words, loupe_price }
 import ../layers { Diet, Record }
+import ../loupe { Forecast }
 import ../optics
 import ../session
 import ./card { Card, summary }
+import ./stage { Swatch }
 
 pub view Nursery() {
   <section class="nursery" aria-label="Nursery" tabindex="-1">
@@ -52,6 +55,7 @@ view Pairing(young: [Beetle]) {
 
 view Feeding(larvae: Larvae) {
   var diet = Diet.oak
+  live forecasts = session.current.forecast(@diet, session.request)
 
   action feed(hungry: Larvae) {
     skip if running
@@ -65,18 +69,37 @@ view Feeding(larvae: Larvae) {
     <p role="status">
       "The larvae of {name_of(larvae.mother)} and {name_of(larvae.father)} are hungry."
     </p>
+    if not session.current.has_loupe {
+      <button class="small" disabled={feed.running} on.click={session.buy_loupe(larvae)}>
+        <Icon name={icons.search}/>"Buy the loupe for {in_words(loupe_price)}"
+      </button>
+    }
   </header>
   <ul class="larvae" class.eating={feed.running}>
-    for i, record in larvae.records key i { <Larva record={record} diet={@diet}/> }
+    for i, record in larvae.records key i {
+      <Larva record={record} diet={@diet} forecast={@forecasts?.get(i)}/>
+    }
   </ul>
   <small>
     "Under each is what it inherited, and the wavelengths that it will reflect on this diet. "
-    "A richer leaf stretches its layers, but not its children's."
+    "A richer leaf stretches its layers, but not its children's. "
+    if session.current.has_loupe {
+      "The loupe shows its color {session.request.first.light.phrase()}, and then "
+      "{session.request.second.light.phrase()}. A winner meets any open letter."
+    } else {
+      "The loupe would show its colors on each leaf."
+    }
   </small>
   <div class="diets" role="group" aria-label="Diet">
     for choice in Diet.all {
       <button aria-pressed={@diet == choice} disabled={feed.running} on.click={@diet = choice}>
         "{choice.label} " <small>{stretch(choice)}</small>
+        if session.current.forecast(choice, session.request) is some(on_leaf) {
+          winners = on_leaf.count(forecast => forecast.is_winner)
+          <small class="promise" class.met={winners > 0}>
+            " {winners.with_noun("winner", "winners")}"
+          </small>
+        }
       </button>
     }
     <button class="primary end" autofocus aria-busy={feed.running} on.click={feed(larvae)}>
@@ -90,7 +113,7 @@ fn stretch(diet: Diet) -> Text {
 }
 
 // A larva has no shell yet, and so no color. It's drawn in outline.
-view Larva(record: Record, diet: Diet) {
+view Larva(record: Record, diet: Diet, forecast: Forecast?) {
   live shell = record.grow(diet)
 
   <li>
@@ -110,5 +133,13 @@ view Larva(record: Record, diet: Diet) {
     <span class="peaks">
       "{optics.peak(@shell.outer).to_fixed(0)} · {optics.peak(@shell.inner).to_fixed(0)} nm"
     </span>
+    if forecast is some(adult) {
+      for i, color in [adult.first, adult.second] key i {
+        <span class="forecast"><Swatch color={color}/>{color.hue().name}</span>
+      }
+      if adult.is_winner {
+        <strong class="winner"><Icon name={icons.check}/>"Winner"</strong>
+      }
+    }
   </li>
 }

@@ -5,6 +5,7 @@ import ../beetle { Beetle }
 import ../drawing/plot { Plot }
 import ../drawing/space { Vector, usual_heading }
 import ../drawing/specimen { Specimen }
+import ../hues { Color }
 import ../lamps { Lamp, Light, Tilt, steepest_tilt }
 import ../sight
 import ../spectrum
@@ -51,10 +52,7 @@ pub view Stage(side: Str, beetle: Beetle, requested: Light) {
     >
       <Specimen beetle={beetle} light={@light} heading={@heading} scale={:large}/>
       <p class="verdict">
-        <span
-          class="swatch"
-          style.background-color="rgb({@color.red} {@color.green} {@color.blue})"
-        ></span>
+        <Swatch color={@color}/>
         <strong>{@color.hue().name}</strong>
         " {@light.phrase()}"
       </p>
@@ -96,6 +94,10 @@ pub view Stage(side: Str, beetle: Beetle, requested: Light) {
       <figcaption><small>{@light.lamp.about}</small></figcaption>
     </figure>
   </div>
+}
+
+pub view Swatch(color: Color) {
+  <span class="swatch" style.background-color="rgb({color.red} {color.green} {color.blue})"></span>
 }
 
 view LampIcon(lamp: Lamp) {

@@ -1,0 +1,133 @@
+import json
+import test_tabs { BrowserTab, css, wait }
+import ./beetle { Larvae }
+import ./game { Game }
+import ./helpers {
+  amended, lay_eggs, open_game, open_with, purse, save_unheard, saved_game, take_in_hand,
+}
+
+with test_tabs
+
+const buy = "Buy the loupe for 2 guineas"
+
+const brood = Larvae {
+  mother: 0,
+  father: 1,
+  records: [
+    Record((9, 164), (9, 188)),
+    Record((10, 156), (10, 232)),
+    Record((10, 200), (10, 200)),
+    Record((9, 170), (9, 202)),
+    Record((3, 140), (3, 140)),
+    Record((10, 172), (7, 208)),
+  ],
+}
+
+fn with_larvae() -> Game { amended(Game(), "larvae", json.encode(brood)) }
+
+// Which of the six in a list, counting from 1, have this in them.
+fn places_with(tab: BrowserTab, list: Str, part: Str) -> List<Int> {
+  [1, 2, 3, 4, 5, 6].filter(place => tab.count(css("{list} > li:nth-child({place}) {part}")) > 0)
+}
+
+test "the loupe shows each leaf's colors and winners, until the larvae are fed" {
+  set_time_limit(120s)
+  tab = open_with(with_larvae())
+  records = tab.texts(css(".larvae .record"))
+  expect tab.count(css(".forecast, .winner, .promise")) == 0
+  tab.click(buy)
+  bought = saved_game(tab)
+  expect purse(tab) == 3 and not tab.is_visible(buy)
+  expect tab.texts(css(".promise"))
+    == ["1 winner", "0 winners", "2 winners", "2 winners", "2 winners"]
+  expect places_with(tab, ".larvae", ".winner") == [1, 2]
+  tab.click("Fig +4% 2 winners")
+  expect tab.texts(css(".larvae li:nth-child(3) .forecast")) == ["red", "red"]
+  take_in_hand(tab, 2)
+  expect tab.texts(css(".larvae li:nth-child(3) .forecast")) == ["red", "green"]
+  expect saved_game(tab) == bought
+  tab.reload()
+  tab.click("Fig +4% 2 winners")
+  expect places_with(tab, ".larvae", ".winner") == [1, 3]
+  tab.click("Feed")
+  wait(1.3s)
+  expect places_with(tab, ".nursery .jewels", ":is(.primary, .also-meets)") == [1, 3]
+  expect tab.texts(css(".nursery .record")) == records and records[2] == "10×200 · 10×200"
+  lay_eggs(tab, "Jasper", "Peridot")
+  expect tab.is_visible(buy) and tab.count(css(".forecast")) == 0 and purse(tab) == 3
+}
+
+fn swatch(tab: BrowserTab, place: Str) -> Text {
+  tab.attribute(css("{place} .swatch"), "style") else panic("a swatch has a color")
+}
+
+test "each adult has just the swatches and words that its larva had" {
+  set_time_limit(120s)
+  tab = open_with(with_larvae())
+  tab.click(buy)
+  take_in_hand(tab, 2)
+  tab.click("Lichen −4% 1 winner")
+  words = tab.texts(css(".forecast"))
+  swatches = List.filled_by(6, i => {
+    first = ".larvae li:nth-child({i + 1}) .peaks + .forecast"
+    (swatch(tab, first), swatch(tab, "{first} + .forecast"))
+  })
+
+  tab.click("Feed")
+  wait(1.3s)
+  expect tab.texts(css(".nursery .seen-as")) == words
+  for i, name in tab.texts(css(".nursery h3")) {
+    tab.click("Inspect {name}")
+    expect (swatch(tab, ".stage:first-child"), swatch(tab, ".stage:last-child")) == swatches[i]
+  }
+}
+
+test "a late press buys nothing, if another tab has paid for those larvae or fed them" {
+  set_time_limit(120s)
+  is_fed = each(false, true)
+  var elsewhere = with_larvae()
+  tab = open_with(elsewhere)
+  if is_fed {
+    elsewhere.feed(brood, :fern)
+    elsewhere.breed(0, 1, 7)
+  } else {
+    elsewhere.buy_loupe(brood)
+  }
+
+  save_unheard(tab, elsewhere)
+  tab.click(buy)
+  expect saved_game(tab) == elsewhere
+  if is_fed {
+    expect purse(tab) == 5 and tab.is_visible("Those larvae have already been fed.")
+  } else {
+    expect purse(tab) == 3 and tab.is_visible("You already have the loupe for those larvae.")
+    expect tab.count(css(".forecast")) == 12
+  }
+}
+
+test "a loupe that another tab buys during a meal doesn't spoil the meal" {
+  set_time_limit(120s)
+  tab = open_with(with_larvae())
+  other = open_game()
+  tab.click("Feed")
+  other.click(buy)
+  wait(1.3s)
+  expect tab.count(css(".nursery .jewel")) == 6 and purse(tab) == 3
+}
+
+test "the loupe can take the last two guineas, but not the last one" {
+  set_time_limit(120s)
+  held = each(1, 2)
+  before = amended(with_larvae(), "spent", "{5 - held}")
+  tab = open_with(before)
+  tab.resize(320, 700)
+  tab.click(buy)
+  if held == 1 {
+    expect tab.is_visible("You can't afford that. It costs 2 guineas, and you have 1.")
+    expect saved_game(tab) == before
+  } else {
+    expect purse(tab) == 0 and tab.count(css(".forecast")) == 12
+  }
+
+  expect not tab.overflows_horizontally(css("html"))
+}
