@@ -131,6 +131,7 @@ section > header > button { margin-inline-start: auto; }
 /* The nursery */
 
 .nursery > header { align-items: center; scroll-margin: 1rem; }
+.price { color: var(--brass); }
 .larvae { display: grid; grid-template-columns: repeat(auto-fit, minmax(6.2rem, 1fr)); gap: 0.6rem 0; margin: 0; padding: 0.8rem 0.3rem; border-radius: 8px; list-style: none; background: var(--velvet); }
 .larvae li { display: grid; align-content: start; justify-items: center; margin: 0; font-size: 0.85rem; }
 .larvae li > svg { width: 5rem; margin-bottom: 0.3rem; overflow: visible; fill: var(--velvet); stroke: var(--foreground); transition: scale 1.2s; }

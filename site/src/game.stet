@@ -3,7 +3,7 @@ import json { Json }
 import ./beetle { Beetle, Larvae, mate }
 import ./collectors
 import ./earlier_game { EarlierGame }
-import ./guineas { fee, loupe_price, opening_purse }
+import ./guineas { fee, hire_price, loupe_price, opening_purse }
 import ./heredity
 import ./layers { Diet, Record, Stack }
 import ./loupe { Forecast }
@@ -27,6 +27,14 @@ pub type Refusal =
 
 // A beetle that went to a collector, and the number of the request that it answered.
 pub data Delivery is Json { key number: Size, beetle: Beetle }
+
+// The choice says whether to hire, so a beetle that's delivered meanwhile can't be hired by
+// mistake.
+pub type Parent = own(id: Int) | hired(Beetle)
+
+pub fn price_of(parents: [Parent]) -> Int {
+  hire_price * parents.count(parent => parent is :hired(_))
+}
 
 pub type Game {
   pub readonly cabinet: List<Beetle>,
@@ -76,7 +84,7 @@ pub type Game {
   claim every method { @old_letter_count == old @old_letter_count }
   // The purse is never negative, and every move but these is free.
   claim 0 <= @spent <= opening_purse + earnings(@album)
-  claim every method except [offer, buy_loupe] { @purse() == old @purse() }
+  claim every method except [offer, buy_loupe, breed] { @purse() == old @purse() }
   // A loupe is for the larvae in the nursery, and lasts until they're fed.
   claim if @has_loupe { @larvae is not none }
   claim every method except [buy_loupe, feed] { @has_loupe == old @has_loupe }
@@ -147,6 +155,21 @@ pub fn Game.find(self, id: Int) -> Beetle? {
   (@cabinet + @young).first_where(beetle => beetle.id == id)
 }
 
+pub fn Game.find_parent(self, parent: Parent) -> Beetle? {
+  claim if parent is :own(id) { result == @find(id) }
+  claim if parent is :hired(wanted) {
+    result == if @album.any(entry => entry.beetle == wanted) { some(wanted) } else { none }
+  }
+
+  // Nothing in the album can be had for free.
+  claim if parent is :own(_) and result is some(found) { lacks(beetles_in(@album), found.id) }
+
+  match parent {
+    :own(id) => @find(id)
+    :hired(wanted) => @album.first_where(entry => entry.beetle == wanted)?.beetle
+  }
+}
+
 // The open letters, from the lowest number to the one that arrived last.
 pub fn Game.letters(self) -> List<OpenLetter> { letters_on(@desk, @old_letter_count) }
 
@@ -164,15 +187,21 @@ pub fn Game.has_room(self) -> Bool { @cabinet.size < cabinet_places }
 
 // A parent that's still among the young moves to the cabinet, and the rest of them fly off. If
 // those include winners or gifts that the player hasn't `given_up`, the refusal lists them.
-pub fn Game.breed(edit self, mother_id: Int, father_id: Int, seed: Int, given_up: [Beetle] = []) {
-  spec paired = (old @young).filter(beetle => beetle.id == mother_id or beetle.id == father_id)
-  spec has_both = old @find(mother_id) is not none and old @find(father_id) is not none
+pub fn Game.breed(edit self, mother: Parent, father: Parent, seed: Int, given_up: [Beetle] = []) {
+  spec paired =
+    (old @young).filter(beetle => mother == :own(beetle.id) or father == :own(beetle.id))
+  spec has_both = old @find_parent(mother) is not none and old @find_parent(father) is not none
   spec is_ready = old @larvae is none and old @cabinet.size + paired.size <= 24
-  spec can_lay = has_both and mother_id != father_id and is_ready
-  spec leaving = (old @young).filter(beetle => beetle.id != mother_id and beetle.id != father_id)
+  spec cost = (if mother is :hired(_) { 3 } else { 0 }) + (if father is :hired(_) { 3 } else { 0 })
+  spec can_lay = has_both and mother != father and is_ready and cost <= old @purse()
+  spec leaving =
+    (old @young).filter(beetle => mother != :own(beetle.id) and father != :own(beetle.id))
   spec missed =
     leaving.filter(beetle => is_prized(beetle, old @letters()) and not given_up.has(beetle))
   claim succeeds == (can_lay and missed.is_empty())
+  claim if succeeds {
+    @purse() == old @purse() - cost and cost == price_of([mother, father])
+  }
 
   // The player is asked about just those beetles, and only if nothing else is in the way.
   claim (fails Refusal.at_risk(_)) == (can_lay and not missed.is_empty())
@@ -187,19 +216,21 @@ pub fn Game.breed(edit self, mother_id: Int, father_id: Int, seed: Int, given_up
 
   claim if fails { identical(self, old self) } else { @cabinet == old @cabinet + paired }
   claim if succeeds {
-    is_brood_of(@larvae, old @find(mother_id), old @find(father_id), seed)
+    is_brood_of(@larvae, old @find_parent(mother), old @find_parent(father), seed)
   }
 
   claim every kept in old @cabinet { @cabinet.has(kept) }
   claim @album == old @album and @next_id == old @next_id
 
   if @larvae is not none { fail Refusal.nursery_busy }
-  if mother_id == father_id { fail Refusal.same_beetle }
-  mother = @find(mother_id) else fail Refusal.gone
-  father = @find(father_id) else fail Refusal.gone
-  moving = @young.filter(beetle => beetle.id == mother_id or beetle.id == father_id)
+  if mother == father { fail Refusal.same_beetle }
+  her = @find_parent(mother) else fail Refusal.gone
+  him = @find_parent(father) else fail Refusal.gone
+  price = price_of([mother, father])
+  @check_purse(price)
+  moving = @young.filter(beetle => mother == :own(beetle.id) or father == :own(beetle.id))
   if @cabinet.size + moving.size > cabinet_places { fail Refusal.cabinet_full }
-  flying = @young.filter(beetle => beetle.id != mother_id and beetle.id != father_id)
+  flying = @young.filter(beetle => mother != :own(beetle.id) and father != :own(beetle.id))
   letters = @letters()
   unasked = flying.filter(
     beetle => (beetle.origin == :gift or is_winner(beetle.shell(), letters))
@@ -208,7 +239,8 @@ pub fn Game.breed(edit self, mother_id: Int, father_id: Int, seed: Int, given_up
   if not unasked.is_empty() { fail Refusal.at_risk(unasked) }
   @cabinet += moving
   @young.clear()
-  @larvae = mate(mother, father, seed)
+  @larvae = mate(her, him, seed)
+  @spent += price
 }
 
 spec fn is_prized(beetle: Beetle, letters: [OpenLetter]) -> Bool {

@@ -6,7 +6,7 @@ fn Game.request(self) -> Request { @letters()[0].request }
 
 fn with_young() -> Game {
   var game = Game()
-  game.breed(0, 1, 7)
+  game.breed(:own(0), :own(1), 7)
   game.feed(game.hungry(), :fig)
   game
 }
@@ -20,10 +20,10 @@ fn Game.fill_cabinet(edit self) {
 test "a brood is laid once and fed once, by two different beetles" {
   var game = Game()
   expect game.feed(mate(game.cabinet[0], game.cabinet[1], 7), :oak) fails Refusal.no_larvae
-  expect game.breed(1, 1, 7) fails Refusal.same_beetle
-  expect game.breed(1, 99, 7) fails Refusal.gone
-  game.breed(0, 1, 7)
-  expect game.breed(2, 3, 7) fails Refusal.nursery_busy
+  expect game.breed(:own(1), :own(1), 7) fails Refusal.same_beetle
+  expect game.breed(:own(1), :own(99), 7) fails Refusal.gone
+  game.breed(:own(0), :own(1), 7)
+  expect game.breed(:own(2), :own(3), 7) fails Refusal.nursery_busy
   larvae = game.hungry()
   game.feed(larvae, :fig)
   expect game.feed(larvae, :fig) fails Refusal.no_larvae
@@ -34,7 +34,7 @@ test "a brood is laid once and fed once, by two different beetles" {
 test "young that are kept or paired stay, and the rest fly off" {
   var game = with_young()
   game.keep(9)
-  game.breed(5, 2, 8, given_up: copy game.young)
+  game.breed(:own(5), :own(2), 8, given_up: copy game.young)
   expect ids(game.cabinet) == [0, 1, 2, 3, 9, 5] and game.young.is_empty()
 }
 
@@ -45,12 +45,14 @@ test "a winner or a gift flies off only if that very beetle was given up" {
   for at in 0..=1 { game.young[at].record = wanted }
   game.young[2].origin = :gift
   (winner, twin, gift) = (game.young[0], game.young[1], game.young[2])
-  expect game.breed(0, 1, 7) fails Refusal.at_risk([winner, twin, gift])
-  expect game.breed(0, twin.id, 7) fails Refusal.at_risk([winner, gift])
-  expect game.breed(0, 1, 7, given_up: [winner, gift]) fails Refusal.at_risk([twin])
-  expect game.breed(4, 5, 7, given_up: [numbered(gift.id)]) fails Refusal.at_risk([gift])
-  expect game.breed(0, 99, 7) fails Refusal.gone
-  game.breed(0, 1, 7, given_up: [gift, twin, winner])
+  expect game.breed(:own(0), :own(1), 7) fails Refusal.at_risk([winner, twin, gift])
+  expect game.breed(:own(0), :own(twin.id), 7) fails Refusal.at_risk([winner, gift])
+  expect game.breed(:own(0), :own(1), 7, given_up: [winner, gift]) fails Refusal.at_risk([twin])
+  expect game.breed(:own(4), :own(5), 7, given_up: [numbered(gift.id)]) fails Refusal.at_risk([
+    gift,
+  ])
+  expect game.breed(:own(0), :own(99), 7) fails Refusal.gone
+  game.breed(:own(0), :own(1), 7, given_up: [gift, twin, winner])
   expect game.young.is_empty()
 }
 
@@ -61,8 +63,8 @@ test "a full cabinet takes no more, but its own beetles can still breed" {
   expect game.keep(4) fails Refusal.cabinet_full
   expect game.catch_wild(1) fails Refusal.cabinet_full
   expect game.recall(opal) fails Refusal.cabinet_full
-  expect game.breed(0, 4, 1) fails Refusal.cabinet_full
-  game.breed(0, 1, 1, given_up: copy game.young)
+  expect game.breed(:own(0), :own(4), 1) fails Refusal.cabinet_full
+  game.breed(:own(0), :own(1), 1, given_up: copy game.young)
 }
 
 test "each release can be undone, but only once" {
@@ -193,6 +195,19 @@ test "a hard letter stays on the desk while the others go by" {
   expect game.open_numbers() == [32, 33, 34] and game.album[30].number == 0 and game.purse() == 164
 }
 
+test "two hired parents pass on their records, cost 6, and stay in the album" {
+  var game = Game()
+  for _ in 0..2 { _ = game.please_collector() }
+  before = copy game
+  (mother, father) = (game.album[0].beetle, game.album[1].beetle)
+  expect game.breed(:hired(mother), :hired(mother), 7) fails Refusal.same_beetle
+  expect game.breed(:hired(mother), :own(father.id), 7) fails Refusal.gone
+  expect game.breed(:hired(before.cabinet[0]), :own(1), 7) fails Refusal.gone
+  game.breed(:hired(mother), :hired(father), 7)
+  expect game.hungry().records == heredity.brood(mother.record, father.record, 7)
+  expect game.purse() == 5 and game.album == before.album and game.cabinet == before.cabinet
+}
+
 fn is_sound_desk(desk: [Size], answered: [Size]) -> Bool {
   album =
     List.filled_by(answered.size, id => Delivery { number: answered[id], beetle: numbered(id) })
@@ -283,7 +298,7 @@ type Move =
 
 fn Game.play(edit self, move: Move, seed: Int, edit released: Map<Int, Released>) {
   match move {
-    :breed(mother, father) => @breed(mother, father, seed, given_up: copy @young)
+    :breed(mother, father) => @breed(:own(mother), :own(father), seed, given_up: copy @young)
     :feed(diet) => if @larvae is not none { @feed(@hungry(), diet) }
     :keep(id) => @keep(id)
     :release(id) => released[id] = @release(id)
@@ -337,7 +352,7 @@ fn Game.breed_toward(edit self, wanted: Record, seed: Int) {
     if @cabinet.size > 20 { _ = @release(spare.id) }
   }
 
-  @breed(mother.id, father.id, seed, given_up: all)
+  @breed(:own(mother.id), :own(father.id), seed, given_up: all)
   @feed(@hungry(), :oak)
 }
 

@@ -89,7 +89,7 @@ test "a late press buys nothing, if another tab has paid for those larvae or fed
   tab = open_with(elsewhere)
   if is_fed {
     elsewhere.feed(brood, :fern)
-    elsewhere.breed(0, 1, 7)
+    elsewhere.breed(:own(0), :own(1), 7)
   } else {
     elsewhere.buy_loupe(brood)
   }

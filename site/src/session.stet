@@ -3,7 +3,7 @@ import storage
 import widgets/dialog
 import widgets/toasts
 import ./beetle { Beetle, Larvae, name_of }
-import ./game { Game, Refusal, Released }
+import ./game { Game, Parent, Refusal, Released }
 import ./guineas { in_words }
 import ./layers { Diet }
 import ./requests { OpenLetter }
@@ -66,21 +66,22 @@ pub live inspected = @current.find(@inspected_id) else (@current.young + @curren
 
 pub fn inspect(id: Int) { @inspected_id = id }
 
-var paired_ids: List<Int> = []
+var chosen_parents: List<Parent> = []
 
-pub live pair = @paired_ids.filter_map(id => @current.find(id))
+pub live parents = @chosen_parents.filter(parent => @current.find_parent(parent) is not none)
+pub live pair = @parents.filter_map(parent => @current.find_parent(parent))
 
 // A third choice replaces the first.
-pub fn toggle_paired(id: Int) {
-  ids = @pair.map(beetle => beetle.id)
-  @paired_ids = if ids.has(id) { ids.filter(other => other != id) } else { ids + [id] }
-  if @paired_ids.size > 2 { _ = @paired_ids.remove(0) }
+pub fn toggle_paired(parent: Parent) {
+  others = @parents.filter(other => other != parent)
+  @chosen_parents = if @parents.has(parent) { others } else { others + [parent] }
+  if @chosen_parents.size > 2 { _ = @chosen_parents.remove(0) }
 }
 
 pub action breed() {
   skip if running
 
-  [mother, father] = @pair.map(beetle => beetle.id) else return
+  [mother, father] = @parents else return
   lay_eggs(mother, father, []) catch refusal {
     :at_risk(named) = refusal else return explain(refusal)
     if await dialog.confirm(
@@ -94,10 +95,10 @@ pub action breed() {
   }
 }
 
-pub fn lay_eggs(mother: Int, father: Int, given_up: [Beetle]) {
+pub fn lay_eggs(mother: Parent, father: Parent, given_up: [Beetle]) {
   seed = new_seed()
   play(it => it.breed(mother, father, seed, given_up: given_up))
-  @paired_ids = []
+  @chosen_parents = []
 }
 
 fn names(beetles: [Beetle]) -> Text {
@@ -203,7 +204,7 @@ pub action start_over() {
 
 pub fn erase_game() {
   @saved.set(Game())
-  (@chosen_number, @hinted_number, @inspected_id, @paired_ids) = (none, none, 0, [])
+  (@chosen_number, @hinted_number, @inspected_id, @chosen_parents) = (none, none, 0, [])
 }
 
 fn new_seed() -> Int { Random.below(1_000_000_000) }

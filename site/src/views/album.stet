@@ -3,16 +3,21 @@ import widgets/dialog
 import ../beetle { Beetle }
 import ../collectors
 import ../drawing/plot { Plot }
-import ../guineas { fee, in_words }
+import ../guineas { fee, hire_price, in_words }
 import ../lamps { Light }
 import ../requests { Request }
 import ../session
-import ./card { TwoLights }
+import ./card { PairButton, TwoLights }
 
 pub view Album() {
   if session.current.album.is_empty() { return }
   <section class="album" aria-label="Album">
-    <header><h2>"Album"</h2><small>"These live with their collectors now."</small></header>
+    <header>
+      <h2>"Album"</h2>
+      <small>
+        "These live with their collectors now. Hiring one as a parent costs {in_words(hire_price)} a brood."
+      </small>
+    </header>
     <ul class="jewels">
       for entry in session.current.album { <Entry number={entry.number} beetle={entry.beetle}/> }
     </ul>
@@ -30,6 +35,7 @@ view Entry(number: Size, beetle: Beetle) {
       <h3>{@request.collector}</h3>
       <small>{feat(beetle, @request)}</small>
     </div>
+    <div class="moves"><PairButton name={beetle.name()} parent={:hired(beetle)}/></div>
   </li>
 }
 

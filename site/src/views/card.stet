@@ -3,6 +3,7 @@ import icons { Icon }
 import ../beetle { Beetle }
 import ../drawing/plot { Plot }
 import ../drawing/specimen { Scale, Specimen }
+import ../game { Parent }
 import ../lamps { Light }
 import ../layers { Record }
 import ../requests { Request }
@@ -16,11 +17,6 @@ pub view Card(beetle: Beetle, children: view()) {
   fn inspect() {
     session.inspect(beetle.id)
     Window.scroll_into_view("bench")
-  }
-
-  fn toggle_paired() {
-    session.toggle_paired(beetle.id)
-    if session.pair.size == 2 { Window.scroll_into_view("pairing") }
   }
 
   <li class="jewel" aria-label={beetle.name()} class.inspected={session.inspected == beetle}>
@@ -44,15 +40,7 @@ pub view Card(beetle: Beetle, children: view()) {
       </small>
     }
     <div class="moves">
-      <button
-        class="ghost small"
-        aria-label="Pair {beetle.name()}"
-        aria-pressed={session.pair.has(beetle)}
-        disabled={session.current.larvae is not none}
-        on.click={toggle_paired()}
-      >
-        <Icon name={icons.heart}/>"Pair"
-      </button>
+      <PairButton name={beetle.name()} parent={:own(beetle.id)}/>
       children()
       if @met.has(session.in_hand) {
         <button
@@ -65,6 +53,23 @@ pub view Card(beetle: Beetle, children: view()) {
       }
     </div>
   </li>
+}
+
+pub view PairButton(name: Str, parent: Parent) {
+  fn toggle_paired() {
+    session.toggle_paired(parent)
+    if session.pair.size == 2 { Window.scroll_into_view("pairing") }
+  }
+
+  <button
+    class="ghost small"
+    aria-label="Pair {name}"
+    aria-pressed={session.parents.has(parent)}
+    disabled={session.current.larvae is not none}
+    on.click={toggle_paired()}
+  >
+    <Icon name={icons.heart}/>"Pair"
+  </button>
 }
 
 pub view TwoLights(beetle: Beetle, request: Request, scale: Scale) {

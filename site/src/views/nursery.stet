@@ -1,6 +1,7 @@
 // Where a pair is chosen, its larvae are fed, and the young come out.
 import icons { Icon }
 import ../beetle { Beetle, Larvae, name_of }
+import ../game { price_of }
 import ../guineas { in_words, loupe_price }
 import ../layers { Diet, Record }
 import ../loupe { Forecast }
@@ -20,6 +21,8 @@ pub view Nursery() {
 }
 
 view Pairing(young: [Beetle]) {
+  live price = price_of(session.parents)
+
   <header id="pairing">
     <h2>"Nursery"</h2>
     <p role="status">
@@ -27,6 +30,9 @@ view Pairing(young: [Beetle]) {
         [mother, father] => "{mother.name()} and {father.name()} are paired."
         [single] => "Choose a mate for {single.name()}."
         else => "Press Pair on two beetles to breed them."
+      }
+      if @price > 0 {
+        <span class="price">" Hiring costs {in_words(@price)}, and you have {session.purse}."</span>
       }
     </p>
     <button class="primary small" disabled={session.pair.size < 2} on.click={session.breed()}>

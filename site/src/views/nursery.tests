@@ -1,7 +1,10 @@
 import test_tabs { BrowserTab, css, wait }
 import ../beetle { Beetle }
 import ../game { Game }
-import ../helpers { lay_eggs, open_game, open_nursery, open_saved, raise_brood, saved_game }
+import ../helpers {
+  amended, deliver, for_captain, lay_eggs, new_game_with, open_game, open_nursery, open_saved,
+  open_with, purse, raise_brood, save_unheard, saved_game,
+}
 import ../layers { Diet, Record }
 
 with test_tabs
@@ -196,4 +199,76 @@ test "agreeing still lays the eggs if another tab has only kept the winner" {
   open_game().click("Keep Jasper")
   tab.click("Lay eggs anyway")
   expect tab.count(css(".larvae li")) == 6 and tab.texts(css(".cabinet h3")).has("Jasper")
+}
+
+test "a hired parent is paid for when the eggs are laid, and needs no place in the cabinet" {
+  set_time_limit(120s)
+  tab = open_nursery(
+    beetles(List.filled(23, dull) + [for_captain]),
+    beetles([winning], first_id: 24),
+  )
+  deliver(tab, "Nacre", 3)
+  before = saved_game(tab)
+  tab.click("Pair Nacre")
+  tab.click("Pair Beryl")
+  expect status(tab) == "Nacre and Beryl are paired. Hiring costs 3 guineas, and you have 8."
+  tab.click("Lay eggs")
+  tab.click("Cancel")
+  expect purse(tab) == 8 and saved_game(tab) == before
+  tab.click("Lay eggs")
+  tab.click("Lay eggs anyway")
+  expect purse(tab) == 5 and status(tab) == "The larvae of Nacre and Beryl are hungry."
+  expect saved_game(tab).album == before.album and saved_game(tab).cabinet == before.cabinet
+  expect tab.is_visible("24 of 24 places") and tab.texts(css(".album button")) == ["Pair"]
+}
+
+test "a pair that's too dear is refused before any question, and no young fly off" {
+  set_time_limit(120s)
+  tab = open_nursery(
+    beetles([winning, for_captain]),
+    beetles([Record((10, 208), (10, 216))], first_id: 2),
+  )
+  deliver(tab, "Beryl", 1)
+  deliver(tab, "Lapis", 3)
+  before = amended(saved_game(tab), "spent", "6")
+  save_unheard(tab, before)
+  tab.reload()
+  lay_eggs(tab, "Beryl", "Lapis")
+  expect status(tab) == "Beryl and Lapis are paired. Hiring costs 6 guineas, and you have 5."
+  expect tab.is_visible("You can't afford that. It costs 6 guineas, and you have 5.")
+  expect questions(tab).is_empty() and saved_game(tab) == before
+  expect tab.is_visible("Offer Amber to the collector")
+}
+
+test "with no guineas, all that was free still is" {
+  set_time_limit(120s)
+  tab = open_with(amended(new_game_with([winning]), "spent", "5"))
+  tab.click("Catch a wild one")
+  tab.click("Hint")
+  expect tab.count(css(".hint")) == 1
+  raise_brood(tab, "Beryl", "Zircon")
+  expect tab.count(css(".nursery .jewel")) == 6 and purse(tab) == 0
+  deliver(tab, "Jasper", 1)
+  expect purse(tab) == 3
+}
+
+test "a beetle that's delivered leaves the pair, whichever tab delivers it" {
+  set_time_limit(120s)
+  tab = open_with(new_game_with([winning]))
+  tab.click("Pair Beryl")
+  tab.click("Pair Jasper")
+  deliver(if each(false, true) { open_game() } else { tab }, "Jasper", 1)
+  expect status(tab) == "Choose a mate for Beryl." and tab.is_disabled("Lay eggs")
+  expect tab.attribute("Pair Jasper", "aria-pressed") == "false"
+}
+
+test "a tab that hasn't heard of a delivery doesn't hire the beetle by accident" {
+  set_time_limit(120s)
+  var elsewhere = new_game_with([winning])
+  tab = open_with(elsewhere)
+  _ = elsewhere.offer(4, elsewhere.letters()[0])
+  save_unheard(tab, elsewhere)
+  lay_eggs(tab, "Beryl", "Jasper")
+  expect tab.is_visible("That beetle is no longer here.") and saved_game(tab) == elsewhere
+  expect status(tab) == "Choose a mate for Beryl." and purse(tab) == 8
 }
