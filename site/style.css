@@ -99,8 +99,8 @@ section > header > button { margin-inline-start: auto; }
 .stage .lit:active { cursor: grabbing; }
 .verdict { text-align: center; font: italic 1.1rem/1.4 var(--font-heading); }
 .swatch { display: inline-block; width: 0.8em; height: 0.8em; margin-inline-end: 0.45em; border-radius: 50%; box-shadow: 0 0 0 1px #fff6; }
-.lamps { display: flex; border-block: 1px solid var(--edge); }
-.lamps button { display: grid; flex: 1; place-content: center; min-width: 0; height: 2.4rem; border-radius: 0; font-size: 1.1rem; color: var(--muted-foreground); }
+.lamps { display: grid; grid-template-columns: repeat(3, minmax(0, 1fr)); border-block: 1px solid var(--edge); }
+.lamps button { display: flex; justify-content: center; align-items: center; gap: 0.25rem; min-width: 0; height: 2.1rem; padding: 0; border-radius: 0; font-size: 0.8rem; color: var(--muted-foreground); }
 .lamps button:hover { color: var(--foreground); }
 .lamps button[aria-pressed="true"] { background: var(--edge); color: var(--brass); }
 .tilt { display: flex; align-items: center; gap: 0.5rem; padding: 0.3rem 0.2rem 0.3rem 0.6rem; }
@@ -120,6 +120,10 @@ section > header > button { margin-inline-start: auto; }
 /* On a narrow stage the verdict always has room for two lines, so that the slider never moves. */
 @container (width < 19rem) {
   .verdict { min-height: 2.4em; padding-inline: 0.3rem; align-content: center; font-size: 1rem; line-height: 1.2; }
+}
+
+@container (width < 14rem) {
+  .lamps { grid-template-columns: repeat(2, minmax(0, 1fr)); }
 }
 
 @media (max-width: 34rem) {

@@ -1,6 +1,5 @@
 import widgets/dialog
 import widgets/toasts
-import widgets/tooltips
 import ./session
 import ./views/album { Album, Thanks }
 import ./views/bench { Bench }
@@ -42,6 +41,5 @@ view Page() {
     <Thanks/>
     <dialog.ConfirmDialog/>
     <toasts.ToastList/>
-    <tooltips.Tooltips/>
   </div>
 }

@@ -38,6 +38,10 @@ test "the page and its guide fit a phone" {
   expect not tab.overflows_horizontally(css("html"))
   tab.click("Field guide")
   expect tab.is_visible("Color without pigment") and tab.bounding_box(css(".guide")).width <= 360.0
+  expect tab.has_text(
+    css(".guide"),
+    "1 to 10 pay 3, 11 to 20 pay 5, 21 to 30 pay 7, and later ones 9.",
+  )
   tab.click("Back to the beetles")
   expect not tab.is_visible("Color without pigment")
 }

@@ -1,4 +1,5 @@
 import widgets/dialog
+import ../guineas { fee, hire_price, in_words, loupe_price, opening_purse }
 
 pub view Guide(on.close) {
   <dialog.Dialog class="guide" aria-label="Field guide" on.close={on.close()}>
@@ -26,6 +27,19 @@ pub view Guide(on.close) {
       "A collector looks at the top of the back, under both of the lights in the letter. On each "
       "color wheel, your beetle is the dot, and has to land in the solid part. They keep what they "
       "accept, so breed from a good beetle before you part with it."
+    </p>
+    <h3>"The desk"</h3>
+    <p>
+      "Three letters are open at once, and you can answer them in any order. The bench, the cards, the "
+      "hint and Offer all follow the one in hand. A winner is a beetle that meets any of the three. "
+      "Each answer brings a new letter, and a gift that's a start on it."
+    </p>
+    <h3>"Guineas"</h3>
+    <p>
+      "You begin with {in_words(opening_purse)}. Requests 1 to 10 pay {fee(0)}, 11 to 20 pay {fee(10)}, "
+      "21 to 30 pay {fee(20)}, and later ones {fee(30)}. Only two things cost anything. The loupe costs "
+      "{loupe_price} for one brood, and shows the colors that each larva would have on each leaf. Hiring "
+      "a beetle from the album as a parent costs {hire_price}, which you pay when the eggs are laid."
     </p>
     <button class="primary" on.click={on.close()}>"Back to the beetles"</button>
   </dialog.Dialog>

@@ -63,10 +63,9 @@ pub view Stage(side: Str, beetle: Beetle, requested: Light) {
           class="plain"
           aria-label="{side} lamp: {lamp.label}"
           aria-pressed={@light.lamp == lamp}
-          data-tip={lamp.label}
           on.click={@light.lamp = lamp}
         >
-          <LampIcon lamp={lamp}/>
+          <LampIcon lamp={lamp}/>{lamp.label}
         </button>
       }
     </div>

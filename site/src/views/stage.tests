@@ -92,3 +92,14 @@ test "two fingers tilt the two stages at once" {
   tab.finger_move(right_beetle, 40.0 + 50.0 * degree(tab), 80.0, finger: 2)
   expect tilts(tab) == ["30", "50"]
 }
+
+test "each lamp is named in words that fit its button" {
+  set_time_limit(120s)
+  tab = open_phone()
+  names: List<Text> = ["Window", "Candle", "Dusk", "Firefly", "Mercury", "Sodium"]
+  for width in [320, 1000, 1280] {
+    tab.resize(width, 800)
+    expect tab.texts(css(".lamps button")) == names + names
+    for name in names { expect not tab.overflows_horizontally("Left lamp: {name}") }
+  }
+}
