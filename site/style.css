@@ -135,7 +135,8 @@ section > header > button { margin-inline-start: auto; }
 /* The nursery */
 
 .nursery > header { align-items: center; scroll-margin: 1rem; }
-.price { color: var(--brass); }
+.nursery > header > p { flex-grow: 1; width: 10rem; }
+.price { display: block; color: var(--brass); }
 .larvae { display: grid; grid-template-columns: repeat(auto-fit, minmax(6.2rem, 1fr)); gap: 0.6rem 0; margin: 0; padding: 0.8rem 0.3rem; border-radius: 8px; list-style: none; background: var(--velvet); }
 .larvae li { display: grid; align-content: start; justify-items: center; margin: 0; font-size: 0.85rem; }
 .larvae li > svg { width: 5rem; margin-bottom: 0.3rem; overflow: visible; fill: var(--velvet); stroke: var(--foreground); transition: scale 1.2s; }
@@ -143,6 +144,8 @@ section > header > button { margin-inline-start: auto; }
 .forecast { font: italic 1rem/1.4 var(--font-heading); }
 .winner, .promise.met { color: var(--met); }
 .diets { display: flex; flex-wrap: wrap; gap: 0.4rem; }
+.diets button:has(.promise) { display: grid; grid-template-columns: auto auto; row-gap: 0; height: auto; padding-block: 0.3rem; }
+.promise { grid-column: 1 / 3; }
 .diets button[aria-pressed="true"] { border-color: var(--brass); background: var(--edge); color: var(--brass); }
 
 @media (prefers-reduced-motion: no-preference) {
@@ -162,7 +165,7 @@ section > header > button { margin-inline-start: auto; }
 .desk [role="tab"]:hover { border-color: var(--brass); }
 .desk [role="tab"][aria-selected="true"] { border-color: #f1e7d0; background: #f1e7d0; color: #2a2118; }
 .desk [role="tabpanel"] { margin: 0; padding: 0; }
-.purse { font: 1.1rem var(--font-heading); color: var(--brass); }
+.purse { margin-inline-start: auto; font: 1.1rem var(--font-heading); color: var(--brass); }
 .purse svg { margin-inline-end: 0.35rem; }
 .number-line { display: flex; justify-content: space-between; color: var(--brass); }
 [aria-selected="true"] .number-line { color: #5c4d39; }

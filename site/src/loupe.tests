@@ -131,3 +131,12 @@ test "the loupe can take the last two guineas, but not the last one" {
 
   expect not tab.overflows_horizontally(css("html"))
 }
+
+test "a double click on Lay eggs doesn't buy the loupe that takes its place" {
+  set_time_limit(120s)
+  tab = open_game()
+  tab.click("Pair Beryl")
+  tab.click("Pair Lapis")
+  tab.double_click("Lay eggs")
+  expect tab.is_visible(buy) and purse(tab) == 5
+}

@@ -29,6 +29,7 @@ test "each spectrum peaks at three times the thickness of its own beetle's layer
 test "a double click releases one beetle, which leaves its pair, and Undo brings it back" {
   set_time_limit(120s)
   tab = open_game()
+  tab.resize(1280, 1400)  // Nothing scrolls, so the second click lands on the next Release.
   tab.click("Pair Beryl")
   tab.click("Pair Opal")
   tab.double_click("Release Beryl")

@@ -10,7 +10,7 @@ pub view Desk() {
     <header>
       <h2>"Desk"</h2>
       <small>"Choose a letter to have in hand."</small>
-      <p class="purse end" role="status">
+      <p class="purse" role="status">
         <Icon name={icons.coins}/>"Purse: {in_words(session.purse)}"
       </p>
     </header>
