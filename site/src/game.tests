@@ -195,6 +195,17 @@ test "a hard letter stays on the desk while the others go by" {
   expect game.open_numbers() == [32, 33, 34] and game.album[30].number == 0 and game.purse() == 164
 }
 
+test "two letters with the same wishes are answered separately" {
+  var game = Game()
+  for _ in 1..=30 { _ = game.please_collector() }
+  for _ in 32..=150 { _ = game.please_collector(place: 1) }
+  expect game.open_numbers() == [31, 151, 152]
+  expect game.letters()[2].request.wishes() == game.request().wishes()
+  before = game.purse()
+  _ = game.please_collector(place: 2)
+  expect game.open_numbers() == [31, 151, 153] and game.purse() == before + 9
+}
+
 test "two hired parents pass on their records, cost 6, and stay in the album" {
   var game = Game()
   for _ in 0..2 { _ = game.please_collector() }
@@ -332,6 +343,83 @@ test "whatever is played after a release, making room is enough to undo it" (mov
   _ = game.release(game.cabinet[23].id)
   game.recall(released)
   expect game.cabinet.last() == beryl
+}
+
+type Place = Int where 0 <= it <= 2
+type Deal = answer(Place) | lay(hired: Place) | buy_loupe | feed(Diet)
+
+// One of three tabs makes a deal, going by the game as it last heard of it.
+data Turn { tab: Place, has_heard: Bool, deal: Deal }
+
+// The books as the player would keep them, with requests numbered from 1.
+type Ledger { answered: List<Int>, purse: Int, has_loupe: Bool = false }
+
+fn Ledger.desk(self) -> List<Int> {
+  List.filled_by(@answered.size + 3, i => i + 1).filter(number => not @answered.has(number))
+}
+
+fn Game.deal(edit self, seen: Game, deal: Deal, seed: Int, edit books: Ledger) {
+  match deal {
+    :answer(place) => {
+      letter = seen.letters()[place]
+      number = letter.number + 1
+      @cabinet[3].record = letter.request.example
+      if books.answered.has(number) {
+        expect @offer(@cabinet[3].id, letter) fails Refusal.letter_closed
+        return
+      }
+
+      _ = @offer(@cabinet[3].id, letter)
+      books.answered.push(number)
+      books.purse += min(9, 3 + 2 * ((number - 1) / 10))
+    }
+    :lay(hired) => {
+      parents = List.filled_by(2, i => if i < hired {
+        Parent.hired(seen.album[i].beetle)
+      } else {
+        Parent.own(i)
+      })
+
+      can_lay = @larvae is none and books.purse >= 3 * hired
+      @breed(parents[0], parents[1], seed, given_up: copy @young) catch _ {
+        expect not can_lay
+        return
+      }
+
+      expect can_lay
+      books.purse -= 3 * hired
+    }
+    :buy_loupe => {
+      shown = seen.larvae else return
+      if @larvae == shown and not books.has_loupe and books.purse >= 2 {
+        books.purse -= 2
+        books.has_loupe = true
+      }
+
+      @buy_loupe(shown) catch _ {}
+    }
+    :feed(diet) => {
+      shown = seen.larvae else return
+      if @larvae == shown { books.has_loupe = false }
+      @feed(shown, diet) catch _ {}
+    }
+  }
+}
+
+test "however three tabs trade, the game agrees with the player's own books" (turns: List<Turn>) {
+  set_time_limit(120s)
+  var game = from_earlier_page(8)
+  game.spent = 24
+  var books = Ledger { answered: [1, 2, 3, 4, 5, 6, 7, 8], purse: 5 }
+  var tabs = List.filled(3, game)
+  for seed, turn in turns {
+    if turn.has_heard { tabs[turn.tab] = game }
+    game.deal(tabs[turn.tab], turn.deal, seed, edit books)
+    game = game.reloaded()
+    expect game.purse() == books.purse and books.purse >= 0 and game.has_loupe == books.has_loupe
+    expect game.open_numbers() == books.desk()
+    expect game.album.map(entry => entry.number + 1) == books.answered
+  }
 }
 
 fn gap(stack: Stack, wanted: Stack) -> Int {
