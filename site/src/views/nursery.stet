@@ -32,7 +32,9 @@ view Pairing(young: [Beetle]) {
         else => "Press Pair on two beetles to breed them."
       }
       if @price > 0 {
-        <span class="price">" Hiring costs {in_words(@price)}, and you have {session.purse}."</span>
+        <span class="price">
+          " Hiring costs {in_words(@price)}, and you have {session.purse.with_commas()}."
+        </span>
       }
     </p>
     <button class="primary small" disabled={session.pair.size < 2} on.click={session.breed()}>
