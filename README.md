@@ -2,13 +2,13 @@
 
 A game about breeding beetles that have no pigment. Each shell is two stacks of clear layers, and its color is worked out by thin-film optics. Ten collectors ask for ever stranger changes of color, and the fourth wants the beetle of the title: green at the window and red by candle. After the tenth, the letters go on for ever, and ask for rarer changes.
 
-1. Read the collector's letter. **Hint** draws a spectrum that would do.
-2. Press **Pair** on two beetles, **Lay eggs**, and choose a leaf to **Feed** the larvae.
+1. Choose one of the three letters on the desk to have in hand. **Hint** draws a spectrum that would do.
+2. Press **Pair** on two beetles, **Lay eggs**, and choose a leaf to **Feed** the larvae. A parent from the album costs 3 guineas, and for 2 the loupe shows what each leaf would give.
 3. Click any adult to put it on the bench. Drag to tilt it, and try the six lamps. With a finger, start the drag sideways, since a swipe up or down scrolls the page.
 4. **Keep** or pair the promising young, since the rest fly off when the next eggs are laid. You're asked first if that would lose a winner or a gift. The cabinet holds 24.
-5. **Offer** a beetle that has both colors. The collector keeps it, and sends you another.
+5. **Offer** a beetle that has both colors. The collector keeps it, pays a fee, and sends you another.
 
-The game is saved in the browser. A killed browser may lose the last minute of play. The page is written in Stet, whose pages are experimental, and it has been tried only in Chromium.
+The game is saved in the browser. A killed browser may lose the last minute of play. If two tabs save within a few milliseconds, one's move may be lost, along with its fee or price. The page is written in Stet, whose pages are experimental, and it has been tried only in Chromium.
 
     stet run --watch    # serves the page, and needs Node 22.15 or later
     stet test           # runs the tests, of which the page's need Chromium
@@ -35,7 +35,7 @@ The game is saved in the browser. A killed browser may lose the last minute of p
 
 - Proved: an offer succeeds exactly when the letter that you saw is still open, you have that beetle, and its grown shell has the wanted hue under each of the two lights. A refused offer changes nothing, and no other move delivers a beetle. Working out the hue is only tested, as above.
 - Proved: the beetle that's accepted is the one that you offered. It leaves, one gift arrives, and all your other beetles stay as they were, in the same order.
-- Checked on every call: a gift doesn't already meet the next request. That such a gift can be found is only tested.
+- Checked on every call: a gift meets none of the three open letters. That such a gift can be found is only tested.
 - Only tested: that the letter shows the request that's judged, and that the bench's lamps don't sway it. A color's dot lands in the part of the wheel that's solid for its word, to within a pixel.
 
 **Every request can be met, and after the tenth they get rarer, and then level off.** A request's *share* is the part of all possible records that meet it on oak. It's between 1/200 and 1/100 for requests 11 to 20, and between 1/400 and 1/200 for 21 to 30. From the 31st it's at most 1/400, and it levels off there: 121 such requests go round.
@@ -44,19 +44,33 @@ The game is saved in the browser. A killed browser may lose the last minute of p
 - Only tested, on letters 11 to 300, which include every one that goes round: their shares, on 20,000 records, and that at most 1 wild beetle in 100 meets one. Each asks for two different colors, and none for the same colors under the same lamps as any of the 100 before it, in either order, whatever the tilts. Each hint still meets its request if either stack is 1 nm out, and shows each wanted color but black with a channel of at least 100.
 - Only tested: each of the ten written requests is met by its hint. In three trial games, a simple player who follows the hints meets each of those within 20 broods, and each of requests 11 to 40 within 40.
 
-**An album entry always shows the request that its beetle was accepted for.** An earlier version of the page had other letters after the tenth. A game that it saved keeps those in its album, and its open letter and hint. The rarer letters begin with its next, and may repeat its old ones.
+**An album entry always shows the request that its beetle was accepted for.** The first version of the page had other letters after the tenth. A game that it saved keeps those in its album, and its open letter and hint. The rarer letters begin with its next, and may repeat its old ones.
 
-- Proved: no move changes which of a game's letters are old ones, and an old letter's hint meets it on oak.
+- Proved: no move changes an entry's beetle, number or place, or which of a game's letters are old ones, and an old letter's hint meets it on oak.
 - Only tested: that the album shows those letters, and that the first 300 of each kind haven't changed. A save knows them only by number.
-- Only tested, with one exception: a tab that still has the earlier page erases the record of where the new letters began, whenever it saves. They're then taken to begin at the first beetle in the album that meets only its new letter. So if the very first to answer a new letter happens to meet the old one too, it's shown under the old one.
+- Only tested, with one exception, for saves that were spoiled before this page first saved: a tab with the first version of the page erased the record of where the new letters began. They're then taken to begin at the first beetle in the album that meets only its new letter. So if the very first to answer a new letter happens to meet the old one too, it's shown under the old one.
 
-**The three lowest-numbered unanswered requests are open, and each is answered at most once.** An offer is judged by the letter in hand alone. A gift is a start on the letter that has just arrived, and meets none of the three.
+**The three lowest-numbered unanswered requests are open, and each is answered at most once.**
 
-**The purse is 5 guineas, plus one fee for each answered request, less the shown price of each thing that you chose and got. It's never negative.** Requests 1 to 10 pay 3, 11 to 20 pay 5, 21 to 30 pay 7, and later ones 9. The loupe costs 2, once for each brood. An album beetle costs 3 to hire as a parent, when the eggs are laid. A beetle that's delivered while it's paired leaves the pair.
+- Proved: just that, after any move. It's also checked when a save is read. An accepted offer answers only the number that it was made for.
+- Only tested: that the desk shows those letters, that the page follows the one in hand, and that each tab has its own.
 
-**The loupe never lies.** Each adult has exactly the colors that were forecast for the leaf that it ate.
+**The purse is 5 guineas, plus one fee for each answered request, less the shown price of each thing that you chose and got. It's never negative.** Requests 1 to 10 pay 3, 11 to 20 pay 5, 21 to 30 pay 7, and later ones 9.
 
-**Once this page has saved a game, no earlier page can change it.** An older save keeps its beetles, larvae, album, open letter and hint. The next two requests join its desk, and its purse is 5 plus its album's fees.
+- Proved: the purse begins at 5, and is never negative. An accepted offer adds its fee, a loupe takes 2, and laying eggs takes 3 for each hired parent. No other move changes it, and nor does one that's refused.
+- Proved: a loupe is sold exactly when the larvae that you saw are still there, it hasn't been bought for them, and you can afford it. It lasts until they're fed.
+- Proved: a beetle that was paired as your own is never hired, and one in the album is never free. Hiring leaves the album as it was, and takes no place in the cabinet.
+- Only tested: that the page shows those fees and prices, and that it pairs a beetle as hired only from the album.
+
+**The loupe never lies.**
+
+- Proved: each adult has exactly the two colors that were forecast for the leaf that it ate, whichever letter was in hand. It's a winner just if it was forecast to be, for the letters that are open at the meal.
+- Only tested: that the swatches, words, marks and counts show that forecast.
+
+**Once this page has saved a game, no earlier page can change it.** It saves under the key `beetle-trade`. Until then it follows what's under the old key, `beetles`, which it never writes.
+
+- Proved: an older save that has been read keeps its beetles, larvae and album. Its desk has the next three numbers, and its purse is 5 plus its album's fees.
+- Only tested: reading it, that it keeps its open letter and hint, and that it doesn't come back after a save or Start over. The tests play an earlier page by writing to the old key.
 
 **No winner or gift flies off at Lay eggs unless you agreed to lose that very beetle.** A winner is a beetle that meets any open letter.
 
@@ -68,7 +82,7 @@ The game is saved in the browser. A killed browser may lose the last minute of p
 
 - Proved: no two beetles share an id, and the cabinet never holds more than 24. Both are also checked when a save is read, and one that breaks them is reported as unreadable.
 - Proved: exactly when breeding, feeding, keeping, releasing, undoing a release and catching are allowed, and that a refused move changes nothing. Each adds to the cabinet, or takes from it, just the beetles that it's about. A new beetle never takes the id of one that has gone.
-- Proved: Start over erases the game only after you confirm. The compiler checks that nothing else writes to the save, apart from the six functions in `session` that make the moves.
+- Proved: Start over erases the game only after you confirm. The compiler checks that nothing else writes to the save, apart from the seven functions in `session` that make the moves.
 - Only tested: that those functions make the right move, that an Undo waits for room, saving, playing in two tabs, tilting by mouse, finger and slider, and that the keyboard's focus can be seen.
 
 ## What was decided
@@ -80,6 +94,8 @@ The game is saved in the browser. A killed browser may lose the last minute of p
 - The later requests come from a table, since measuring a share as a letter opens would stall the page.
 - The limbs, and the blend between whole degrees, are near enough, since nothing is judged by them.
 - The lamps, the eye's table and the hue borders, including 74°, 194° and 339°, stay as they are, so that no beetle changes color.
+- A hint is for the letter that it was asked for, so taking another in hand doesn't spoil that one.
+- Something that you can't afford can still be pressed, so that the page can say why not.
 - Undo lasts for ten seconds, or until the next release or a reload. An Undo that finds the cabinet full becomes **Bring back**, which waits while you make room.
 - The cards' pictures are painted one to a frame, and those on the screen never wait for those that aren't. That's only tested. The album's labels and spectra are still made as the page loads.
 - A drag that the browser cancels, as it does when a swipe turns out to be a scroll, is undone.
@@ -87,6 +103,6 @@ The game is saved in the browser. A killed browser may lose the last minute of p
 
 ## The code
 
-In site/src, the rules have no vars or views: `layers`, `heredity`, `beetle` and `game` for breeding, `spectrum`, `optics`, `lamps`, `observer`, `sight` and `hues` for color, and `requests`, `collectors`, `rarities` and `old_letters` for the letters. `session` holds the saved game, `drawing/` paints the canvases, and `views/` has the markup. scout/ is the search that found the rarities, and isn't part of the page.
+In site/src, the rules have no vars or views: `layers`, `heredity`, `beetle` and `game` for breeding, `spectrum`, `optics`, `lamps`, `observer`, `sight` and `hues` for color, `requests`, `collectors`, `rarities` and `old_letters` for the letters, `guineas` and `loupe` for the trade, and `earlier_game` for older saves. `session` holds the saved game, `drawing/` paints the canvases, and `views/` has the markup. scout/ is the search that found the rarities, and isn't part of the page.
 
-The page uses Stet's look, icons, dialogs, toasts, tooltips and gestures. It leaves extra/data_table, since the cabinet is a tray of pictures with no columns, and widgets/tabs, since the letter, nursery and cabinet are meant to be seen together.
+The page uses Stet's look, icons, dialogs, toasts, tabs and gestures. It leaves extra/data_table, since the cabinet is a tray of pictures with no columns, and widgets/tooltips, since every control is named in words.
