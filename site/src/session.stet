@@ -212,14 +212,14 @@ fn new_seed() -> Int { Random.below(1_000_000_000) }
 fn explain(refusal: Refusal) { toasts.show(reason(refusal), kind: :warning) }
 
 table reason(refusal: Refusal) -> Text {
-  :gone          => "That beetle is no longer here."
-  :same_beetle   => "It takes two beetles to breed."
-  :nursery_busy  => "Feed the larvae that you have first."
-  :no_larvae     => "Those larvae have already been fed."
-  :cabinet_full  => "There isn't room in the cabinet. Release a beetle first."
-  :wrong_colors  => "The collector hands it back. It has to be right under both lights."
-  :letter_closed => "That letter is no longer open. Read the new one first."
-  :already_paid => "You already have the loupe for those larvae."
+  :gone                  => "That beetle is no longer here."
+  :same_beetle           => "It takes two beetles to breed."
+  :nursery_busy          => "Feed the larvae that you have first."
+  :no_larvae             => "Those larvae have already been fed."
+  :cabinet_full          => "There isn't room in the cabinet. Release a beetle first."
+  :wrong_colors          => "The collector hands it back. It has to be right under both lights."
+  :letter_closed         => "That letter is no longer open. Read the new one first."
+  :already_paid          => "You already have the loupe for those larvae."
   :too_dear(price, held) => "You can't afford that. It costs {in_words(price)}, and you have {held}."
-  :at_risk(more) => "No eggs were laid, since {names(more)} would now fly off. {merits(more)}"
+  :at_risk(more)         => "No eggs were laid, since {names(more)} would now fly off. {merits(more)}"
 }
