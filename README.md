@@ -3,7 +3,7 @@
 A game about breeding beetles that have no pigment. Each shell is two stacks of clear layers, and its color is worked out by thin-film optics. Ten collectors ask for ever stranger changes of color, and the fourth wants the beetle of the title: green at the window and red by candle. After the tenth, the letters go on for ever, and ask for rarer changes.
 
 1. Choose one of the three letters on the desk to have in hand. **Hint** draws a spectrum that would do.
-2. Press **Pair** on two beetles, **Lay eggs**, and choose a leaf to **Feed** the larvae. A parent from the album costs 3 guineas, and for 2 the loupe shows what each leaf would give.
+2. Press **Pair** on two beetles, **Lay eggs**, and choose a leaf to **Feed** the larvae. A parent from the album costs 3 guineas, and for 2 the loupe shows what each leaf would give. If it was the wrong leaf, **Take back the meal** for 1.
 3. Click any adult to put it on the bench. Drag to tilt it, and try the six lamps. With a finger, start the drag sideways, since a swipe up or down scrolls the page.
 4. **Keep** or pair the promising young, since the rest fly off when the next eggs are laid. You're asked first if that would lose a winner or a gift. The cabinet holds 24.
 5. **Offer** a beetle that has both colors. The collector keeps it, pays a fee, and sends you another.
@@ -67,6 +67,10 @@ The game is saved in the browser. A killed browser may lose the last minute of p
 - Proved: each adult has exactly the two colors that were forecast for the leaf that it ate, whichever letter was in hand. It's a winner just if it was forecast to be, for the letters that are open at the meal.
 - Only tested: that the swatches, words, marks and counts show that forecast.
 
+**After a meal is taken back, the next adults have just the records and colors that they'd have had if the new leaf had come first.** A meal can be taken back until the next eggs are laid. That restores the same larvae and their loupe, and counts one brood fewer.
+
+**Each meal that's taken back costs exactly 1 guinea, and a refused press costs nothing.** A press is for the meal that you were looking at, and never a later one.
+
 **Once this page has saved a game, no earlier page can change it.** It saves under the key `beetle-trade`. Until then it follows what's under the old key, `beetles`, which it never writes.
 
 - Proved: an older save that has been read keeps its beetles, larvae and album. Its desk has the next three numbers, and its purse is 5 plus its album's fees.
@@ -96,6 +100,7 @@ The game is saved in the browser. A killed browser may lose the last minute of p
 - The lamps, the eye's table and the hue borders, including 74°, 194° and 339°, stay as they are, so that no beetle changes color.
 - A hint is for the letter that it was asked for, so taking another in hand doesn't spoil that one.
 - Something that you can't afford can still be pressed, so that the page can say why not.
+- When a meal is taken back, an adult that you kept leaves the cabinet and is a larva again, or there would be two of it. If one has gone to a collector or been released, the meal can't be taken back, and the page says which. Undoing the release makes it possible again.
 - Undo lasts for ten seconds, or until the next release or a reload. An Undo that finds the cabinet full becomes **Bring back**, which waits while you make room.
 - The cards' pictures are painted one to a frame, and those on the screen never wait for those that aren't. That's only tested. The album's labels and spectra are still made as the page loads.
 - A drag that the browser cancels, as it does when a swipe turns out to be a scroll, is undone.
