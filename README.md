@@ -71,10 +71,10 @@ The game is saved in the browser. A killed browser may lose the last minute of p
 
 **Each meal that's taken back costs exactly 1 guinea, and a refused press costs nothing.** A press is for the meal that you were looking at, and never a later one.
 
-**Once this page has saved a game, no earlier page can change it.** It saves under the key `beetle-trade`. Until then it follows what's under the old key, `beetles`, which it never writes.
+**Once this page has saved a game, no earlier page can change it.** It saves under the key `beetle-meals`. Until then it follows what's under `beetle-trade`, or else `beetles`, and it never writes those.
 
-- Proved: an older save that has been read keeps its beetles, larvae and album. Its desk has the next three numbers, and its purse is 5 plus its album's fees.
-- Only tested: reading it, that it keeps its open letter and hint, and that it doesn't come back after a save or Start over. The tests play an earlier page by writing to the old key.
+- Proved: a save from before the desk that has been read keeps its beetles, larvae and album. Its desk has the next three numbers, and its purse is 5 plus its album's fees.
+- Only tested: reading it, that it keeps its open letter and hint, that a save with a desk keeps all that it has, and that neither comes back after a save or Start over. The tests play an earlier page by writing to its key.
 
 **No winner or gift flies off at Lay eggs unless you agreed to lose that very beetle.** A winner is a beetle that meets any open letter.
 

@@ -1,6 +1,7 @@
+import json
 import test_tabs { BrowserTab, css }
 import ./game { Game }
-import ./helpers { read_save, earlier_save, open_saved, saved_game }
+import ./helpers { earlier_save, open_json, open_saved, purse, read_save, saved_game }
 import ./layers { Record }
 
 const dull = Record((2, 150), (2, 150))
@@ -12,17 +13,24 @@ test "a save that says where its new letters began is believed" {
   expect read_save(saved).old_letter_count == 16
 }
 
+// A game with this many beetles, as the earlier page with that key would save it.
+fn save_for(key: Str, count: Size) -> Text {
+  saved = earlier_save(List.filled(count, dull))
+  if key == "beetles" { saved } else { json.encode(read_save(saved)) }
+}
+
 test "an earlier page's moves count until this page saves, and not afterward" with test_tabs {
   set_time_limit(120s)
+  key = each("beetles", "beetle-trade")
   tab = open_saved([dull])
-  tab.store(:local, "beetles", earlier_save([dull, dull]))
+  tab.store(:local, key, save_for(key, 2))
   expect cabinet(tab) == ["Beryl", "Lapis"]
-  latest = earlier_save([dull, dull, dull])
-  tab.store(:local, "beetles", latest, is_heard: false)
+  latest = save_for(key, 3)
+  tab.store(:local, key, latest, is_heard: false)
   tab.click("Release Beryl")
-  expect cabinet(tab) == ["Lapis", "Amber"] and tab.stored(:local, "beetles") == latest
-  for later in [earlier_save([dull]), "spoiled"] {
-    tab.store(:local, "beetles", later)
+  expect cabinet(tab) == ["Lapis", "Amber"] and tab.stored(:local, key) == latest
+  for later in [save_for(key, 1), "spoiled"] {
+    tab.store(:local, key, later)
     expect cabinet(tab) == ["Lapis", "Amber"]
     tab.reload()
     expect cabinet(tab) == ["Lapis", "Amber"] and tab.count(css(".alert")) == 0
@@ -31,7 +39,7 @@ test "an earlier page's moves count until this page saves, and not afterward" wi
 
 test "an earlier page's game doesn't come back after Start over" with test_tabs {
   set_time_limit(120s)
-  tab = open_saved([dull], delivered: 2)
+  tab = open_json(each("beetles", "beetle-trade"), earlier_save([dull], delivered: 2))
   for _ in 0..2 {
     tab.click("Start over")
     tab.click("Release them all")
@@ -39,7 +47,38 @@ test "an earlier page's game doesn't come back after Start over" with test_tabs 
     expect saved_game(tab) == Game() and tab.count(css(".jewel")) == 4
   }
 
+  tab.store(:local, "beetle-meals", "spoiled")
+  tab.reload()
+  expect tab.count(css(".alert")) == 1 and tab.count(css(".jewel")) == 4
+}
+
+test "the page with the desk still has the last word over the one before it" with test_tabs {
+  set_time_limit(120s)
+  tab = open_json("beetle-trade", save_for("beetle-trade", 2))
+  for first in [save_for("beetles", 1), "spoiled"] {
+    tab.store(:local, "beetles", first)
+    tab.reload()
+    expect cabinet(tab) == ["Beryl", "Lapis"] and tab.count(css(".alert")) == 0
+  }
+
+  tab.store(:local, "beetles", save_for("beetles", 1))
   tab.store(:local, "beetle-trade", "spoiled")
   tab.reload()
   expect tab.count(css(".alert")) == 1 and tab.count(css(".jewel")) == 4
+}
+
+test "a save from the page with the desk opens with all that it has" with test_tabs {
+  set_time_limit(120s)
+  saved = """
+    \{"stet_version": 2, "cabinet": [\{"id": 0, "record": R, "diet": "fig"}], "young": [],
+    "larvae": \{"mother": 0, "father": 1, "records": [R, R]}, "has_loupe": true,
+    "album": [\{"number": 2, "beetle": \{"id": 1, "record": R}}], "desk": [0, 1, 3],
+    "spent": 5, "broods": 7, "next_id": 2, "old_letter_count": 0}
+    """
+  tab = open_json("beetle-trade", saved.replace("R", json.encode(dull)))
+  expect cabinet(tab) == ["Beryl"] and purse(tab) == 3 and tab.is_visible("7 broods raised")
+  expect tab.count(css(".forecast")) == 4 and tab.is_visible("Request 3")
+  tab.click("Release Beryl")
+  tab.click("Undo")
+  expect saved_game(tab) == read_save(saved.replace("R", json.encode(dull)))
 }

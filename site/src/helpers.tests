@@ -78,7 +78,7 @@ pub fn read_save(saved: Str) -> Game {
   json.try_decode<Game>(saved) else panic("the save can be read")
 }
 
-pub fn open_with(game: Game) -> BrowserTab { open_json("beetle-trade", json.encode(game)) }
+pub fn open_with(game: Game) -> BrowserTab { open_json("beetle-meals", json.encode(game)) }
 
 pub fn open_json(key: Str, saved: Str) -> BrowserTab {
   tab = quiet_tab()
@@ -88,12 +88,12 @@ pub fn open_json(key: Str, saved: Str) -> BrowserTab {
 }
 
 pub fn saved_game(tab: BrowserTab) -> Game {
-  read_save(tab.stored(:local, "beetle-trade") else panic("the game is saved"))
+  read_save(tab.stored(:local, "beetle-meals") else panic("the game is saved"))
 }
 
 // Saves the game as another tab would, before this one hears of it.
 pub fn save_unheard(tab: BrowserTab, game: Game) {
-  tab.store(:local, "beetle-trade", json.encode(game), is_heard: false)
+  tab.store(:local, "beetle-meals", json.encode(game), is_heard: false)
 }
 
 // A canvas that's read by its own pixels, whatever size it's shown at.

@@ -9,22 +9,34 @@ import ./layers { Diet }
 import ./requests { OpenLetter }
 
 // Earlier pages don't know this key, so a tab that still has one can't change what's saved here.
-const save_key = "beetle-trade"
+const save_key = "beetle-meals"
+const trade_key = "beetle-trade"
 
-live earlier = storage.slot("beetles", Game())
 var was_saved_at_load = Storage.get(:local, save_key) is not none
+var had_trade_at_load = Storage.get(:local, trade_key) is not none
+
+// These are the earlier pages' games. Once the second has been saved, the first no longer counts.
+live earliest = storage.slot("beetles", Game())
+live earlier = storage.slot(trade_key, if @had_trade_at_load { Game() } else { @earliest.value })
 
 // The page follows an earlier page's game until its own first save, and never goes back to that.
 live saved = storage.slot(save_key, if @was_saved_at_load { Game() } else { @earlier.value })
 
 fn play<R: Owned, E>(move: pure fn(edit Game) -> R fails E) -> R fails E {
   // The first save takes in any moves of an earlier page that this tab hasn't heard of.
-  if @saved.found is none { @earlier.read_again() }
+  if @saved.found is none {
+    @earliest.read_again()
+    @earlier.read_again()
+  }
+
   @saved.change(move)
 }
 
+live is_earlier_unreadable =
+  @earlier.is_unreadable or (@earlier.found is none and @earliest.is_unreadable)
+
 pub live is_save_unreadable =
-  @saved.is_unreadable or (@saved.found is none and @earlier.is_unreadable)
+  @saved.is_unreadable or (@saved.found is none and @is_earlier_unreadable)
 
 pub live current = @saved.value
 pub live old_letter_count = @current.old_letter_count
