@@ -3,7 +3,7 @@ import json { Json }
 import ./beetle { Beetle, Larvae, mate }
 import ./collectors
 import ./earlier_game { EarlierGame }
-import ./guineas { fee, hire_price, loupe_price, opening_purse }
+import ./guineas { fee, hire_price, loupe_price, opening_purse, take_back_price }
 import ./heredity
 import ./layers { Diet, Record, Stack }
 import ./loupe { Forecast }
@@ -24,6 +24,9 @@ pub type Refusal =
   | already_paid
   | too_dear(price: Int, purse: Int)
   | at_risk(List<Beetle>)
+  | meal_past
+  | adult_delivered(id: Int)
+  | adult_released(id: Int)
 
 // A beetle that went to a collector, and the number of the request that it answered.
 pub data Delivery is Json { key number: Size, beetle: Beetle }
@@ -36,12 +39,18 @@ pub fn price_of(parents: [Parent]) -> Int {
   hire_price * parents.count(parent => parent is :hired(_))
 }
 
+// What it takes to put the nursery back as it was. No id is given out twice, so the adults' ids
+// tell one meal from another, even if the same larvae ate the same leaf.
+pub data Meal is Json { larvae: Larvae, had_loupe: Bool, adult_ids: List<Int> }
+
 pub type Game {
   pub readonly cabinet: List<Beetle>,
   // These are the latest brood's adults, which fly off when the next is laid unless they're kept.
   pub readonly young: List<Beetle> = [],
   pub readonly larvae: Larvae? = none,
   pub readonly has_loupe: Bool = false,
+  // This is the latest meal, until it's taken back or the next eggs are laid.
+  pub readonly meal: Meal? = none,
   // This is in order of delivery.
   pub readonly album: List<Delivery> = [],
   // These are the numbers of the open requests.
@@ -84,10 +93,21 @@ pub type Game {
   claim every method { @old_letter_count == old @old_letter_count }
   // The purse is never negative, and every move but these is free.
   claim 0 <= @spent <= opening_purse + earnings(@album)
-  claim every method except [offer, buy_loupe, breed] { @purse() == old @purse() }
+  claim every method except [offer, buy_loupe, breed, take_back] { @purse() == old @purse() }
   // A loupe is for the larvae in the nursery, and lasts until they're fed.
   claim if @has_loupe { @larvae is not none }
-  claim every method except [buy_loupe, feed] { @has_loupe == old @has_loupe }
+  claim every method except [buy_loupe, feed, take_back] { @has_loupe == old @has_loupe }
+  // Taking a meal back replaces no larvae.
+  claim @larvae is none or @meal is none
+  // Nor does it lose a gift, since one waits among the young only after an adult was delivered.
+  // allow(slow-guard): a meal has one brood's adults, and so have the young.
+  claim if @meal is some(meal) {
+    @young.all(one => meal.adult_ids.has(one.id))
+      or @album.any(entry => meal.adult_ids.has(entry.beetle.id))
+  }
+  claim every method except [breed, feed, take_back] {
+    @meal == old @meal and @broods == old @broods
+  }
 
 // No two have the same id, and none has an id that's yet to be given out.
 pub fn has_good_ids(beetles: [Beetle], next_id: Int) -> Bool {
@@ -220,7 +240,7 @@ pub fn Game.breed(edit self, mother: Parent, father: Parent, seed: Int, given_up
   }
 
   claim every kept in old @cabinet { @cabinet.has(kept) }
-  claim @album == old @album and @next_id == old @next_id
+  claim @album == old @album and @next_id == old @next_id and @broods == old @broods
 
   if @larvae is not none { fail Refusal.nursery_busy }
   if mother == father { fail Refusal.same_beetle }
@@ -239,6 +259,7 @@ pub fn Game.breed(edit self, mother: Parent, father: Parent, seed: Int, given_up
   if not unasked.is_empty() { fail Refusal.at_risk(unasked) }
   @cabinet += moving
   @young.clear()
+  @meal = none
   @larvae = mate(her, him, seed)
   @spent += price
 }
@@ -301,6 +322,12 @@ pub fn Game.feed(edit self, hungry: Larvae, diet: Diet) {
   claim if succeeds { @young.all(adult => adult.diet == diet) }
   claim if succeeds { @young.all(adult => adult.id >= old @next_id) }
   claim @cabinet == old @cabinet and @album == old @album and @next_id >= old @next_id
+  claim if succeeds { @broods == old @broods + 1 }
+  claim if succeeds {
+    @meal is some(meal)
+      and (meal.larvae, meal.had_loupe) == (hungry, old @has_loupe)
+      and meal.adult_ids == @young.map(adult => adult.id)
+  }
 
   // The loupe never lies, whichever letter was in hand.
   claim every in_hand: Request {
@@ -311,11 +338,54 @@ pub fn Game.feed(edit self, hungry: Larvae, diet: Diet) {
   }
 
   if @larvae != hungry { fail Refusal.no_larvae }
+  @young = hungry.raise(diet, @next_id)
+  @meal = Meal { larvae: hungry, had_loupe: @has_loupe, adult_ids: @young.map(adult => adult.id) }
   @larvae = none
   @has_loupe = false
-  @young = hungry.raise(diet, @next_id)
   @next_id += @young.size
   @broods += 1
+}
+
+// Every adult of the `shown` meal is a larva again, even if it was kept. Another tab may have taken
+// that meal back since, or laid eggs.
+pub fn Game.take_back(edit self, shown: Meal) {
+  spec has_them_all = shown.adult_ids.all(id => old @find(id) is not none)
+  claim succeeds == (old @meal == shown and has_them_all and old @purse() >= 1)
+  claim if fails { identical(self, old self) } else { @purse() == old @purse() - 1 }
+  claim if succeeds { @larvae == shown.larvae and @has_loupe == shown.had_loupe }
+  claim if succeeds {
+    @meal is none and @young.is_empty() and @broods == old @broods - 1
+  }
+
+  claim if succeeds {
+    @cabinet == (old @cabinet).filter(one => not shown.adult_ids.has(one.id))
+  }
+
+  claim @album == old @album and @next_id == old @next_id
+
+  // No beetle is both an adult and a larva, and none but the meal's own is lost.
+  claim if succeeds {
+    every id in shown.adult_ids { @find(id) is none and lacks(beetles_in(@album), id) }
+  }
+
+  claim every one in old @cabinet + old @young {
+    @cabinet.has(one) or @young.has(one) or shown.adult_ids.has(one.id)
+  }
+
+  if @meal != shown { fail Refusal.meal_past }
+  if shown.adult_ids.first_where(id => @find(id) is none) is some(missing) {
+    if lacks(beetles_in(@album), missing) { fail Refusal.adult_released(missing) }
+    fail Refusal.adult_delivered(missing)
+  }
+
+  @check_purse(take_back_price)
+  @spent += take_back_price
+  @cabinet.retain(one => not shown.adult_ids.has(one.id))
+  @young.clear()
+  @meal = none
+  @larvae = shown.larvae
+  @has_loupe = shown.had_loupe
+  @broods -= 1
 }
 
 pub fn Game.keep(edit self, id: Int) {

@@ -2,6 +2,8 @@ import ./helpers { read_save }
 
 fn Game.hungry(self) -> Larvae { @larvae else panic("eggs have been laid") }
 
+fn Game.eaten(self) -> Meal { @meal else panic("larvae have been fed") }
+
 fn Game.request(self) -> Request { @letters()[0].request }
 
 fn with_young() -> Game {
@@ -95,6 +97,69 @@ test "of two beetles with the same layers, the collector takes the one that's of
   _ = game.offer(offered, game.letters()[0])
   expect ids(beetles_in(game.album)) == [offered]
   expect ids(game.cabinet) == left and ids(game.young) == [4, 5, 6, 7, 8, 9]
+}
+
+test "a meal that's taken back leaves only its price, and the next is as if it came first" (
+  seed: u32,
+  wrong: Diet,
+  right: Diet,
+  has_loupe: Bool,
+) {
+  var game = Game()
+  game.breed(:own(0), :own(1), seed)
+  if has_loupe { game.buy_loupe(game.hungry()) }
+  var direct = copy game
+  game.feed(game.hungry(), wrong)
+  game.keep(6)
+  game = game.reloaded()
+  game.take_back(game.eaten())
+  expect game == Game { ..direct, spent: direct.spent + 1, next_id: 10 }
+  game.feed(game.hungry(), right)
+  direct.feed(direct.hungry(), right)
+  expect game.young == direct.young.map(adult => Beetle { ..adult, id: adult.id + 6 })
+}
+
+test "a meal is taken back once, and never in place of a later one on the same leaf" {
+  var game = with_young()
+  first = game.eaten()
+  game.take_back(first)
+  expect game.take_back(first) fails Refusal.meal_past
+  game.feed(game.hungry(), :fig)
+  expect game.take_back(first) fails Refusal.meal_past
+  second = game.eaten()
+  game.breed(:own(0), :own(1), 7, given_up: copy game.young)
+  expect game.take_back(second) fails Refusal.meal_past
+  expect game.purse() == 4
+}
+
+test "a meal can't be taken back while one of its adults is released" {
+  var game = with_young()
+  game.keep(7)
+  onyx = game.release(7)
+  expect game.take_back(game.eaten()) fails Refusal.adult_released(7)
+  game.recall(onyx)
+  game.take_back(game.eaten())
+  expect game.cabinet == Game().cabinet and game.purse() == 4
+}
+
+test "a meal can't be taken back once one of its adults is delivered, wherever the gift went" {
+  var game = with_young()
+  game.young[1] = Beetle { id: 5, record: game.request().example }
+  if each(false, true) { game.fill_cabinet() }
+  _ = game.offer(5, game.letters()[0])
+  expect game.take_back(game.eaten()) fails Refusal.adult_delivered(5)
+  expect game.purse() == 8
+}
+
+test "taking a meal back undoes no catch, release or delivery of another beetle" {
+  var game = with_young()
+  _ = game.catch_wild(1)
+  _ = game.release(1)
+  game.cabinet[2].record = game.request().example
+  _ = game.offer(3, game.letters()[0])
+  game.take_back(game.eaten())
+  expect ids(game.cabinet) == [0, 2, 10, 11] and ids(beetles_in(game.album)) == [3]
+  expect game.purse() == 7
 }
 
 // The save is in both layouts at once.
@@ -301,6 +366,7 @@ type Id = Int where 0 <= it <= 12
 type Move =
   | breed(Id, Id)
   | feed(Diet)
+  | take_back
   | keep(Id)
   | release(Id)
   | recall(Id)
@@ -311,6 +377,7 @@ fn Game.play(edit self, move: Move, seed: Int, edit released: Map<Int, Released>
   match move {
     :breed(mother, father) => @breed(:own(mother), :own(father), seed, given_up: copy @young)
     :feed(diet) => if @larvae is not none { @feed(@hungry(), diet) }
+    :take_back => if @meal is not none { @take_back(@eaten()) }
     :keep(id) => @keep(id)
     :release(id) => released[id] = @release(id)
     :recall(id) => if released.get(id) is some(one) { @recall(one) }
@@ -346,19 +413,28 @@ test "whatever is played after a release, making room is enough to undo it" (mov
 }
 
 type Place = Int where 0 <= it <= 2
-type Deal = answer(Place) | lay(hired: Place) | buy_loupe | feed(Diet)
+type Deal = answer(Place) | lay(hired: Place) | buy_loupe | feed(Diet) | take_back
 
 // One of three tabs makes a deal, going by the game as it last heard of it.
 data Turn { tab: Place, has_heard: Bool, deal: Deal }
 
 // The books as the player would keep them, with requests numbered from 1.
-type Ledger { answered: List<Int>, purse: Int, has_loupe: Bool = false }
+type Ledger {
+  answered: List<Int>,
+  purse: Int,
+  has_loupe: Bool = false,
+  broods: Int = 0,
+  // Meals are counted as they're eaten, and this count never goes back.
+  meals: Int = 0,
+  can_take_back: Bool = false,
+  had_loupe: Bool = false,
+}
 
 fn Ledger.desk(self) -> List<Int> {
   List.filled_by(@answered.size + 3, i => i + 1).filter(number => not @answered.has(number))
 }
 
-fn Game.deal(edit self, seen: Game, deal: Deal, seed: Int, edit books: Ledger) {
+fn Game.deal(edit self, seen: Game, meals_seen: Int, deal: Deal, seed: Int, edit books: Ledger) {
   match deal {
     :answer(place) => {
       letter = seen.letters()[place]
@@ -388,6 +464,7 @@ fn Game.deal(edit self, seen: Game, deal: Deal, seed: Int, edit books: Ledger) {
 
       expect can_lay
       books.purse -= 3 * hired
+      books.can_take_back = false
     }
     :buy_loupe => {
       shown = seen.larvae else return
@@ -400,8 +477,25 @@ fn Game.deal(edit self, seen: Game, deal: Deal, seed: Int, edit books: Ledger) {
     }
     :feed(diet) => {
       shown = seen.larvae else return
-      if @larvae == shown { books.has_loupe = false }
+      if @larvae == shown {
+        (books.had_loupe, books.has_loupe) = (books.has_loupe, false)
+        books.broods += 1
+        books.meals += 1
+        books.can_take_back = true
+      }
+
       @feed(shown, diet) catch _ {}
+    }
+    :take_back => {
+      shown = seen.meal else return
+      if books.can_take_back and books.meals == meals_seen and books.purse >= 1 {
+        books.purse -= 1
+        books.has_loupe = books.had_loupe
+        books.broods -= 1
+        books.can_take_back = false
+      }
+
+      @take_back(shown) catch _ {}
     }
   }
 }
@@ -411,12 +505,14 @@ test "however three tabs trade, the game agrees with the player's own books" (tu
   var game = from_earlier_page(8)
   game.spent = 24
   var books = Ledger { answered: [1, 2, 3, 4, 5, 6, 7, 8], purse: 5 }
-  var tabs = List.filled(3, game)
+  var tabs = List.filled(3, (game, 0))
   for seed, turn in turns {
-    if turn.has_heard { tabs[turn.tab] = game }
-    game.deal(tabs[turn.tab], turn.deal, seed, edit books)
+    if turn.has_heard { tabs[turn.tab] = (game, books.meals) }
+    (seen, meals_seen) = tabs[turn.tab]
+    game.deal(seen, meals_seen, turn.deal, seed, edit books)
     game = game.reloaded()
     expect game.purse() == books.purse and books.purse >= 0 and game.has_loupe == books.has_loupe
+    expect game.broods == books.broods and (game.meal is not none) == books.can_take_back
     expect game.open_numbers() == books.desk()
     expect game.album.map(entry => entry.number + 1) == books.answered
   }

@@ -3,6 +3,7 @@
 pub const opening_purse = 5
 pub const loupe_price = 2
 pub const hire_price = 3
+pub const take_back_price = 1
 
 // The first request is number 0.
 pub table fee(number: Size) -> Int {
