@@ -136,6 +136,7 @@ section > header > button { margin-inline-start: auto; }
 
 .nursery > header { align-items: center; scroll-margin: 1rem; }
 .nursery > header > p { flex-grow: 1; width: 10rem; }
+.take-back { display: flex; flex-wrap: wrap; align-items: center; gap: 0.3rem 0.75rem; }
 .price { display: block; color: var(--brass); }
 .larvae { display: grid; grid-template-columns: repeat(auto-fit, minmax(6.2rem, 1fr)); gap: 0.6rem 0; margin: 0; padding: 0.8rem 0.3rem; border-radius: 8px; list-style: none; background: var(--velvet); }
 .larvae li { display: grid; align-content: start; justify-items: center; margin: 0; font-size: 0.85rem; }

@@ -19,6 +19,7 @@ claim never uses Storage.set except [
   session.lay_eggs,
   session.buy_loupe,
   session.feed,
+  session.take_back,
   session.keep,
   session.release,
   session.catch_wild,

@@ -42,6 +42,7 @@ test "the page and its guide fit a phone" {
     css(".guide"),
     "1 to 10 pay 3, 11 to 20 pay 5, 21 to 30 pay 7, and later ones 9.",
   )
+  expect tab.has_text(css(".guide"), "Taking back a meal costs 1,")
   tab.click("Back to the beetles")
   expect not tab.is_visible("Color without pigment")
 }

@@ -1,6 +1,6 @@
 import json
 import test_tabs { BrowserTab, css, open_blank_tab, wait }
-import ./beetle { Beetle }
+import ./beetle { Beetle, Larvae }
 import ./collectors
 import ./drawing/sheen { Sheen }
 import ./game { Game }
@@ -65,6 +65,26 @@ pub fn open_nursery(cabinet: [Beetle], young: [Beetle]) -> BrowserTab {
 // A new game with these records in its cabinet too. The first of them is Jasper's.
 pub fn new_game_with(records: [Record]) -> Game {
   read_save(earlier_save(Game().cabinet.map(founder => founder.record) + records))
+}
+
+pub const brood = Larvae {
+  mother: 0,
+  father: 1,
+  records: [
+    Record((9, 164), (9, 188)),
+    Record((10, 156), (10, 232)),
+    Record((10, 200), (10, 200)),
+    Record((9, 170), (9, 202)),
+    Record((3, 140), (3, 140)),
+    Record((10, 172), (7, 208)),
+  ],
+}
+
+pub fn with_larvae() -> Game { amended(Game(), "larvae", json.encode(brood)) }
+
+// Which of the six in a list, counting from 1, have this in them.
+pub fn places_with(tab: BrowserTab, list: Str, part: Str) -> List<Int> {
+  [1, 2, 3, 4, 5, 6].filter(place => tab.count(css("{list} > li:nth-child({place}) {part}")) > 0)
 }
 
 // Sets one field of a game's save.

@@ -1,34 +1,12 @@
-import json
 import test_tabs { BrowserTab, css, wait }
-import ./beetle { Larvae }
-import ./game { Game }
 import ./helpers {
-  amended, lay_eggs, open_game, open_with, purse, save_unheard, saved_game, take_in_hand,
+  amended, brood, lay_eggs, open_game, open_with, places_with, purse, save_unheard, saved_game,
+  take_in_hand, with_larvae,
 }
 
 with test_tabs
 
 const buy = "Buy the loupe for 2 guineas"
-
-const brood = Larvae {
-  mother: 0,
-  father: 1,
-  records: [
-    Record((9, 164), (9, 188)),
-    Record((10, 156), (10, 232)),
-    Record((10, 200), (10, 200)),
-    Record((9, 170), (9, 202)),
-    Record((3, 140), (3, 140)),
-    Record((10, 172), (7, 208)),
-  ],
-}
-
-fn with_larvae() -> Game { amended(Game(), "larvae", json.encode(brood)) }
-
-// Which of the six in a list, counting from 1, have this in them.
-fn places_with(tab: BrowserTab, list: Str, part: Str) -> List<Int> {
-  [1, 2, 3, 4, 5, 6].filter(place => tab.count(css("{list} > li:nth-child({place}) {part}")) > 0)
-}
 
 test "the loupe shows each leaf's colors and winners, until the larvae are fed" {
   set_time_limit(120s)

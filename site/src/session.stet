@@ -3,7 +3,7 @@ import storage
 import widgets/dialog
 import widgets/toasts
 import ./beetle { Beetle, Larvae, name_of }
-import ./game { Game, Parent, Refusal, Released }
+import ./game { Game, Meal, Parent, Refusal, Released }
 import ./guineas { in_words }
 import ./layers { Diet }
 import ./requests { OpenLetter }
@@ -135,6 +135,10 @@ pub fn buy_loupe(shown: Larvae) {
 pub fn feed(hungry: Larvae, diet: Diet) {
   play(it => it.feed(hungry, diet)) catch refusal { return explain(refusal) }
   if @current.young.first() is some(eldest) { inspect(eldest.id) }
+}
+
+pub fn take_back(shown: Meal) {
+  play(it => it.take_back(shown)) catch refusal { explain(refusal) }
 }
 
 pub fn keep(id: Int) {

@@ -1,5 +1,5 @@
 import widgets/dialog
-import ../guineas { fee, hire_price, in_words, loupe_price, opening_purse }
+import ../guineas { fee, hire_price, in_words, loupe_price, opening_purse, take_back_price }
 
 pub view Guide(on.close) {
   <dialog.Dialog class="guide" aria-label="Field guide" on.close={on.close()}>
@@ -37,9 +37,11 @@ pub view Guide(on.close) {
     <h3>"Guineas"</h3>
     <p>
       "You begin with {in_words(opening_purse)}. Requests 1 to 10 pay {fee(0)}, 11 to 20 pay {fee(10)}, "
-      "21 to 30 pay {fee(20)}, and later ones {fee(30)}. Only two things cost anything. The loupe costs "
+      "21 to 30 pay {fee(20)}, and later ones {fee(30)}. Only three things cost anything. The loupe costs "
       "{loupe_price} for one brood, and shows the colors that each larva would have on each leaf. Hiring "
-      "a beetle from the album as a parent costs {hire_price}, which you pay when the eggs are laid."
+      "a beetle from the album as a parent costs {hire_price}, which you pay when the eggs are laid. "
+      "Taking back a meal costs {take_back_price}, and lets you feed the same larvae another leaf. You "
+      "can do that until the next eggs are laid, unless one of the adults has been delivered or released."
     </p>
     <button class="primary" on.click={on.close()}>"Back to the beetles"</button>
   </dialog.Dialog>

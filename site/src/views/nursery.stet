@@ -2,7 +2,7 @@
 import icons { Icon }
 import ../beetle { Beetle, Larvae, name_of }
 import ../game { price_of }
-import ../guineas { in_words, loupe_price }
+import ../guineas { in_words, loupe_price, take_back_price }
 import ../layers { Diet, Record }
 import ../loupe { Forecast }
 import ../optics
@@ -41,6 +41,17 @@ view Pairing(young: [Beetle]) {
       <Icon name={icons.egg}/>"Lay eggs"
     </button>
   </header>
+  if session.current.meal is some(meal) {
+    <div class="take-back">
+      <button class="small" aria-describedby="meal-price" on.click={session.take_back(meal)}>
+        <Icon name={icons.undo_2}/>"Take back the meal"
+      </button>
+      <small id="meal-price">
+        <span class="price">"Costs {in_words(take_back_price)}. "</span>
+        "The whole brood will be larvae again, even those that you kept."
+      </small>
+    </div>
+  }
   if not young.is_empty() {
     <ul class="jewels">
       for beetle in young {
