@@ -7,7 +7,7 @@ import ../guineas { fee, hire_price, in_words }
 import ../lamps { Light }
 import ../requests { Request }
 import ../session
-import ./card { PairButton, TwoLights }
+import ./card { PairButton, TwoLights, summary }
 
 pub view Album() {
   if session.current.album.is_empty() { return }
@@ -33,7 +33,8 @@ view Entry(number: Size, beetle: Beetle) {
     <div class="label">
       <span class="request-number">"Request {number + 1}"</span>
       <h3>{@request.collector}</h3>
-      <small>{feat(beetle, @request)}</small>
+      <small class="feat">{feat(beetle, @request)}</small>
+      <small class="record">{summary(beetle.record)}</small>
     </div>
     <div class="moves"><PairButton name={beetle.name()} parent={:hired(beetle)}/></div>
   </li>

@@ -1,8 +1,8 @@
 import test_tabs { BrowserTab, css, wait }
 import ../collectors
 import ../game { Game }
-import ../helpers { earlier_save, hue_at, open_saved, saved_game }
-import ../layers { Record }
+import ../helpers { deliver, earlier_save, hue_at, open_saved, saved_game }
+import ../layers { Diet, Record }
 
 with test_tabs
 
@@ -32,9 +32,16 @@ test "the tenth beetle earns a fellowship, and the letters go on" {
   expect tab.is_visible("Accepted with delight")
 }
 
+test "an entry shows the record that its beetle passes on, whatever it was raised on" {
+  set_time_limit(120s)
+  tab = open_saved([Record((10, 156), (10, 232))], diet: each(Diet.oak, Diet.clover))
+  deliver(tab, "Beryl", 3)
+  expect tab.texts(css(".album .record")) == ["10×156 · 10×232"]
+}
+
 fn wishes(tab: BrowserTab) -> List<Text> { tab.texts(css(".wishes strong")) }
 
-fn feats(tab: BrowserTab) -> List<Text> { tab.texts(css(".album .label small")) }
+fn feats(tab: BrowserTab) -> List<Text> { tab.texts(css(".album .feat")) }
 
 test "a game from the earlier page keeps its album, letter and hint, and goes on to new letters" {
   set_time_limit(120s)
