@@ -144,6 +144,8 @@ section > header > button { margin-inline-start: auto; }
 .eating li > svg { scale: 1.3; }
 .forecast { font: italic 1rem/1.4 var(--font-heading); }
 .winner, .promise.met { color: var(--met); }
+.winner { text-align: center; }
+.winner small { display: block; padding-inline: 0.3rem; font-size: 0.75rem; font-weight: 400; color: inherit; }
 .diets { display: flex; flex-wrap: wrap; gap: 0.4rem; }
 .diets button:has(.promise) { display: grid; grid-template-columns: auto auto; row-gap: 0; height: auto; padding-block: 0.3rem; }
 .promise { grid-column: 1 / 3; }

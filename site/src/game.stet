@@ -311,7 +311,9 @@ spec fn came_true(
 ) -> Bool {
   forecast.first == sight.color(adult.shell(), in_hand.first.light)
     and forecast.second == sight.color(adult.shell(), in_hand.second.light)
-    and forecast.is_winner == letters.any(letter => shows_both_colors(adult, letter.request))
+    and forecast.is_winner() == letters.any(letter => shows_both_colors(adult, letter.request))
+    and forecast.meets
+      == letters.filter(letter => shows_both_colors(adult, letter.request)).map(met => met.number)
 }
 
 // The diet was chosen for the `hungry` larvae, which another tab may have fed since.

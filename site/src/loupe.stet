@@ -1,11 +1,12 @@
 // What the loupe shows of a larva.
 import ./hues { Color }
 import ./layers { Diet, Record }
-import ./requests { OpenLetter, Request, is_winner }
+import ./requests { OpenLetter, Request }
 import ./sight
 
-// The adult's colors under the two lights of the letter in hand, and whether it would meet any.
-pub data Forecast { first: Color, second: Color, is_winner: Bool }
+// The adult's colors under the two lights of the letter in hand, and the numbers of the open
+// requests that it would meet.
+pub data Forecast { first: Color, second: Color, meets: List<Size> }
 
 pub fn Forecast.new(
   larva: Record,
@@ -17,6 +18,8 @@ pub fn Forecast.new(
   Forecast {
     first: sight.color(shell, in_hand.first.light),
     second: sight.color(shell, in_hand.second.light),
-    is_winner: is_winner(shell, letters),
+    meets: letters.filter(letter => letter.request.is_met_by(shell)).map(letter => letter.number),
   }
 }
+
+pub fn Forecast.is_winner(self) -> Bool { not @meets.is_empty() }

@@ -1,8 +1,11 @@
+import json
 import test_tabs { BrowserTab, css, wait }
+import ./beetle { Larvae }
 import ./helpers {
-  amended, brood, lay_eggs, open_game, open_with, places_with, purse, save_unheard, saved_game,
-  take_in_hand, with_larvae,
+  amended, brood, deliver, earlier_save, lay_eggs, open_game, open_with, places_with, purse,
+  read_save, save_unheard, saved_game, take_in_hand, with_larvae,
 }
+import ./layers { Record }
 
 with test_tabs
 
@@ -33,6 +36,18 @@ test "the loupe shows each leaf's colors and winners, until the larvae are fed" 
   expect tab.texts(css(".nursery .record")) == records and records[2] == "10×200 · 10×200"
   lay_eggs(tab, "Jasper", "Peridot")
   expect tab.is_visible(buy) and tab.count(css(".forecast")) == 0 and purse(tab) == 3
+}
+
+test "a winner's mark has the number of each open request that it would meet" {
+  set_time_limit(120s)
+  twofold = Record((14, 167), (16, 221))
+  game = read_save(earlier_save([twofold], delivered: 3))
+  tab = open_with(amended(game, "larvae", json.encode(Larvae { ..brood, records: [twofold] })))
+  tab.click(buy)
+  take_in_hand(tab, 5)
+  expect tab.texts(css(".winner")) == ["Winner for requests 4, 6"]
+  deliver(tab, "Beryl", 4)
+  expect tab.texts(css(".winner")) == ["Winner for request 6"]
 }
 
 fn swatch(tab: BrowserTab, place: Str) -> Text {

@@ -54,12 +54,14 @@ test "the loupe comes back with the larvae, and nothing is asked about winners" 
   tab = open_with(with_larvae())
   tab.click(buy)
   expect purse(tab) == 3 and places_with(tab, ".larvae", ".winner") == [1, 2]
+  expect tab.texts(css(".winner")) == ["Winner for request 1", "Winner for request 3"]
   feed(tab, :oak)
   tab.click(take_back)
   expect tab.count(css("dialog")) == 0 and purse(tab) == 2 and tab.count(css(".forecast")) == 12
   tab.reload()
   tab.click("Lichen −4% 1 winner")
   expect places_with(tab, ".larvae", ".winner") == [4]
+  expect tab.texts(css(".winner")) == ["Winner for request 1"]
   feed(tab, :lichen)
   expect tab.texts(css(".nursery .jewel:nth-child(4) .seen-as")) == ["green", "gold"]
 }

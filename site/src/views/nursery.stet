@@ -114,7 +114,7 @@ view Feeding(larvae: Larvae) {
       <button aria-pressed={@diet == choice} disabled={feed.running} on.click={@diet = choice}>
         "{choice.label} " <small>{stretch(choice)}</small>
         if session.current.forecast(choice, session.request) is some(on_leaf) {
-          winners = on_leaf.count(forecast => forecast.is_winner)
+          winners = on_leaf.count(forecast => forecast.is_winner())
           <small class="promise" class.met={winners > 0}>
             " {winners.with_noun("winner", "winners")}"
           </small>
@@ -129,6 +129,11 @@ view Feeding(larvae: Larvae) {
 
 fn stretch(diet: Diet) -> Text {
   if diet.stretch_percent < 0 { "−{-diet.stretch_percent}%" } else { "+{diet.stretch_percent}%" }
+}
+
+fn in_numbers(requests: [Size]) -> Text {
+  noun = if requests.size == 1 { "request" } else { "requests" }
+  "{noun} {requests.map(number => "{number + 1}").join(", ")}"
 }
 
 // A larva has no shell yet, and so no color. It's drawn in outline.
@@ -156,8 +161,10 @@ view Larva(record: Record, diet: Diet, forecast: Forecast?) {
       for i, color in [adult.first, adult.second] key i {
         <span class="forecast"><Swatch color={color}/>{color.hue().name}</span>
       }
-      if adult.is_winner {
-        <strong class="winner"><Icon name={icons.check}/>"Winner"</strong>
+      if adult.is_winner() {
+        <strong class="winner">
+          <Icon name={icons.check}/>"Winner " <small>"for {in_numbers(adult.meets)}"</small>
+        </strong>
       }
     }
   </li>
