@@ -390,6 +390,34 @@ pub fn Game.take_back(edit self, shown: Meal) {
   @broods -= 1
 }
 
+// The `later` game is any in which the wrong meal is still the latest, whatever was played since.
+pub proof fn wrong_leaf_leaves_no_trace(before: Game, wrong: Diet, later: Game, right: Diet) {
+  claim if after_feeding(before, wrong)?.meal is some(meal)
+      and after_taking_back(later, meal) is some(restored) {
+    after_feeding(restored, right) is some(again)
+      and after_feeding(before, right) is some(direct)
+      and again.young.size == direct.young.size
+      and every at, adult in again.young { is_alike(adult, direct.young[at]) }
+  }
+}
+
+spec fn after_feeding(game: Game, diet: Diet) -> Game? {
+  var fed = game
+  fed.feed(try game.larvae, diet) catch _ { return none }
+  fed
+}
+
+spec fn after_taking_back(game: Game, meal: Meal) -> Game? {
+  var restored = game
+  restored.take_back(meal) catch _ { return none }
+  restored
+}
+
+// Every color is worked out from the shell.
+spec fn is_alike(one: Beetle, other: Beetle) -> Bool {
+  one.record == other.record and one.shell() == other.shell()
+}
+
 pub fn Game.keep(edit self, id: Int) {
   claim succeeds == (not lacks(old @young, id) and old @cabinet.size < 24)
   claim if fails { identical(self, old self) } else { @young == without(old @young, id) }

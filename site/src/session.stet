@@ -238,7 +238,7 @@ table reason(refusal: Refusal) -> Text {
   :already_paid          => "You already have the loupe for those larvae."
   :too_dear(price, held) => "You can't afford that. It costs {in_words(price)}, and you have {held}."
   :at_risk(more)         => "No eggs were laid, since {names(more)} would now fly off. {merits(more)}"
-  :meal_past => "That meal has been taken back already, or new eggs have been laid."
-  :adult_delivered(id) => "The meal can't be taken back, since {name_of(id)} has gone to a collector."
-  :adult_released(id) => "The meal can't be taken back, since {name_of(id)} has flown off."
+  :meal_past             => "That meal has been taken back already, or new eggs have been laid."
+  :adult_delivered(id)   => "The meal can't be taken back, since {name_of(id)} has gone to a collector."
+  :adult_released(id)    => "The meal can't be taken back, since {name_of(id)} has flown off."
 }
