@@ -47,7 +47,7 @@ The game is saved in the browser. A killed browser may lose the last minute of p
 **An album entry always shows the request that its beetle was accepted for.** The first version of the page had other letters after the tenth. A game that it saved keeps those in its album, and its open letter and hint. The rarer letters begin with its next, and may repeat its old ones.
 
 - Proved: no move changes an entry's beetle, number or place, or which of a game's letters are old ones, and an old letter's hint meets it on oak.
-- Only tested: that the album shows those letters, and that the first 300 of each kind haven't changed. A save knows them only by number.
+- Only tested: that the album shows those letters and each beetle's record, and that the first 300 of each kind haven't changed. A save knows them only by number.
 - Only tested, with one exception, for saves that were spoiled before this page first saved: a tab with the first version of the page erased the record of where the new letters began. They're then taken to begin at the first beetle in the album that meets only its new letter. So if the very first to answer a new letter happens to meet the old one too, it's shown under the old one.
 
 **The three lowest-numbered unanswered requests are open, and each is answered at most once.**
@@ -57,19 +57,26 @@ The game is saved in the browser. A killed browser may lose the last minute of p
 
 **The purse is 5 guineas, plus one fee for each answered request, less the shown price of each thing that you chose and got. It's never negative.** Requests 1 to 10 pay 3, 11 to 20 pay 5, 21 to 30 pay 7, and later ones 9.
 
-- Proved: the purse begins at 5, and is never negative. An accepted offer adds its fee, a loupe takes 2, and laying eggs takes 3 for each hired parent. No other move changes it, and nor does one that's refused.
-- Proved: a loupe is sold exactly when the larvae that you saw are still there, it hasn't been bought for them, and you can afford it. It lasts until they're fed.
+- Proved: the purse begins at 5, and is never negative. An accepted offer adds its fee, a loupe takes 2, taking back a meal takes 1, and laying eggs takes 3 for each hired parent. No other move changes it, and nor does one that's refused.
+- Proved: a loupe is sold exactly when the larvae that you saw are still there, it hasn't been bought for them, and you can afford it. It lasts until they're fed, and comes back if that meal is taken back.
 - Proved: a beetle that was paired as your own is never hired, and one in the album is never free. Hiring leaves the album as it was, and takes no place in the cabinet.
 - Only tested: that the page shows those fees and prices, and that it pairs a beetle as hired only from the album.
 
 **The loupe never lies.**
 
-- Proved: each adult has exactly the two colors that were forecast for the leaf that it ate, whichever letter was in hand. It's a winner just if it was forecast to be, for the letters that are open at the meal.
-- Only tested: that the swatches, words, marks and counts show that forecast.
+- Proved: each adult has exactly the two colors that were forecast for the leaf that it ate, whichever letter was in hand. Of the letters that are open at the meal, it meets just those whose numbers were forecast.
+- Only tested: that the swatches, words, marks, numbers and counts show that forecast.
 
-**After a meal is taken back, the next adults have just the records and colors that they'd have had if the new leaf had come first.** A meal can be taken back until the next eggs are laid. That restores the same larvae and their loupe, and counts one brood fewer.
+**After a meal is taken back, the next adults have just the records and colors that they'd have had if the new leaf had come first.**
 
-**Each meal that's taken back costs exactly 1 guinea, and a refused press costs nothing.** A press is for the meal that you were looking at, and never a later one.
+- Proved: they have the same records and grown shells, in the same order, whatever was played in between. Working out a color from a shell is only tested, as above.
+- Proved: taking a meal back restores the same larvae, with the loupe just if they had it, and counts one brood fewer. None of that meal's adults is left in the nursery, the cabinet or the album, and no other beetle is lost.
+- Only tested: that those adults leave the pair and the bench, that nothing is asked, and that the meal lasts across reloads and tabs.
+
+**Each meal that's taken back costs exactly 1 guinea, and a refused press costs nothing.**
+
+- Proved: just that, and a refused press changes nothing else either. A meal is taken back exactly when it's still the latest, no eggs have been laid since, you still have all its adults, and you can afford it.
+- Only tested: that the button shows its price, that a press is for the meal that you were looking at and never a later one, and that a refusal says why.
 
 **Once this page has saved a game, no earlier page can change it.** It saves under the key `beetle-meals`. Until then it follows what's under `beetle-trade`, or else `beetles`, and it never writes those.
 
@@ -86,8 +93,8 @@ The game is saved in the browser. A killed browser may lose the last minute of p
 
 - Proved: no two beetles share an id, and the cabinet never holds more than 24. Both are also checked when a save is read, and one that breaks them is reported as unreadable.
 - Proved: exactly when breeding, feeding, keeping, releasing, undoing a release and catching are allowed, and that a refused move changes nothing. Each adds to the cabinet, or takes from it, just the beetles that it's about. A new beetle never takes the id of one that has gone.
-- Proved: Start over erases the game only after you confirm. The compiler checks that nothing else writes to the save, apart from the seven functions in `session` that make the moves.
-- Only tested: that those functions make the right move, that an Undo waits for room, saving, playing in two tabs, tilting by mouse, finger and slider, and that the keyboard's focus can be seen.
+- Proved: Start over erases the game only after you confirm. The compiler checks that nothing else writes to the save, apart from the eight functions in `session` that make the moves.
+- Only tested: that those functions make the right move, that an Undo waits for room and is used only once, saving, playing in two tabs, tilting by mouse, finger and slider, and that the keyboard's focus can be seen.
 
 ## What was decided
 
@@ -101,6 +108,7 @@ The game is saved in the browser. A killed browser may lose the last minute of p
 - A hint is for the letter that it was asked for, so taking another in hand doesn't spoil that one.
 - Something that you can't afford can still be pressed, so that the page can say why not.
 - When a meal is taken back, an adult that you kept leaves the cabinet and is a larva again, or there would be two of it. If one has gone to a collector or been released, the meal can't be taken back, and the page says which. Undoing the release makes it possible again.
+- The larvae come back with oak selected, as after a reload, and their next adults have new names. A meal that an earlier page fed can't be taken back.
 - Undo lasts for ten seconds, or until the next release or a reload. An Undo that finds the cabinet full becomes **Bring back**, which waits while you make room.
 - The cards' pictures are painted one to a frame, and those on the screen never wait for those that aren't. That's only tested. The album's labels and spectra are still made as the page loads.
 - A drag that the browser cancels, as it does when a swipe turns out to be a scroll, is undone.
