@@ -545,6 +545,11 @@ pub fn Game.offer(edit self, id: Int, shown: OpenLetter) -> Beetle {
   @desk.retain(number => number != shown.number)
   @desk.push(@album.size + desk_places)
   @album.push(Delivery { number: shown.number, beetle: chosen })
+
+  // Without these steps, the proof that the album's ids differ needs a long search.
+  prove lacks(beetles_in(old @album), id)
+  prove beetles_in(@album) == beetles_in(old @album) + [chosen]
+  prove has_good_ids(beetles_in(@album), @next_id)
   gift = Beetle { id: @next_id, record: head_start(@letters(), @album.size), origin: :gift }
   @next_id += 1
   if @has_room() { @cabinet.push(gift) } else { @young.push(gift) }
