@@ -18,10 +18,16 @@ The game is saved in the browser. A killed browser may lose the last minute of p
 
 ## The rules that it keeps
 
+The proofs are about what each move does to one game. Start over isn't a move, since it begins another game. Three things that the rules rely on are only tested:
+
+- Working out a color from a shell, since the proofs stop at floating point. So a proof that a beetle meets a request takes its computed colors as right.
+- The page itself: that a button makes the right move, and that what's shown is what the game holds.
+- Saving, and playing in two tabs. A move can be lost as described above, whatever is proved of it.
+
 **Every color of a beetle is computed from its layers, the lamp and the viewing angle.** No color is stored. Whatever draws or judges a beetle goes through `sight.shine`, which takes just those three things. Shadows and highlights darken or pale that color, and add no hue of their own.
 
 - Proved: which of the ten words each screen color gets, with every border exact. A color is called red, green or blue only if that's its strongest channel, and by the word for a mix of two only if the third is its weakest.
-- Only tested: working out the color, since the proofs stop at floating point. On generated shells, the optics are compared with a second, slower method, and the color with the light that's reflected. The optics are also compared with textbook formulas.
+- Only tested: working out the color. On generated shells, the optics are compared with a second, slower method, and the color with the light that's reflected. The optics are also compared with textbook formulas.
 - Only tested: each lamp's spectrum. The window, candle and sodium are compared with their known colors too. Dusk, firefly and mercury are held to their descriptions and to fixed values, which aren't measurements.
 - Only tested: all that's drawn. At each tilt from 0° to 70°, a shell's color before shading is exactly the one that's judged. Between whole degrees it's a blend of two such colors, which only approximates the optics. Every part of the body is a shade of the color for its own angle, give or take its grooves and pits. Page tests read back the body wherever it's shown, the legs and antennae, the swatch, the wheels' dots, the spectra and the hint.
 
@@ -33,7 +39,7 @@ The game is saved in the browser. A killed browser may lose the last minute of p
 
 **A collector accepts a beetle only when it meets the request under both named lights.**
 
-- Proved: an offer succeeds exactly when the letter that you saw is still open, you have that beetle, and its grown shell has the wanted hue under each of the two lights. A refused offer changes nothing, and no other move delivers a beetle. Working out the hue is only tested, as above.
+- Proved: an offer succeeds exactly when the letter that you saw is still open, you have that beetle, and its grown shell has the wanted hue under each of the two lights. A refused offer changes nothing, and no other move delivers a beetle.
 - Proved: the beetle that's accepted is the one that you offered. It leaves, one gift arrives, and all your other beetles stay as they were, in the same order.
 - Checked on every call: a gift meets none of the three open letters. That such a gift can be found is only tested.
 - Only tested: that the letter shows the request that's judged, and that the bench's lamps don't sway it. A color's dot lands in the part of the wheel that's solid for its word, to within a pixel.
@@ -48,11 +54,11 @@ The game is saved in the browser. A killed browser may lose the last minute of p
 
 - Proved: no move changes an entry's beetle, number or place, or which of a game's letters are old ones, and an old letter's hint meets it on oak.
 - Only tested: that the album shows those letters and each beetle's record, and that the first 300 of each kind haven't changed. A save knows them only by number.
-- Only tested, with one exception, for saves that were spoiled before this page first saved: a tab with the first version of the page erased the record of where the new letters began. They're then taken to begin at the first beetle in the album that meets only its new letter. So if the very first to answer a new letter happens to meet the old one too, it's shown under the old one.
+- One exception: if the first version of the page saved over the second version's game, the save no longer says where the new letters began. This page takes them to begin at the first album beetle that meets its new letter and not its old one. So an earlier beetle that meets both is shown under the old letter, even if it answered the new one. That guess is only tested.
 
 **The three lowest-numbered unanswered requests are open, and each is answered at most once.**
 
-- Proved: just that, after any move. It's also checked when a save is read. An accepted offer answers only the number that it was made for.
+- Proved: this holds after every move. It's also checked when a save is read. An accepted offer answers only the number that it was made for.
 - Only tested: that the desk shows those letters, that the page follows the one in hand, and that each tab has its own.
 
 **The purse is 5 guineas, plus one fee for each answered request, less the shown price of each thing that you chose and got. It's never negative.** Requests 1 to 10 pay 3, 11 to 20 pay 5, 21 to 30 pay 7, and later ones 9.
@@ -69,32 +75,34 @@ The game is saved in the browser. A killed browser may lose the last minute of p
 
 **After a meal is taken back, the next adults have just the records and colors that they'd have had if the new leaf had come first.**
 
-- Proved: they have the same records and grown shells, in the same order, whatever was played in between. Working out a color from a shell is only tested, as above.
+- Proved: they have the same records and grown shells, in the same order, whatever was played in between.
 - Proved: taking a meal back restores the same larvae, with the loupe just if they had it, and counts one brood fewer. None of that meal's adults is left in the nursery, the cabinet or the album, and no other beetle is lost.
 - Only tested: that those adults leave the pair and the bench, that nothing is asked, and that the meal lasts across reloads and tabs.
 
 **Each meal that's taken back costs exactly 1 guinea, and a refused press costs nothing.**
 
-- Proved: just that, and a refused press changes nothing else either. A meal is taken back exactly when it's still the latest, no eggs have been laid since, you still have all its adults, and you can afford it.
+- Proved: taking a meal back costs 1, and a refused press changes nothing at all. It's allowed exactly when that meal is still the latest, no eggs have been laid since, none of its adults has been delivered or is still released, and you can afford it.
 - Only tested: that the button shows its price, that a press is for the meal that you were looking at and never a later one, and that a refusal says why.
 
 **Once this page has saved a game, no earlier page can change it.** It saves under the key `beetle-meals`. Until then it follows what's under `beetle-trade`, or else `beetles`, and it never writes those.
 
-- Proved: a save from before the desk that has been read keeps its beetles, larvae and album. Its desk has the next three numbers, and its purse is 5 plus its album's fees.
-- Only tested: reading it, that it keeps its open letter and hint, that a save with a desk keeps all that it has, and that neither comes back after a save or Start over. The tests play an earlier page by writing to its key.
+- Proved: once a save from before the desk has been read, carrying it over keeps its beetles, larvae and album. Its desk has the next three numbers, and its purse is 5 plus its album's fees.
+- Only tested: that no earlier page can change the game, and that an earlier page's game never comes back after a save or Start over. The tests play an earlier page by writing to its key.
+- Only tested: reading an earlier save, that one from before the desk keeps its open letter and hint, and that one with a desk keeps all that it has.
 
 **No winner or gift flies off at Lay eggs unless you agreed to lose that very beetle.** A winner is a beetle that meets any open letter.
 
-- Proved: breeding loses no winner or gift but those that it's told you gave up. If any others would fly off, perhaps because of another tab, it changes nothing and lists exactly those. It does that only if there's no other reason to refuse, and a paired beetle doesn't count.
-- Proved: the page gives up no beetle unless you answered yes to a question.
-- Only tested: that the question names the beetles that are then given up, that declining leaves the pair chosen, and that the page says why if it lays nothing after you agree.
+- Proved: Lay eggs lets a winner or gift fly off only if it's on a list of beetles to give up, and that list is empty unless you answered yes to a question. The other young fly off without one.
+- Proved: if a winner or gift that isn't on the list would fly off, perhaps because of another tab, no eggs are laid. Unless something else is in the way too, the refusal lists exactly those beetles. A paired beetle stays, so it's never listed.
+- Only tested: that the list holds just the beetles that the question named, that declining leaves the pair chosen, and that the page says why if it lays nothing after you agree.
 
 **No beetle is lost, copied or mixed up.**
 
 - Proved: no two beetles share an id, and the cabinet never holds more than 24. Both are also checked when a save is read, and one that breaks them is reported as unreadable.
-- Proved: exactly when breeding, feeding, keeping, releasing, undoing a release and catching are allowed, and that a refused move changes nothing. Each adds to the cabinet, or takes from it, just the beetles that it's about. A new beetle never takes the id of one that has gone.
+- Proved: exactly when breeding, feeding, keeping, releasing, undoing a release and catching are allowed, and that a refused move changes nothing. Each adds to the cabinet, or takes from it, just the beetles that it's about. Within one game, a new beetle never takes the id of one that has gone.
 - Proved: Start over erases the game only after you confirm. The compiler checks that nothing else writes to the save, apart from the eight functions in `session` that make the moves.
-- Only tested: that those functions make the right move, that an Undo waits for room and is used only once, saving, playing in two tabs, tilting by mouse, finger and slider, and that the keyboard's focus can be seen.
+- Only tested: that an Undo waits for room and is used only once, tilting by mouse, finger and slider, and that the keyboard's focus can be seen.
+- One known fault: a new game uses the ids again, so after Start over another tab may show a new beetle as paired in place of an old one. REVIEWS.md has the steps.
 
 ## What was decided
 
