@@ -7,9 +7,11 @@ import ./game { Game }
 import ./hues { Color, Hue }
 import ./layers { Diet, Record }
 
+pub const save_key = "beetle-meals"
+
 // The beetles are kept still, so that their frames cost nothing.
-fn quiet_tab() -> BrowserTab {
-  tab = open_blank_tab()
+fn quiet_tab(browser: Str = "tab") -> BrowserTab {
+  tab = open_blank_tab(browser: browser)
   tab.set_reduced_motion(true)
   tab.set_frame_rate(10)
   tab.resize(1280, 900)
@@ -98,7 +100,7 @@ pub fn read_save(saved: Str) -> Game {
   json.try_decode<Game>(saved) else panic("the save can be read")
 }
 
-pub fn open_with(game: Game) -> BrowserTab { open_json("beetle-meals", json.encode(game)) }
+pub fn open_with(game: Game) -> BrowserTab { open_json(save_key, json.encode(game)) }
 
 pub fn open_json(key: Str, saved: Str) -> BrowserTab {
   tab = quiet_tab()
@@ -108,12 +110,43 @@ pub fn open_json(key: Str, saved: Str) -> BrowserTab {
 }
 
 pub fn saved_game(tab: BrowserTab) -> Game {
-  read_save(tab.stored(:local, "beetle-meals") else panic("the game is saved"))
+  read_save(tab.stored(:local, save_key) else panic("the game is saved"))
 }
 
 // Saves the game as another tab would, before this one hears of it.
 pub fn save_unheard(tab: BrowserTab, game: Game) {
-  tab.store(:local, "beetle-meals", json.encode(game), is_heard: false)
+  tab.store(:local, save_key, json.encode(game), is_heard: false)
+}
+
+// Plays in another tab, while this one is frozen or away on another page.
+pub fn play_unheard(tab: BrowserTab, steps: fn(BrowserTab)) {
+  other = quiet_tab(browser: "elsewhere")
+  other.store(:local, save_key, tab.stored(:local, save_key))
+  other.visit("/")
+  steps(other)
+  tab.store(:local, save_key, other.stored(:local, save_key), is_heard: false)
+  other.close()
+}
+
+pub fn hear_the_news(tab: BrowserTab) { tab.store(:local, save_key, tab.stored(:local, save_key)) }
+
+pub fn start_over(tab: BrowserTab) {
+  tab.click("Start over")
+  tab.click("Release them all")
+}
+
+// A new game in which 20 wild ones have been caught.
+pub fn full_game() -> Game {
+  var game = Game()
+  for seed in 0..20 { _ = game.catch_wild(seed) }
+  game
+}
+
+// Leaves this beetle of a full cabinet waiting at Bring back.
+pub fn undo_too_late(tab: BrowserTab, name: Str) {
+  tab.click("Release {name}")
+  tab.click("Catch a wild one")
+  tab.click("Undo")
 }
 
 // A canvas that's read by its own pixels, whatever size it's shown at.

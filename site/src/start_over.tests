@@ -1,0 +1,45 @@
+// What's left of an erased game in a tab that hears of Start over late, or not at all.
+import test_tabs { BrowserTab, css }
+import ./helpers {
+  full_game, hear_the_news, open_with, play_unheard, saved_game, start_over, undo_too_late,
+}
+
+with test_tabs
+
+const founders: List<Text> = ["Beryl", "Lapis", "Amber", "Opal"]
+
+fn cabinet(tab: BrowserTab) -> List<Text> { tab.texts(css(".cabinet h3")) }
+
+// This leaves Jasper's id free in the game, and room in the cabinet.
+fn lose_a_new_jasper(tab: BrowserTab) {
+  tab.click("Catch a wild one")
+  tab.click("Release Jasper")
+}
+
+test "neither Undo nor Bring back puts an erased game's beetle in the next game" {
+  set_time_limit(120s)
+  (button, has_heard) = (each("Undo", "Bring back Jasper"), each(false, true))
+  tab = open_with(full_game())
+  if button == "Undo" { tab.click("Release Jasper") } else { undo_too_late(tab, "Jasper") }
+  play_unheard(tab, other => {
+    start_over(other)
+    lose_a_new_jasper(other)
+  })
+
+  expect tab.is_visible(button)
+  if has_heard { hear_the_news(tab) } else { tab.click(button) }
+  expect cabinet(tab) == founders and not tab.is_visible(button)
+  tab.reload()
+  expect cabinet(tab) == founders
+}
+
+test "a beetle still waits if the other tab has only gone on with the same game" {
+  set_time_limit(120s)
+  tab = open_with(full_game())
+  jasper = full_game().cabinet[4]
+  undo_too_late(tab, "Jasper")
+  play_unheard(tab, other => other.click("Release Lapis"))
+  if each(false, true) { hear_the_news(tab) }
+  tab.click("Bring back Jasper")
+  expect cabinet(tab).size == 24 and saved_game(tab).cabinet.last() == jasper
+}
