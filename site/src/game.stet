@@ -8,6 +8,7 @@ import ./heredity
 import ./layers { Diet, Record, Stack }
 import ./loupe { Forecast }
 import ./requests { OpenLetter, Request, is_winner }
+import ./serial { Serial }
 import ./sight
 
 pub const cabinet_places = 24
@@ -61,6 +62,7 @@ pub type Game {
   next_id: Int,
   // This many of the game's letters came from the first version of the page.
   pub readonly old_letter_count: Int = 0,
+  pub readonly serial: Serial = Serial {},
 }
   claim @cabinet.size <= cabinet_places
   // A meal replaces the young, so there are none for it to lose.
@@ -108,6 +110,9 @@ pub type Game {
   claim every method except [breed, feed, take_back] {
     @meal == old @meal and @broods == old @broods
   }
+  // No move makes it another game, so an erased game's serial never comes round again.
+  claim every method { @serial.restarts == old @serial.restarts }
+  claim every method { old @serial.lot is none or @serial.lot == old @serial.lot }
 
 // No two have the same id, and none has an id that's yet to be given out.
 pub fn has_good_ids(beetles: [Beetle], next_id: Int) -> Bool {
@@ -142,6 +147,14 @@ pub fn Game.new() -> Game {
     ],
     next_id: 4,
   }
+}
+
+// The game that Start over puts in this one's place.
+pub fn Game.successor(self) -> Game {
+  claim result.serial.restarts > @serial.restarts
+  claim result == Game { ..Game(), serial: result.serial }
+
+  Game { ..Game(), serial: Serial { restarts: @serial.restarts + 1 } }
 }
 
 fn Game.carried_over(earlier: EarlierGame) -> Game {
@@ -433,7 +446,7 @@ pub fn Game.keep(edit self, id: Int) {
 }
 
 // What it takes to undo a release. Only a release makes one, and no later move can spoil it.
-pub type Released { pub readonly beetle: Beetle }
+pub type Released { pub readonly beetle: Beetle, serial: Serial }
 
 pub fn Game.release(edit self, id: Int) -> Released {
   claim fails == lacks(old @cabinet, id)
@@ -446,7 +459,7 @@ pub fn Game.release(edit self, id: Int) -> Released {
   claim @next_id == old @next_id
 
   at = @cabinet.find_where(beetle => beetle.id == id) else fail Refusal.gone
-  Released { beetle: @cabinet.remove(at) }
+  Released { beetle: @cabinet.remove(at), serial: @serial }
 }
 
 // Undoes a release.
@@ -464,6 +477,20 @@ pub fn Game.recall(edit self, released: Released) {
   if id >= @next_id or not lacks(@cabinet + @young + beetles_in(@album), id) { fail Refusal.gone }
   if not @has_room() { fail Refusal.cabinet_full }
   @cabinet.push(released.beetle)
+}
+
+// The `later` game is any that's played after this one was erased, however many came between.
+pub proof fn erased_beetle_never_returns(erased: Game, id: Int, later: Game) {
+  claim if later.serial.restarts >= erased.successor().serial.restarts {
+    not comes_back(erased, id, later)
+  }
+}
+
+spec fn comes_back(from: Game, id: Int, to: Game) -> Bool {
+  var left = from, joined = to
+  released = left.release(id) catch _ { return false }
+  joined.recall(released) catch _ { return false }
+  true
 }
 
 pub fn Game.catch_wild(edit self, seed: Int) -> Beetle {
