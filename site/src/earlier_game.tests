@@ -1,7 +1,9 @@
 import json
 import test_tabs { BrowserTab, css }
 import ./game { Game }
-import ./helpers { earlier_save, open_json, open_saved, purse, read_save, saved_game }
+import ./helpers {
+  earlier_save, open_json, open_saved, purse, read_save, saved_game, with_saved_lot,
+}
 import ./layers { Record }
 
 const dull = Record((2, 150), (2, 150))
@@ -40,11 +42,11 @@ test "an earlier page's moves count until this page saves, and not afterward" wi
 test "an earlier page's game doesn't come back after Start over" with test_tabs {
   set_time_limit(120s)
   tab = open_json(each("beetles", "beetle-trade"), earlier_save([dull], delivered: 2))
-  for _ in 0..2 {
+  for new_game in [Game().successor(), Game().successor().successor()] {
     tab.click("Start over")
     tab.click("Release them all")
     tab.reload()
-    expect saved_game(tab) == Game() and tab.count(css(".jewel")) == 4
+    expect saved_game(tab) == new_game and tab.count(css(".jewel")) == 4
   }
 
   tab.store(:local, "beetle-meals", "spoiled")
@@ -80,5 +82,5 @@ test "a save from the page with the desk opens with all that it has" with test_t
   expect tab.count(css(".forecast")) == 4 and tab.is_visible("Request 3")
   tab.click("Release Beryl")
   tab.click("Undo")
-  expect saved_game(tab) == read_save(saved.replace("R", json.encode(dull)))
+  expect saved_game(tab) == with_saved_lot(tab, read_save(saved.replace("R", json.encode(dull))))
 }

@@ -28,6 +28,7 @@ pub type Refusal =
   | meal_past
   | adult_delivered(id: Int)
   | adult_released(id: Int)
+  | game_erased
 
 // A beetle that went to a collector, and the number of the request that it answered.
 pub data Delivery is Json { key number: Size, beetle: Beetle }
@@ -155,6 +156,14 @@ pub fn Game.successor(self) -> Game {
   claim result == Game { ..Game(), serial: result.serial }
 
   Game { ..Game(), serial: Serial { restarts: @serial.restarts + 1 } }
+}
+
+// This comes before each move, and only the first one's lot is kept.
+pub fn Game.draw_lot(edit self, lot: Int) {
+  claim @serial.lot is not none
+  claim identical(self, Game { ..old self, serial: @serial })
+
+  if @serial.lot is none { @serial.lot = lot }
 }
 
 fn Game.carried_over(earlier: EarlierGame) -> Game {
@@ -457,6 +466,7 @@ pub fn Game.release(edit self, id: Int) -> Released {
 
   claim @young == old @young and @larvae == old @larvae and @album == old @album
   claim @next_id == old @next_id
+  claim if succeeds { result.serial == @serial }
 
   at = @cabinet.find_where(beetle => beetle.id == id) else fail Refusal.gone
   Released { beetle: @cabinet.remove(at), serial: @serial }
@@ -467,12 +477,13 @@ pub fn Game.recall(edit self, released: Released) {
   spec wanted = released.beetle.id
   spec is_free =
     wanted < old @next_id and old @find(wanted) is none and lacks(beetles_in(old @album), wanted)
-  claim succeeds == (is_free and old @cabinet.size < 24)
+  claim succeeds == (released.serial == old @serial and is_free and old @cabinet.size < 24)
   claim if fails { identical(self, old self) }
   claim if succeeds { @cabinet == old @cabinet + [released.beetle] }
   claim @young == old @young and @larvae == old @larvae and @album == old @album
   claim @next_id == old @next_id
 
+  if released.serial != @serial { fail Refusal.game_erased }
   id = released.beetle.id
   if id >= @next_id or not lacks(@cabinet + @young + beetles_in(@album), id) { fail Refusal.gone }
   if not @has_room() { fail Refusal.cabinet_full }

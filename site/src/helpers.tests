@@ -113,6 +113,12 @@ pub fn saved_game(tab: BrowserTab) -> Game {
   read_save(tab.stored(:local, save_key) else panic("the game is saved"))
 }
 
+// Gives a game the lot that was drawn at the saved game's first move.
+pub fn with_saved_lot(tab: BrowserTab, take game: Game) -> Game {
+  game.draw_lot(saved_game(tab).serial.lot else panic("a move has been made"))
+  game
+}
+
 // Saves the game as another tab would, before this one hears of it.
 pub fn save_unheard(tab: BrowserTab, game: Game) {
   tab.store(:local, save_key, json.encode(game), is_heard: false)
@@ -128,7 +134,12 @@ pub fn play_unheard(tab: BrowserTab, steps: fn(BrowserTab)) {
   other.close()
 }
 
-pub fn hear_the_news(tab: BrowserTab) { tab.store(:local, save_key, tab.stored(:local, save_key)) }
+// A tab hears only of a change, so the save is taken out and put back.
+pub fn hear_the_news(tab: BrowserTab) {
+  saved = tab.stored(:local, save_key)
+  tab.store(:local, save_key, none, is_heard: false)
+  tab.store(:local, save_key, saved)
+}
 
 pub fn start_over(tab: BrowserTab) {
   tab.click("Start over")

@@ -1,7 +1,7 @@
 import test_tabs { BrowserTab, css, wait }
 import ./helpers {
   amended, brood, deliver, for_captain, lay_eggs, new_game_with, open_game, open_with, places_with,
-  purse, save_unheard, saved_game, with_larvae,
+  purse, save_unheard, saved_game, with_larvae, with_saved_lot,
 }
 import ./layers { Diet }
 
@@ -179,5 +179,5 @@ test "on a phone the button fits, and a double click costs one guinea and does n
   expect not tab.overflows_horizontally(css("html"))
   tab.double_click(take_back)
   wait(1.3s)
-  expect saved_game(tab) == amended(amended(with_larvae(), "spent", "1"), "next_id", "10")
+  expect saved_game(tab) == with_saved_lot(tab, amended(amended(with_larvae(), "spent", "1"), "next_id", "10"))
 }

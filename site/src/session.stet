@@ -29,7 +29,11 @@ fn play<R: Owned, E>(move: pure fn(edit Game) -> R fails E) -> R fails E {
     @earlier.read_again()
   }
 
-  @saved.change(move)
+  lot = new_seed()
+  @saved.change(it => {
+    it.draw_lot(lot)
+    move(edit it)
+  })
 }
 
 live is_earlier_unreadable =
@@ -157,26 +161,31 @@ pub action release(id: Int) {
 action recall(released: Released) {
   overlap if running
 
-  name = released.beetle.name()
-  while not @current.has_room() {
-    is_wanted = await toasts.show_with_button(
-      reason(:cabinet_full),
-      "Bring back {name}",
-      kind: :warning,
-      duration: 0s,
-    )
-    if not is_wanted { return }
-  }
+  loop {
+    play(it => it.recall(released)) catch refusal {
+      if refusal != :cabinet_full { return explain(refusal) }
+      is_wanted = await toasts.show_with_button(
+        reason(refusal),
+        "Bring back {released.beetle.name()}",
+        kind: :warning,
+        duration: 0s,
+      )
+      if is_wanted { continue }
+    }
 
-  play(it => it.recall(released)) catch refusal { explain(refusal) }
+    return
+  }
 }
 
-// A new game has nothing to undo, whichever tab began it.
+// A new game has nothing to undo, whichever tab began it, and however late this one hears.
 task drop_undos {
-  run while @current == Game()
-
-  release.stop()
-  recall.stop()
+  loop {
+    seen = @current.serial
+    await until @current.serial != seen
+    if seen.lives_on_as(@current.serial) { continue }
+    release.stop()
+    recall.stop()
+  }
 }
 
 pub fn catch_wild() {
@@ -219,7 +228,7 @@ pub action start_over() {
 }
 
 pub fn erase_game() {
-  @saved.set(Game())
+  @saved.change(it => it = it.successor())
   (@chosen_number, @hinted_number, @inspected_id, @chosen_parents) = (none, none, 0, [])
 }
 
@@ -241,4 +250,5 @@ table reason(refusal: Refusal) -> Text {
   :meal_past             => "That meal has been taken back already, or new eggs have been laid."
   :adult_delivered(id)   => "The meal can't be taken back, since {name_of(id)} has gone to a collector."
   :adult_released(id)    => "The meal can't be taken back, since {name_of(id)} has flown off."
+  :game_erased           => "That game has been erased. This is a new one."
 }

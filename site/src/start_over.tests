@@ -1,7 +1,8 @@
 // What's left of an erased game in a tab that hears of Start over late, or not at all.
 import test_tabs { BrowserTab, css }
 import ./helpers {
-  full_game, hear_the_news, open_with, play_unheard, saved_game, start_over, undo_too_late,
+  full_game, hear_the_news, open_with, play_unheard, save_key, saved_game, start_over,
+  undo_too_late,
 }
 
 with test_tabs
@@ -42,4 +43,27 @@ test "a beetle still waits if the other tab has only gone on with the same game"
   if each(false, true) { hear_the_news(tab) }
   tab.click("Bring back Jasper")
   expect cabinet(tab).size == 24 and saved_game(tab).cabinet.last() == jasper
+}
+
+test "nor does a beetle join the game that follows a save that was cleared or spoiled" {
+  set_time_limit(120s)
+  tab = open_with(full_game())
+  tab.click("Release Jasper")
+  tab.store(:local, save_key, each<Text?>(none, "spoiled"), is_heard: false)
+  play_unheard(tab, other => lose_a_new_jasper(other))
+  tab.click("Undo")
+  expect cabinet(tab) == founders
+    and tab.is_visible("That game has been erased. This is a new one.")
+}
+
+test "an Undo and Start over both work while nothing can be saved" {
+  set_time_limit(120s)
+  tab = open_with(full_game())
+  tab.set_storage_full(true)
+  tab.click("Release Jasper")
+  tab.click("Undo")
+  expect cabinet(tab).size == 24 and cabinet(tab).last() == "Jasper"
+  tab.click("Release Jasper")
+  start_over(tab)
+  expect cabinet(tab) == founders and not tab.is_visible("Undo")
 }

@@ -74,7 +74,7 @@ test "Start over leaves the old letters behind" {
   tab.click("Open the next letter")
   tab.click("Start over")
   tab.click("Release them all")
-  expect saved_game(tab) == Game()
+  expect saved_game(tab) == Game().successor()
 }
 
 test "a tab that still has the earlier page doesn't relabel the album when it saves" {
