@@ -1,8 +1,9 @@
 // What's left of an erased game in a tab that hears of Start over late, or not at all.
+import json
 import test_tabs { BrowserTab, css }
 import ./helpers {
-  full_game, hear_the_news, open_with, play_unheard, save_key, saved_game, start_over,
-  undo_too_late,
+  full_game, hear_the_news, new_game_with, open_json, open_with, play_unheard, save_key, saved_game,
+  start_over, undo_too_late,
 }
 
 with test_tabs
@@ -66,4 +67,17 @@ test "an Undo and Start over both work while nothing can be saved" {
   tab.click("Release Jasper")
   start_over(tab)
   expect cabinet(tab) == founders and not tab.is_visible("Undo")
+}
+
+test "a tab that has the page from before serials can't bring its beetle back either" {
+  set_time_limit(120s)
+  tab = open_json("beetle-meals", json.encode(full_game()))
+  start_over(tab)
+  lose_a_new_jasper(tab)
+
+  // That page would add its Jasper to whatever was under its key.
+  tab.store(:local, "beetle-meals", json.encode(new_game_with([full_game().cabinet[4].record])))
+  expect cabinet(tab) == founders
+  tab.reload()
+  expect cabinet(tab) == founders
 }
