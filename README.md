@@ -84,7 +84,7 @@ The proofs are about what each move does to one game. Start over isn't a move, s
 - Proved: taking a meal back costs 1, and a refused press changes nothing at all. It's allowed exactly when that meal is still the latest, no eggs have been laid since, none of its adults has been delivered or is still released, and you can afford it.
 - Only tested: that the button shows its price, that a press is for the meal that you were looking at and never a later one, and that a refusal says why.
 
-**Once this page has saved a game, no earlier page can change it.** It saves under the key `beetle-meals`. Until then it follows what's under `beetle-trade`, or else `beetles`, and it never writes those.
+**Once this page has saved a game, no earlier page can change it.** It saves under the key `beetle-serials`. Until then it follows the first that it finds of `beetle-meals`, `beetle-trade` and `beetles`, and it never writes those.
 
 - Proved: once a save from before the desk has been read, carrying it over keeps its beetles, larvae and album. Its desk has the next three numbers, and its purse is 5 plus its album's fees.
 - Only tested: that no earlier page can change the game, and that an earlier page's game never comes back after a save or Start over. The tests play an earlier page by writing to its key.

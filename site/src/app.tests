@@ -1,5 +1,5 @@
 import test_tabs { BrowserTab, css, wait }
-import ./helpers { lay_eggs, open_game, raise_brood }
+import ./helpers { lay_eggs, open_game, raise_brood, save_key }
 
 with test_tabs
 
@@ -25,7 +25,7 @@ test "a save that can't be read is reported, and a new game is offered" {
   set_time_limit(120s)
   tab = open_game()
   expect tab.count(css(".alert")) == 0
-  tab.store(:local, each("beetles", "beetle-trade", "beetle-meals"), `{"cabinet": 7}`)
+  tab.store(:local, each("beetles", "beetle-trade", "beetle-meals", save_key), `{"cabinet": 7}`)
   tab.reload()
   expect tab.count(css(".alert")) == 1 and tab.count(css(".jewel")) == 4
 }

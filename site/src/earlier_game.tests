@@ -2,7 +2,8 @@ import json
 import test_tabs { BrowserTab, css }
 import ./game { Game }
 import ./helpers {
-  earlier_save, open_json, open_saved, purse, read_save, saved_game, with_saved_lot,
+  brood, earlier_save, open_json, open_saved, purse, read_save, save_key, saved_game,
+  with_saved_lot,
 }
 import ./layers { Record }
 
@@ -23,7 +24,7 @@ fn save_for(key: Str, count: Size) -> Text {
 
 test "an earlier page's moves count until this page saves, and not afterward" with test_tabs {
   set_time_limit(120s)
-  key = each("beetles", "beetle-trade")
+  key = each("beetles", "beetle-trade", "beetle-meals")
   tab = open_saved([dull])
   tab.store(:local, key, save_for(key, 2))
   expect cabinet(tab) == ["Beryl", "Lapis"]
@@ -41,7 +42,10 @@ test "an earlier page's moves count until this page saves, and not afterward" wi
 
 test "an earlier page's game doesn't come back after Start over" with test_tabs {
   set_time_limit(120s)
-  tab = open_json(each("beetles", "beetle-trade"), earlier_save([dull], delivered: 2))
+  tab = open_json(
+    each("beetles", "beetle-trade", "beetle-meals"),
+    earlier_save([dull], delivered: 2),
+  )
   for new_game in [Game().successor(), Game().successor().successor()] {
     tab.click("Start over")
     tab.click("Release them all")
@@ -49,22 +53,24 @@ test "an earlier page's game doesn't come back after Start over" with test_tabs 
     expect saved_game(tab) == new_game and tab.count(css(".jewel")) == 4
   }
 
-  tab.store(:local, "beetle-meals", "spoiled")
+  tab.store(:local, save_key, "spoiled")
   tab.reload()
   expect tab.count(css(".alert")) == 1 and tab.count(css(".jewel")) == 4
 }
 
-test "the page with the desk still has the last word over the one before it" with test_tabs {
+test "each earlier page still has the last word over those before it" with test_tabs {
   set_time_limit(120s)
-  tab = open_json("beetle-trade", save_for("beetle-trade", 2))
-  for first in [save_for("beetles", 1), "spoiled"] {
-    tab.store(:local, "beetles", first)
+  (older, newer) =
+    each(("beetles", "beetle-trade"), ("beetles", "beetle-meals"), ("beetle-trade", "beetle-meals"))
+  tab = open_json(newer, save_for(newer, 2))
+  for first in [save_for(older, 1), "spoiled"] {
+    tab.store(:local, older, first)
     tab.reload()
     expect cabinet(tab) == ["Beryl", "Lapis"] and tab.count(css(".alert")) == 0
   }
 
-  tab.store(:local, "beetles", save_for("beetles", 1))
-  tab.store(:local, "beetle-trade", "spoiled")
+  tab.store(:local, older, save_for(older, 1))
+  tab.store(:local, newer, "spoiled")
   tab.reload()
   expect tab.count(css(".alert")) == 1 and tab.count(css(".jewel")) == 4
 }
@@ -83,4 +89,19 @@ test "a save from the page with the desk opens with all that it has" with test_t
   tab.click("Release Beryl")
   tab.click("Undo")
   expect saved_game(tab) == with_saved_lot(tab, read_save(saved.replace("R", json.encode(dull))))
+}
+
+// The page from before serials wrote this, just after the six larvae ate fern.
+const after_fern: Str = embed "after_fern.json"
+
+test "a save from before serials opens with its meal, and its releases can be undone"
+    with test_tabs {
+  set_time_limit(120s)
+  tab = open_json("beetle-meals", after_fern)
+  expect tab.count(css(".nursery .jewel")) == 6 and purse(tab) == 5
+  tab.click("Release Opal")
+  tab.click("Undo")
+  expect saved_game(tab) == with_saved_lot(tab, read_save(after_fern))
+  tab.click("Take back the meal")
+  expect purse(tab) == 4 and saved_game(tab).larvae == brood and tab.count(css(".larvae li")) == 6
 }

@@ -7,7 +7,7 @@ import ./game { Game }
 import ./hues { Color, Hue }
 import ./layers { Diet, Record }
 
-pub const save_key = "beetle-meals"
+pub const save_key = "beetle-serials"
 
 // The beetles are kept still, so that their frames cost nothing.
 fn quiet_tab(browser: Str = "tab") -> BrowserTab {

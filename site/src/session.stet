@@ -9,24 +9,28 @@ import ./layers { Diet }
 import ./requests { OpenLetter }
 
 // Earlier pages don't know this key, so a tab that still has one can't change what's saved here.
-const save_key = "beetle-meals"
+const save_key = "beetle-serials"
+const meals_key = "beetle-meals"
 const trade_key = "beetle-trade"
 
 var was_saved_at_load = Storage.get(:local, save_key) is not none
+var had_meals_at_load = Storage.get(:local, meals_key) is not none
 var had_trade_at_load = Storage.get(:local, trade_key) is not none
 
-// These are the earlier pages' games. Once the second has been saved, the first no longer counts.
+// These are the earlier pages' games. Once one has been saved, those before it no longer count.
 live earliest = storage.slot("beetles", Game())
-live earlier = storage.slot(trade_key, if @had_trade_at_load { Game() } else { @earliest.value })
+live with_trade = storage.slot(trade_key, if @had_trade_at_load { Game() } else { @earliest.value })
+live with_meals = storage.slot(meals_key, if @had_meals_at_load { Game() } else { @with_trade.value })
 
 // The page follows an earlier page's game until its own first save, and never goes back to that.
-live saved = storage.slot(save_key, if @was_saved_at_load { Game() } else { @earlier.value })
+live saved = storage.slot(save_key, if @was_saved_at_load { Game() } else { @with_meals.value })
 
 fn play<R: Owned, E>(move: pure fn(edit Game) -> R fails E) -> R fails E {
   // The first save takes in any moves of an earlier page that this tab hasn't heard of.
   if @saved.found is none {
     @earliest.read_again()
-    @earlier.read_again()
+    @with_trade.read_again()
+    @with_meals.read_again()
   }
 
   lot = new_seed()
@@ -36,8 +40,11 @@ fn play<R: Owned, E>(move: pure fn(edit Game) -> R fails E) -> R fails E {
   })
 }
 
+live is_trade_unreadable =
+  @with_trade.is_unreadable or (@with_trade.found is none and @earliest.is_unreadable)
+
 live is_earlier_unreadable =
-  @earlier.is_unreadable or (@earlier.found is none and @earliest.is_unreadable)
+  @with_meals.is_unreadable or (@with_meals.found is none and @is_trade_unreadable)
 
 pub live is_save_unreadable =
   @saved.is_unreadable or (@saved.found is none and @is_earlier_unreadable)
