@@ -2,8 +2,8 @@
 import json
 import test_tabs { BrowserTab, css }
 import ./helpers {
-  full_game, hear_the_news, new_game_with, open_json, open_with, play_unheard, save_key, saved_game,
-  start_over, undo_too_late,
+  full_game, hear_the_news, new_game_with, open_game, open_json, open_with, play_unheard, save_key,
+  saved_game, start_over, undo_too_late,
 }
 
 with test_tabs
@@ -80,4 +80,14 @@ test "a tab that has the page from before serials can't bring its beetle back ei
   expect cabinet(tab) == founders
   tab.reload()
   expect cabinet(tab) == founders
+}
+
+test "a beetle that was paired in the erased game isn't paired in the next" {
+  set_time_limit(120s)
+  tab = open_game()
+  tab.click("Catch a wild one")
+  tab.click("Pair Jasper")
+  start_over(open_game())
+  tab.click("Catch a wild one")
+  expect tab.is_visible("Press Pair on two beetles to breed them.")
 }
