@@ -1,9 +1,12 @@
 // What's left of an erased game in a tab that hears of Start over late, or not at all.
 import json
 import test_tabs { BrowserTab, css }
+import ./beetle { Beetle }
+import ./game { Game }
 import ./helpers {
-  full_game, hear_the_news, new_game_with, open_game, open_json, open_with, play_unheard, save_key,
-  saved_game, start_over, undo_too_late,
+  for_milliner, full_game, hear_the_news, new_game_with, open_game, open_json, open_nursery,
+  open_with, play_unheard, raise_brood, save_key, save_unheard, saved_game, start_over,
+  undo_too_late,
 }
 
 with test_tabs
@@ -90,4 +93,44 @@ test "a beetle that was paired in the erased game isn't paired in the next" {
   start_over(open_game())
   tab.click("Catch a wild one")
   expect tab.is_visible("Press Pair on two beetles to breed them.")
+}
+
+// Jasper is a winner, and is among the young.
+fn open_with_winner() -> BrowserTab {
+  open_nursery(Game().cabinet, [Beetle { id: 4, record: for_milliner }])
+}
+
+// Each of these leaves something of its game on the page.
+const leftovers: List<List<Text>> = [
+  ["Hint", "Inspect Opal", "Pair Jasper", "Release Amber"],
+  ["Pair Beryl", "Pair Lapis", "Lay eggs"],
+  ["Offer Jasper to the collector"],
+]
+
+test "whatever a tab was doing, once it hears of a new game it shows just what a reload would" {
+  set_time_limit(120s)
+  tab = open_with_winner()
+  for button in leftovers[each(0..leftovers.size)] { tab.click(button) }
+  play_unheard(tab, other => {
+    start_over(other)
+    raise_brood(other, "Amber", "Opal")
+  })
+
+  hear_the_news(tab)
+  shown = tab.screen()
+  tab.reload()
+  expect shown == tab.screen()
+}
+
+test "a press that was meant for the erased game does nothing to the next" {
+  set_time_limit(120s)
+  tab = open_with_winner()
+  tab.click("Pair Jasper")
+  tab.click("Pair Beryl")
+  var next = saved_game(tab).successor()
+  next.breed(:own(0), :own(1), 7)
+  next.feed(next.larvae else panic("eggs were laid"), :oak)
+  save_unheard(tab, next)
+  tab.click(each("Release Lapis", "Keep Jasper", "Lay eggs", "Offer Jasper to the collector"))
+  expect saved_game(tab) == next and tab.is_visible("That game has been erased. This is a new one.")
 }
