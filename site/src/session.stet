@@ -25,7 +25,10 @@ live with_meals = storage.slot(meals_key, if @had_meals_at_load { Game() } else 
 // The page follows an earlier page's game until its own first save, and never goes back to that.
 live saved = storage.slot(save_key, if @was_saved_at_load { Game() } else { @with_meals.value })
 
-fn play<R: Owned, E>(move: pure fn(edit Game) -> R fails E) -> R fails E {
+fn play<R: Owned>(move: pure fn(edit Game) -> R fails Refusal) -> R fails Refusal {
+  // A move is for the game that the player was looking at, which another tab may have erased.
+  seen = @current.serial
+
   // The first save takes in any moves of an earlier page that this tab hasn't heard of.
   if @saved.found is none {
     @earliest.read_again()
@@ -35,6 +38,7 @@ fn play<R: Owned, E>(move: pure fn(edit Game) -> R fails E) -> R fails E {
 
   lot = new_seed()
   @saved.change(it => {
+    if not seen.lives_on_as(it.serial) { fail Refusal.game_erased }
     it.draw_lot(lot)
     move(edit it)
   })
@@ -62,7 +66,7 @@ pub live request = @in_hand.request
 
 pub fn take_in_hand(number: Int) { @chosen_number = number }
 
-// Or else the letter would come back into this hand when another tab started over.
+// Or else the letter would come back into this hand when an earlier page started over.
 task forget_answered_choice {
   run while @chosen_number is some(number) and number != @request_number
 
@@ -184,17 +188,6 @@ action recall(released: Released) {
   }
 }
 
-// A new game has nothing to undo, whichever tab began it, and however late this one hears.
-task drop_undos {
-  loop {
-    seen = @current.serial
-    await until @current.serial != seen
-    if seen.lives_on_as(@current.serial) { continue }
-    release.stop()
-    recall.stop()
-  }
-}
-
 pub fn catch_wild() {
   seed = new_seed()
   caught = play(it => it.catch_wild(seed)) catch refusal { return explain(refusal) }
@@ -234,9 +227,20 @@ pub action start_over() {
   }
 }
 
-pub fn erase_game() {
-  @saved.change(it => it = it.successor())
-  (@chosen_number, @hinted_number, @inspected_id, @chosen_parents) = (none, none, 0, [])
+pub fn erase_game() { @saved.change(it => it = it.successor()) }
+
+// Nothing of a game outlasts it, whichever tab starts over, and however late this one hears.
+task forget_erased_game {
+  loop {
+    seen = @current.serial
+    await until @current.serial != seen
+    if seen.lives_on_as(@current.serial) { continue }
+    breed.stop()
+    release.stop()
+    recall.stop()
+    (@chosen_number, @hinted_number, @inspected_id, @chosen_parents) = (none, none, 0, [])
+    @sale = none
+  }
 }
 
 fn new_seed() -> Int { Random.below(1_000_000_000) }
