@@ -1,5 +1,7 @@
 import test_tabs { BrowserTab, css, wait }
-import ../helpers { hue_at, open_game, open_saved, plotted, raise_brood }
+import ../helpers {
+  full_game, hue_at, open_game, open_saved, open_with, plotted, raise_brood, undo_too_late,
+}
 import ../layers { Record }
 
 with test_tabs
@@ -87,4 +89,38 @@ test "a beetle that's waiting for room can't join a new game, whichever tab begi
   eraser.click("Start over")
   eraser.click("Release them all")
   expect not tab.is_visible("Bring back Beryl")
+}
+
+// A toast stays at the foot of the window, so a control that's still under one at the end of the
+// page, or of a dialog, is out of reach. A click would make do with any sliver of it.
+fn expect_in_reach(tab: BrowserTab, place: Str, controls: Str) {
+  tab.scroll_by(css(place), 0.0, 100_000.0)
+  if tab.count(css(".toast")) == 0 { return }
+  for toast in tab.bounding_boxes(css(".toast")) {
+    for control in tab.bounding_boxes(css("{place} {controls}")) {
+      expect not control.overlaps(toast) and control.height < toast.y
+    }
+  }
+}
+
+test "a beetle that's waiting can be swapped for the one that took its place" {
+  set_time_limit(120s)
+  (width, height) = each((1280, 900), (390, 750), (360, 640))
+  tab = open_with(full_game())
+  tab.resize(width, height)
+  undo_too_late(tab, "Beryl")
+  expect_in_reach(tab, "main", "[aria-label^=Release]")
+  for name in tab.texts(css(".cabinet h3")) { tab.hover("Release {name}") }
+  tab.click("Release Rutile")
+  tab.click("Bring back Beryl")
+  expect tab.is_visible("24 of 24 places") and not tab.is_visible("Release Rutile")
+  expect tab.texts(css("[aria-label=Beryl] .record")) == ["10×172 · 7×208"]
+}
+
+test "the notice says that closing it lets the beetle go, and it does" {
+  set_time_limit(120s)
+  tab = undo_with_no_room()
+  expect tab.has_text(css("body"), "Closing this notice lets Beryl go for good.")
+  tab.click("Dismiss")
+  expect not tab.is_visible("Bring back Beryl") and not tab.is_visible("Release Beryl")
 }
