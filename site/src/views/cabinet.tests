@@ -124,3 +124,22 @@ test "the notice says that closing it lets the beetle go, and it does" {
   tab.click("Dismiss")
   expect not tab.is_visible("Bring back Beryl") and not tab.is_visible("Release Beryl")
 }
+
+test "however many beetles wait, and whatever else has been said, every control is in reach" {
+  set_time_limit(120s)
+  (width, height) = each((1280, 900), (320, 568), (640, 320))
+  tab = open_with(full_game())
+  for name in ["Beryl", "Lapis", "Amber", "Opal"] { undo_too_late(tab, name) }
+  tab.resize(width, height)
+  tab.click("Release Jasper")
+  tab.click("Bring back Lapis")
+  tab.click("Catch a wild one")
+  expect tab.is_visible("Undo")
+    and tab.is_visible("There isn't room in the cabinet. Release a beetle first.")
+  expect_in_reach(tab, "main", ":is(button, input)")
+  tab.click("Field guide")
+  wait(11s)
+  expect_in_reach(tab, "dialog", "button")
+  tab.click("Back to the beetles")
+  for name in ["Beryl", "Amber", "Opal"] { tab.hover("Bring back {name}") }
+}
