@@ -86,6 +86,15 @@ section > header > button { margin-inline-start: auto; }
 .moves button[aria-pressed="true"] { background: var(--brass); color: var(--velvet); }
 .moves button:is([aria-pressed="true"], .primary) { outline-color: var(--velvet); outline-offset: -4px; }
 
+/* A beetle that waits for room */
+
+.waiting { display: grid; gap: 0.4rem; scroll-margin: 1rem; }
+.waiting .alert { display: flex; flex-wrap: wrap; justify-content: end; align-items: center; gap: 0.4rem; margin: 0; }
+.waiting p { flex: 1 1 15rem; }
+
+/* The last row can be scrolled clear of any toasts. */
+.room:has(.waiting) { padding-bottom: 50dvh; }
+
 /* The bench */
 
 @media (min-width: 60.01rem) {

@@ -22,6 +22,7 @@ claim never uses Storage.set except [
   session.take_back,
   session.keep,
   session.release,
+  session.recall,
   session.catch_wild,
   session.offer,
   session.erase_game,

@@ -168,25 +168,20 @@ pub action release(id: Int) {
   if await toasts.show_with_button("{name_of(id)} flies off.", "Undo") { recall(released) }
 }
 
-// If the beetle's place has been filled, it waits while the player makes room.
-action recall(released: Released) {
-  overlap if running
+// If a beetle's place has been filled, it waits here while the player makes room.
+pub var waiting: List<Released> = []
 
-  loop {
-    play(it => it.recall(released)) catch refusal {
-      if refusal != :cabinet_full { return explain(refusal) }
-      is_wanted = await toasts.show_with_button(
-        reason(refusal),
-        "Bring back {released.beetle.name()}",
-        kind: :warning,
-        duration: 0s,
-      )
-      if is_wanted { continue }
-    }
-
-    return
+pub fn recall(released: Released) {
+  play(it => it.recall(released)) catch refusal {
+    if refusal == :cabinet_full and not @waiting.has(released) { return @waiting.push(released) }
+    explain(refusal)
+    if refusal == :cabinet_full { return }
   }
+
+  stop_waiting(released)
 }
+
+pub fn stop_waiting(released: Released) { @waiting.retain(other => other != released) }
 
 pub fn catch_wild() {
   seed = new_seed()
@@ -237,9 +232,8 @@ task forget_erased_game {
     if seen.lives_on_as(@current.serial) { continue }
     breed.stop()
     release.stop()
-    recall.stop()
     (@chosen_number, @hinted_number, @inspected_id, @chosen_parents) = (none, none, 0, [])
-    @sale = none
+    (@waiting, @sale) = ([], none)
   }
 }
 

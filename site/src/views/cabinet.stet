@@ -1,9 +1,14 @@
 import icons { Icon }
-import ../game { cabinet_places }
+import ../game { Released, cabinet_places }
 import ../session
 import ./card { Card }
 
 pub view Cabinet() {
+  fn release(id: Int) {
+    session.release(id)
+    if not session.waiting.is_empty() { Window.scroll_into_view("waiting") }
+  }
+
   <section class="cabinet" aria-label="Cabinet" tabindex="-1">
     <header>
       <h2>"Cabinet"</h2>
@@ -12,13 +17,18 @@ pub view Cabinet() {
         <Icon name={icons.bug}/>"Catch a wild one"
       </button>
     </header>
+    if not session.waiting.is_empty() {
+      <div id="waiting" class="waiting">
+        for released in session.waiting key released.beetle.id { <Waiting released={released}/> }
+      </div>
+    }
     <ul class="jewels">
       for beetle in session.current.cabinet {
         <Card beetle={beetle}>
           <button
             class="ghost small"
             aria-label="Release {beetle.name()}"
-            on.click={session.release(beetle.id)}
+            on.click={release(beetle.id)}
           >
             "Release"
           </button>
@@ -26,4 +36,32 @@ pub view Cabinet() {
       }
     </ul>
   </section>
+}
+
+// This lasts, so it's part of the page. A toast would cover the buttons that make room.
+view Waiting(released: Released) {
+  live name = released.beetle.name()
+  live notice: HtmlName = "waiting-{released.beetle.id}"
+
+  <div class="alert warning">
+    <p id={@notice}>
+      if session.current.has_room() {
+        "There's room in the cabinet now. "
+      } else {
+        "There isn't room in the cabinet. Release a beetle first. "
+      }
+      "Closing this notice lets {@name} go for good."
+    </p>
+    <button class="small" autofocus aria-describedby={@notice} on.click={session.recall(released)}>
+      "Bring back {@name}"
+    </button>
+    <button
+      class="ghost small icon"
+      aria-label="Dismiss"
+      aria-describedby={@notice}
+      on.click={session.stop_waiting(released)}
+    >
+      <Icon name={icons.x}/>
+    </button>
+  </div>
 }

@@ -109,9 +109,11 @@ test "a beetle that's waiting can be swapped for the one that took its place" {
   tab = open_with(full_game())
   tab.resize(width, height)
   undo_too_late(tab, "Beryl")
+  expect tab.is_focused("Bring back Beryl")
   expect_in_reach(tab, "main", "[aria-label^=Release]")
   for name in tab.texts(css(".cabinet h3")) { tab.hover("Release {name}") }
   tab.click("Release Rutile")
+  expect 0.0 <= tab.bounding_box("Bring back Beryl").y < F64(height)
   tab.click("Bring back Beryl")
   expect tab.is_visible("24 of 24 places") and not tab.is_visible("Release Rutile")
   expect tab.texts(css("[aria-label=Beryl] .record")) == ["10×172 · 7×208"]
@@ -134,8 +136,7 @@ test "however many beetles wait, and whatever else has been said, every control 
   tab.click("Release Jasper")
   tab.click("Bring back Lapis")
   tab.click("Catch a wild one")
-  expect tab.is_visible("Undo")
-    and tab.is_visible("There isn't room in the cabinet. Release a beetle first.")
+  expect tab.is_visible("Undo") and tab.count(css(".toast")) == 2
   expect_in_reach(tab, "main", ":is(button, input)")
   tab.click("Field guide")
   wait(11s)
