@@ -1,0 +1,80 @@
+// Larvae eat only when Feed is pressed for them, and never because another press was repeated.
+import test_tabs { BrowserTab, css, wait }
+import ./beetle { Beetle }
+import ./game { Game }
+import ./helpers {
+  brood, for_milliner, open_game, open_nursery, open_with, places_with, purse, with_larvae,
+}
+
+with test_tabs
+
+fn after_fern() -> Game {
+  var game = with_larvae()
+  game.feed(brood, :fern)
+  game
+}
+
+fn press_twice(tab: BrowserTab, button: Str, key: Str, gap: Duration = 120ms) {
+  tab.press_in(button, key)
+  wait(gap)
+  tab.press(key)
+}
+
+fn hold(tab: BrowserTab, button: Str, key: Str) {
+  tab.focus(button)
+  tab.key_down(key)
+  for _ in 0..20 {
+    wait(100ms)
+    tab.key_repeat(key)
+  }
+
+  tab.key_up(key)
+}
+
+fn expect_hungry(tab: BrowserTab, guineas: Int) {
+  wait(3s)
+  expect tab.count(css(".larvae li")) == 6 and tab.is_visible("0 broods raised")
+  expect purse(tab) == guineas and tab.count(css(".forecast")) == 0
+  expect tab.texts(css(".diets [aria-pressed=true]")) == ["Oak +0%"]
+  expect tab.count(css(".nursery:focus-within")) == 1
+}
+
+fn tab_to(tab: BrowserTab, button: Str) {
+  for _ in 0..8 {
+    if not tab.is_focused(button) { tab.press("tab") }
+  }
+
+  expect tab.is_focused(button)
+}
+
+test "a key that's repeated or held on Take back the meal leaves the larvae hungry" {
+  set_time_limit(120s)
+  (key, gap) = (each("enter", "space"), each<Duration?>(120ms, 1s, none))
+  tab = open_with(after_fern())
+  button = "Take back the meal"
+  if gap is some(time) { press_twice(tab, button, key, gap: time) } else { hold(tab, button, key) }
+  expect_hungry(tab, 4)
+  for next in ["Fig +4%", "Feed"] {
+    tab_to(tab, next)
+    tab.press(key)
+  }
+
+  wait(1.3s)
+  expect purse(tab) == 4 and places_with(tab, ".nursery .jewels", ".primary") == [1]
+}
+
+test "a second Enter on Lay eggs feeds nothing" {
+  set_time_limit(120s)
+  tab = open_game()
+  for name in ["Beryl", "Amber"] { tab.press_in("Pair {name}", "enter") }
+  press_twice(tab, "Lay eggs", "enter")
+  expect_hungry(tab, 5)
+}
+
+test "a second Enter on Lay eggs anyway feeds nothing" {
+  set_time_limit(120s)
+  tab = open_nursery(Game().cabinet, [Beetle { id: 4, record: for_milliner }])
+  for button in ["Pair Beryl", "Pair Amber", "Lay eggs"] { tab.press_in(button, "enter") }
+  press_twice(tab, "Lay eggs anyway", "enter")
+  expect_hungry(tab, 5)
+}
