@@ -3,7 +3,8 @@ import test_tabs { BrowserTab, css, wait }
 import ./beetle { Beetle }
 import ./game { Game }
 import ./helpers {
-  brood, for_milliner, open_game, open_nursery, open_with, places_with, purse, with_larvae,
+  brood, for_milliner, new_game_with, open_game, open_nursery, open_with, places_with, purse,
+  saved_game, with_larvae,
 }
 
 with test_tabs
@@ -77,4 +78,41 @@ test "a second Enter on Lay eggs anyway feeds nothing" {
   for button in ["Pair Beryl", "Pair Amber", "Lay eggs"] { tab.press_in(button, "enter") }
   press_twice(tab, "Lay eggs anyway", "enter")
   expect_hungry(tab, 5)
+}
+
+// Each of these ends with a press that moves the focus, since its button goes away.
+const errands: List<List<Text>> = [
+  ["Undo"],
+  ["Dismiss"],
+  ["Buy the loupe for 2 guineas"],
+  ["Release Amber"],
+  ["Catch a wild one", "Undo"],
+  ["Field guide", "Back to the beetles"],
+  ["Start over", "Cancel"],
+  ["Offer Jasper to the collector", "Open the next letter"],
+]
+
+test "whatever is pressed after leaving Feed, pressing the key again feeds nothing" {
+  set_time_limit(120s)
+  var game = new_game_with([for_milliner])
+  game.breed(:own(0), :own(1), 7)
+  tab = open_with(game)
+  tab.press_in("Release Opal", "enter")
+  tab.focus("Feed")
+  errand = errands[each(0..errands.size)]
+  if errand[0] == "Undo" or errand[0] == "Dismiss" { tab.press("f8") }
+  for button in errand { tab.press_in(button, "enter") }
+  for _ in 0..2 { tab.press("enter") }
+  wait(3s)
+  expect saved_game(tab).larvae == game.larvae
+}
+
+test "nor does a key feed larvae that came with a reload, or from another tab" {
+  set_time_limit(120s)
+  tab = open_with(after_fern())
+  tab.focus("Take back the meal")
+  open_game().click("Take back the meal")
+  if each(false, true) { tab.reload() }
+  tab.press("enter")
+  expect_hungry(tab, 4)
 }
