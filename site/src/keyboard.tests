@@ -116,3 +116,17 @@ test "nor does a key feed larvae that came with a reload, or from another tab" {
   tab.press("enter")
   expect_hungry(tab, 4)
 }
+
+test "after a toast, the focus is on the leaf that was chosen, and Tab still leads to Feed" {
+  set_time_limit(120s)
+  tab = open_with(with_larvae())
+  for button in ["Release Opal", "Fern −2%"] { tab.press_in(button, "enter") }
+  tab_to(tab, "Feed")
+  tab.press("f8")
+  tab.press("enter")
+  expect tab.is_focused("Fern −2%")
+  tab_to(tab, "Feed")
+  tab.press("enter")
+  wait(1.3s)
+  expect tab.texts(css(".origin")) == ["Child of Beryl and Lapis, raised on fern"]
+}

@@ -1,4 +1,5 @@
 // Where a pair is chosen, its larvae are fed, and the young come out.
+import browser
 import icons { Icon }
 import ../beetle { Beetle, Larvae, name_of }
 import ../game { price_of }
@@ -74,6 +75,7 @@ view Pairing(young: [Beetle]) {
 
 view Feeding(larvae: Larvae) {
   var diet = Diet.oak
+  var has_left_for_toast = false
   live forecasts = session.current.forecast(@diet, session.request)
 
   action feed(hungry: Larvae) {
@@ -81,6 +83,11 @@ view Feeding(larvae: Larvae) {
 
     await sleep(1.2s)
     session.feed(hungry, @diet)
+  }
+
+  // A toast hands the focus back as it closes, and a second press of its key would then feed.
+  fn arrive_at_feed(from: Element?) {
+    if @has_left_for_toast and from is none { Window.focus_match(".diets [aria-pressed=true]", 0) }
   }
 
   <header>
@@ -111,7 +118,13 @@ view Feeding(larvae: Larvae) {
   </small>
   <div class="diets" role="group" aria-label="Diet">
     for choice in Diet.all {
-      <button aria-pressed={@diet == choice} disabled={feed.running} on.click={@diet = choice}>
+      // The keyboard starts on the leaf that's chosen, where a repeated press changes nothing.
+      <button
+        autofocus={@diet == choice}
+        aria-pressed={@diet == choice}
+        disabled={feed.running}
+        on.click={@diet = choice}
+      >
         "{choice.label} " <small>{stretch(choice)}</small>
         if session.current.forecast(choice, session.request) is some(on_leaf) {
           winners = on_leaf.count(forecast => forecast.is_winner())
@@ -121,10 +134,21 @@ view Feeding(larvae: Larvae) {
         }
       </button>
     }
-    <button class="primary end" autofocus aria-busy={feed.running} on.click={feed(larvae)}>
+    <button
+      class="primary end"
+      aria-busy={feed.running}
+      on.click={feed(larvae)}
+      on.focus={arrive_at_feed(other_end(event.handle))}
+      on.blur={@has_left_for_toast = other_end(event.handle)?.closest(".toasts") is not none}
+    >
       <Icon name={icons.leaf}/>"Feed"
     </button>
   </div>
+}
+
+// Where the focus came from, or where it's going.
+fn other_end(event: EventHandle) -> Element? {
+  browser.event_of(event)?.as<FocusEvent>()?.related_target?.as<Element>()
 }
 
 fn stretch(diet: Diet) -> Text {
