@@ -1,0 +1,60 @@
+#!/usr/bin/env python3
+"""When the browser's graphics restart, its canvases are wiped, and the pictures have to come back.
+
+A page test can't cause that, so this crashes Chromium's graphics process, and reads every canvas.
+"""
+import sys
+
+from chromium import WITH_LARVAE, Tab, open_browser
+
+# The canvases have to be drawn by a GPU, even if it's one in software.
+GPU_FLAGS = [
+    "--ignore-gpu-blocklist",
+    "--use-angle=swiftshader",
+    "--enable-gpu-rasterization",
+    "--enable-unsafe-swiftshader",
+]
+
+# Each canvas is read from a copy, since Chromium takes one that's often read off the GPU.
+READERS = """
+    var canvases = () => [...document.querySelectorAll('canvas')]
+    var checksum = canvas => {
+        const pen = new OffscreenCanvas(canvas.width, canvas.height).getContext('2d', {willReadFrequently: true})
+        pen.drawImage(canvas, 0, 0)
+        const pixels = new Int32Array(pen.getImageData(0, 0, canvas.width, canvas.height).data.buffer)
+        return pixels.reduce((sum, pixel) => (31 * sum + pixel) | 0, 0)
+    }
+    var restored = 0
+    document.addEventListener('contextrestored', () => restored++, true)
+"""
+
+ALL_ELSE = "JSON.stringify([document.body.innerText, {...localStorage}])"
+
+
+def expect_recovery(tab):
+    tab.wait_for_frames()
+    tab.wait_for("canvases().every(checksum)")
+    tab.run("var before = canvases().map(checksum); restored = 0")
+    all_else = tab.run(ALL_ELSE)
+    tab.browser.send("Browser.crashGpuProcess")
+    tab.wait_for("restored > 0")
+    changed = "canvases().filter((canvas, at) => checksum(canvas) != before[at])"
+    if not tab.becomes_true(f"{changed}.length == 0", seconds=10):
+        names = tab.run(f"{changed}.map(canvas => canvas.ariaLabel ?? canvas.className)")
+        sys.exit(f"These {len(names)} pictures didn't come back: {'; '.join(names)}")
+    if tab.run(ALL_ELSE) != all_else:
+        sys.exit("The restart changed the page's words or its save.")
+
+
+with open_browser(*GPU_FLAGS) as browser:
+    tab = Tab(browser, WITH_LARVAE)
+    tab.run(READERS)
+    for button in ["Feed", "Offer Jasper to the collector", "Open the next letter", "Hint", "Left lamp: Mercury"]:
+        tab.click(button)
+    tab.run("""
+        var tilt = document.querySelector('[aria-label="Left tilt"]')
+        tilt.value = 40
+        tilt.dispatchEvent(new Event('input', {bubbles: true}))
+    """)
+    tab.wait_for("document.body.innerText.includes('under mercury, tilted 40°')")
+    expect_recovery(tab)
