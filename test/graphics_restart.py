@@ -58,3 +58,9 @@ with open_browser(*GPU_FLAGS) as browser:
     """)
     tab.wait_for("document.body.innerText.includes('under mercury, tilted 40°')")
     expect_recovery(tab)
+
+    # It can happen again, with a collector's thanks open.
+    tab.run("document.querySelector('[role=tab]:nth-child(2)').click()")
+    tab.click("Offer Zircon to the collector")
+    tab.wait_for("document.querySelector('.thanks canvas') != null")
+    expect_recovery(tab)
