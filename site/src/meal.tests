@@ -179,5 +179,6 @@ test "on a phone the button fits, and a double click costs one guinea and does n
   expect not tab.overflows_horizontally(css("html"))
   tab.double_click(take_back)
   wait(1.3s)
-  expect saved_game(tab) == with_saved_lot(tab, amended(amended(with_larvae(), "spent", "1"), "next_id", "10"))
+  expect saved_game(tab)
+    == with_saved_lot(tab, amended(amended(with_larvae(), "spent", "1"), "next_id", "10"))
 }

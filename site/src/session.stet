@@ -20,7 +20,9 @@ var had_trade_at_load = Storage.get(:local, trade_key) is not none
 // These are the earlier pages' games. Once one has been saved, those before it no longer count.
 live earliest = storage.slot("beetles", Game())
 live with_trade = storage.slot(trade_key, if @had_trade_at_load { Game() } else { @earliest.value })
-live with_meals = storage.slot(meals_key, if @had_meals_at_load { Game() } else { @with_trade.value })
+
+live with_meals =
+  storage.slot(meals_key, if @had_meals_at_load { Game() } else { @with_trade.value })
 
 // The page follows an earlier page's game until its own first save, and never goes back to that.
 live saved = storage.slot(save_key, if @was_saved_at_load { Game() } else { @with_meals.value })
