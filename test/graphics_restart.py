@@ -18,12 +18,22 @@ GPU_FLAGS = [
 # Each canvas is read from a copy, since Chromium takes one that's often read off the GPU.
 READERS = """
     var canvases = () => [...document.querySelectorAll('canvas')]
-    var checksum = canvas => {
-        const pen = new OffscreenCanvas(canvas.width, canvas.height).getContext('2d', {willReadFrequently: true})
+    var pixels = canvas => {
+        const {width, height} = canvas
+        const pen = new OffscreenCanvas(width, height).getContext('2d', {willReadFrequently: true})
+        pen.fillStyle = 'gray'
+        pen.fillRect(0, 0, width, height)
         pen.drawImage(canvas, 0, 0)
-        const pixels = new Int32Array(pen.getImageData(0, 0, canvas.width, canvas.height).data.buffer)
-        return pixels.reduce((sum, pixel) => (31 * sum + pixel) | 0, 0)
+        return pen.getImageData(0, 0, width, height).data
     }
+    var is_in_view = canvas => {
+        const {top, bottom} = canvas.getBoundingClientRect()
+        return bottom > 0 && top < innerHeight
+    }
+    var is_painted = canvas => pixels(canvas).some((level, at) => at % 4 < 3 && level != 128)
+
+    // Chromium doesn't always round a curve's smoothed edge the same way, so a level may be 1 out.
+    var differs = (canvas, before) => pixels(canvas).some((level, at) => Math.abs(level - before[at]) > 1)
     var restored = 0
     document.addEventListener('contextrestored', () => restored++, true)
 """
@@ -33,15 +43,16 @@ ALL_ELSE = "JSON.stringify([document.body.innerText, {...localStorage}])"
 
 def expect_recovery(tab):
     tab.wait_for_frames()
-    tab.wait_for("canvases().every(checksum)")
-    tab.run("var before = canvases().map(checksum); restored = 0")
+    tab.wait_for("canvases().every(is_painted)")
+    tab.run("var before = canvases().map(pixels); restored = 0")
     all_else = tab.run(ALL_ELSE)
     tab.browser.send("Browser.crashGpuProcess")
     tab.wait_for("restored > 0")
-    changed = "canvases().filter((canvas, at) => checksum(canvas) != before[at])"
-    if not tab.becomes_true(f"{changed}.length == 0", seconds=10):
-        names = tab.run(f"{changed}.map(canvas => canvas.ariaLabel ?? canvas.className)")
-        sys.exit(f"These {len(names)} pictures didn't come back: {'; '.join(names)}")
+    for which, seconds in [("is_in_view(canvas)", 10), ("true", 60)]:
+        lost = f"canvases().filter((canvas, at) => {which} && differs(canvas, before[at]))"
+        if not tab.becomes_true(f"{lost}.length == 0", seconds):
+            names = tab.run(f"{lost}.map(canvas => canvas.ariaLabel ?? canvas.className)")
+            sys.exit(f"These {len(names)} pictures weren't back after {seconds} s: {'; '.join(names)}")
     if tab.run(ALL_ELSE) != all_else:
         sys.exit("The restart changed the page's words or its save.")
 

@@ -12,9 +12,15 @@ const height = 140.0
 // If there's a hint, its spectrum is drawn in dashes.
 pub view Plot(name: Str, shell: Shell, light: Light, hint: Shell? = none) {
   var canvas: HTMLCanvasElement? = none
+  var wipes = 0  // The browser wipes a canvas when its graphics restart.
+
+  fn adopt(element: HTMLCanvasElement) {
+    @canvas = element
+    element.on_contextrestored(_ => @wipes += 1)
+  }
 
   task paint {
-    restart on @canvas, shell, light, hint
+    restart on @canvas, @wipes, shell, light, hint
 
     pen = @canvas?.get_context("2d") else return
     pen.reset()
@@ -39,7 +45,7 @@ pub view Plot(name: Str, shell: Shell, light: Light, hint: Shell? = none) {
     height={height}
     role="img"
     aria-label="Spectrum of {name} {light.phrase()}"
-    on.mount={@canvas = element}
+    on.mount={adopt(element)}
   ></canvas>
 }
 

@@ -32,6 +32,7 @@ fn is_still() -> Bool { Window.matches_media("(prefers-reduced-motion: reduce)")
 
 pub view Specimen(beetle: Beetle, light: Light, scale: Scale, heading: F64 = usual_heading) {
   var is_on_screen = false
+  var is_wiped = false  // A restart of the browser's graphics wipes each canvas in its own time.
   live shell = beetle.shell()
   live lamp = light.lamp
   live sheen = Sheen(@shell, @lamp)
@@ -43,17 +44,23 @@ pub view Specimen(beetle: Beetle, light: Light, scale: Scale, heading: F64 = usu
       .observe(canvas)
     pen = canvas.get_context("2d") else return
     kept = OffscreenCanvas(scale.pixels, scale.pixels)
+    canvas.on_contextrestored(_ => @is_wiped = true)
+    kept.on_contextrestored(_ => @is_wiped = true)
     var painted: (Shell, Lamp, Axes)? = none
     var frame = 0.0
     loop {
       previous_frame = frame
       frame = await Window.next_frame()
-      if painted != (@shell, @lamp, @axes) {
+      if @is_wiped or painted != (@shell, @lamp, @axes) {
         // The old picture goes at once, so that it's never seen under the wrong lamp.
         if painted.take() is not none { pen.clear_rect(0, 0, scale.pixels, scale.pixels) }
-        if scale == :small and not take_turn(frame, previous_frame, @is_on_screen) { continue }
+
+        // Frames can be slow after a restart, so a picture that was wiped doesn't queue in view.
+        can_wait = scale == :small and not (@is_wiped and @is_on_screen)
+        if can_wait and not take_turn(frame, previous_frame, @is_on_screen) { continue }
         paint_body(kept, @sheen, @axes)
         painted = (@shell, @lamp, @axes)
+        @is_wiped = false
       } else if not @is_on_screen or is_still() {
         continue
       }

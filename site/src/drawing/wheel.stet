@@ -10,9 +10,15 @@ const hub = 0.14  // This is a share of the radius.
 
 pub view Wheel(wanted: Hue, color: Color) {
   var canvas: HTMLCanvasElement? = none
+  var wipes = 0  // The browser wipes a canvas when its graphics restart.
+
+  fn adopt(element: HTMLCanvasElement) {
+    @canvas = element
+    element.on_contextrestored(_ => @wipes += 1)
+  }
 
   task paint {
-    restart on @canvas, wanted, color
+    restart on @canvas, @wipes, wanted, color
 
     pen = @canvas?.get_context("2d") else return
     pen.put_image_data(ImageData(disc(wanted), size, size), 0, 0)
@@ -31,7 +37,7 @@ pub view Wheel(wanted: Hue, color: Color) {
     width={size}
     height={size}
     aria-hidden="true"
-    on.mount={@canvas = element}
+    on.mount={adopt(element)}
   ></canvas>
 }
 
