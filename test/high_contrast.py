@@ -16,6 +16,12 @@ READERS = """
         screenshot.drawImage(picture, 0, 0)
     }
 
+    // These have nothing in them, so their backgrounds are all that they show.
+    var painted_blanks = () => all('main :empty:not(canvas, input, svg *)').filter(element => {
+        const style = getComputedStyle(element)
+        return style.backgroundImage != 'none' || style.backgroundColor != 'rgba(0, 0, 0, 0)'
+    })
+
     // The colors along a line through an element's middle, with 3 pixels more at each end.
     var line_through = element => {
         const {x, y, width, height} = element.getBoundingClientRect()
@@ -61,6 +67,7 @@ with open_browser() as browser:
     look(tab, {})
     colors = [middle(line) for line in lines_through(tab, ".swatch")]
     assert len(colors) == 14 and len(set(map(tuple, colors))) > 10
+    assert tab.run("var blanks = painted_blanks(); blanks.length") >= 14 + 10 + 7
 
     for theme in ["dark", "light"]:
         look(tab, {"forced-colors": "active", "prefers-color-scheme": theme})
@@ -71,6 +78,8 @@ with open_browser() as browser:
             faults.append(f"In the {theme} theme, a swatch has no edge.")
         if [count_stripes(line) for line in lines_through(tab, ".films")] != [10, 7]:
             faults.append(f"In the {theme} theme, Beryl's layers can't be counted.")
+        if unseen := [line for line in tab.run("blanks.map(line_through)") if count_stripes(line) == 0]:
+            faults.append(f"In the {theme} theme, {len(unseen)} things that were painted can't be seen.")
 
 if faults:
     sys.exit("\n".join(faults))
