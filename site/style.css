@@ -126,6 +126,12 @@ section > header > button { margin-inline-start: auto; }
 .layers .films { display: flex; height: 1.2rem; padding-inline: 0.2rem; }
 .films i { transform: skewX(-14deg); background: linear-gradient(90deg, #e9eef0b0 50%, #e9eef018 50%); }
 
+/* High contrast replaces backgrounds, but these ones are pictures. */
+@media (forced-colors: active) {
+  .swatch { forced-color-adjust: none; box-shadow: 0 0 0 1px CanvasText; }
+  .films i { forced-color-adjust: none; background: linear-gradient(90deg, CanvasText 50%, Canvas 50%); }
+}
+
 /* On a narrow stage the verdict always has room for two lines, so that the slider never moves. */
 @container (width < 19rem) {
   .verdict { min-height: 2.4em; padding-inline: 0.3rem; align-content: center; font-size: 1rem; line-height: 1.2; }
