@@ -64,6 +64,7 @@ with open_browser() as browser:
     tab = Tab(browser, WITH_LARVAE, height=1200)
     tab.run(READERS)
     tab.click("Buy the loupe for 2 guineas")
+    tab.click("Hint")
     look(tab, {})
     colors = [middle(line) for line in lines_through(tab, ".swatch")]
     assert len(colors) == 14 and len(set(map(tuple, colors))) > 10
@@ -80,6 +81,8 @@ with open_browser() as browser:
             faults.append(f"In the {theme} theme, Beryl's layers can't be counted.")
         if unseen := [line for line in tab.run("blanks.map(line_through)") if count_stripes(line) == 0]:
             faults.append(f"In the {theme} theme, {len(unseen)} things that were painted can't be seen.")
+        if 0 in map(count_stripes, lines_through(tab, "button[aria-pressed=true]")):
+            faults.append(f"In the {theme} theme, a button that's on can't be seen.")
 
 if faults:
     sys.exit("\n".join(faults))
