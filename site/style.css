@@ -209,6 +209,11 @@ section > header > button { margin-inline-start: auto; }
 .judgment { grid-column: 2; color: #8a2f1c; }
 .judgment.met { color: #1c5c34; }
 
+/* In high contrast a button that's on keeps its own colors, but the paper behind it goes. */
+@media (forced-colors: active) {
+  .letter button[aria-pressed="true"] { background: Highlight; color: HighlightText; }
+}
+
 /* Dialogs */
 
 dialog.thanks { display: grid; gap: 0.8rem; width: min(40rem, 100vw - 1rem); max-width: none; text-align: center; }
