@@ -176,8 +176,7 @@ pub var waiting: List<Released> = []
 pub fn recall(released: Released) {
   play(it => it.recall(released)) catch refusal {
     if refusal == :cabinet_full and not @waiting.has(released) { return @waiting.push(released) }
-    explain(refusal)
-    if refusal == :cabinet_full { return }
+    return explain(refusal)
   }
 
   stop_waiting(released)
