@@ -12,7 +12,7 @@ The game is saved in the browser. A killed browser may lose the last minute of p
 
     stet run --watch    # serves the page, and needs Node 22.15 or later
     stet test           # runs the tests, of which the page's need Chromium
-    test/focus.py       # checks that the focus can be seen, as `stet test --scripts` does too
+    stet test --scripts # also checks the focus, high contrast and a restart of the graphics
     stet prove          # proves the claims
     stet release        # writes the site to site/dist
 
@@ -30,6 +30,8 @@ The proofs are about what each move does to one game. Start over isn't a move, s
 - Only tested: working out the color. On generated shells, the optics are compared with a second, slower method, and the color with the light that's reflected. The optics are also compared with textbook formulas.
 - Only tested: each lamp's spectrum. The window, candle and sodium are compared with their known colors too. Dusk, firefly and mercury are held to their descriptions and to fixed values, which aren't measurements.
 - Only tested: all that's drawn. At each tilt from 0° to 70°, a shell's color before shading is exactly the one that's judged. Between whole degrees it's a blend of two such colors, which only approximates the optics. Every part of the body is a shade of the color for its own angle, give or take its grooves and pits. Page tests read back the body wherever it's shown, the legs and antennae, the swatch, the wheels' dots, the spectra and the hint.
+- Only tested: after the browser's graphics restart, every picture comes back by itself, and those in view within 10 seconds.
+- Only tested: in high contrast, dark or light, each swatch keeps its color and has an edge, and the bench's stacks can be seen.
 
 **Diet never changes the layer records that are passed to offspring.**
 
@@ -84,11 +86,28 @@ The proofs are about what each move does to one game. Start over isn't a move, s
 - Proved: taking a meal back costs 1, and a refused press changes nothing at all. It's allowed exactly when that meal is still the latest, no eggs have been laid since, none of its adults has been delivered or is still released, and you can afford it.
 - Only tested: that the button shows its price, that a press is for the meal that you were looking at and never a later one, and that a refusal says why.
 
-**Once this page has saved a game, no earlier page can change it.** It saves under the key `beetle-serials`. Until then it follows the first that it finds of `beetle-meals`, `beetle-trade` and `beetles`, and it never writes those.
+**Once this page has saved a game, no earlier page can change it.** It saves under the key `beetle-serials`. Until then it follows the first that it finds of `beetle-meals`, `beetle-trade` and `beetles`, and it never writes those. So from then on, play in a tab that still has an earlier page is dropped, with no notice.
 
 - Proved: once a save from before the desk has been read, carrying it over keeps its beetles, larvae and album. Its desk has the next three numbers, and its purse is 5 plus its album's fees.
 - Only tested: that no earlier page can change the game, and that an earlier page's game never comes back after a save or Start over. The tests play an earlier page by writing to its key.
 - Only tested: reading an earlier save, that one from before the desk keeps its open letter and hint, and that one with a desk keeps all that it has.
+
+**No beetle of an erased game ever comes into a later one, from any tab.** Each game has a serial, and Start over gives the next a higher one.
+
+- Proved: no move changes a game's count of Start overs, and the next game's is higher. A beetle that was released from one game is refused by every game with a higher count.
+- Only tested: that Start over saves that next game, and that a beetle can't join the game that follows a cleared or unreadable save. That rests on a number that's drawn at a game's first move, which two games share one time in a billion.
+- Only tested: a press in a tab that hasn't yet heard of Start over is refused, and changes nothing. Once the tab hears, however late, it drops its Undo, its waiting beetles, and its pair, hint, question and thanks.
+- One known fault: an earlier page's Start over gives no serial. So until this page has saved, that can leave a new beetle paired here in place of an old one, and the hint on.
+
+**Larvae eat only when you press Feed for them.** When they appear, the keyboard is on the chosen leaf, where pressing a key again changes nothing.
+
+- Only tested: that a second Enter or Space, or a held one, on Take back the meal feeds nothing, buys nothing and leaves the leaf. Nor does a second Enter feed them after Lay eggs, a toast, a dialog, a release or the loupe.
+- A second click or tap is dropped for half a second. After that it counts for whichever button is there by then, which on a phone may be Feed.
+
+**A beetle that waits at Bring back can be swapped for any in the cabinet, on any screen.** Its notice is at the top of the cabinet, and says that closing it lets the beetle go.
+
+- Proved: a released beetle can come back exactly when it's the same game, the beetle isn't in it already, and there's room.
+- Only tested: that no control is out of reach, with up to three beetles waiting, in windows from 320×568 and 640×320 to 1280×900.
 
 **No winner or gift flies off at Lay eggs unless you agreed to lose that very beetle.** A winner is a beetle that meets any open letter.
 
@@ -100,9 +119,8 @@ The proofs are about what each move does to one game. Start over isn't a move, s
 
 - Proved: no two beetles share an id, and the cabinet never holds more than 24. Both are also checked when a save is read, and one that breaks them is reported as unreadable.
 - Proved: exactly when breeding, feeding, keeping, releasing, undoing a release and catching are allowed, and that a refused move changes nothing. Each adds to the cabinet, or takes from it, just the beetles that it's about. Within one game, a new beetle never takes the id of one that has gone.
-- Proved: Start over erases the game only after you confirm. The compiler checks that nothing else writes to the save, apart from the eight functions in `session` that make the moves.
+- Proved: Start over erases the game only after you confirm. The compiler checks that nothing else writes to the save, apart from the nine functions in `session` that make the moves.
 - Only tested: that an Undo waits for room and is used only once, tilting by mouse, finger and slider, and that the keyboard's focus can be seen.
-- One known fault: a new game uses the ids again, so after Start over another tab may show a new beetle as paired in place of an old one. REVIEWS.md has the steps.
 
 ## What was decided
 
@@ -117,13 +135,13 @@ The proofs are about what each move does to one game. Start over isn't a move, s
 - Something that you can't afford can still be pressed, so that the page can say why not.
 - When a meal is taken back, an adult that you kept leaves the cabinet and is a larva again, or there would be two of it. If one has gone to a collector or been released, the meal can't be taken back, and the page says which. Undoing the release makes it possible again.
 - The larvae come back with oak selected, as after a reload, and their next adults have new names. A meal that an earlier page fed can't be taken back.
-- Undo lasts for ten seconds, or until the next release or a reload. An Undo that finds the cabinet full becomes **Bring back**, which waits while you make room.
-- The cards' pictures are painted one to a frame, and those on the screen never wait for those that aren't. That's only tested. The album's labels and spectra are still made as the page loads.
+- Undo lasts for ten seconds, or until the next release or a reload. An Undo that finds the cabinet full becomes **Bring back**, which waits while you make room, until you close it or reload. A release scrolls back to it.
+- The cards' pictures are painted one to a frame, and those on the screen never wait for those that aren't. That's only tested. After the graphics restart, those on the screen are painted all at once. The album's labels and spectra are still made as the page loads.
 - A drag that the browser cancels, as it does when a swipe turns out to be a scroll, is undone.
 - The first rule is taken to be about beetles. The cloth behind them, the color wheels and the rest of the page have ordinary colors, and larvae are drawn in outline.
 
 ## The code
 
-In site/src, the rules have no vars or views: `layers`, `heredity`, `beetle` and `game` for breeding, `spectrum`, `optics`, `lamps`, `observer`, `sight` and `hues` for color, `requests`, `collectors`, `rarities` and `old_letters` for the letters, `guineas` and `loupe` for the trade, and `earlier_game` for older saves. `session` holds the saved game, `drawing/` paints the canvases, and `views/` has the markup. scout/ is the search that found the rarities, and isn't part of the page.
+In site/src, the rules have no vars or views: `layers`, `heredity`, `beetle` and `game` for breeding, `spectrum`, `optics`, `lamps`, `observer`, `sight` and `hues` for color, `requests`, `collectors`, `rarities` and `old_letters` for the letters, `guineas` and `loupe` for the trade, `serial` for telling games apart, and `earlier_game` for older saves. `session` holds the saved game, `drawing/` paints the canvases, and `views/` has the markup. scout/ is the search that found the rarities, and isn't part of the page.
 
-The page uses Stet's look, icons, dialogs, toasts, tabs and gestures. It leaves extra/data_table, since the cabinet is a tray of pictures with no columns, and widgets/tooltips, since every control is named in words.
+The page uses Stet's look, icons, dialogs, toasts, tabs and gestures. It leaves extra/data_table, since the cabinet is a tray of pictures with no columns, and widgets/tooltips, since every control is named in words. Bring back isn't a toast, since one that stays would cover the buttons that make room.
