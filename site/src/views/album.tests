@@ -1,7 +1,7 @@
 import test_tabs { BrowserTab, css, wait }
 import ../collectors
 import ../game { Game }
-import ../helpers { deliver, earlier_save, hue_at, open_saved, saved_game }
+import ../helpers { deliver, earlier_save, hue_at, open_saved, purse, saved_game, take_in_hand }
 import ../layers { Diet, Record }
 
 with test_tabs
@@ -92,4 +92,20 @@ test "a tab that still has the earlier page doesn't relabel the album when it sa
   expect feats(tab) == before
   tab.reload()
   expect feats(tab) == before
+}
+
+test "the thanks for the tenth request say that the letters go on, even if it isn't the last" {
+  set_time_limit(120s)
+  tab = open_saved([Record((6, 162), (14, 208)), Record((10, 144), (10, 205))], delivered: 8)
+  expect purse(tab) == 29
+  take_in_hand(tab, 10)
+  tab.click("Offer Beryl to the collector")
+  expect tab.texts(css(".thanks .words + p"))[0].ends_with(
+    "request 12, which has just arrived. The letters will keep coming for as long as you answer them."
+  )
+  tab.click("Open the next letter")
+  take_in_hand(tab, 9)
+  tab.click("Offer Lapis to the collector")
+  expect tab.texts(css(".thanks .words + p"))[0].ends_with("request 13, which has just arrived.")
+  expect purse(tab) == 35
 }

@@ -144,3 +144,35 @@ test "however many beetles wait, and whatever else has been said, every control 
   tab.click("Back to the beetles")
   for name in ["Beryl", "Amber", "Opal"] { tab.hover("Bring back {name}") }
 }
+
+fn cabinet(tab: BrowserTab) -> List<Text> { tab.texts(css(".cabinet h3")) }
+
+test "Undo is for the latest release alone, and lasts for ten seconds" {
+  set_time_limit(120s)
+  tab = open_game()
+  tab.click("Release Lapis")
+  tab.click("Release Amber")
+  expect tab.count("Undo") == 1 and tab.is_visible("Amber flies off.")
+  expect not tab.is_visible("Lapis flies off.")
+  tab.click("Undo")
+  expect cabinet(tab) == ["Beryl", "Opal", "Amber"]
+  tab.click("Release Opal")
+  tab.hover("Catch a wild one")  // A toast's time stands still under the pointer.
+  wait(9s)
+  expect tab.is_visible("Undo")
+  wait(2s)
+  expect not tab.is_visible("Undo") and cabinet(tab) == ["Beryl", "Amber"]
+}
+
+test "the notice says when there's room, and a reload ends both it and Undo" {
+  set_time_limit(120s)
+  tab = open_with(full_game())
+  undo_too_late(tab, "Beryl")
+  tab.click("Release Lapis")
+  expect tab.texts(css(".waiting p"))
+    == ["There's room in the cabinet now. Closing this notice lets Beryl go for good."]
+  expect tab.is_visible("Undo")
+  tab.reload()
+  expect tab.count(css(".waiting")) == 0 and not tab.is_visible("Undo")
+  expect cabinet(tab).size == 23 and not cabinet(tab).has("Beryl") and not cabinet(tab).has("Lapis")
+}

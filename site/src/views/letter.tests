@@ -1,7 +1,7 @@
 import test_tabs { BrowserTab, css }
 import ../helpers {
   Canvas, read_save, earlier_save, hue_at, open_game, open_saved, open_with, plotted, save_unheard,
-  saved_game,
+  saved_game, take_in_hand,
 }
 import ../lamps { Light }
 import ../layers { Record }
@@ -132,4 +132,33 @@ test "a beetle isn't accepted for a letter that this tab hasn't shown yet" {
   expect saved_game(tab) == elsewhere
   expect tab.is_visible("That letter is no longer open. Read the new one first.")
   expect tab.is_visible("Request 2 of 10")
+}
+
+fn hint(tab: BrowserTab) -> List<Text> { tab.texts(css(".hint")) }
+
+test "a hint stays with its own letter, until another's is asked for" {
+  set_time_limit(120s)
+  tab = open_game()
+  tab.click("Hint")
+  take_in_hand(tab, 3)
+  expect hint(tab).is_empty()
+  take_in_hand(tab, 1)
+  expect hint(tab) == ["Breed toward the dashed spectrum, which is 9×164 · 9×188."]
+  take_in_hand(tab, 3)
+  tab.click("Hint")
+  expect hint(tab) == ["Breed toward the dashed spectrum, which is 10×156 · 10×232."]
+  take_in_hand(tab, 1)
+  expect hint(tab).is_empty()
+}
+
+test "with a bare bench, the letter has its wishes and Hint, and judges nothing" {
+  set_time_limit(120s)
+  tab = open_game()
+  for name in ["Beryl", "Lapis", "Amber", "Opal"] { tab.click("Release {name}") }
+  expect tab.texts(css(".wishes strong")) == ["Green at the window", "Gold by candle"]
+  expect tab.texts(css(".letter button")) == ["Hint"] and tab.count(css(".wheel, .judgment")) == 0
+  tab.click("Undo")
+  expect tab.texts(css(".bench h2")) == ["Opal"] and tab.count(css(".wheel")) == 2
+  expect tab.texts(css(".judgment")) == ["No, Opal is blue.", "No, Opal is green."]
+  expect tab.texts(css(".letter button")) == ["Hint", "Offer Opal"]
 }

@@ -3,7 +3,7 @@ import ../beetle { Beetle }
 import ../game { Game }
 import ../helpers {
   amended, deliver, for_captain, lay_eggs, new_game_with, open_game, open_nursery, open_saved,
-  open_with, purse, raise_brood, save_unheard, saved_game,
+  open_with, purse, raise_brood, save_unheard, saved_game, with_larvae,
 }
 import ../layers { Diet, Record }
 
@@ -271,4 +271,41 @@ test "a tab that hasn't heard of a delivery doesn't hire the beetle by accident"
   lay_eggs(tab, "Beryl", "Jasper")
   expect tab.is_visible("That beetle is no longer here.") and saved_game(tab) == elsewhere
   expect status(tab) == "Choose a mate for Beryl." and purse(tab) == 8
+}
+
+test "nothing can be paired until the larvae have eaten, and nothing chosen while they eat" {
+  set_time_limit(120s)
+  tab = open_with(with_larvae())
+  pair_buttons = "button[aria-label^=Pair]"
+  expect tab.count(css(pair_buttons)) == 4 and tab.count(css("{pair_buttons}:disabled")) == 4
+  tab.click("Clover +2%")
+  expect tab.count(css(".nursery :disabled")) == 0
+  tab.click("Feed")
+  expect tab.count(css(".diets [aria-pressed]:disabled")) == 5
+  expect tab.is_disabled("Buy the loupe for 2 guineas")
+  expect tab.count(css("{pair_buttons}:disabled")) == 4
+  wait(1.3s)
+  expect tab.count(css(pair_buttons)) == 10 and tab.count(css("{pair_buttons}:disabled")) == 0
+  expect tab.texts(css(".bench h2")) == ["Jasper"]
+  expect tab.texts(css(".grown"))
+    == ["Grown to 167.3 nm, reflecting 502 nm", "Grown to 191.8 nm, reflecting 575 nm"]
+}
+
+test "with a full cabinet, a winner can't be kept but can be offered, and its gift waits for room" {
+  set_time_limit(120s)
+  tab = open_with(with_larvae())
+  for _ in 0..20 { tab.click("Catch a wild one") }
+  tab.click("Feed")
+  wait(1.3s)
+  before = saved_game(tab)
+  tab.click("Keep Rutile")
+  expect tab.is_visible("There isn't room in the cabinet. Release a beetle first.")
+  expect saved_game(tab) == before
+  deliver(tab, "Rutile", 1)
+  expect purse(tab) == 8
+  expect tab.texts(css(".nursery h3"))
+    == ["Jet", "Kyanite", "Sphene", "Larimar", "Tektite", "Beryl 2"]
+  tab.click("Release Beryl")
+  tab.click("Keep Beryl 2")
+  expect tab.texts(css(".cabinet h3"))[23..] == ["Beryl 2"]
 }
