@@ -105,3 +105,17 @@ test "a save from before serials opens with its meal, and its releases can be un
   tab.click("Take back the meal")
   expect purse(tab) == 4 and saved_game(tab).larvae == brood and tab.count(css(".larvae li")) == 6
 }
+
+test "a key that held a save as the page loaded shuts out older ones, even if it's cleared"
+    with test_tabs {
+  set_time_limit(120s)
+  newer = each("beetle-trade", "beetle-meals", save_key)
+  tab = open_json("beetles", save_for("beetles", 1))
+  tab.store(:local, newer, save_for(newer, 2))
+  expect cabinet(tab) == ["Beryl", "Lapis"]
+  tab.reload()
+  tab.store(:local, newer, none)
+  expect cabinet(tab) == ["Beryl", "Lapis", "Amber", "Opal"]
+  tab.reload()
+  expect cabinet(tab) == ["Beryl"]
+}
