@@ -1,5 +1,6 @@
 import widgets/dialog
 import widgets/toasts
+import ./save
 import ./session
 import ./views/album { Album, Thanks }
 import ./views/bench { Bench }
@@ -8,7 +9,7 @@ import ./views/desk { Desk }
 import ./views/masthead { Masthead }
 import ./views/nursery { Nursery }
 
-claim before session.erase_game() { dialog.confirm returned true }
+claim before save.erase() { dialog.confirm returned true }
 
 claim before session.lay_eggs(_, _, given_up) {
   given_up.is_empty() or dialog.confirm returned true
@@ -25,7 +26,7 @@ claim never uses Storage.set except [
   session.recall,
   session.catch_wild,
   session.offer,
-  session.erase_game,
+  save.erase,
 ]
 
 view Page() {

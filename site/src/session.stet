@@ -1,61 +1,14 @@
 // The saved game, and what the player is looking at.
-import storage
 import widgets/dialog
 import widgets/toasts
 import ./beetle { Beetle, Larvae, name_of }
-import ./game { Game, Meal, Parent, Refusal, Released }
+import ./game { Meal, Parent, Refusal, Released }
 import ./guineas { in_words }
 import ./layers { Diet }
 import ./requests { OpenLetter }
+import ./save { new_seed, play }
 
-// Earlier pages don't know this key, so a tab that still has one can't change what's saved here.
-const save_key = "beetle-serials"
-const meals_key = "beetle-meals"
-const trade_key = "beetle-trade"
-
-var was_saved_at_load = Storage.get(:local, save_key) is not none
-var had_meals_at_load = Storage.get(:local, meals_key) is not none
-var had_trade_at_load = Storage.get(:local, trade_key) is not none
-
-// These are the earlier pages' games. Once one has been saved, those before it no longer count.
-live earliest = storage.slot("beetles", Game())
-live with_trade = storage.slot(trade_key, if @had_trade_at_load { Game() } else { @earliest.value })
-
-live with_meals =
-  storage.slot(meals_key, if @had_meals_at_load { Game() } else { @with_trade.value })
-
-// The page follows an earlier page's game until its own first save, and never goes back to that.
-live saved = storage.slot(save_key, if @was_saved_at_load { Game() } else { @with_meals.value })
-
-fn play<R: Owned>(move: pure fn(edit Game) -> R fails Refusal) -> R fails Refusal {
-  // A move is for the game that the player was looking at, which another tab may have erased.
-  seen = @current.serial
-
-  // The first save takes in any moves of an earlier page that this tab hasn't heard of.
-  if @saved.found is none {
-    @earliest.read_again()
-    @with_trade.read_again()
-    @with_meals.read_again()
-  }
-
-  lot = new_seed()
-  @saved.change(it => {
-    if not seen.lives_on_as(it.serial) { fail Refusal.game_erased }
-    it.draw_lot(lot)
-    move(edit it)
-  })
-}
-
-live is_trade_unreadable =
-  @with_trade.is_unreadable or (@with_trade.found is none and @earliest.is_unreadable)
-
-live is_earlier_unreadable =
-  @with_meals.is_unreadable or (@with_meals.found is none and @is_trade_unreadable)
-
-pub live is_save_unreadable =
-  @saved.is_unreadable or (@saved.found is none and @is_earlier_unreadable)
-
-pub live current = @saved.value
+pub live current = save.current
 pub live old_letter_count = @current.old_letter_count
 pub live purse = @current.purse()
 pub live letters = @current.letters()
@@ -219,11 +172,9 @@ pub action start_over() {
     accept: "Release them all",
     is_destructive: true,
   ) {
-    erase_game()
+    save.erase()
   }
 }
-
-pub fn erase_game() { @saved.change(it => it = it.successor()) }
 
 // Nothing of a game outlasts it, whichever tab starts over, and however late this one hears.
 task forget_erased_game {
@@ -237,8 +188,6 @@ task forget_erased_game {
     (@waiting, @sale) = ([], none)
   }
 }
-
-fn new_seed() -> Int { Random.below(1_000_000_000) }
 
 fn explain(refusal: Refusal) { toasts.show(reason(refusal), kind: :warning) }
 

@@ -1,4 +1,5 @@
 import icons { Icon }
+import ../save
 import ../session
 import ./guide { Guide }
 
@@ -20,7 +21,7 @@ pub view Masthead() {
       <button class="ghost small" on.click={session.start_over()}>"Start over"</button>
     </div>
   </header>
-  if session.is_save_unreadable {
+  if save.is_unreadable {
     <p class="alert warning" role="alert">
       "Your saved game couldn't be read, so this is a new one."
     </p>
