@@ -119,7 +119,7 @@ The proofs are about what each move does to one game. Start over isn't a move, s
 
 - Proved: no two beetles share an id, and the cabinet never holds more than 24. Both are also checked when a save is read, and one that breaks them is reported as unreadable.
 - Proved: exactly when breeding, feeding, keeping, releasing, undoing a release and catching are allowed, and that a refused move changes nothing. Each adds to the cabinet, or takes from it, just the beetles that it's about. Within one game, a new beetle never takes the id of one that has gone.
-- Proved: Start over erases the game only after you confirm. The compiler checks that nothing else writes to the save, apart from the nine functions in `session` that make the moves.
+- Proved: Start over erases the game only after you confirm. The compiler checks that nothing else writes to the save, apart from the nine functions in `actions` that make the moves.
 - Only tested: that an Undo waits for room and is used only once, tilting by mouse, finger and slider, and that the keyboard's focus can be seen.
 
 ## What was decided
@@ -142,6 +142,6 @@ The proofs are about what each move does to one game. Start over isn't a move, s
 
 ## The code
 
-In site/src, the rules have no vars or views: `layers`, `heredity`, `beetle` and `game` for breeding, `spectrum`, `optics`, `lamps`, `observer`, `sight` and `hues` for color, `requests`, `collectors`, `rarities` and `old_letters` for the letters, `guineas` and `loupe` for the trade, `serial` for telling games apart, and `earlier_game` for older saves. `session` holds the saved game, `drawing/` paints the canvases, and `views/` has the markup. scout/ is the search that found the rarities, and isn't part of the page.
+In site/src, the rules have no vars or views: `layers`, `heredity`, `beetle` and `game` for breeding, `spectrum`, `optics`, `lamps`, `observer`, `sight` and `hues` for color, `requests`, `collectors`, `rarities` and `old_letters` for the letters, `guineas` and `loupe` for the trade, `serial` for telling games apart, and `earlier_game` for older saves. `save` finds the saved game, `session` holds a tab's choices, `actions` makes the moves, `wording` words the refusals, `drawing/` paints the canvases, and `views/` has the markup. scout/ is the search that found the rarities, and isn't part of the page.
 
 The page uses Stet's look, icons, dialogs, toasts, tabs and gestures. It leaves extra/data_table, since the cabinet is a tray of pictures with no columns, and widgets/tooltips, since every control is named in words. Bring back isn't a toast, since one that stays would cover the buttons that make room.

@@ -1,7 +1,7 @@
 import widgets/dialog
 import widgets/toasts
+import ./actions
 import ./save
-import ./session
 import ./views/album { Album, Thanks }
 import ./views/bench { Bench }
 import ./views/cabinet { Cabinet }
@@ -11,21 +11,21 @@ import ./views/nursery { Nursery }
 
 claim before save.erase() { dialog.confirm returned true }
 
-claim before session.lay_eggs(_, _, given_up) {
+claim before actions.lay_eggs(_, _, given_up) {
   given_up.is_empty() or dialog.confirm returned true
 }
 
 // Only the moves and Start over write to the saved game.
 claim never uses Storage.set except [
-  session.lay_eggs,
-  session.buy_loupe,
-  session.feed,
-  session.take_back,
-  session.keep,
-  session.release,
-  session.recall,
-  session.catch_wild,
-  session.offer,
+  actions.lay_eggs,
+  actions.buy_loupe,
+  actions.feed,
+  actions.take_back,
+  actions.keep,
+  actions.release,
+  actions.recall,
+  actions.catch_wild,
+  actions.offer,
   save.erase,
 ]
 

@@ -32,6 +32,9 @@ live own = storage.slot(
 )
 
 pub live current = @own.value
+pub live old_letter_count = @current.old_letter_count
+pub live purse = @current.purse()
+pub live letters = @current.letters()
 
 pub live is_unreadable = @own.is_unreadable or (@own.found is none and @earlier.is_unreadable)
 

@@ -6,11 +6,12 @@ import ../drawing/plot { Plot }
 import ../guineas { fee, hire_price, in_words }
 import ../lamps { Light }
 import ../requests { Request }
+import ../save
 import ../session
 import ./card { PairButton, TwoLights, summary }
 
 pub view Album() {
-  if session.current.album.is_empty() { return }
+  if save.current.album.is_empty() { return }
   <section class="album" aria-label="Album">
     <header>
       <h2>"Album"</h2>
@@ -19,13 +20,13 @@ pub view Album() {
       </small>
     </header>
     <ul class="jewels">
-      for entry in session.current.album { <Entry number={entry.number} beetle={entry.beetle}/> }
+      for entry in save.current.album { <Entry number={entry.number} beetle={entry.beetle}/> }
     </ul>
   </section>
 }
 
 view Entry(number: Size, beetle: Beetle) {
-  live request = collectors.sent(number, session.old_letter_count)
+  live request = collectors.sent(number, save.old_letter_count)
 
   <li class="jewel">
     <TwoLights beetle={beetle} request={@request} scale={:small}/>

@@ -1,19 +1,21 @@
 import icons { Icon }
+import ../actions
 import ../game { Released, cabinet_places }
+import ../save
 import ../session
 import ./card { Card }
 
 pub view Cabinet() {
   fn release(id: Int) {
-    session.release(id)
+    actions.release(id)
     if not session.waiting.is_empty() { Window.scroll_into_view("waiting") }
   }
 
   <section class="cabinet" aria-label="Cabinet" tabindex="-1">
     <header>
       <h2>"Cabinet"</h2>
-      <small>"{session.current.cabinet.size} of {cabinet_places} places"</small>
-      <button class="small" on.click={session.catch_wild()}>
+      <small>"{save.current.cabinet.size} of {cabinet_places} places"</small>
+      <button class="small" on.click={actions.catch_wild()}>
         <Icon name={icons.bug}/>"Catch a wild one"
       </button>
     </header>
@@ -23,7 +25,7 @@ pub view Cabinet() {
       </div>
     }
     <ul class="jewels">
-      for beetle in session.current.cabinet {
+      for beetle in save.current.cabinet {
         <Card beetle={beetle}>
           <button
             class="ghost small"
@@ -45,14 +47,14 @@ view Waiting(released: Released) {
 
   <div class="alert warning">
     <p id={@notice}>
-      if session.current.has_room() {
+      if save.current.has_room() {
         "There's room in the cabinet now. "
       } else {
         "There isn't room in the cabinet. Release a beetle first. "
       }
       "Closing this notice lets {@name} go for good."
     </p>
-    <button class="small" autofocus aria-describedby={@notice} on.click={session.recall(released)}>
+    <button class="small" autofocus aria-describedby={@notice} on.click={actions.recall(released)}>
       "Bring back {@name}"
     </button>
     <button

@@ -1,5 +1,6 @@
 // One beetle under a request's two lights, with its spectrum.
 import icons { Icon }
+import ../actions
 import ../beetle { Beetle }
 import ../drawing/plot { Plot }
 import ../drawing/specimen { Scale, Specimen }
@@ -7,12 +8,13 @@ import ../game { Parent }
 import ../lamps { Light }
 import ../layers { Record }
 import ../requests { Request }
+import ../save
 import ../session
 import ../sight
 
 // The children are buttons, to go beside Pair.
 pub view Card(beetle: Beetle, children: view()) {
-  live met = session.letters.filter(letter => letter.request.is_met_by(beetle.shell()))
+  live met = save.letters.filter(letter => letter.request.is_met_by(beetle.shell()))
 
   fn inspect() {
     session.inspect(beetle.id)
@@ -46,7 +48,7 @@ pub view Card(beetle: Beetle, children: view()) {
         <button
           class="primary small"
           aria-label="Offer {beetle.name()} to the collector"
-          on.click={session.offer(beetle.id)}
+          on.click={actions.offer(beetle.id)}
         >
           "Offer"
         </button>
@@ -65,7 +67,7 @@ pub view PairButton(name: Str, parent: Parent) {
     class="ghost small"
     aria-label="Pair {name}"
     aria-pressed={session.parents.has(parent)}
-    disabled={session.current.larvae is not none}
+    disabled={save.current.larvae is not none}
     on.click={toggle_paired()}
   >
     <Icon name={icons.heart}/>"Pair"

@@ -2,6 +2,7 @@
 import icons { Icon }
 import widgets/tabs
 import ../guineas { fee, in_words }
+import ../save
 import ../session
 import ./letter { Letter }
 
@@ -11,13 +12,13 @@ pub view Desk() {
       <h2>"Desk"</h2>
       <small>"Choose a letter to have in hand."</small>
       <p class="purse" role="status">
-        <Icon name={icons.coins}/>"Purse: {in_words(session.purse)}"
+        <Icon name={icons.coins}/>"Purse: {in_words(save.purse)}"
       </p>
     </header>
     <tabs.Tabs
       id="letters"
       aria-label="Open letters"
-      items={session.letters}
+      items={save.letters}
       selected={session.in_hand}
       on.select={session.take_in_hand(value.number)}
     >

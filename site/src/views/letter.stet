@@ -1,4 +1,5 @@
 // The letter that's in hand, and how the beetle on the bench measures up to it.
+import ../actions
 import ../beetle { Beetle }
 import ../collectors
 import ../drawing/wheel { Wheel }
@@ -41,7 +42,7 @@ pub view Letter() {
         </small>
       }
       if session.inspected is some(beetle) {
-        <button class="small end" class.primary={@is_met} on.click={session.offer(beetle.id)}>
+        <button class="small end" class.primary={@is_met} on.click={actions.offer(beetle.id)}>
           "Offer {beetle.name()}"
         </button>
       }

@@ -1,6 +1,6 @@
 import icons { Icon }
+import ../actions
 import ../save
-import ../session
 import ./guide { Guide }
 
 pub view Masthead() {
@@ -14,11 +14,11 @@ pub view Masthead() {
       <p>"Breed your way to one that is green at the window and red by candle."</p>
     </hgroup>
     <div class="row">
-      <small>"{session.current.broods.with_noun("brood", "broods")} raised"</small>
+      <small>"{save.current.broods.with_noun("brood", "broods")} raised"</small>
       <button class="ghost small" on.click={@is_guide_open = true}>
         <Icon name={icons.book_open}/>"Field guide"
       </button>
-      <button class="ghost small" on.click={session.start_over()}>"Start over"</button>
+      <button class="ghost small" on.click={actions.start_over()}>"Start over"</button>
     </div>
   </header>
   if save.is_unreadable {

@@ -1,22 +1,24 @@
 // Where a pair is chosen, its larvae are fed, and the young come out.
 import browser
 import icons { Icon }
+import ../actions
 import ../beetle { Beetle, Larvae, name_of }
 import ../game { price_of }
 import ../guineas { in_words, loupe_price, take_back_price }
 import ../layers { Diet, Record }
 import ../loupe { Forecast }
 import ../optics
+import ../save
 import ../session
 import ./card { Card, summary }
 import ./stage { Swatch }
 
 pub view Nursery() {
   <section class="nursery" aria-label="Nursery" tabindex="-1">
-    if session.current.larvae is some(larvae) {
+    if save.current.larvae is some(larvae) {
       <Feeding larvae={larvae}/>
     } else {
-      <Pairing young={session.current.young}/>
+      <Pairing young={save.current.young}/>
     }
   </section>
 }
@@ -34,17 +36,17 @@ view Pairing(young: [Beetle]) {
       }
       if @price > 0 {
         <span class="price">
-          " Hiring costs {in_words(@price)}, and you have {session.purse.with_commas()}."
+          " Hiring costs {in_words(@price)}, and you have {save.purse.with_commas()}."
         </span>
       }
     </p>
-    <button class="primary small" disabled={session.pair.size < 2} on.click={session.breed()}>
+    <button class="primary small" disabled={session.pair.size < 2} on.click={actions.breed()}>
       <Icon name={icons.egg}/>"Lay eggs"
     </button>
   </header>
-  if session.current.meal is some(meal) {
+  if save.current.meal is some(meal) {
     <div class="take-back">
-      <button class="small" aria-describedby="meal-price" on.click={session.take_back(meal)}>
+      <button class="small" aria-describedby="meal-price" on.click={actions.take_back(meal)}>
         <Icon name={icons.undo_2}/>"Take back the meal"
       </button>
       <small id="meal-price">
@@ -60,7 +62,7 @@ view Pairing(young: [Beetle]) {
           <button
             class="ghost small"
             aria-label="Keep {beetle.name()}"
-            on.click={session.keep(beetle.id)}
+            on.click={actions.keep(beetle.id)}
           >
             "Keep"
           </button>
@@ -76,13 +78,13 @@ view Pairing(young: [Beetle]) {
 view Feeding(larvae: Larvae) {
   var diet = Diet.oak
   var has_left_for_toast = false
-  live forecasts = session.current.forecast(@diet, session.request)
+  live forecasts = save.current.forecast(@diet, session.request)
 
   action feed(hungry: Larvae) {
     skip if running
 
     await sleep(1.2s)
-    session.feed(hungry, @diet)
+    actions.feed(hungry, @diet)
   }
 
   // A toast hands the focus back as it closes, and a second press of its key would then feed.
@@ -95,8 +97,8 @@ view Feeding(larvae: Larvae) {
     <p role="status">
       "The larvae of {name_of(larvae.mother)} and {name_of(larvae.father)} are hungry."
     </p>
-    if not session.current.has_loupe {
-      <button class="small" disabled={feed.running} on.click={session.buy_loupe(larvae)}>
+    if not save.current.has_loupe {
+      <button class="small" disabled={feed.running} on.click={actions.buy_loupe(larvae)}>
         <Icon name={icons.search}/>"Buy the loupe for {in_words(loupe_price)}"
       </button>
     }
@@ -109,7 +111,7 @@ view Feeding(larvae: Larvae) {
   <small>
     "Under each is what it inherited, and the wavelengths that it will reflect on this diet. "
     "A richer leaf stretches its layers, but not its children's. "
-    if session.current.has_loupe {
+    if save.current.has_loupe {
       "The loupe shows its color {session.request.first.light.phrase()}, and then "
       "{session.request.second.light.phrase()}. A winner meets any open letter."
     } else {
@@ -126,7 +128,7 @@ view Feeding(larvae: Larvae) {
         on.click={@diet = choice}
       >
         "{choice.label} " <small>{stretch(choice)}</small>
-        if session.current.forecast(choice, session.request) is some(on_leaf) {
+        if save.current.forecast(choice, session.request) is some(on_leaf) {
           winners = on_leaf.count(forecast => forecast.is_winner())
           <small class="promise" class.met={winners > 0}>
             " {winners.with_noun("winner", "winners")}"
