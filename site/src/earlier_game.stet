@@ -2,7 +2,7 @@
 import json { Json }
 import ./beetle { Beetle, Larvae }
 import ./collectors
-import ./game { cabinet_places, has_good_ids, lacks }
+import ./roster
 
 pub type EarlierGame {
   pub readonly cabinet: List<Beetle>,
@@ -15,14 +15,8 @@ pub type EarlierGame {
   // The second version of the page fixed this at its first offer.
   first_new_letter: Int? = none,
 }
-  // These are tested as the save is read, so that it makes a sound Game.
-  claim @cabinet.size <= cabinet_places
-  claim @larvae is none or @young.is_empty()
-  claim has_good_ids(@cabinet, @next_id)
-    and has_good_ids(@young, @next_id)
-    and has_good_ids(@delivered, @next_id)
-  claim every one in @young { lacks(@cabinet, one.id) }
-  claim every one in @delivered { lacks(@cabinet, one.id) and lacks(@young, one.id) }
+  // This is tested as the save is read, so that it makes a sound Game.
+  claim roster.is_sound(@cabinet, @young, @larvae, @delivered, @next_id)
 
 pub EarlierGame is Json { removed = ["last_released"] }
 

@@ -8,10 +8,10 @@ import ./heredity
 import ./layers { Diet, Record, Stack }
 import ./loupe { Forecast }
 import ./requests { OpenLetter, Request, is_winner }
+import ./roster { cabinet_places, has_good_ids, lacks, removes_just_one, removes_none, without }
 import ./serial { Serial }
 import ./sight
 
-pub const cabinet_places = 24
 const desk_places = 3
 
 pub type Refusal =
@@ -65,18 +65,8 @@ pub type Game {
   pub readonly old_letter_count: Int = 0,
   pub readonly serial: Serial = Serial {},
 }
-  claim @cabinet.size <= cabinet_places
-  // A meal replaces the young, so there are none for it to lose.
-  claim @larvae is none or @young.is_empty()
-  // An id names one beetle in one place, so that no move can act on the wrong one.
-  // allow(slow-guard): the longest list gains one beetle for each request that's met by hand.
-  claim has_good_ids(@cabinet, @next_id)
-    and has_good_ids(@young, @next_id)
-    and has_good_ids(beetles_in(@album), @next_id)
-  // allow(slow-guard): the cabinet holds at most 24.
-  claim every one in @young { lacks(@cabinet, one.id) }
-  // allow(slow-guard): the cabinet holds at most 24, and the young are one brood.
-  claim every one in beetles_in(@album) { lacks(@cabinet, one.id) and lacks(@young, one.id) }
+  // allow(slow-guard): the album gains one beetle for each request that's met by hand.
+  claim roster.is_sound(@cabinet, @young, @larvae, beetles_in(@album), @next_id)
   // Each request that has arrived is either open or answered, so the open ones are the three lowest
   // that are unanswered.
   claim @desk.size == 3 and @desk[0] < @desk[1] < @desk[2] < @album.size + 3
@@ -114,13 +104,6 @@ pub type Game {
   // No move makes it another game, so an erased game's serial never comes round again.
   claim every method { @serial.restarts == old @serial.restarts }
   claim every method { old @serial.lot is none or @serial.lot == old @serial.lot }
-
-// No two have the same id, and none has an id that's yet to be given out.
-pub fn has_good_ids(beetles: [Beetle], next_id: Int) -> Bool {
-  every at, beetle in beetles { beetle.id < next_id and lacks(beetles[..at], beetle.id) }
-}
-
-pub fn lacks(beetles: [Beetle], id: Int) -> Bool { beetles.all(beetle => beetle.id != id) }
 
 fn beetles_in(album: [Delivery]) -> List<Beetle> { album.map(entry => entry.beetle) }
 
@@ -592,24 +575,6 @@ pub fn Game.offer(edit self, id: Int, shown: OpenLetter) -> Beetle {
   @next_id += 1
   if @has_room() { @cabinet.push(gift) } else { @young.push(gift) }
   gift
-}
-
-spec fn without(beetles: [Beetle], id: Int) -> [Beetle] {
-  beetles.filter(beetle => beetle.id != id)
-}
-
-proof fn removes_none(beetles: [Beetle], id: Int) {
-  require lacks(beetles, id)
-  claim without(beetles, id) == beetles
-}
-
-proof fn removes_just_one(beetles: [Beetle], at: Int, next_id: Int) {
-  require has_good_ids(beetles, next_id), 0 <= at < beetles.size
-  claim without(beetles, beetles[at].id) == beetles[..at] + beetles[at + 1..]
-
-  id = beetles[at].id
-  removes_none(beetles[..at], id)      // None before it has its id,
-  removes_none(beetles[at + 1..], id)  // and nor has any after it.
 }
 
 spec fn shows_both_colors(beetle: Beetle, request: Request) -> Bool {

@@ -1,6 +1,7 @@
 import icons { Icon }
 import ../actions
-import ../game { Released, cabinet_places }
+import ../game { Released }
+import ../roster { cabinet_places }
 import ../save
 import ../session
 import ./card { Card }
