@@ -3,16 +3,15 @@ import json { Json }
 import ./beetle { Beetle, Larvae, mate }
 import ./collectors
 import ./earlier_game { EarlierGame }
+import ./gifts { head_start }
 import ./guineas { fee, hire_price, loupe_price, opening_purse, take_back_price }
 import ./heredity
-import ./layers { Diet, Record, Stack }
+import ./layers { Diet, Record }
 import ./loupe { Forecast }
-import ./requests { OpenLetter, Request, is_winner }
+import ./requests { OpenLetter, Request, desk_places, is_winner }
 import ./roster { cabinet_places, has_good_ids, lacks, removes_just_one, removes_none, without }
 import ./serial { Serial }
 import ./sight
-
-const desk_places = 3
 
 pub type Refusal =
   | gone
@@ -196,10 +195,8 @@ pub fn Game.find_parent(self, parent: Parent) -> Beetle? {
 }
 
 // The open letters, from the lowest number to the one that arrived last.
-pub fn Game.letters(self) -> List<OpenLetter> { letters_on(@desk, @old_letter_count) }
-
-fn letters_on(desk: [Size], old_count: Int) -> List<OpenLetter> {
-  desk.map(number => OpenLetter { number, request: collectors.sent(number, old_count) })
+pub fn Game.letters(self) -> List<OpenLetter> {
+  @desk.map(number => OpenLetter { number, request: collectors.sent(number, @old_letter_count) })
 }
 
 pub fn Game.purse(self) -> Int {
@@ -581,20 +578,4 @@ spec fn shows_both_colors(beetle: Beetle, request: Request) -> Bool {
   shell = beetle.record.grow(beetle.diet)
   sight.color(shell, request.first.light).hue() == request.first.hue
     and sight.color(shell, request.second.light).hue() == request.second.hue
-}
-
-// A wild beetle whose inner stack is too shallow for the newest letter, but of just the right
-// thickness.
-fn head_start(letters: [OpenLetter], seed: Int) -> Record {
-  require letters.size == desk_places
-  claim result.inner.thickness == letters[2].request.example.inner.thickness
-  claim not is_winner(result.grow(:oak), letters)
-
-  inner = Stack { ..letters[desk_places - 1].request.example.inner, count: 3 }
-  for attempt in 0..1000 {
-    record = Record { ..heredity.wild(seed + attempt), inner }
-    if not is_winner(record.grow(:oak), letters) { return record }
-  }
-
-  panic("no three requests are met whatever the outer stack")
 }

@@ -37,6 +37,8 @@ pub fn Request.is_met_by(self, shell: Shell) -> Bool {
   @first.is_met_by(shell) and @second.is_met_by(shell)
 }
 
+pub const desk_places = 3
+
 // A request on the desk. Two may have the same wishes, so it's the number that tells them apart.
 // That counts from 0, and the page shows it from 1.
 pub data OpenLetter { key number: Size, request: Request }
