@@ -42,7 +42,6 @@ pub fn GrownStack.nanometers(self) -> F64 { F64(@picometers) / 1000.0 }
 pub data Shell { outer: GrownStack, inner: GrownStack }
 
 pub fn Record.grow(self, diet: Diet) -> Shell {
-  claim is_slight_stretch(@outer, result.outer) and is_slight_stretch(@inner, result.inner)
   claim is_stretched_by(diet, @outer, result.outer) and is_stretched_by(diet, @inner, result.inner)
 
   Shell { outer: @outer.grow(diet), inner: @inner.grow(diet) }
@@ -52,11 +51,7 @@ fn Stack.grow(self, diet: Diet) -> GrownStack {
   GrownStack { count: @count, picometers: @thickness * 10 * (100 + diet.stretch_percent) }
 }
 
-// No layer is added or lost, and none changes by more than 4%.
-spec fn is_slight_stretch(stack: Stack, grown: GrownStack) -> Bool {
-  grown.count == stack.count and stack.thickness * 960 <= grown.picometers <= stack.thickness * 1040
-}
-
+// No layer is added or lost, and each changes by just what the diet says, which is at most 4%.
 spec fn is_stretched_by(diet: Diet, stack: Stack, grown: GrownStack) -> Bool {
   thousandths = match diet {
     :lichen => 960
@@ -66,7 +61,7 @@ spec fn is_stretched_by(diet: Diet, stack: Stack, grown: GrownStack) -> Bool {
     :fig => 1040
   }
 
-  grown.picometers == stack.thickness * thousandths
+  grown.count == stack.count and grown.picometers == stack.thickness * thousandths
 }
 
 expect Record((8, 200), (3, 150)).grow(:fig).outer.nanometers() == 208.0

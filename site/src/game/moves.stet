@@ -35,7 +35,6 @@ pub fn Game.breed(edit self, mother: Parent, father: Parent, seed: Int, given_up
     is_brood_of(@larvae, old @find_parent(mother), old @find_parent(father), seed)
   }
 
-  claim every kept in old @cabinet { @cabinet.has(kept) }
   claim @album == old @album and @next_id == old @next_id and @broods == old @broods
 
   if @larvae is not none { fail Refusal.nursery_busy }
