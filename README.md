@@ -142,6 +142,6 @@ The proofs are about what each move does to one game. Start over isn't a move, s
 
 ## The code
 
-In site/src, the rules have no vars or views: `layers`, `heredity`, `beetle` and `game` for breeding, `spectrum`, `optics`, `lamps`, `observer`, `sight` and `hues` for color, `requests`, `collectors`, `rarities` and `old_letters` for the letters, `guineas` and `loupe` for the trade, `serial` for telling games apart, and `earlier_game` for older saves. `save` finds the saved game, `session` holds a tab's choices, `actions` makes the moves, `wording` words the refusals, `drawing/` paints the canvases, and `views/` has the markup. scout/ is the search that found the rarities, and isn't part of the page.
+In site/src, the rules have no vars or views: `layers`, `heredity`, `beetle` and `game` for breeding, `spectrum`, `optics`, `lamps`, `observer`, `sight` and `hues` for color, `requests`, `collectors`, `rarities` and `old_letters` for the letters, `guineas` and `loupe` for the trade, `serial` for telling games apart, and `deskless_game` for the oldest saves. `save` finds the saved game, `session` holds a tab's choices, `actions` makes the moves, `wording` words the refusals, `drawing/` paints the canvases, and `views/` has the markup. scout/ is the search that found the rarities, and isn't part of the page.
 
 The page uses Stet's look, icons, dialogs, toasts, tabs and gestures. It leaves extra/data_table, since the cabinet is a tray of pictures with no columns, and widgets/tooltips, since every control is named in words. Bring back isn't a toast, since one that stays would cover the buttons that make room.

@@ -87,8 +87,9 @@ pub const written: List<Request> = [
   },
 ]
 
-// The first request is number 0.
-pub fn request(number: Size) -> Request {
+// The first request is number 0. A saved game may have old letters, so for one of those use
+// `request_in_save`.
+pub fn request_in_new_game(number: Size) -> Request {
   // However long the game goes on, nobody asks for a beetle that can't exist.
   claim if number >= 10 { result.is_met_by(result.example.grow(:oak)) }
 
@@ -104,11 +105,11 @@ pub fn request(number: Size) -> Request {
   }
 }
 
-// A request in a game whose first `old_count` letters came from the earlier page.
-pub fn sent(number: Size, old_count: Int) -> Request {
+// This is right for any game. Its first `old_count` letters are the ones that edition 1 sent.
+pub fn request_in_save(number: Size, old_count: Int) -> Request {
   claim if number >= 10 { result.is_met_by(result.example.grow(:oak)) }
 
-  if number < written.size or number >= old_count { return request(number) }
+  if number < written.size or number >= old_count { return request_in_new_game(number) }
   (collector, letter) = stranger(number)
   old_letters.invented(number, collector, letter)
 }

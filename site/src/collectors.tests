@@ -11,13 +11,13 @@ import ./sight
 const letters_tried = 300
 
 test "each request asks for a change of color that a beetle can really make" {
-  asked = sent(each(0..letters_tried), each(0, 30))
+  asked = request_in_save(each(0..letters_tried), each(0, 30))
   expect asked.is_met_by(asked.example.grow(:oak))
   expect asked.first.hue != asked.second.hue and asked.first.light != asked.second.light
 }
 
 test "one light out of two isn't enough" {
-  two_lights = request(3)
+  two_lights = request_in_new_game(3)
   always_green = Record((8, 175), (8, 175)).grow(:oak)
   always_red = Record((8, 216), (8, 216)).grow(:oak)
   expect two_lights.first.is_met_by(always_green) and not two_lights.is_met_by(always_green)
@@ -29,12 +29,13 @@ test "the Countess refuses a beetle that's one nanometer into orange by candle" 
   just_orange = Record((14, 167), (16, 222)).grow(:oak)
   expect sight.color(just_orange, Light { lamp: :window }).hue() == :green
   expect sight.color(just_orange, Light { lamp: :candle }).hue() == :orange
-  expect request(3).is_met_by(just_red) and not request(3).is_met_by(just_orange)
+  expect request_in_new_game(3).is_met_by(just_red)
+    and not request_in_new_game(3).is_met_by(just_orange)
 }
 
 fn phrases(asked: Request) -> Text { asked.wishes().map(wish => wish.phrase()).join("; ") }
 
-fn wishes_of(number: Size) -> Text { phrases(request(number)) }
+fn wishes_of(number: Size) -> Text { phrases(request_in_new_game(number)) }
 
 // A saved album finds each request by its number, so a change here would relabel its beetles.
 test wishes_of {
@@ -52,7 +53,7 @@ test wishes_of {
   13 => "black under sodium; red by firefly, tilted 50°"
 }
 
-fn old_wishes_of(number: Size) -> Text { phrases(sent(number, number + 1)) }
+fn old_wishes_of(number: Size) -> Text { phrases(request_in_save(number, number + 1)) }
 
 test old_wishes_of {
   9  => "red at the window; green under mercury"
@@ -67,21 +68,21 @@ test old_wishes_of {
 
 fn fingerprint(old_count: Int) -> Text {
   lines = List.filled_by(300, number => {
-    asked = sent(number, old_count)
+    asked = request_in_save(number, old_count)
     "{asked.collector}|{asked.letter}|{phrases(asked)}|{json.encode(asked.example)}"
   })
 
   codec.hex(sha256.sha256(lines.join("\n")))
 }
 
-// This pins 300 letters and hints of each kind. The old ones' sum was taken on the earlier page.
+// This pins 300 letters and hints of each kind. The old ones' sum was taken on edition 1.
 test fingerprint {
   0   => "fd9c59730611b170b3a775e5fa8aac49c22ff4d1b6665bcd42c726a4a3b048e3"
   300 => "a43ffe165b5503ebe614febe196c1febed83554fc5df02f9a1fdd0a52d24d7f2"
 }
 
 test "at most 1 wild beetle in 100 meets the 16th request" {
-  sixteenth = request(15)
+  sixteenth = request_in_new_game(15)
   caught = List.filled_by(1000, heredity.wild)
   expect caught.count(record => sixteenth.is_met_by(record.grow(:oak))) <= 10
 }
@@ -121,7 +122,7 @@ test "requests are met by ever fewer of all records, until it levels off at the 
   set_time_limit(120s)
   var census = Census { records: List.filled_by(20_000, any_record) }
   for shown in later_letters {
-    count = census.meeting(request(shown - 1))
+    count = census.meeting(request_in_new_game(shown - 1))
     match shown {
       11..=20 => expect 100 <= count <= 200
       21..=30 => expect 50 <= count <= 100
@@ -133,7 +134,7 @@ test "requests are met by ever fewer of all records, until it levels off at the 
 test "after the tenth, at most 1 wild beetle in 100 meets a request" {
   set_time_limit(120s)
   var census = Census { records: List.filled_by(5000, heredity.wild) }
-  for shown in later_letters { expect census.meeting(request(shown - 1)) <= 50 }
+  for shown in later_letters { expect census.meeting(request_in_new_game(shown - 1)) <= 50 }
 }
 
 fn colors_and_lamps(asked: Request) -> List<Text> {
@@ -151,13 +152,13 @@ test is_like_the_countess {
 }
 
 test "no request asks for the same colors under the same lamps as any of the 100 before it" {
-  asked = List.filled_by(letters_tried, number => colors_and_lamps(request(number)))
+  asked = List.filled_by(letters_tried, number => colors_and_lamps(request_in_new_game(number)))
   for number, latest in asked { expect not asked[max(0, number - 100)..number].has(latest) }
 }
 
 test "after the tenth, a hint has bright colors, and is still right if it's a nanometer out" {
   for shown in later_letters {
-    asked = request(shown - 1)
+    asked = request_in_new_game(shown - 1)
     for wish in asked.wishes() {
       color = sight.color(asked.example.grow(:oak), wish.light)
       expect wish.hue == :black or max(color.red, max(color.green, color.blue)) >= 100

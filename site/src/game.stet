@@ -2,7 +2,7 @@
 import json { Json }
 import ./beetle { Beetle, Larvae, mate }
 import ./collectors
-import ./earlier_game { EarlierGame }
+import ./deskless_game { DesklessGame }
 import ./gifts { head_start }
 import ./guineas { fee, hire_price, loupe_price, opening_purse, take_back_price }
 import ./heredity
@@ -62,7 +62,7 @@ pub type Game {
   spent: Int = 0,
   pub readonly broods: Int = 0,
   next_id: Int,
-  // This many of the game's letters came from the first version of the page.
+  // This many of the game's letters are old ones, which edition 1 sent.
   pub readonly old_letter_count: Int = 0,
   pub readonly serial: Serial = Serial {},
 }
@@ -117,7 +117,7 @@ fn earnings(album: [Delivery]) -> Int { album.sum(entry => fee(entry.number)) }
 pub Game is Json {
   is_saved = true
   version = 2
-  fn upgrade(take earlier: EarlierGame) -> Game { Game.carried_over(earlier) }
+  fn upgrade(take deskless: DesklessGame) -> Game { Game.carried_over(deskless) }
 }
 
 pub fn Game.new() -> Game {
@@ -179,7 +179,10 @@ pub fn Game.find_parent(self, parent: Parent) -> Beetle? {
 
 // The open letters, from the lowest number to the one that arrived last.
 pub fn Game.letters(self) -> List<OpenLetter> {
-  @desk.map(number => OpenLetter { number, request: collectors.sent(number, @old_letter_count) })
+  @desk.map(number => OpenLetter {
+    number,
+    request: collectors.request_in_save(number, @old_letter_count),
+  })
 }
 
 pub fn Game.purse(self) -> Int {

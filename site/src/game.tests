@@ -278,40 +278,48 @@ test "a new game gets only new letters, each with a gift that's a start and not 
   for number in 1..=500 {
     gift = game.please_collector()
     if number < 20 { game = game.reloaded() }
-    expect game.request() == collectors.request(number)
+    expect game.request() == collectors.request_in_new_game(number)
     for letter in game.letters() { expect not letter.request.is_met_by(gift.shell()) }
-    expect gift.record.inner.thickness == collectors.request(number + 2).example.inner.thickness
+    expect gift.record.inner.thickness
+      == collectors.request_in_new_game(number + 2).example.inner.thickness
   }
 }
 
 fn from_earlier_page(count: Size) -> Game {
-  delivered =
-    List.filled_by(count, i => Beetle { id: 4 + i, record: collectors.sent(i, count).example })
+  delivered = List.filled_by(count, i => Beetle {
+    id: 4 + i,
+    record: collectors.request_in_save(i, count).example,
+  })
+
   saved =
     json.fill(`{"cabinet": ?, "delivered": ?, "next_id": ?}`, Game().cabinet, delivered, 4 + count)
   read_save(saved)
 }
 
-test "a game from the earlier page keeps its open letter, and gets new ones from the next" {
+test "a game from edition 1 keeps its open letter, and gets new ones from the next" {
   count = each(0, 9, 10, 11, 12, 150)
   var game = from_earlier_page(count)
-  expect game.letters().map(letter => letter.request)
-    == [collectors.sent(count, 1000), collectors.request(count + 1), collectors.request(count + 2)]
+  expect game.letters().map(letter => letter.request) == [
+    collectors.request_in_save(count, 1000),
+    collectors.request_in_new_game(count + 1),
+    collectors.request_in_new_game(count + 2),
+  ]
   for number in count + 1..=count + 3 {
     _ = game.please_collector()
     game = game.reloaded()
-    expect game.request() == collectors.request(number) and game.old_letter_count == count + 1
+    expect game.request() == collectors.request_in_new_game(number)
+      and game.old_letter_count == count + 1
   }
 }
 
-test "wherever the new letters began, that's found again after the earlier page saves" {
+test "wherever the new letters began, that's found again after edition 1 saves" {
   var game = from_earlier_page(each(0..40))
   for _ in 0..12 { _ = game.please_collector() }
   forgetful = read_save(
     json.fill(`{"cabinet": [], "delivered": ?, "next_id": ?}`, beetles_in(game.album), game.next_id)
   )
 
-  // These hints meet the old letter too, so the earlier page could have written the same entries.
+  // These hints meet the old letter too, so edition 1 could have written the same entries.
   begins = match game.old_letter_count {
     16 => 17
     22 | 23 => 24
@@ -322,7 +330,7 @@ test "wherever the new letters began, that's found again after the earlier page 
 
   found = forgetful.old_letter_count
   for number in 0..=game.album.size {
-    expect collectors.sent(number, found) == collectors.sent(number, begins)
+    expect collectors.request_in_save(number, found) == collectors.request_in_save(number, begins)
   }
 }
 

@@ -3,7 +3,11 @@ import ./game { Game }
 
 // The gift for a desk meets none of its letters, and is a start on the last.
 fn expect_fair_gift(desk: [Size], old_count: Int) {
-  letters = desk.map(number => OpenLetter { number, request: collectors.sent(number, old_count) })
+  letters = desk.map(number => OpenLetter {
+    number,
+    request: collectors.request_in_save(number, old_count),
+  })
+
   gift = head_start(letters, desk[2] - 2)
   for letter in letters { expect not letter.request.is_met_by(gift.grow(:oak)) }
   expect gift.inner == Stack { count: 3, thickness: letters[2].request.example.inner.thickness }

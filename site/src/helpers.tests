@@ -37,7 +37,7 @@ pub fn open_phone() -> BrowserTab {
 }
 
 // Opens a game with these records in its cabinet, in which some requests have been met already.
-// It's saved as the earlier page did, so its letters are old ones, up to the one that's open.
+// It's saved as edition 1 did, so its letters are old ones, up to the one that's open.
 pub fn open_saved(records: [Record], delivered: Size = 0, diet: Diet = :oak) -> BrowserTab {
   open_json("beetles", earlier_save(records, delivered: delivered, diet: diet))
 }
@@ -46,7 +46,7 @@ pub fn earlier_save(records: [Record], delivered: Size = 0, diet: Diet = :oak) -
   cabinet = List.filled_by(records.size, id => Beetle { id, record: records[id], diet })
   given = List.filled_by(delivered, i => Beetle {
     id: records.size + i,
-    record: collectors.sent(i, delivered).example,
+    record: collectors.request_in_save(i, delivered).example,
   })
 
   json.fill(

@@ -1,5 +1,5 @@
-// How an earlier version of the page made up its requests after the tenth. The games that it saved
-// know those only by number, so nothing here may change.
+// How edition 1 of the page made up its requests after the tenth. The games that it saved know
+// those only by number, so nothing here may change.
 import random
 import ./lamps { Lamp, Light }
 import ./layers { Record }

@@ -72,13 +72,13 @@ test "an Undo and Start over both work while nothing can be saved" {
   expect cabinet(tab) == founders and not tab.is_visible("Undo")
 }
 
-test "a tab that has the page from before serials can't bring its beetle back either" {
+test "a tab that still has edition 4 can't bring its beetle back either" {
   set_time_limit(120s)
   tab = open_json("beetle-meals", json.encode(full_game()))
   start_over(tab)
   lose_a_new_jasper(tab)
 
-  // That page would add its Jasper to whatever was under its key.
+  // That tab would add its Jasper to whatever was under its key.
   tab.store(:local, "beetle-meals", json.encode(new_game_with([full_game().cabinet[4].record])))
   expect cabinet(tab) == founders
   tab.reload()

@@ -216,7 +216,7 @@ pub fn Game.catch_wild(edit self, seed: Int) -> Beetle {
 // which another tab may have answered since.
 pub fn Game.offer(edit self, id: Int, shown: OpenLetter) -> Beetle {
   // The album files it under this request.
-  spec asked = collectors.sent(shown.number, old @old_letter_count)
+  spec asked = collectors.request_in_save(shown.number, old @old_letter_count)
   spec is_open = (old @desk).has(shown.number) and shown.request == asked
   spec offered = old @find(id)
   claim succeeds == (is_open and offered is some(beetle) and shows_both_colors(beetle, asked))

@@ -26,7 +26,7 @@ pub view Album() {
 }
 
 view Entry(number: Size, beetle: Beetle) {
-  live request = collectors.sent(number, save.old_letter_count)
+  live request = collectors.request_in_save(number, save.old_letter_count)
 
   <li class="jewel">
     <TwoLights beetle={beetle} request={@request} scale={:small}/>

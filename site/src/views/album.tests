@@ -8,7 +8,7 @@ with test_tabs
 
 test "an accepted beetle is shown off, and stays in the album under its own collector's lights" {
   set_time_limit(120s)
-  tab = open_saved([collectors.request(3).example], delivered: 3)
+  tab = open_saved([collectors.request_in_new_game(3).example], delivered: 3)
   tab.double_click("Offer Beryl")
   expect tab.texts(css(".thanks .words")) == ["Beryl is green at the window, and red by candle."]
   expect hue_at(tab, ".thanks .lit-window canvas", 0.52, 0.5) == :green
@@ -23,7 +23,10 @@ test "an accepted beetle is shown off, and stays in the album under its own coll
 
 test "the tenth beetle earns a fellowship, and the letters go on" {
   set_time_limit(120s)
-  tab = open_saved([collectors.request(9).example, collectors.request(10).example], delivered: 9)
+  tab = open_saved(
+    [collectors.request_in_new_game(9).example, collectors.request_in_new_game(10).example],
+    delivered: 9,
+  )
   tab.click("Offer Beryl")
   expect tab.is_visible("You are a Fellow of the Society")
   tab.press("escape")
@@ -43,9 +46,12 @@ fn wishes(tab: BrowserTab) -> List<Text> { tab.texts(css(".wishes strong")) }
 
 fn feats(tab: BrowserTab) -> List<Text> { tab.texts(css(".album .feat")) }
 
-test "a game from the earlier page keeps its album, letter and hint, and goes on to new letters" {
+test "a game from edition 1 keeps its album, letter and hint, and goes on to new letters" {
   set_time_limit(120s)
-  tab = open_saved([Record((8, 186), (8, 186)), collectors.request(13).example], delivered: 12)
+  tab = open_saved(
+    [Record((8, 186), (8, 186)), collectors.request_in_new_game(13).example],
+    delivered: 12,
+  )
   before = feats(tab)
   expect before[10] == "Mica is violet at dusk, and orange under sodium, tilted 40°."
   expect tab.texts(css(".letter h2")) == ["A forger of rare gems"]
@@ -77,16 +83,16 @@ test "Start over leaves the old letters behind" {
   expect saved_game(tab) == Game().successor()
 }
 
-test "a tab that still has the earlier page doesn't relabel the album when it saves" {
+test "a tab that still has edition 1 doesn't relabel the album when it saves" {
   set_time_limit(120s)
-  records = [Record((8, 186), (8, 186)), collectors.request(13).example]
+  records = [Record((8, 186), (8, 186)), collectors.request_in_new_game(13).example]
   tab = open_saved(records, delivered: 12)
   for name in ["Beryl", "Lapis"] {
     tab.click("Offer {name} to the collector")
     tab.reload()
   }
 
-  // That page goes on from its own save, in which Beryl and Lapis are still in the cabinet.
+  // That tab goes on from its own save, in which Beryl and Lapis are still in the cabinet.
   before = feats(tab)
   tab.store(:local, "beetles", earlier_save(records, delivered: 13))
   expect feats(tab) == before

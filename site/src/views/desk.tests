@@ -129,7 +129,7 @@ fn expect_fifteenth_answered(tab: BrowserTab) {
   expect tab.is_visible("Beryl is rose by candle, and violet at dusk, tilted 50°.")
 }
 
-test "a save from the first page keeps its old letter beside the new ones, until Start over" {
+test "a save from edition 1 keeps its old letter beside the new ones, until Start over" {
   set_time_limit(120s)
   rosy = Record((12, 150), (3, 244))
   tab = open_saved([rosy], delivered: 12)

@@ -1,3 +1,4 @@
+// How the page treats the saves of its earlier editions, which save.stet lists with their keys.
 import json
 import test_tabs { BrowserTab, css }
 import ./game { Game }
@@ -16,13 +17,14 @@ test "a save that says where its new letters began is believed" {
   expect read_save(saved).old_letter_count == 16
 }
 
-// A game with this many beetles, as the earlier page with that key would save it.
+// A game with this many beetles, as the edition with that key would save it.
 fn save_for(key: Str, count: Size) -> Text {
   saved = earlier_save(List.filled(count, dull))
   if key == "beetles" { saved } else { json.encode(read_save(saved)) }
 }
 
-test "an earlier page's moves count until this page saves, and not afterward" with test_tabs {
+test "an earlier edition's moves count until the current one saves, and not afterward"
+    with test_tabs {
   set_time_limit(120s)
   key = each("beetles", "beetle-trade", "beetle-meals")
   tab = open_saved([dull])
@@ -40,7 +42,7 @@ test "an earlier page's moves count until this page saves, and not afterward" wi
   }
 }
 
-test "an earlier page's game doesn't come back after Start over" with test_tabs {
+test "an earlier edition's game doesn't come back after Start over" with test_tabs {
   set_time_limit(120s)
   tab = open_json(
     each("beetles", "beetle-trade", "beetle-meals"),
@@ -58,7 +60,7 @@ test "an earlier page's game doesn't come back after Start over" with test_tabs 
   expect tab.count(css(".alert")) == 1 and tab.count(css(".jewel")) == 4
 }
 
-test "each earlier page still has the last word over those before it" with test_tabs {
+test "each earlier edition still has the last word over those before it" with test_tabs {
   set_time_limit(120s)
   (older, newer) =
     each(("beetles", "beetle-trade"), ("beetles", "beetle-meals"), ("beetle-trade", "beetle-meals"))
@@ -75,7 +77,7 @@ test "each earlier page still has the last word over those before it" with test_
   expect tab.count(css(".alert")) == 1 and tab.count(css(".jewel")) == 4
 }
 
-test "a save from the page with the desk opens with all that it has" with test_tabs {
+test "a save from edition 3 opens with all that it has" with test_tabs {
   set_time_limit(120s)
   saved = """
     \{"stet_version": 2, "cabinet": [\{"id": 0, "record": R, "diet": "fig"}], "young": [],
@@ -91,11 +93,10 @@ test "a save from the page with the desk opens with all that it has" with test_t
   expect saved_game(tab) == with_saved_lot(tab, read_save(saved.replace("R", json.encode(dull))))
 }
 
-// The page from before serials wrote this, just after the six larvae ate fern.
+// Edition 4 wrote this, just after the six larvae ate fern.
 const after_fern: Str = embed "after_fern.json"
 
-test "a save from before serials opens with its meal, and its releases can be undone"
-    with test_tabs {
+test "a save from edition 4 opens with its meal, and its releases can be undone" with test_tabs {
   set_time_limit(120s)
   tab = open_json("beetle-meals", after_fern)
   expect tab.count(css(".nursery .jewel")) == 6 and purse(tab) == 5
