@@ -5,24 +5,19 @@ import ../layers { Shell }
 import ../optics
 import ../sight
 import ../spectrum { Spectrum }
+import ./wipes { wipeable_canvas }
 
 const width = 560.0
 const height = 140.0
 
 // If there's a hint, its spectrum is drawn in dashes.
 pub view Plot(name: Str, shell: Shell, light: Light, hint: Shell? = none) {
-  var canvas: HTMLCanvasElement? = none
-  var wipes = 0  // The browser wipes a canvas when its graphics restart.
-
-  fn adopt(element: HTMLCanvasElement) {
-    @canvas = element
-    element.on_contextrestored(_ => @wipes += 1)
-  }
+  live surface = wipeable_canvas()
 
   task paint {
-    restart on @canvas, @wipes, shell, light, hint
+    restart on @surface.canvas, @surface.wipes, shell, light, hint
 
-    pen = @canvas?.get_context("2d") else return
+    pen = @surface.canvas?.get_context("2d") else return
     pen.reset()
     curve = outline(optics.reflectance(shell, F64(light.tilt)))
     pen.fill_style = rainbow(pen, light.lamp)
@@ -45,7 +40,7 @@ pub view Plot(name: Str, shell: Shell, light: Light, hint: Shell? = none) {
     height={height}
     role="img"
     aria-label="Spectrum of {name} {light.phrase()}"
-    on.mount={adopt(element)}
+    on.mount={@surface.hold(element)}
   ></canvas>
 }
 

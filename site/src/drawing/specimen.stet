@@ -9,6 +9,8 @@ import ./body
 import ./limbs { Bone }
 import ./sheen { Sheen }
 import ./space { Axes, Lean, usual_heading }
+import ./turns { take_turn }
+import ./wipes { wipeable_canvas }
 
 // A canvas is shown at about half of its own size, which smooths its edges.
 pub table Scale | pixels: Size {
@@ -18,21 +20,11 @@ pub table Scale | pixels: Size {
 
 live meshes = anatomy.meshes()
 
-var last_turn_on_screen = 0.0
-var last_turn_off_screen = 0.0
-
-// Painting a whole cabinet at once would freeze the page, so its beetles get a frame each. Those
-// that are off the screen get one only after a frame that none on it wanted.
-fn take_turn(frame: F64, previous_frame: F64, is_on_screen: Bool) -> Bool {
-  if is_on_screen { return replace(edit @last_turn_on_screen, frame) != frame }
-  @last_turn_on_screen < previous_frame and replace(edit @last_turn_off_screen, frame) != frame
-}
-
 fn is_still() -> Bool { Window.matches_media("(prefers-reduced-motion: reduce)") }
 
 pub view Specimen(beetle: Beetle, light: Light, scale: Scale, heading: F64 = usual_heading) {
   var is_on_screen = false
-  var is_wiped = false  // A restart of the browser's graphics wipes each canvas in its own time.
+  live surface = wipeable_canvas()
   live shell = beetle.shell()
   live lamp = light.lamp
   live sheen = Sheen(@shell, @lamp)
@@ -40,37 +32,48 @@ pub view Specimen(beetle: Beetle, light: Light, scale: Scale, heading: F64 = usu
 
   // The body is slow to paint, so it's kept until it changes, and only the limbs are drawn afresh.
   fn animate(canvas: HTMLCanvasElement) {
-    IntersectionObserver(entries => for entry in entries { @is_on_screen = entry.is_intersecting })
-      .observe(canvas)
+    follow_scrolling(canvas)
+    @surface.hold(canvas)
     pen = canvas.get_context("2d") else return
-    kept = OffscreenCanvas(scale.pixels, scale.pixels)
-    canvas.on_contextrestored(_ => @is_wiped = true)
-    kept.on_contextrestored(_ => @is_wiped = true)
+    kept = @surface.offscreen(scale.pixels)
     var painted: (Shell, Lamp, Axes)? = none
+    var wipes_mended = 0
     var frame = 0.0
     loop {
       previous_frame = frame
       frame = await Window.next_frame()
-      if @is_wiped or painted != (@shell, @lamp, @axes) {
+      is_wiped = @surface.wipes > wipes_mended
+      if is_wiped or painted != (@shell, @lamp, @axes) {
         // The old picture goes at once, so that it's never seen under the wrong lamp.
         if painted.take() is not none { pen.clear_rect(0, 0, scale.pixels, scale.pixels) }
-
-        // Frames can be slow after a restart, so a picture that was wiped doesn't queue in view.
-        can_wait = scale == :small and not (@is_wiped and @is_on_screen)
-        if can_wait and not take_turn(frame, previous_frame, @is_on_screen) { continue }
+        if not may_paint(frame, previous_frame, is_wiped) { continue }
         paint_body(kept, @sheen, @axes)
         painted = (@shell, @lamp, @axes)
-        @is_wiped = false
-      } else if not @is_on_screen or is_still() {
-        continue
+        wipes_mended = @surface.wipes
+        draw(pen, kept, frame)
+      } else if @is_on_screen and not is_still() {
+        draw(pen, kept, frame)
       }
-
-      // Each beetle keeps its own time, or they would all march in step.
-      seconds = (if is_still() { 0.0 } else { frame / 1000.0 }) + 2.9 * F64(beetle.id)
-      pen.clear_rect(0, 0, scale.pixels, scale.pixels)
-      draw_limbs(pen, limbs.bones(seconds), @sheen, @axes)
-      pen.draw_image(kept, 0, 0)
     }
+  }
+
+  fn follow_scrolling(canvas: HTMLCanvasElement) {
+    IntersectionObserver(entries => for entry in entries { @is_on_screen = entry.is_intersecting })
+      .observe(canvas)
+  }
+
+  // Frames can be slow after a restart of the graphics, so a wiped picture doesn't queue in view.
+  fn may_paint(frame: F64, previous_frame: F64, is_wiped: Bool) -> Bool {
+    is_urgent = scale == :large or (is_wiped and @is_on_screen)
+    is_urgent or take_turn(frame, previous_frame, @is_on_screen)
+  }
+
+  fn draw(pen: CanvasRenderingContext2D, kept_body: OffscreenCanvas, frame: F64) {
+    // Each beetle keeps its own time, or they would all march in step.
+    seconds = (if is_still() { 0.0 } else { frame / 1000.0 }) + 2.9 * F64(beetle.id)
+    pen.clear_rect(0, 0, scale.pixels, scale.pixels)
+    draw_limbs(pen, limbs.bones(seconds), @sheen, @axes)
+    pen.draw_image(kept_body, 0, 0)
   }
 
   <canvas

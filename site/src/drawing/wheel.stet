@@ -2,6 +2,7 @@
 import browser
 import math { tau }
 import ../hues { Color, Hue }
+import ./wipes { wipeable_canvas }
 
 const size = 128
 const center = 64.0
@@ -9,18 +10,12 @@ const radius = 54.0
 const hub = 0.14  // This is a share of the radius.
 
 pub view Wheel(wanted: Hue, color: Color) {
-  var canvas: HTMLCanvasElement? = none
-  var wipes = 0  // The browser wipes a canvas when its graphics restart.
-
-  fn adopt(element: HTMLCanvasElement) {
-    @canvas = element
-    element.on_contextrestored(_ => @wipes += 1)
-  }
+  live surface = wipeable_canvas()
 
   task paint {
-    restart on @canvas, @wipes, wanted, color
+    restart on @surface.canvas, @surface.wipes, wanted, color
 
-    pen = @canvas?.get_context("2d") else return
+    pen = @surface.canvas?.get_context("2d") else return
     pen.put_image_data(ImageData(disc(wanted), size, size), 0, 0)
     (x, y) = place(color)
     pen.begin_path()
@@ -37,7 +32,7 @@ pub view Wheel(wanted: Hue, color: Color) {
     width={size}
     height={size}
     aria-hidden="true"
-    on.mount={adopt(element)}
+    on.mount={@surface.hold(element)}
   ></canvas>
 }
 
