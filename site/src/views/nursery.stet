@@ -1,5 +1,4 @@
 // Where a pair is chosen, its larvae are fed, and the young come out.
-import browser
 import icons { Icon }
 import ../actions
 import ../beetle { Beetle, Larvae, name_of }
@@ -11,6 +10,7 @@ import ../optics
 import ../save
 import ../session
 import ./card { Card, summary }
+import ./feed_button { FeedButton }
 import ./stage { Swatch }
 
 pub view Nursery() {
@@ -77,7 +77,6 @@ view Pairing(young: [Beetle]) {
 
 view Feeding(larvae: Larvae) {
   var diet = Diet.oak
-  var has_left_for_toast = false
   live forecasts = save.current.forecast(@diet, session.request)
 
   action feed(hungry: Larvae) {
@@ -85,11 +84,6 @@ view Feeding(larvae: Larvae) {
 
     await sleep(1.2s)
     actions.feed(hungry, @diet)
-  }
-
-  // A toast hands the focus back as it closes, and a second press of its key would then feed.
-  fn arrive_at_feed(from: Element?) {
-    if @has_left_for_toast and from is none { Window.focus_match(".diets [aria-pressed=true]", 0) }
   }
 
   <header>
@@ -136,21 +130,12 @@ view Feeding(larvae: Larvae) {
         }
       </button>
     }
-    <button
-      class="primary end"
-      aria-busy={feed.running}
-      on.click={feed(larvae)}
-      on.focus={arrive_at_feed(other_end(event.handle))}
-      on.blur={@has_left_for_toast = other_end(event.handle)?.closest(".toasts") is not none}
-    >
-      <Icon name={icons.leaf}/>"Feed"
-    </button>
+    <FeedButton
+      is_busy={feed.running}
+      on.feed={feed(larvae)}
+      on.return_from_toast={Window.focus_match(".diets [aria-pressed=true]", 0)}
+    />
   </div>
-}
-
-// Where the focus came from, or where it's going.
-fn other_end(event: EventHandle) -> Element? {
-  browser.event_of(event)?.as<FocusEvent>()?.related_target?.as<Element>()
 }
 
 fn stretch(diet: Diet) -> Text {
