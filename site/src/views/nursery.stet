@@ -11,7 +11,7 @@ import ../save
 import ../session
 import ./card { Card, summary }
 import ./feed_button { FeedButton }
-import ./stage { Swatch }
+import ./swatch { Swatch }
 
 pub view Nursery() {
   <section class="nursery" aria-label="Nursery" tabindex="-1">

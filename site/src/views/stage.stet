@@ -5,11 +5,11 @@ import ../beetle { Beetle }
 import ../drawing/plot { Plot }
 import ../drawing/space { Vector, usual_heading }
 import ../drawing/specimen { Specimen }
-import ../hues { Color }
 import ../lamps { Lamp, Light, Tilt, steepest_tilt }
 import ../sight
 import ../spectrum
 import ../session
+import ./swatch { Swatch }
 
 // A drag across the whole stage turns the beetle this far.
 const degrees_across = 180.0
@@ -93,10 +93,6 @@ pub view Stage(side: Str, beetle: Beetle, requested: Light) {
       <figcaption><small>{@light.lamp.about}</small></figcaption>
     </figure>
   </div>
-}
-
-pub view Swatch(color: Color) {
-  <span class="swatch" style.background-color="rgb({color.red} {color.green} {color.blue})"></span>
 }
 
 view LampIcon(lamp: Lamp) {
