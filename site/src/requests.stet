@@ -40,8 +40,10 @@ pub fn Request.is_met_by(self, shell: Shell) -> Bool {
 pub const desk_places = 3
 
 // A request on the desk. Two may have the same wishes, so it's the number that tells them apart.
-// That counts from 0, and the page shows it from 1.
 pub data OpenLetter { key number: Size, request: Request }
+
+// A request's number counts from 0 in the code and in a save, and from 1 on the page.
+pub fn shown_number(number: Size) -> Int { number + 1 }
 
 pub fn is_winner(shell: Shell, letters: [OpenLetter]) -> Bool {
   letters.any(letter => letter.request.is_met_by(shell))

@@ -5,7 +5,7 @@ import ../collectors
 import ../drawing/plot { Plot }
 import ../guineas { fee, hire_price, in_words }
 import ../lamps { Light }
-import ../requests { Request }
+import ../requests { Request, shown_number }
 import ../save
 import ../session
 import ./card { PairButton, TwoLights, summary }
@@ -32,7 +32,7 @@ view Entry(number: Size, beetle: Beetle) {
     <TwoLights beetle={beetle} request={@request} scale={:small}/>
     <Plot name={beetle.name()} shell={beetle.shell()} light={Light { lamp: :window }}/>
     <div class="label">
-      <span class="request-number">"Request {number + 1}"</span>
+      <span class="request-number">"Request {shown_number(number)}"</span>
       <h3>{@request.collector}</h3>
       <small class="feat">{feat(beetle, @request)}</small>
       <small class="record">{summary(beetle.record)}</small>
@@ -56,7 +56,7 @@ pub view Thanks() {
     <p class="words">{feat(sale.beetle, request)}</p>
     <p>
       "You are paid {in_words(fee(sale.answered.number))}, and sent {sale.gift.name()}, whose inner "
-      "layers may suit request {sale.arrived.number + 1}, which has just arrived."
+      "layers may suit request {shown_number(sale.arrived.number)}, which has just arrived."
       if is_finale {
         " The letters will keep coming for as long as you answer them."
       }

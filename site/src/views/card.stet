@@ -7,7 +7,7 @@ import ../drawing/specimen { Scale, Specimen }
 import ../game { Parent }
 import ../lamps { Light }
 import ../layers { Record }
-import ../requests { Request }
+import ../requests { Request, shown_number }
 import ../save
 import ../session
 import ../sight
@@ -38,7 +38,7 @@ pub view Card(beetle: Beetle, children: view()) {
     for letter in @met {
       if letter == session.in_hand { continue }
       <small class="also-meets">
-        "Meets request {letter.number + 1}: {letter.request.collector}"
+        "Meets request {shown_number(letter.number)}: {letter.request.collector}"
       </small>
     }
     <div class="moves">

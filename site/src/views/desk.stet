@@ -2,6 +2,7 @@
 import icons { Icon }
 import widgets/tabs
 import ../guineas { fee, in_words }
+import ../requests { shown_number }
 import ../save
 import ../session
 import ./letter { Letter }
@@ -24,7 +25,7 @@ pub view Desk() {
     >
       view label(open) {
         <small class="number-line">
-          <span class="request-number">"No. {open.number + 1}"</span>
+          <span class="request-number">"No. {shown_number(open.number)}"</span>
           <span class="fee">"Pays {in_words(fee(open.number))}"</span>
         </small>
         <strong class="collector">{open.request.collector}</strong>

@@ -3,13 +3,13 @@ import ../actions
 import ../beetle { Beetle }
 import ../collectors
 import ../drawing/wheel { Wheel }
-import ../requests { Wish }
+import ../requests { Wish, shown_number }
 import ../session
 import ../sight
 import ./card { summary }
 
 pub view Letter() {
-  live number = session.request_number + 1
+  live number = shown_number(session.request_number)
   live is_met = session.inspected is some(beetle) and session.request.is_met_by(beetle.shell())
 
   <section class="letter light" aria-label="Request">

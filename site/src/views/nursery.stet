@@ -7,6 +7,7 @@ import ../guineas { in_words, loupe_price, take_back_price }
 import ../layers { Diet, Record }
 import ../loupe { Forecast }
 import ../optics
+import ../requests { shown_number }
 import ../save
 import ../session
 import ./card { Card, summary }
@@ -142,9 +143,9 @@ fn stretch(diet: Diet) -> Text {
   if diet.stretch_percent < 0 { "−{-diet.stretch_percent}%" } else { "+{diet.stretch_percent}%" }
 }
 
-fn in_numbers(requests: [Size]) -> Text {
-  noun = if requests.size == 1 { "request" } else { "requests" }
-  "{noun} {requests.map(number => "{number + 1}").join(", ")}"
+fn in_numbers(numbers: [Size]) -> Text {
+  noun = if numbers.size == 1 { "request" } else { "requests" }
+  "{noun} {numbers.map(number => "{shown_number(number)}").join(", ")}"
 }
 
 // A larva has no shell yet, and so no color. It's drawn in outline.
