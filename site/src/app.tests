@@ -1,11 +1,11 @@
 import test_tabs { BrowserTab, css, wait }
-import ./helpers { lay_eggs, open_game, raise_brood, save_key }
+import ./helpers { lay_eggs, open_page, raise_brood, save_key }
 
 with test_tabs
 
 test "the game outlasts a reload, and starts over only when that's confirmed" {
   set_time_limit(120s)
-  tab = open_game()
+  tab = open_page()
   raise_brood(tab, "Beryl", "Amber")
   tab.reload()
   tab.click("Start over")
@@ -23,7 +23,7 @@ test "the game outlasts a reload, and starts over only when that's confirmed" {
 
 test "a save that can't be read is reported, and a new game is offered" {
   set_time_limit(120s)
-  tab = open_game()
+  tab = open_page()
   expect tab.count(css(".alert")) == 0
   tab.store(:local, each("beetles", "beetle-trade", "beetle-meals", save_key), `{"cabinet": 7}`)
   tab.reload()
@@ -32,7 +32,7 @@ test "a save that can't be read is reported, and a new game is offered" {
 
 test "the page and its guide fit a phone" {
   set_time_limit(120s)
-  tab = open_game()
+  tab = open_page()
   tab.resize(360, 740)
   lay_eggs(tab, "Beryl", "Amber")
   expect not tab.overflows_horizontally(css("html"))
@@ -57,7 +57,7 @@ fn antenna(tab: BrowserTab) -> List<Int> {
 
 test "the beetles move, unless the player has asked for less motion" {
   set_time_limit(120s)
-  tab = open_game()
+  tab = open_page()
   resting = antenna(tab)
   expect antenna(tab) == resting
   tab.set_reduced_motion(false)
@@ -66,5 +66,5 @@ test "the beetles move, unless the player has asked for less motion" {
 
 test "random use never breaks the page" {
   set_time_limit(120s)
-  open_game().run_random_steps(40)
+  open_page().run_random_steps(40)
 }

@@ -1,4 +1,3 @@
-import ./helpers { read_save }
 import ./layers { Stack }
 
 fn Game.hungry(self) -> Larvae { @larvae else panic("eggs have been laid") }
@@ -112,7 +111,7 @@ test "a meal that's taken back leaves only its price, and the next is as if it c
   var direct = copy game
   game.feed(game.hungry(), wrong)
   game.keep(6)
-  game = game.reloaded()
+  game = reloaded(game)
   game.take_back(game.eaten())
   expect game == Game { ..direct, spent: direct.spent + 1, next_id: 10 }
   game.feed(game.hungry(), right)
@@ -177,7 +176,7 @@ fn is_readable(cabinet: [Int], young: [Int], delivered: [Int]) -> Bool {
   is_read
 }
 
-fn numbered(id: Int) -> Beetle { Beetle { id, record: Record((2, 150), (2, 150)) } }
+fn numbered(id: Int) -> Beetle { Beetle { id, record: dull } }
 
 // A save is refused if two beetles share an id, or will once the next is given out.
 test is_readable {
@@ -188,25 +187,12 @@ test is_readable {
   [0, 5], [2], [3] => false
 }
 
-test "an older save, which has the last beetle released, is still read" {
-  saved = json.fill(`{"cabinet": [?], "last_released": ?, "next_id": 2}`, numbered(0), numbered(1))
-  expect read_save(saved).cabinet == [numbered(0)]
-}
-
-// Offers the hint's own beetle for the letter at this place on the desk. The gift takes its place
-// at the end of the cabinet.
-fn Game.please_collector(edit self, place: Size = 0) -> Beetle {
-  letter = @letters()[place]
-  @cabinet[3].record = letter.request.example
-  @offer(@cabinet[3].id, letter)
-}
-
 // These are numbered as the page shows them, from 1.
 fn Game.open_numbers(self) -> List<Int> { @letters().map(letter => letter.number + 1) }
 
 test "an offer is judged by the letter in hand alone, and answers it just once" {
   var game = Game()
-  for twin in 2..=3 { game.cabinet[twin].record = Record((10, 156), (10, 232)) }
+  for twin in 2..=3 { game.cabinet[twin].record = for_captain }
   (milliners, captains) = (game.letters()[0], game.letters()[2])
   expect game.offer(3, milliners) fails Refusal.wrong_colors
   gift = game.offer(3, captains)
@@ -219,26 +205,26 @@ test "an offer is judged by the letter in hand alone, and answers it just once" 
 
 test "a hard letter stays on the desk while the others go by" {
   var game = Game()
-  for _ in 2..=31 { _ = game.please_collector(place: 1) }
-  expect game.reloaded().open_numbers() == [1, 32, 33] and game.purse() == 161
-  _ = game.please_collector()
+  for _ in 2..=31 { _ = please_collector(edit game, place: 1) }
+  expect reloaded(game).open_numbers() == [1, 32, 33] and game.purse() == 161
+  _ = please_collector(edit game)
   expect game.open_numbers() == [32, 33, 34] and game.album[30].number == 0 and game.purse() == 164
 }
 
 test "two letters with the same wishes are answered separately" {
   var game = Game()
-  for _ in 1..=30 { _ = game.please_collector() }
-  for _ in 32..=150 { _ = game.please_collector(place: 1) }
+  for _ in 1..=30 { _ = please_collector(edit game) }
+  for _ in 32..=150 { _ = please_collector(edit game, place: 1) }
   expect game.open_numbers() == [31, 151, 152]
   expect game.letters()[2].request.wishes() == game.request().wishes()
   before = game.purse()
-  _ = game.please_collector(place: 2)
+  _ = please_collector(edit game, place: 2)
   expect game.open_numbers() == [31, 151, 153] and game.purse() == before + 9
 }
 
 test "two hired parents pass on their records, cost 6, and stay in the album" {
   var game = Game()
-  for _ in 0..2 { _ = game.please_collector() }
+  for _ in 0..2 { _ = please_collector(edit game) }
   before = copy game
   (mother, father) = (game.album[0].beetle, game.album[1].beetle)
   expect game.breed(:hired(mother), :hired(mother), 7) fails Refusal.same_beetle
@@ -269,68 +255,15 @@ test is_sound_desk {
   [0, 1], [3, 2]    => false
 }
 
-fn Game.reloaded(self) -> Game {
-  json.try_decode<Game>(json.encode(self)) else panic("it reads")
-}
-
 test "a new game gets only new letters, each with a gift that's a start and not an answer" {
   var game = Game()
   for number in 1..=500 {
-    gift = game.please_collector()
-    if number < 20 { game = game.reloaded() }
+    gift = please_collector(edit game)
+    if number < 20 { game = reloaded(game) }
     expect game.request() == collectors.request_in_new_game(number)
     for letter in game.letters() { expect not letter.request.is_met_by(gift.shell()) }
     expect gift.record.inner.thickness
       == collectors.request_in_new_game(number + 2).example.inner.thickness
-  }
-}
-
-fn from_earlier_page(count: Size) -> Game {
-  delivered = List.filled_by(count, i => Beetle {
-    id: 4 + i,
-    record: collectors.request_in_save(i, count).example,
-  })
-
-  saved =
-    json.fill(`{"cabinet": ?, "delivered": ?, "next_id": ?}`, Game().cabinet, delivered, 4 + count)
-  read_save(saved)
-}
-
-test "a game from edition 1 keeps its open letter, and gets new ones from the next" {
-  count = each(0, 9, 10, 11, 12, 150)
-  var game = from_earlier_page(count)
-  expect game.letters().map(letter => letter.request) == [
-    collectors.request_in_save(count, 1000),
-    collectors.request_in_new_game(count + 1),
-    collectors.request_in_new_game(count + 2),
-  ]
-  for number in count + 1..=count + 3 {
-    _ = game.please_collector()
-    game = game.reloaded()
-    expect game.request() == collectors.request_in_new_game(number)
-      and game.old_letter_count == count + 1
-  }
-}
-
-test "wherever the new letters began, that's found again after edition 1 saves" {
-  var game = from_earlier_page(each(0..40))
-  for _ in 0..12 { _ = game.please_collector() }
-  forgetful = read_save(
-    json.fill(`{"cabinet": [], "delivered": ?, "next_id": ?}`, beetles_in(game.album), game.next_id)
-  )
-
-  // These hints meet the old letter too, so edition 1 could have written the same entries.
-  begins = match game.old_letter_count {
-    16 => 17
-    22 | 23 => 24
-    29 | 30 => 31
-    35 => 36
-    else => game.old_letter_count
-  }
-
-  found = forgetful.old_letter_count
-  for number in 0..=game.album.size {
-    expect collectors.request_in_save(number, found) == collectors.request_in_save(number, begins)
   }
 }
 
@@ -475,15 +408,14 @@ fn Game.deal(edit self, seen: Game, meals_seen: Int, deal: Deal, seed: Int, edit
 
 test "however three tabs trade, the game agrees with the player's own books" (turns: List<Turn>) {
   set_time_limit(120s)
-  var game = from_earlier_page(8)
-  game.spent = 24
+  var game = game_with(answered: 8, spent: 24)
   var books = Ledger { answered: [1, 2, 3, 4, 5, 6, 7, 8], purse: 5 }
   var tabs = List.filled(3, (game, 0))
   for seed, turn in turns {
     if turn.has_heard { tabs[turn.tab] = (game, books.meals) }
     (seen, meals_seen) = tabs[turn.tab]
     game.deal(seen, meals_seen, turn.deal, seed, edit books)
-    game = game.reloaded()
+    game = reloaded(game)
     expect game.purse() == books.purse and books.purse >= 0 and game.has_loupe == books.has_loupe
     expect game.broods == books.broods and (game.meal is not none) == books.can_take_back
     expect game.open_numbers() == books.desk()

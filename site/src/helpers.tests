@@ -1,11 +1,8 @@
 import json
 import test_tabs { BrowserTab, css, open_blank_tab, wait }
-import ./beetle { Beetle, Larvae }
-import ./collectors
 import ./drawing/sheen { Sheen }
-import ./game { Game }
+import ./game { Game, read_save }
 import ./hues { Color, Hue }
-import ./layers { Diet, Record }
 
 pub const save_key = "beetle-serials"
 
@@ -18,11 +15,8 @@ fn quiet_tab(browser: Str = "tab") -> BrowserTab {
   tab
 }
 
-// These meet the first request and the third.
-pub const for_milliner = Record((9, 164), (9, 188))
-pub const for_captain = Record((10, 156), (10, 232))
-
-pub fn open_game() -> BrowserTab {
+// Opens another tab on whatever is saved, which at first is nothing.
+pub fn open_page() -> BrowserTab {
   tab = quiet_tab()
   tab.visit("/")
   tab
@@ -36,73 +30,15 @@ pub fn open_phone() -> BrowserTab {
   tab
 }
 
-// Opens a game with these records in its cabinet, in which some requests have been met already.
-// It's saved as edition 1 did, so its letters are old ones, up to the one that's open.
-pub fn open_saved(records: [Record], delivered: Size = 0, diet: Diet = :oak) -> BrowserTab {
-  open_json("beetles", earlier_save(records, delivered: delivered, diet: diet))
-}
-
-pub fn earlier_save(records: [Record], delivered: Size = 0, diet: Diet = :oak) -> Text {
-  cabinet = List.filled_by(records.size, id => Beetle { id, record: records[id], diet })
-  given = List.filled_by(delivered, i => Beetle {
-    id: records.size + i,
-    record: collectors.request_in_save(i, delivered).example,
-  })
-
-  json.fill(
-    `{"cabinet": ?, "delivered": ?, "next_id": ?}`,
-    cabinet,
-    given,
-    records.size + delivered,
-  )
-}
-
-// Opens a game at its first request.
-pub fn open_nursery(cabinet: [Beetle], young: [Beetle]) -> BrowserTab {
-  next_id = cabinet.size + young.size
-  saved = json.fill(`{"cabinet": ?, "young": ?, "next_id": ?}`, cabinet, young, next_id)
-  open_with(read_save(saved))
-}
-
-// A new game with these records in its cabinet too. The first of them is Jasper's.
-pub fn new_game_with(records: [Record]) -> Game {
-  read_save(earlier_save(Game().cabinet.map(founder => founder.record) + records))
-}
-
-pub const brood = Larvae {
-  mother: 0,
-  father: 1,
-  records: [
-    Record((9, 164), (9, 188)),
-    Record((10, 156), (10, 232)),
-    Record((10, 200), (10, 200)),
-    Record((9, 170), (9, 202)),
-    Record((3, 140), (3, 140)),
-    Record((10, 172), (7, 208)),
-  ],
-}
-
-pub fn with_larvae() -> Game { amended(Game(), "larvae", json.encode(brood)) }
-
 // Which of the six in a list, counting from 1, have this in them.
 pub fn places_with(tab: BrowserTab, list: Str, part: Str) -> List<Int> {
   [1, 2, 3, 4, 5, 6].filter(place => tab.count(css("{list} > li:nth-child({place}) {part}")) > 0)
 }
 
-// Sets one field of a game's save.
-pub fn amended(game: Game, field: Str, value: Str) -> Game {
-  var saved = json.parse(json.encode(game)).root().tree()
-  expect saved.put(field, json.parse(value).root().tree())
-  read_save(json.encode_deep(saved))
-}
+pub fn open_game(game: Game) -> BrowserTab { open_raw_save(save_key, json.encode(game)) }
 
-pub fn read_save(saved: Str) -> Game {
-  json.try_decode<Game>(saved) else panic("the save can be read")
-}
-
-pub fn open_with(game: Game) -> BrowserTab { open_json(save_key, json.encode(game)) }
-
-pub fn open_json(key: Str, saved: Str) -> BrowserTab {
+// This is for a save whose key or form is the test's subject.
+pub fn open_raw_save(key: Str, saved: Str) -> BrowserTab {
   tab = quiet_tab()
   tab.store(:local, key, saved)
   tab.visit("/")
@@ -144,13 +80,6 @@ pub fn hear_the_news(tab: BrowserTab) {
 pub fn start_over(tab: BrowserTab) {
   tab.click("Start over")
   tab.click("Release them all")
-}
-
-// A new game in which 20 wild ones have been caught.
-pub fn full_game() -> Game {
-  var game = Game()
-  for seed in 0..20 { _ = game.catch_wild(seed) }
-  game
 }
 
 // Leaves this beetle of a full cabinet waiting at Bring back.

@@ -1,17 +1,13 @@
 // Larvae eat only when Feed is pressed for them, and never because another press was repeated.
 import test_tabs { BrowserTab, css, wait }
-import ./beetle { Beetle }
-import ./game { Game }
-import ./helpers {
-  brood, for_milliner, new_game_with, open_game, open_nursery, open_with, places_with, purse,
-  saved_game, with_larvae,
-}
+import ./game { Game, for_milliner, founders, game_with, six_larvae }
+import ./helpers { open_game, open_page, places_with, purse, saved_game }
 
 with test_tabs
 
 fn after_fern() -> Game {
-  var game = with_larvae()
-  game.feed(brood, :fern)
+  var game = game_with(larvae: six_larvae)
+  game.feed(six_larvae, :fern)
   game
 }
 
@@ -51,7 +47,7 @@ fn tab_to(tab: BrowserTab, button: Str) {
 test "a key that's repeated or held on Take back the meal leaves the larvae hungry" {
   set_time_limit(120s)
   (key, gap) = (each("enter", "space"), each<Duration?>(120ms, 1s, none))
-  tab = open_with(after_fern())
+  tab = open_game(after_fern())
   button = "Take back the meal"
   if gap is some(time) { press_twice(tab, button, key, gap: time) } else { hold(tab, button, key) }
   expect_hungry(tab, 4)
@@ -66,7 +62,7 @@ test "a key that's repeated or held on Take back the meal leaves the larvae hung
 
 test "a second Enter on Lay eggs feeds nothing" {
   set_time_limit(120s)
-  tab = open_game()
+  tab = open_page()
   for name in ["Beryl", "Amber"] { tab.press_in("Pair {name}", "enter") }
   press_twice(tab, "Lay eggs", "enter")
   expect_hungry(tab, 5)
@@ -74,7 +70,7 @@ test "a second Enter on Lay eggs feeds nothing" {
 
 test "a second Enter on Lay eggs anyway feeds nothing" {
   set_time_limit(120s)
-  tab = open_nursery(Game().cabinet, [Beetle { id: 4, record: for_milliner }])
+  tab = open_game(game_with(young: [for_milliner]))
   for button in ["Pair Beryl", "Pair Amber", "Lay eggs"] { tab.press_in(button, "enter") }
   press_twice(tab, "Lay eggs anyway", "enter")
   expect_hungry(tab, 5)
@@ -94,9 +90,9 @@ const errands: List<List<Text>> = [
 
 test "whatever is pressed after leaving Feed, pressing the key again feeds nothing" {
   set_time_limit(120s)
-  var game = new_game_with([for_milliner])
+  var game = game_with(cabinet: founders + [for_milliner])
   game.breed(:own(0), :own(1), 7)
-  tab = open_with(game)
+  tab = open_game(game)
   tab.press_in("Release Opal", "enter")
   tab.focus("Feed")
   errand = errands[each(0..errands.size)]
@@ -109,9 +105,9 @@ test "whatever is pressed after leaving Feed, pressing the key again feeds nothi
 
 test "nor does a key feed larvae that came with a reload, or from another tab" {
   set_time_limit(120s)
-  tab = open_with(after_fern())
+  tab = open_game(after_fern())
   tab.focus("Take back the meal")
-  open_game().click("Take back the meal")
+  open_page().click("Take back the meal")
   if each(false, true) { tab.reload() }
   tab.press("enter")
   expect_hungry(tab, 4)
@@ -119,7 +115,7 @@ test "nor does a key feed larvae that came with a reload, or from another tab" {
 
 test "after a toast, the focus is on the leaf that was chosen, and Tab still leads to Feed" {
   set_time_limit(120s)
-  tab = open_with(with_larvae())
+  tab = open_game(game_with(larvae: six_larvae))
   for button in ["Release Opal", "Fern −2%"] { tab.press_in(button, "enter") }
   tab_to(tab, "Feed")
   tab.press("f8")

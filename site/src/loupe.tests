@@ -1,11 +1,10 @@
-import json
 import test_tabs { BrowserTab, css, wait }
 import ./beetle { Larvae }
+import ./game { game_with, six_larvae }
 import ./helpers {
-  amended, brood, deliver, earlier_save, lay_eggs, open_game, open_with, places_with, purse,
-  read_save, save_unheard, saved_game, take_in_hand, with_larvae,
+  deliver, lay_eggs, open_game, open_page, places_with, purse, save_unheard, saved_game,
+  take_in_hand,
 }
-import ./layers { Record }
 
 with test_tabs
 
@@ -13,7 +12,7 @@ const buy = "Buy the loupe for 2 guineas"
 
 test "the loupe shows each leaf's colors and winners, until the larvae are fed" {
   set_time_limit(120s)
-  tab = open_with(with_larvae())
+  tab = open_game(game_with(larvae: six_larvae))
   records = tab.texts(css(".larvae .record"))
   expect tab.count(css(".forecast, .winner, .promise")) == 0
   tab.click(buy)
@@ -41,8 +40,8 @@ test "the loupe shows each leaf's colors and winners, until the larvae are fed" 
 test "a winner's mark has the number of each open request that it would meet" {
   set_time_limit(120s)
   twofold = Record((14, 167), (16, 221))
-  game = read_save(earlier_save([twofold], delivered: 3))
-  tab = open_with(amended(game, "larvae", json.encode(Larvae { ..brood, records: [twofold] })))
+  larvae = Larvae { ..six_larvae, records: [twofold] }
+  tab = open_game(game_with(cabinet: [twofold], larvae: larvae, answered: 3))
   tab.click(buy)
   take_in_hand(tab, 5)
   expect tab.texts(css(".winner")) == ["Winner for requests 4, 6"]
@@ -56,7 +55,7 @@ fn swatch(tab: BrowserTab, place: Str) -> Text {
 
 test "each adult has just the swatches and words that its larva had" {
   set_time_limit(120s)
-  tab = open_with(with_larvae())
+  tab = open_game(game_with(larvae: six_larvae))
   tab.click(buy)
   take_in_hand(tab, 2)
   tab.click("Lichen −4% 1 winner")
@@ -78,13 +77,13 @@ test "each adult has just the swatches and words that its larva had" {
 test "a late press buys nothing, if another tab has paid for those larvae or fed them" {
   set_time_limit(120s)
   is_fed = each(false, true)
-  var elsewhere = with_larvae()
-  tab = open_with(elsewhere)
+  var elsewhere = game_with(larvae: six_larvae)
+  tab = open_game(elsewhere)
   if is_fed {
-    elsewhere.feed(brood, :fern)
+    elsewhere.feed(six_larvae, :fern)
     elsewhere.breed(:own(0), :own(1), 7)
   } else {
-    elsewhere.buy_loupe(brood)
+    elsewhere.buy_loupe(six_larvae)
   }
 
   save_unheard(tab, elsewhere)
@@ -100,8 +99,8 @@ test "a late press buys nothing, if another tab has paid for those larvae or fed
 
 test "a loupe that another tab buys during a meal doesn't spoil the meal" {
   set_time_limit(120s)
-  tab = open_with(with_larvae())
-  other = open_game()
+  tab = open_game(game_with(larvae: six_larvae))
+  other = open_page()
   tab.click("Feed")
   other.click(buy)
   wait(1.3s)
@@ -111,8 +110,8 @@ test "a loupe that another tab buys during a meal doesn't spoil the meal" {
 test "the loupe can take the last two guineas, but not the last one" {
   set_time_limit(120s)
   held = each(1, 2)
-  before = amended(with_larvae(), "spent", "{5 - held}")
-  tab = open_with(before)
+  before = game_with(larvae: six_larvae, spent: 5 - held)
+  tab = open_game(before)
   tab.resize(320, 700)
   tab.click(buy)
   if held == 1 {
@@ -127,7 +126,7 @@ test "the loupe can take the last two guineas, but not the last one" {
 
 test "a double click on Lay eggs doesn't buy the loupe that takes its place" {
   set_time_limit(120s)
-  tab = open_game()
+  tab = open_page()
   tab.click("Pair Beryl")
   tab.click("Pair Lapis")
   tab.double_click("Lay eggs")

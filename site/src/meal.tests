@@ -1,7 +1,8 @@
 import test_tabs { BrowserTab, css, wait }
+import ./game { for_captain, founders, game_with, six_larvae }
 import ./helpers {
-  amended, brood, deliver, for_captain, lay_eggs, new_game_with, open_game, open_with, places_with,
-  purse, save_unheard, saved_game, with_larvae, with_saved_lot,
+  deliver, lay_eggs, open_game, open_page, places_with, purse, save_unheard, saved_game,
+  with_saved_lot,
 }
 import ./layers { Diet }
 
@@ -26,7 +27,7 @@ fn status(tab: BrowserTab) -> Text { tab.texts(css(".nursery [role=status]")).jo
 
 test "after a reload, a meal can be taken back for a guinea, and another leaf fed" {
   set_time_limit(120s)
-  tab = open_with(with_larvae())
+  tab = open_game(game_with(larvae: six_larvae))
   expect not tab.is_visible(take_back)
   feed(tab, :fern)
   expect young(tab).size == 6 and tab.count(css(".nursery .jewel :is(.primary, .also-meets)")) == 0
@@ -51,7 +52,7 @@ test "after a reload, a meal can be taken back for a guinea, and another leaf fe
 
 test "the loupe comes back with the larvae, and nothing is asked about winners" {
   set_time_limit(120s)
-  tab = open_with(with_larvae())
+  tab = open_game(game_with(larvae: six_larvae))
   tab.click(buy)
   expect purse(tab) == 3 and places_with(tab, ".larvae", ".winner") == [1, 2]
   expect tab.texts(css(".winner")) == ["Winner for request 1", "Winner for request 3"]
@@ -68,7 +69,7 @@ test "the loupe comes back with the larvae, and nothing is asked about winners" 
 
 test "each meal that's taken back costs another guinea, until there are none" {
   set_time_limit(120s)
-  tab = open_with(with_larvae())
+  tab = open_game(game_with(larvae: six_larvae))
   tab.click(buy)
   for left in [2, 1, 0] {
     feed(tab, :fern)
@@ -85,13 +86,13 @@ test "each meal that's taken back costs another guinea, until there are none" {
 
 test "an adult that's a larva again leaves the pair and the bench, whichever tab presses" {
   set_time_limit(120s)
-  tab = open_with(with_larvae())
+  tab = open_game(game_with(larvae: six_larvae))
   feed(tab, :fern)
   tab.click("Catch a wild one")
   tab.click("Pair Beryl")
   tab.click("Pair Jasper")
   tab.click("Inspect Jasper")
-  presser = if each(false, true) { open_game() } else { tab }
+  presser = if each(false, true) { open_page() } else { tab }
   presser.click(take_back)
   expect cabinet(tab) == ["Beryl", "Lapis", "Amber", "Opal", "Spinel"]
   expect tab.texts(css(".bench h2")) == ["Beryl"]
@@ -104,13 +105,13 @@ type Meanwhile = nothing | fed(Diet) | laid
 
 test "a late press does nothing, whatever another tab has done since the meal that it was for" {
   set_time_limit(120s)
-  tab = open_with(with_larvae())
+  tab = open_game(game_with(larvae: six_larvae))
   feed(tab, :fern)
   var elsewhere = saved_game(tab)
   meal = elsewhere.meal else panic("the larvae were fed")
   meanwhile = each(Meanwhile.nothing, Meanwhile.fed(:fig), Meanwhile.fed(:fern), Meanwhile.laid)
   if meanwhile == :laid { elsewhere.breed(:own(0), :own(2), 7) } else { elsewhere.take_back(meal) }
-  if meanwhile is :fed(diet) { elsewhere.feed(brood, diet) }
+  if meanwhile is :fed(diet) { elsewhere.feed(six_larvae, diet) }
   save_unheard(tab, elsewhere)
   tab.click(take_back)
   expect tab.is_visible("That meal has been taken back already, or new eggs have been laid.")
@@ -127,7 +128,7 @@ test "a late press does nothing, whatever another tab has done since the meal th
 
 test "a hired parent is neither refunded nor paid for again" {
   set_time_limit(120s)
-  tab = open_with(new_game_with([for_captain]))
+  tab = open_game(game_with(cabinet: founders + [for_captain]))
   expect not tab.is_visible(take_back)
   deliver(tab, "Jasper", 3)
   expect purse(tab) == 8
@@ -144,7 +145,7 @@ test "a hired parent is neither refunded nor paid for again" {
 
 test "adults that were kept are larvae again too, even if that's all of them" {
   set_time_limit(120s)
-  tab = open_with(with_larvae())
+  tab = open_game(game_with(larvae: six_larvae))
   feed(tab, :fern)
   for name in young(tab) { tab.click("Keep {name}") }
   expect cabinet(tab).size == 10
@@ -154,7 +155,7 @@ test "adults that were kept are larvae again too, even if that's all of them" {
 
 test "the page says which adult is in the way, if one was released or delivered" {
   set_time_limit(120s)
-  tab = open_with(with_larvae())
+  tab = open_game(game_with(larvae: six_larvae))
   feed(tab, :oak)
   tab.click("Keep Onyx")
   tab.click("Release Onyx")
@@ -173,12 +174,12 @@ test "the page says which adult is in the way, if one was released or delivered"
 
 test "on a phone the button fits, and a double click costs one guinea and does no more" {
   set_time_limit(120s)
-  tab = open_with(with_larvae())
+  tab = open_game(game_with(larvae: six_larvae))
   tab.resize(each(320, 1280), 800)
   feed(tab, :fern)
   expect not tab.overflows_horizontally(css("html"))
   tab.double_click(take_back)
   wait(1.3s)
   expect saved_game(tab)
-    == with_saved_lot(tab, amended(amended(with_larvae(), "spent", "1"), "next_id", "10"))
+    == with_saved_lot(tab, game_with(larvae: six_larvae, spent: 1, next_id: 10))
 }

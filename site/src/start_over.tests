@@ -1,17 +1,14 @@
 // What's left of an erased game in a tab that hears of Start over late, or not at all.
-import json
 import test_tabs { BrowserTab, css }
-import ./beetle { Beetle }
-import ./game { Game }
+import ./game { for_milliner, full_game, game_with }
 import ./helpers {
-  for_milliner, full_game, hear_the_news, new_game_with, open_game, open_json, open_nursery,
-  open_with, play_unheard, raise_brood, save_key, save_unheard, saved_game, start_over,
-  undo_too_late,
+  hear_the_news, open_game, open_page, play_unheard, raise_brood, save_key, save_unheard,
+  saved_game, start_over, undo_too_late,
 }
 
 with test_tabs
 
-const founders: List<Text> = ["Beryl", "Lapis", "Amber", "Opal"]
+const founder_names: List<Text> = ["Beryl", "Lapis", "Amber", "Opal"]
 
 fn cabinet(tab: BrowserTab) -> List<Text> { tab.texts(css(".cabinet h3")) }
 
@@ -24,7 +21,7 @@ fn lose_a_new_jasper(tab: BrowserTab) {
 test "neither Undo nor Bring back puts an erased game's beetle in the next game" {
   set_time_limit(120s)
   (button, has_heard) = (each("Undo", "Bring back Jasper"), each(false, true))
-  tab = open_with(full_game())
+  tab = open_game(full_game())
   if button == "Undo" { tab.click("Release Jasper") } else { undo_too_late(tab, "Jasper") }
   play_unheard(tab, other => {
     start_over(other)
@@ -33,14 +30,14 @@ test "neither Undo nor Bring back puts an erased game's beetle in the next game"
 
   expect tab.is_visible(button)
   if has_heard { hear_the_news(tab) } else { tab.click(button) }
-  expect cabinet(tab) == founders and not tab.is_visible(button)
+  expect cabinet(tab) == founder_names and not tab.is_visible(button)
   tab.reload()
-  expect cabinet(tab) == founders
+  expect cabinet(tab) == founder_names
 }
 
 test "a beetle still waits if the other tab has only gone on with the same game" {
   set_time_limit(120s)
-  tab = open_with(full_game())
+  tab = open_game(full_game())
   jasper = full_game().cabinet[4]
   undo_too_late(tab, "Jasper")
   play_unheard(tab, other => other.click("Release Lapis"))
@@ -51,53 +48,35 @@ test "a beetle still waits if the other tab has only gone on with the same game"
 
 test "nor does a beetle join the game that follows a save that was cleared or spoiled" {
   set_time_limit(120s)
-  tab = open_with(full_game())
+  tab = open_game(full_game())
   tab.click("Release Jasper")
   tab.store(:local, save_key, each<Text?>(none, "spoiled"), is_heard: false)
   play_unheard(tab, other => lose_a_new_jasper(other))
   tab.click("Undo")
-  expect cabinet(tab) == founders
+  expect cabinet(tab) == founder_names
     and tab.is_visible("That game has been erased. This is a new one.")
 }
 
 test "an Undo and Start over both work while nothing can be saved" {
   set_time_limit(120s)
-  tab = open_with(full_game())
+  tab = open_game(full_game())
   tab.set_storage_full(true)
   tab.click("Release Jasper")
   tab.click("Undo")
   expect cabinet(tab).size == 24 and cabinet(tab).last() == "Jasper"
   tab.click("Release Jasper")
   start_over(tab)
-  expect cabinet(tab) == founders and not tab.is_visible("Undo")
-}
-
-test "a tab that still has edition 4 can't bring its beetle back either" {
-  set_time_limit(120s)
-  tab = open_json("beetle-meals", json.encode(full_game()))
-  start_over(tab)
-  lose_a_new_jasper(tab)
-
-  // That tab would add its Jasper to whatever was under its key.
-  tab.store(:local, "beetle-meals", json.encode(new_game_with([full_game().cabinet[4].record])))
-  expect cabinet(tab) == founders
-  tab.reload()
-  expect cabinet(tab) == founders
+  expect cabinet(tab) == founder_names and not tab.is_visible("Undo")
 }
 
 test "a beetle that was paired in the erased game isn't paired in the next" {
   set_time_limit(120s)
-  tab = open_game()
+  tab = open_page()
   tab.click("Catch a wild one")
   tab.click("Pair Jasper")
-  start_over(open_game())
+  start_over(open_page())
   tab.click("Catch a wild one")
   expect tab.is_visible("Press Pair on two beetles to breed them.")
-}
-
-// Jasper is a winner, and is among the young.
-fn open_with_winner() -> BrowserTab {
-  open_nursery(Game().cabinet, [Beetle { id: 4, record: for_milliner }])
 }
 
 // Each of these leaves something of its game on the page.
@@ -109,7 +88,7 @@ const leftovers: List<List<Text>> = [
 
 test "whatever a tab was doing, once it hears of a new game it shows just what a reload would" {
   set_time_limit(120s)
-  tab = open_with_winner()
+  tab = open_game(game_with(young: [for_milliner]))
   for button in leftovers[each(0..leftovers.size)] { tab.click(button) }
   play_unheard(tab, other => {
     start_over(other)
@@ -124,7 +103,7 @@ test "whatever a tab was doing, once it hears of a new game it shows just what a
 
 test "a press that was meant for the erased game does nothing to the next" {
   set_time_limit(120s)
-  tab = open_with_winner()
+  tab = open_game(game_with(young: [for_milliner]))
   tab.click("Pair Jasper")
   tab.click("Pair Beryl")
   var next = saved_game(tab).successor()

@@ -1,5 +1,6 @@
 import test_tabs { BrowserTab }
-import ../helpers { Canvas, open_saved, plotted }
+import ../game { game_with }
+import ../helpers { Canvas, open_game, plotted }
 import ../hues { Color, Hue }
 import ../layers { Record }
 
@@ -21,7 +22,7 @@ fn expect_curve(tab: BrowserTab, place: Str, shell: Shell, light: Light) {
 test "wherever a spectrum is shown, its curve is what that shell reflects" {
   set_time_limit(120s)
   record = Record((8, 200), (8, 200))
-  tab = open_saved([record], delivered: 1, diet: :fig)
+  tab = open_game(game_with(cabinet: [record], diet: :fig, answered: 1))
   expect_curve(tab, ".bench", record.grow(:fig), Light { lamp: :window, tilt: 50 })
   expect_curve(tab, ".cabinet", record.grow(:fig), Light { lamp: :window })
   tab.click("Offer Beryl")
@@ -31,7 +32,7 @@ test "wherever a spectrum is shown, its curve is what that shell reflects" {
 
 test "a hint's dashes follow the example's spectrum on oak, at the stage's own tilt" {
   set_time_limit(120s)
-  tab = open_saved([Record((2, 130), (2, 130))], delivered: 1)
+  tab = open_game(game_with(cabinet: [Record((2, 130), (2, 130))], answered: 1))
   tab.click("Hint")
   for (side, degrees) in [("Left", 0.0), ("Right", 50.0)] {
     canvas = Canvas(tab, "[aria-label='{side} stage'] .plot")
@@ -50,7 +51,7 @@ test "a hint's dashes follow the example's spectrum on oak, at the stage's own t
 
 test "the rainbow is lit just where the lamp has light to give" {
   set_time_limit(120s)
-  tab = open_saved([Record((6, 150), (5, 196))])
+  tab = open_game(game_with(cabinet: [Record((6, 150), (5, 196))]))
   cases: List<(Lamp, List<Hue?>)> = [
     (:window, [:violet, :green, :red]),
     (:firefly, [:black, :green, :black]),

@@ -1,5 +1,6 @@
 import test_tabs { BrowserTab, css, wait }
-import ../helpers { Canvas, open_saved }
+import ../game { game_with }
+import ../helpers { Canvas, open_game }
 import ../hues { Color }
 import ../layers { Record }
 import ../sight
@@ -44,7 +45,7 @@ fn expect_limbs(canvas: Canvas, shell: Shell, light: Light) {
 test "every leg and antenna has the shell's color under the lamp" {
   set_time_limit(120s)
   record = Record((12, 160), (14, 212))
-  tab = open_saved([record], diet: :fig)
+  tab = open_game(game_with(cabinet: [record], diet: :fig))
   canvas = Canvas(tab, "[aria-label='Left stage'] .specimen")
   for (lamp, tilt) in [(Lamp.window, 0), (Lamp.candle, 0), (Lamp.dusk, 30)] {
     tab.click("Left lamp: {lamp.label}")
@@ -71,7 +72,7 @@ fn expect_body(tab: BrowserTab, place: Str, shell: Shell, light: Light) {
 test "wherever a beetle is shown, it's painted for its own shell, lamp and tilt" {
   set_time_limit(120s)
   record = Record((10, 138), (10, 197))
-  tab = open_saved([record], delivered: 8, diet: :fig)
+  tab = open_game(game_with(cabinet: [record], diet: :fig, answered: 8))
   lights = [Light { lamp: :mercury }, Light { lamp: :candle, tilt: 50 }]
   for place in [".bench", ".cabinet", ".thanks", ".album"] {
     if place == ".thanks" { tab.click("Offer Beryl") }
@@ -106,7 +107,7 @@ fn cards_in_view(tab: BrowserTab) -> List<Text> {
 
 test "neither a new card nor the end of a long album waits for the rest of it" {
   set_time_limit(120s)
-  tab = open_saved(List.filled(2, Record((9, 157), (5, 150))), delivered: 150)
+  tab = open_game(game_with(cabinet: List.filled(2, Record((9, 157), (5, 150))), answered: 150))
   tab.click("Catch a wild one")
   wait_frames(30)
   expect has_both_pictures(tab, ".cabinet .jewel:nth-child(3)")
@@ -126,8 +127,10 @@ fn expect_prompt_pictures(tab: BrowserTab) {
 
 test "wherever the page is scrolled, the beetles in view wait only for each other" {
   set_time_limit(120s)
-  (kept, delivered) = each((2, 60), (23, 30))
-  tab = open_saved(List.filled(kept, Record((9, 157), (5, 150))), delivered: delivered)
+  (kept, answered) = each((2, 60), (23, 30))
+  tab = open_game(
+    game_with(cabinet: List.filled(kept, Record((9, 157), (5, 150))), answered: answered)
+  )
   tab.click("Catch a wild one")
   expect_prompt_pictures(tab)
   for distance in [100_000.0, -1200.0] {
@@ -138,7 +141,7 @@ test "wherever the page is scrolled, the beetles in view wait only for each othe
 
 test "the beetles out of view are painted afterward, so that they're ready to be scrolled to" {
   set_time_limit(120s)
-  tab = open_saved(List.filled(12, Record((9, 157), (5, 150))), delivered: 1)
+  tab = open_game(game_with(cabinet: List.filled(12, Record((9, 157), (5, 150))), answered: 1))
   expect not cards_in_view(tab).has(".album .jewel:nth-child(1)")
   wait_frames(30)
   expect has_both_pictures(tab, ".album .jewel:nth-child(1)")

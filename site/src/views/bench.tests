@@ -1,5 +1,6 @@
 import test_tabs { css }
-import ../helpers { hue_at, open_game, open_saved, plotted }
+import ../game { game_with }
+import ../helpers { hue_at, open_game, open_page, plotted }
 import ../hues { Color }
 import ../lamps { Lamp, Light }
 import ../layers { Record }
@@ -12,7 +13,7 @@ const left_plot = "[aria-label='Left stage'] .plot"
 
 test "the bench shows the beetle that's picked, and its layers" {
   set_time_limit(120s)
-  tab = open_game()
+  tab = open_page()
   expect tab.texts(css(".verdict")) == ["green at the window", "orange by candle"]
   tab.click("Inspect Lapis")
   expect tab.texts(css(".bench h2")) == ["Lapis"]
@@ -26,7 +27,7 @@ test "the bench shows the beetle that's picked, and its layers" {
 
 test "a lamp changes the words, the beetle and the spectrum on its own side" {
   set_time_limit(120s)
-  tab = open_game()
+  tab = open_page()
   expect plotted(tab, left_plot, 516.0, 0.3) == :green
   tab.click("Left lamp: Sodium")
   expect tab.texts(css(".verdict")) == ["orange under sodium", "orange by candle"]
@@ -36,7 +37,7 @@ test "a lamp changes the words, the beetle and the spectrum on its own side" {
 
 test "tilting moves the color and the spectrum toward blue, until the stage is reset" {
   set_time_limit(120s)
-  tab = open_game()
+  tab = open_page()
   tab.click("Inspect Amber")
   expect plotted(tab, left_plot, 530.0, 0.5) == none
   tab.type("Left tilt", "40")
@@ -50,7 +51,7 @@ test "tilting moves the color and the spectrum toward blue, until the stage is r
 test "the swatch and the word are of the judged color, under every lamp" {
   set_time_limit(120s)
   record = Record((12, 132), (13, 204))
-  tab = open_saved([record], diet: :clover)
+  tab = open_game(game_with(cabinet: [record], diet: :clover))
   for (side, tilt) in [("Left", 0), ("Right", 40)] {
     stage = "[aria-label='{side} stage']"
     tab.type("{side} tilt", "{tilt}")
@@ -67,7 +68,7 @@ test "the swatch and the word are of the judged color, under every lamp" {
 
 test "a drag tilts the beetle up to the limit, and stops when it's let go" {
   set_time_limit(120s)
-  tab = open_game()
+  tab = open_page()
   width = tab.bounding_box(css(left_beetle)).width
   tab.point_at(css(left_beetle), 20.0, 100.0)
   tab.pointer_down()
@@ -81,7 +82,7 @@ test "a drag tilts the beetle up to the limit, and stops when it's let go" {
 
 test "a drag goes on from the slider's tilt" {
   set_time_limit(120s)
-  tab = open_game()
+  tab = open_page()
   tab.type("Left tilt", "20")
   step = tab.bounding_box(css(left_beetle)).width / 6.0
   tab.point_at(css(left_beetle), 100.0, 100.0)

@@ -1,14 +1,12 @@
 import test_tabs { BrowserTab, css, wait }
-import ../helpers {
-  full_game, hue_at, open_game, open_saved, open_with, plotted, raise_brood, undo_too_late,
-}
-import ../layers { Record }
+import ../game { dull, full_game, game_with }
+import ../helpers { hue_at, open_game, open_page, plotted, raise_brood, undo_too_late }
 
 with test_tabs
 
 test "each beetle is listed with its record, and is drawn in the colors that its card names" {
   set_time_limit(120s)
-  tab = open_game()
+  tab = open_page()
   expect tab.texts(css(".cabinet h3")) == ["Beryl", "Lapis", "Amber", "Opal"]
   expect tab.texts(css(".cabinet .record"))[..2] == ["10×172 · 7×208", "9×157 · 5×150"]
   expect tab.texts(css("[aria-label=Beryl] .seen-as")) == ["green", "orange"]
@@ -20,7 +18,7 @@ test "each beetle is listed with its record, and is drawn in the colors that its
 
 test "each spectrum peaks at three times the thickness of its own beetle's layers" {
   set_time_limit(120s)
-  tab = open_game()
+  tab = open_page()
   expect plotted(tab, "[aria-label=Beryl] .plot", 516.0, 0.3) == :green
   expect plotted(tab, "[aria-label=Beryl] .plot", 624.0, 0.2) == :red
   expect plotted(tab, "[aria-label=Beryl] .plot", 468.0, 0.4) == none
@@ -30,7 +28,7 @@ test "each spectrum peaks at three times the thickness of its own beetle's layer
 
 test "a double click releases one beetle, which leaves its pair, and Undo brings it back" {
   set_time_limit(120s)
-  tab = open_game()
+  tab = open_page()
   tab.resize(1280, 1400)  // Nothing scrolls, so the second click lands on the next Release.
   tab.click("Pair Beryl")
   tab.click("Pair Opal")
@@ -44,7 +42,7 @@ test "a double click releases one beetle, which leaves its pair, and Undo brings
 
 test "a player who has released everything can begin again from the wild" {
   set_time_limit(120s)
-  tab = open_saved([])
+  tab = open_game(game_with(cabinet: []))
   expect tab.is_visible("The bench is bare. Catch a wild beetle to look at.")
   tab.click("Catch a wild one")
   tab.click("Catch a wild one")
@@ -54,14 +52,14 @@ test "a player who has released everything can begin again from the wild" {
 
 test "a full cabinet says what to do" {
   set_time_limit(120s)
-  tab = open_saved(List.filled(24, Record((2, 150), (2, 150))))
+  tab = open_game(game_with(cabinet: List.filled(24, dull)))
   tab.click("Catch a wild one")
   expect tab.is_visible("There isn't room in the cabinet. Release a beetle first.")
   expect tab.is_visible("24 of 24 places")
 }
 
 fn undo_with_no_room() -> BrowserTab {
-  tab = open_saved(List.filled(24, Record((2, 150), (2, 150))))
+  tab = open_game(game_with(cabinet: List.filled(24, dull)))
   tab.click("Release Beryl")
   tab.click("Catch a wild one")
   tab.click("Undo")
@@ -85,7 +83,7 @@ test "a beetle that's waiting for room can't join a new game, whichever tab begi
   set_time_limit(120s)
   tab = undo_with_no_room()
   expect tab.is_visible("Bring back Beryl")
-  eraser = if each(false, true) { open_game() } else { tab }
+  eraser = if each(false, true) { open_page() } else { tab }
   eraser.click("Start over")
   eraser.click("Release them all")
   expect not tab.is_visible("Bring back Beryl")
@@ -106,7 +104,7 @@ fn expect_in_reach(tab: BrowserTab, place: Str, controls: Str) {
 test "a beetle that's waiting can be swapped for the one that took its place" {
   set_time_limit(120s)
   (width, height) = each((1280, 900), (390, 750), (360, 640))
-  tab = open_with(full_game())
+  tab = open_game(full_game())
   tab.resize(width, height)
   undo_too_late(tab, "Beryl")
   expect tab.is_focused("Bring back Beryl")
@@ -130,7 +128,7 @@ test "the notice says that closing it lets the beetle go, and it does" {
 test "however many beetles wait, and whatever else has been said, every control is in reach" {
   set_time_limit(120s)
   (width, height) = each((1280, 900), (320, 568), (640, 320))
-  tab = open_with(full_game())
+  tab = open_game(full_game())
   for name in ["Beryl", "Lapis", "Amber", "Opal"] { undo_too_late(tab, name) }
   tab.resize(width, height)
   tab.click("Release Jasper")
@@ -149,7 +147,7 @@ fn cabinet(tab: BrowserTab) -> List<Text> { tab.texts(css(".cabinet h3")) }
 
 test "Undo is for the latest release alone, and lasts for ten seconds" {
   set_time_limit(120s)
-  tab = open_game()
+  tab = open_page()
   tab.click("Release Lapis")
   tab.click("Release Amber")
   expect tab.count("Undo") == 1 and tab.is_visible("Amber flies off.")
@@ -166,7 +164,7 @@ test "Undo is for the latest release alone, and lasts for ten seconds" {
 
 test "the notice says when there's room, and a reload ends both it and Undo" {
   set_time_limit(120s)
-  tab = open_with(full_game())
+  tab = open_game(full_game())
   undo_too_late(tab, "Beryl")
   tab.click("Release Lapis")
   expect tab.texts(css(".waiting p"))

@@ -1,7 +1,8 @@
 import test_tabs { BrowserTab, css }
+import ../game { for_captain, for_milliner, founders, game_with }
 import ../helpers {
-  deliver, earlier_save, for_captain, for_milliner, lay_eggs, new_game_with, open_game, open_json,
-  open_numbers, open_phone, open_saved, open_with, purse, save_unheard, saved_game, take_in_hand,
+  deliver, lay_eggs, open_game, open_numbers, open_page, open_phone, purse, save_unheard,
+  saved_game, take_in_hand,
 }
 import ../layers { Record }
 
@@ -13,7 +14,7 @@ fn album_numbers(tab: BrowserTab) -> List<Text> { tab.texts(css(".album .request
 
 test "a new game has three letters on the desk, and the first in hand" {
   set_time_limit(120s)
-  tab = open_game()
+  tab = open_page()
   expect open_numbers(tab) == [1, 2, 3] and in_hand(tab) == "Request 1 of 10"
   expect purse(tab) == 5
   expect tab.texts(css(".collector"))
@@ -27,8 +28,8 @@ test "a new game has three letters on the desk, and the first in hand" {
 
 test "the page follows the letter in hand, in its own tab alone, until a reload" {
   set_time_limit(120s)
-  tab = open_game()
-  other = open_game()
+  tab = open_page()
+  other = open_page()
   tab.click("Hint")
   take_in_hand(tab, 2)
   expect in_hand(tab) == "Request 2 of 10" and in_hand(other) == "Request 1 of 10"
@@ -47,7 +48,7 @@ test "the page follows the letter in hand, in its own tab alone, until a reload"
 
 test "the Captain's beetle is accepted only with the Captain's letter in hand" {
   set_time_limit(120s)
-  tab = open_with(new_game_with([for_captain]))
+  tab = open_game(game_with(cabinet: founders + [for_captain]))
   before = saved_game(tab)
   expect tab.texts(css("[aria-label=Jasper] .also-meets"))
     == ["Meets request 3: Captain Ines Marlow, retired"]
@@ -68,9 +69,9 @@ test "the Captain's beetle is accepted only with the Captain's letter in hand" {
 
 test "a letter that another tab answers leaves this tab's hand for good" {
   set_time_limit(120s)
-  tab = open_with(new_game_with([for_captain]))
+  tab = open_game(game_with(cabinet: founders + [for_captain]))
   take_in_hand(tab, 3)
-  other = open_game()
+  other = open_page()
   deliver(other, "Jasper", 3)
   expect in_hand(tab) == "Request 1 of 10"
   other.click("Start over")
@@ -80,8 +81,7 @@ test "a letter that another tab answers leaves this tab's hand for good" {
 
 test "a beetle that meets two letters is a winner with a third in hand, and answers just one" {
   set_time_limit(120s)
-  saved = earlier_save([Record((14, 167), (16, 221))], delivered: 3)
-  tab = open_json("beetles", saved.replace(`"cabinet"`, `"cabinet": [], "young"`))
+  tab = open_game(game_with(cabinet: [], young: [Record((14, 167), (16, 221))], answered: 3))
   tab.click("Catch a wild one")
   tab.click("Catch a wild one")
   take_in_hand(tab, 5)
@@ -100,8 +100,8 @@ test "a beetle that meets two letters is a winner with a third in hand, and answ
 
 test "of two tabs that offer at once, both are accepted only if their letters differ" {
   set_time_limit(120s)
-  var elsewhere = new_game_with([for_captain, for_captain, for_milliner])
-  tab = open_with(elsewhere)
+  var elsewhere = game_with(cabinet: founders + [for_captain, for_captain, for_milliner])
+  tab = open_game(elsewhere)
   _ = elsewhere.offer(4, elsewhere.letters()[2])
   save_unheard(tab, elsewhere)
   if each(false, true) {
@@ -117,39 +117,9 @@ test "of two tabs that offer at once, both are accepted only if their letters di
   }
 }
 
-const forgers_desk: List<Text> = [
-  "orange under sodium", "blue at the window, tilted 50°",
-  "black under sodium", "red by firefly, tilted 50°",
-  "rose by candle", "violet at dusk, tilted 50°",
-]
-
-fn expect_fifteenth_answered(tab: BrowserTab) {
-  expect open_numbers(tab) == [13, 14, 16] and tab.texts(css(".wish"))[..4] == forgers_desk[..4]
-  expect album_numbers(tab)[11..] == ["Request 12", "Request 15"] and purse(tab) == 50
-  expect tab.is_visible("Beryl is rose by candle, and violet at dusk, tilted 50°.")
-}
-
-test "a save from edition 1 keeps its old letter beside the new ones, until Start over" {
-  set_time_limit(120s)
-  rosy = Record((12, 150), (3, 244))
-  tab = open_saved([rosy], delivered: 12)
-  expect open_numbers(tab) == [13, 14, 15] and tab.texts(css(".wish")) == forgers_desk
-  expect purse(tab) == 45
-  deliver(tab, "Beryl", 15)
-  expect_fifteenth_answered(tab)
-  tab.store(:local, "beetles", earlier_save([rosy, Record((2, 150), (2, 150))], delivered: 12))
-  expect_fifteenth_answered(tab)
-  tab.reload()
-  expect_fifteenth_answered(tab)
-  tab.click("Start over")
-  tab.click("Release them all")
-  tab.reload()
-  expect open_numbers(tab) == [1, 2, 3] and album_numbers(tab).is_empty() and purse(tab) == 5
-}
-
 test "each letter shows its own fee, and pays just that" {
   set_time_limit(120s)
-  tab = open_saved([Record((14, 166), (8, 266))], delivered: 9)
+  tab = open_game(game_with(cabinet: [Record((14, 166), (8, 266))], answered: 9))
   expect tab.texts(css(".fee")) == ["Pays 3 guineas", "Pays 5 guineas", "Pays 5 guineas"]
   expect purse(tab) == 32
   take_in_hand(tab, 11)

@@ -1,7 +1,7 @@
 import test_tabs { BrowserTab, css }
+import ../game { for_milliner, game_with }
 import ../helpers {
-  Canvas, read_save, earlier_save, hue_at, open_game, open_saved, open_with, plotted, save_unheard,
-  saved_game, take_in_hand,
+  Canvas, hue_at, open_game, open_page, plotted, save_unheard, saved_game, take_in_hand,
 }
 import ../lamps { Light }
 import ../layers { Record }
@@ -13,10 +13,8 @@ const just_right = "Just right. The collector will keep it, and send you another
 
 test "the Countess refuses a beetle that's right under one light, and keeps one that's right under both" {
   set_time_limit(120s)
-  tab = open_saved(
-    [Record((8, 175), (8, 175)), Record((8, 216), (8, 216)), Record((12, 166), (14, 220))],
-    delivered: 3,
-  )
+  (green, red) = (Record((8, 175), (8, 175)), Record((8, 216), (8, 216)))
+  tab = open_game(game_with(cabinet: [green, red, Record((12, 166), (14, 220))], answered: 3))
   expect tab.texts(css(".wishes strong")) == ["Green at the window", "Red by candle"]
   expect tab.texts(css(".judgment")) == ["Yes, Beryl is green.", "No, Beryl is green."]
   expect not tab.is_visible(just_right)
@@ -34,7 +32,7 @@ test "the Countess refuses a beetle that's right under one light, and keeps one 
 
 test "a collector looks under the named lights, however the bench is set" {
   set_time_limit(120s)
-  tab = open_game()
+  tab = open_page()
   tab.click("Right lamp: Firefly")
   expect tab.texts(css(".verdict strong")) == ["green", "gold"]
   expect tab.texts(css(".judgment")) == ["Yes, Beryl is green.", "No, Beryl is orange."]
@@ -44,7 +42,7 @@ test "a collector looks under the named lights, however the bench is set" {
 
 test "the next request sets the bench to its own lights" {
   set_time_limit(120s)
-  tab = open_saved([Record((9, 164), (9, 188))])
+  tab = open_game(game_with(cabinet: [for_milliner]))
   tab.click("Left lamp: Dusk")
   expect tab.is_visible(just_right)
   tab.click("Offer Beryl")
@@ -55,7 +53,7 @@ test "the next request sets the bench to its own lights" {
 
 test "the wheel is solid where the wanted hue is, and at the beetle's own color" {
   set_time_limit(120s)
-  tab = open_saved([Record((8, 216), (8, 216))])
+  tab = open_game(game_with(cabinet: [Record((8, 216), (8, 216))]))
   wheel = ".wishes li:last-child .wheel"
   expect hue_at(tab, wheel, 0.65, 0.24) == :gold
   expect hue_at(tab, wheel, 0.35, 0.24) == none
@@ -64,7 +62,7 @@ test "the wheel is solid where the wanted hue is, and at the beetle's own color"
 
 test "each wheel's dot has just the color that's judged under its own light" {
   set_time_limit(120s)
-  tab = open_game()
+  tab = open_page()
   beryl = Record((10, 172), (7, 208)).grow(:oak)
 
   // At the window Beryl is at 84° and four fifths of the way out, and by candle at 32° on the
@@ -91,7 +89,7 @@ fn shows_dashes(tab: BrowserTab) -> Bool {
 
 test "a hint is written and drawn, and isn't left on for the next request" {
   set_time_limit(120s)
-  tab = open_saved([Record((9, 164), (9, 188)), Record((9, 157), (5, 150))])
+  tab = open_game(game_with(cabinet: [for_milliner, Record((9, 157), (5, 150))]))
   tab.click("Inspect Lapis")
   expect not shows_dashes(tab)
   tab.click("Hint")
@@ -105,7 +103,7 @@ test "every drawing and judgment is of the shell as it grew, and not of the reco
   set_time_limit(120s)
 
   // On oak this would peak at 600 nm and be orange, but fig moves that to 624.
-  tab = open_saved([Record((8, 200), (8, 200))], delivered: 1, diet: :fig)
+  tab = open_game(game_with(cabinet: [Record((8, 200), (8, 200))], diet: :fig, answered: 1))
   expect tab.texts(css(".verdict strong")) == ["red", "green"]
   expect tab.texts(css(".cabinet .seen-as")) == ["red", "green"]
   expect tab.texts(css(".judgment")) == ["Yes, Beryl is red.", "Yes, Beryl is green."]
@@ -121,9 +119,7 @@ test "every drawing and judgment is of the shell as it grew, and not of the reco
 
 test "a beetle isn't accepted for a letter that this tab hasn't shown yet" {
   set_time_limit(120s)
-  tab = open_with(read_save(earlier_save([
-    Record((10, 208), (10, 216)), Record((9, 164), (9, 188)),
-  ])))
+  tab = open_game(game_with(cabinet: [Record((10, 208), (10, 216)), for_milliner]))
   var elsewhere = saved_game(tab)
   _ = elsewhere.offer(1, elsewhere.letters()[0])
   save_unheard(tab, elsewhere)
@@ -138,7 +134,7 @@ fn hint(tab: BrowserTab) -> List<Text> { tab.texts(css(".hint")) }
 
 test "a hint stays with its own letter, until another's is asked for" {
   set_time_limit(120s)
-  tab = open_game()
+  tab = open_page()
   tab.click("Hint")
   take_in_hand(tab, 3)
   expect hint(tab).is_empty()
@@ -153,7 +149,7 @@ test "a hint stays with its own letter, until another's is asked for" {
 
 test "with a bare bench, the letter has its wishes and Hint, and judges nothing" {
   set_time_limit(120s)
-  tab = open_game()
+  tab = open_page()
   for name in ["Beryl", "Lapis", "Amber", "Opal"] { tab.click("Release {name}") }
   expect tab.texts(css(".wishes strong")) == ["Green at the window", "Gold by candle"]
   expect tab.texts(css(".letter button")) == ["Hint"] and tab.count(css(".wheel, .judgment")) == 0

@@ -1,11 +1,8 @@
 import test_tabs { BrowserTab, css, wait }
-import ../beetle { Beetle }
-import ../game { Game }
+import ../game { dull, for_captain, for_milliner, founders, game_with, six_larvae }
 import ../helpers {
-  amended, deliver, for_captain, lay_eggs, new_game_with, open_game, open_nursery, open_saved,
-  open_with, purse, raise_brood, save_unheard, saved_game, with_larvae,
+  deliver, lay_eggs, open_game, open_page, purse, raise_brood, save_unheard, saved_game,
 }
-import ../layers { Diet, Record }
 
 with test_tabs
 
@@ -13,7 +10,7 @@ fn status(tab: BrowserTab) -> Text { tab.texts(css(".nursery [role=status]")).jo
 
 test "eggs need two beetles, and a third choice replaces the first" {
   set_time_limit(120s)
-  tab = open_game()
+  tab = open_page()
   tab.click("Pair Beryl")
   expect status(tab) == "Choose a mate for Beryl." and tab.is_disabled("Lay eggs")
   tab.click("Pair Lapis")
@@ -25,7 +22,7 @@ test "eggs need two beetles, and a third choice replaces the first" {
 
 test "a diet stretches the shell as the nursery said it would, and leaves the records alone" {
   set_time_limit(120s)
-  tab = open_game()
+  tab = open_page()
   lay_eggs(tab, "Beryl", "Opal")
   records = tab.texts(css(".larvae .record"))
   (count, thickness) = records[0].cut(' ').0.cut_text("×")
@@ -50,7 +47,8 @@ test "a diet stretches the shell as the nursery said it would, and leaves the re
 // These parents grew to 240 or 260 nm, and larvae that took after that would lie around it.
 test "larvae take after their parents' records, and not after their stretched shells" {
   set_time_limit(120s)
-  tab = open_saved(List.filled(2, Record((9, 250), (9, 250))), diet: each(Diet.lichen, Diet.fig))
+  parent = Record((9, 250), (9, 250))
+  tab = open_game(game_with(cabinet: [parent, parent], diet: each(Diet.lichen, Diet.fig)))
   lay_eggs(tab, "Beryl", "Lapis")
   records = tab.texts(css(".larvae .record"))
   expect records.size == 6
@@ -63,7 +61,7 @@ test "larvae take after their parents' records, and not after their stretched sh
 
 test "a meal that's cut off by a reload leaves the same larvae, and a second press adds no brood" {
   set_time_limit(120s)
-  tab = open_game()
+  tab = open_page()
   lay_eggs(tab, "Beryl", "Opal")
   records = tab.texts(css(".larvae .record"))
   tab.click("Feed")
@@ -76,7 +74,7 @@ test "a meal that's cut off by a reload leaves the same larvae, and a second pre
 
 test "the same pair has a different brood the next time" {
   set_time_limit(120s)
-  tab = open_game()
+  tab = open_page()
   raise_brood(tab, "Beryl", "Opal")
   first = tab.texts(css(".nursery .record"))
   raise_brood(tab, "Beryl", "Opal")
@@ -85,7 +83,7 @@ test "the same pair has a different brood the next time" {
 
 test "the young that are kept or paired move to the cabinet" {
   set_time_limit(120s)
-  tab = open_game()
+  tab = open_page()
   raise_brood(tab, "Beryl", "Opal")
   tab.click("Keep Onyx")
   lay_eggs(tab, "Jasper", "Lapis")
@@ -94,9 +92,9 @@ test "the young that are kept or paired move to the cabinet" {
 
 test "two tabs that feed the same larvae at once raise one brood" {
   set_time_limit(120s)
-  tab = open_game()
+  tab = open_page()
   lay_eggs(tab, "Beryl", "Opal")
-  other = open_game()
+  other = open_page()
   other.click("Lichen −4%")
   tab.click("Feed")
   other.click("Feed")
@@ -107,9 +105,9 @@ test "two tabs that feed the same larvae at once raise one brood" {
 
 test "a meal that another tab got in ahead of isn't given to the next brood" {
   set_time_limit(120s)
-  tab = open_game()
+  tab = open_page()
   lay_eggs(tab, "Beryl", "Opal")
-  other = open_game()
+  other = open_page()
   other.click("Feed")
   wait(1s)
   tab.click("Fig +4%")
@@ -121,18 +119,11 @@ test "a meal that another tab got in ahead of isn't given to the next brood" {
   expect tab.is_visible("Those larvae have already been fed.")
 }
 
-const winning = Record((9, 164), (9, 188))
-const dull = Record((2, 150), (2, 150))
-
-fn beetles(records: [Record], first_id: Int = 0) -> List<Beetle> {
-  List.filled_by(records.size, i => Beetle { id: first_id + i, record: records[i] })
-}
-
 fn questions(tab: BrowserTab) -> List<Text> { tab.texts(css("dialog h2")) }
 
 test "Lay eggs asks before a winner flies off, and declining changes nothing" {
   set_time_limit(120s)
-  tab = open_nursery(Game().cabinet, beetles([winning, dull, dull], first_id: 4))
+  tab = open_game(game_with(young: [for_milliner, dull, dull]))
   before = saved_game(tab)
   lay_eggs(tab, "Beryl", "Lapis")
   expect questions(tab) == ["Let Jasper fly off?"]
@@ -146,24 +137,21 @@ test "Lay eggs asks before a winner flies off, and declining changes nothing" {
 
 test "a paired winner isn't asked about" {
   set_time_limit(120s)
-  tab = open_nursery(Game().cabinet, beetles([winning, dull, dull], first_id: 4))
+  tab = open_game(game_with(young: [for_milliner, dull, dull]))
   lay_eggs(tab, "Jasper", "Beryl")
   expect questions(tab).is_empty() and tab.count(css(".larvae li")) == 6
 }
 
 test "the question names each winner that would fly off" {
   set_time_limit(120s)
-  tab = open_nursery(
-    Game().cabinet,
-    beetles([winning, winning, dull, winning, winning], first_id: 4),
-  )
+  tab = open_game(game_with(young: [for_milliner, for_milliner, dull, for_milliner, for_milliner]))
   lay_eggs(tab, "Zircon", "Beryl")
   expect questions(tab) == ["Let Jasper, Onyx and Topaz fly off?"]
 }
 
 test "a gift among the young is asked about, unless the eggs would be refused anyway" {
   set_time_limit(120s)
-  tab = open_nursery(beetles(List.filled(24, dull)), beetles([winning, dull], first_id: 24))
+  tab = open_game(game_with(cabinet: List.filled(24, dull), young: [for_milliner, dull]))
   tab.click("Offer Rutile to the collector")
   tab.click("Open the next letter")
   lay_eggs(tab, "Beryl", "Lapis")
@@ -178,9 +166,10 @@ test "a gift among the young is asked about, unless the eggs would be refused an
 
 test "agreeing doesn't cover a winner that another tab has raised since" {
   set_time_limit(120s)
-  tab = open_nursery(beetles([dull, dull, winning, winning]), beetles([winning, dull], first_id: 4))
+  kept = [dull, dull, for_milliner, for_milliner]
+  tab = open_game(game_with(cabinet: kept, young: [for_milliner, dull]))
   lay_eggs(tab, "Beryl", "Lapis")
-  other = open_game()
+  other = open_page()
   other.click("Keep Jasper")
   raise_brood(other, "Amber", "Opal")
   expect other.count(css(".nursery .jewel .primary")) > 0
@@ -194,19 +183,16 @@ test "agreeing doesn't cover a winner that another tab has raised since" {
 
 test "agreeing still lays the eggs if another tab has only kept the winner" {
   set_time_limit(120s)
-  tab = open_nursery(Game().cabinet, beetles([winning, dull], first_id: 4))
+  tab = open_game(game_with(young: [for_milliner, dull]))
   lay_eggs(tab, "Beryl", "Lapis")
-  open_game().click("Keep Jasper")
+  open_page().click("Keep Jasper")
   tab.click("Lay eggs anyway")
   expect tab.count(css(".larvae li")) == 6 and tab.texts(css(".cabinet h3")).has("Jasper")
 }
 
 test "a hired parent is paid for when the eggs are laid, and needs no place in the cabinet" {
   set_time_limit(120s)
-  tab = open_nursery(
-    beetles(List.filled(23, dull) + [for_captain]),
-    beetles([winning], first_id: 24),
-  )
+  tab = open_game(game_with(cabinet: List.filled(23, dull) + [for_captain], young: [for_milliner]))
   deliver(tab, "Nacre", 3)
   before = saved_game(tab)
   tab.click("Pair Nacre")
@@ -224,25 +210,18 @@ test "a hired parent is paid for when the eggs are laid, and needs no place in t
 
 test "a pair that's too dear is refused before any question, and no young fly off" {
   set_time_limit(120s)
-  tab = open_nursery(
-    beetles([winning, for_captain]),
-    beetles([Record((10, 208), (10, 216))], first_id: 2),
-  )
-  deliver(tab, "Beryl", 1)
-  deliver(tab, "Lapis", 3)
-  before = amended(saved_game(tab), "spent", "6")
-  save_unheard(tab, before)
-  tab.reload()
-  lay_eggs(tab, "Beryl", "Lapis")
-  expect status(tab) == "Beryl and Lapis are paired. Hiring costs 6 guineas, and you have 5."
+  before = game_with(cabinet: [], young: [for_captain], answered: 2, spent: 6)
+  tab = open_game(before)
+  lay_eggs(tab, "Lapis", "Amber")
+  expect status(tab) == "Lapis and Amber are paired. Hiring costs 6 guineas, and you have 5."
   expect tab.is_visible("You can't afford that. It costs 6 guineas, and you have 5.")
   expect questions(tab).is_empty() and saved_game(tab) == before
-  expect tab.is_visible("Offer Amber to the collector")
+  expect tab.is_visible("Offer Beryl to the collector")
 }
 
 test "with no guineas, all that was free still is" {
   set_time_limit(120s)
-  tab = open_with(amended(new_game_with([winning]), "spent", "5"))
+  tab = open_game(game_with(cabinet: founders + [for_milliner], spent: 5))
   tab.click("Catch a wild one")
   tab.click("Hint")
   expect tab.count(css(".hint")) == 1
@@ -254,18 +233,18 @@ test "with no guineas, all that was free still is" {
 
 test "a beetle that's delivered leaves the pair, whichever tab delivers it" {
   set_time_limit(120s)
-  tab = open_with(new_game_with([winning]))
+  tab = open_game(game_with(cabinet: founders + [for_milliner]))
   tab.click("Pair Beryl")
   tab.click("Pair Jasper")
-  deliver(if each(false, true) { open_game() } else { tab }, "Jasper", 1)
+  deliver(if each(false, true) { open_page() } else { tab }, "Jasper", 1)
   expect status(tab) == "Choose a mate for Beryl." and tab.is_disabled("Lay eggs")
   expect tab.attribute("Pair Jasper", "aria-pressed") == "false"
 }
 
 test "a tab that hasn't heard of a delivery doesn't hire the beetle by accident" {
   set_time_limit(120s)
-  var elsewhere = new_game_with([winning])
-  tab = open_with(elsewhere)
+  var elsewhere = game_with(cabinet: founders + [for_milliner])
+  tab = open_game(elsewhere)
   _ = elsewhere.offer(4, elsewhere.letters()[0])
   save_unheard(tab, elsewhere)
   lay_eggs(tab, "Beryl", "Jasper")
@@ -275,7 +254,7 @@ test "a tab that hasn't heard of a delivery doesn't hire the beetle by accident"
 
 test "nothing can be paired until the larvae have eaten, and nothing chosen while they eat" {
   set_time_limit(120s)
-  tab = open_with(with_larvae())
+  tab = open_game(game_with(larvae: six_larvae))
   pair_buttons = "button[aria-label^=Pair]"
   expect tab.count(css(pair_buttons)) == 4 and tab.count(css("{pair_buttons}:disabled")) == 4
   tab.click("Clover +2%")
@@ -293,7 +272,7 @@ test "nothing can be paired until the larvae have eaten, and nothing chosen whil
 
 test "with a full cabinet, a winner can't be kept but can be offered, and its gift waits for room" {
   set_time_limit(120s)
-  tab = open_with(with_larvae())
+  tab = open_game(game_with(larvae: six_larvae))
   for _ in 0..20 { tab.click("Catch a wild one") }
   tab.click("Feed")
   wait(1.3s)
