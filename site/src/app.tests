@@ -1,5 +1,6 @@
 import test_tabs { BrowserTab, css, wait }
-import ./helpers { lay_eggs, open_page, raise_brood, save_key }
+import ./testing/opening { open_page, save_key }
+import ./testing/presses { lay_eggs, raise_brood, start_over }
 
 with test_tabs
 
@@ -14,8 +15,7 @@ test "the game outlasts a reload, and starts over only when that's confirmed" {
   tab.click("Pair Opal")
   tab.click("Release Lapis")
   expect tab.is_visible("Undo")
-  tab.click("Start over")
-  tab.click("Release them all")
+  start_over(tab)
   expect tab.texts(css(".jewel h3")) == ["Beryl", "Lapis", "Amber", "Opal"]
   expect tab.is_visible("0 broods raised") and not tab.is_visible("Undo")
   expect tab.is_visible("Press Pair on two beetles to breed them.")

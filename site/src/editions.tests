@@ -3,15 +3,13 @@ import json
 import test_tabs { BrowserTab, css }
 import ./collectors
 import ./deskless_game { deskless_save }
-import ./game { Game, dull, founders, full_game, game_with, read_save, six_larvae }
-import ./helpers {
-  deliver, open_numbers, open_raw_save, purse, save_key, saved_game, start_over, with_saved_lot,
-}
+import ./game { Game, dull, founder_names, founders, full_game, game_with, read_save, six_larvae }
 import ./layers { Record }
+import ./testing/opening { open_raw_save, save_key, saved_game, with_saved_lot }
+import ./testing/presses { deliver, start_over }
+import ./testing/readings { album_numbers, cabinet, open_numbers, purse, wishes }
 
 with test_tabs
-
-fn cabinet(tab: BrowserTab) -> List<Text> { tab.texts(css(".cabinet h3")) }
 
 // A game with this many beetles, as the edition with that key would save it.
 fn save_for(key: Str, count: Size) -> Text {
@@ -44,8 +42,7 @@ test "an earlier edition's game doesn't come back after Start over" {
     deskless_save([dull], delivered: 2),
   )
   for new_game in [Game().successor(), Game().successor().successor()] {
-    tab.click("Start over")
-    tab.click("Release them all")
+    start_over(tab)
     tab.reload()
     expect saved_game(tab) == new_game and tab.count(css(".jewel")) == 4
   }
@@ -112,7 +109,7 @@ test "a key that held a save as the page loaded shuts out older ones, even if it
   expect cabinet(tab) == ["Beryl", "Lapis"]
   tab.reload()
   tab.store(:local, newer, none)
-  expect cabinet(tab) == ["Beryl", "Lapis", "Amber", "Opal"]
+  expect cabinet(tab) == founder_names
   tab.reload()
   expect cabinet(tab) == ["Beryl"]
 }
@@ -127,12 +124,10 @@ test "a tab that still has edition 4 can't bring its beetle back either" {
   // That tab would add its Jasper to whatever was under its key.
   with_jasper = game_with(cabinet: founders + [full_game().cabinet[4].record])
   tab.store(:local, "beetle-meals", json.encode(with_jasper))
-  expect cabinet(tab) == ["Beryl", "Lapis", "Amber", "Opal"]
+  expect cabinet(tab) == founder_names
   tab.reload()
-  expect cabinet(tab) == ["Beryl", "Lapis", "Amber", "Opal"]
+  expect cabinet(tab) == founder_names
 }
-
-fn wishes(tab: BrowserTab) -> List<Text> { tab.texts(css(".wishes strong")) }
 
 fn feats(tab: BrowserTab) -> List<Text> { tab.texts(css(".album .feat")) }
 
@@ -166,8 +161,7 @@ test "Start over leaves the old letters behind" {
   tab = open_raw_save("beetles", deskless_save([Record((8, 186), (8, 186))], delivered: 12))
   tab.click("Offer Beryl")
   tab.click("Open the next letter")
-  tab.click("Start over")
-  tab.click("Release them all")
+  start_over(tab)
   expect saved_game(tab) == Game().successor()
 }
 
@@ -196,8 +190,7 @@ const forgers_desk: List<Text> = [
 
 fn expect_fifteenth_answered(tab: BrowserTab) {
   expect open_numbers(tab) == [13, 14, 16] and tab.texts(css(".wish"))[..4] == forgers_desk[..4]
-  expect tab.texts(css(".album .request-number"))[11..] == ["Request 12", "Request 15"]
-    and purse(tab) == 50
+  expect album_numbers(tab)[11..] == ["Request 12", "Request 15"] and purse(tab) == 50
   expect tab.is_visible("Beryl is rose by candle, and violet at dusk, tilted 50°.")
 }
 
@@ -213,10 +206,7 @@ test "a save from edition 1 keeps its old letter beside the new ones, until Star
   expect_fifteenth_answered(tab)
   tab.reload()
   expect_fifteenth_answered(tab)
-  tab.click("Start over")
-  tab.click("Release them all")
+  start_over(tab)
   tab.reload()
-  expect open_numbers(tab) == [1, 2, 3]
-    and tab.texts(css(".album .request-number")).is_empty()
-    and purse(tab) == 5
+  expect open_numbers(tab) == [1, 2, 3] and album_numbers(tab).is_empty() and purse(tab) == 5
 }

@@ -2,6 +2,7 @@
 
 // Beryl, Lapis, Amber and Opal, who begin every game.
 pub const founders: List<Record> = Game().cabinet.map(founder => founder.record)
+pub const founder_names: List<Text> = ["Beryl", "Lapis", "Amber", "Opal"]
 
 // These meet the first request, the third, and none.
 pub const for_milliner = Record((9, 164), (9, 188))

@@ -1,7 +1,9 @@
 // Larvae eat only when Feed is pressed for them, and never because another press was repeated.
 import test_tabs { BrowserTab, css, wait }
 import ./game { Game, for_milliner, founders, game_with, six_larvae }
-import ./helpers { open_game, open_page, places_with, purse, saved_game }
+import ./testing/opening { open_game, open_page, saved_game }
+import ./testing/presses { buy_loupe }
+import ./testing/readings { places_with, purse }
 
 with test_tabs
 
@@ -80,7 +82,7 @@ test "a second Enter on Lay eggs anyway feeds nothing" {
 const errands: List<List<Text>> = [
   ["Undo"],
   ["Dismiss"],
-  ["Buy the loupe for 2 guineas"],
+  [buy_loupe],
   ["Release Amber"],
   ["Catch a wild one", "Undo"],
   ["Field guide", "Back to the beetles"],

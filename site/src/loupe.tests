@@ -1,23 +1,21 @@
 import test_tabs { BrowserTab, css, wait }
 import ./beetle { Larvae }
 import ./game { game_with, six_larvae }
-import ./helpers {
-  deliver, lay_eggs, open_game, open_page, places_with, purse, save_unheard, saved_game,
-  take_in_hand,
-}
+import ./testing/opening { open_game, open_page, saved_game }
+import ./testing/other_tabs { save_unheard }
+import ./testing/presses { buy_loupe, deliver, lay_eggs, take_in_hand }
+import ./testing/readings { places_with, purse }
 
 with test_tabs
-
-const buy = "Buy the loupe for 2 guineas"
 
 test "the loupe shows each leaf's colors and winners, until the larvae are fed" {
   set_time_limit(120s)
   tab = open_game(game_with(larvae: six_larvae))
   records = tab.texts(css(".larvae .record"))
   expect tab.count(css(".forecast, .winner, .promise")) == 0
-  tab.click(buy)
+  tab.click(buy_loupe)
   bought = saved_game(tab)
-  expect purse(tab) == 3 and not tab.is_visible(buy)
+  expect purse(tab) == 3 and not tab.is_visible(buy_loupe)
   expect tab.texts(css(".promise"))
     == ["1 winner", "0 winners", "2 winners", "2 winners", "2 winners"]
   expect places_with(tab, ".larvae", ".winner") == [1, 2]
@@ -34,7 +32,7 @@ test "the loupe shows each leaf's colors and winners, until the larvae are fed" 
   expect places_with(tab, ".nursery .jewels", ":is(.primary, .also-meets)") == [1, 3]
   expect tab.texts(css(".nursery .record")) == records and records[2] == "10×200 · 10×200"
   lay_eggs(tab, "Jasper", "Peridot")
-  expect tab.is_visible(buy) and tab.count(css(".forecast")) == 0 and purse(tab) == 3
+  expect tab.is_visible(buy_loupe) and tab.count(css(".forecast")) == 0 and purse(tab) == 3
 }
 
 test "a winner's mark has the number of each open request that it would meet" {
@@ -42,7 +40,7 @@ test "a winner's mark has the number of each open request that it would meet" {
   twofold = Record((14, 167), (16, 221))
   larvae = Larvae { ..six_larvae, records: [twofold] }
   tab = open_game(game_with(cabinet: [twofold], larvae: larvae, answered: 3))
-  tab.click(buy)
+  tab.click(buy_loupe)
   take_in_hand(tab, 5)
   expect tab.texts(css(".winner")) == ["Winner for requests 4, 6"]
   deliver(tab, "Beryl", 4)
@@ -56,7 +54,7 @@ fn swatch(tab: BrowserTab, place: Str) -> Text {
 test "each adult has just the swatches and words that its larva had" {
   set_time_limit(120s)
   tab = open_game(game_with(larvae: six_larvae))
-  tab.click(buy)
+  tab.click(buy_loupe)
   take_in_hand(tab, 2)
   tab.click("Lichen −4% 1 winner")
   words = tab.texts(css(".forecast"))
@@ -87,7 +85,7 @@ test "a late press buys nothing, if another tab has paid for those larvae or fed
   }
 
   save_unheard(tab, elsewhere)
-  tab.click(buy)
+  tab.click(buy_loupe)
   expect saved_game(tab) == elsewhere
   if is_fed {
     expect purse(tab) == 5 and tab.is_visible("Those larvae have already been fed.")
@@ -102,7 +100,7 @@ test "a loupe that another tab buys during a meal doesn't spoil the meal" {
   tab = open_game(game_with(larvae: six_larvae))
   other = open_page()
   tab.click("Feed")
-  other.click(buy)
+  other.click(buy_loupe)
   wait(1.3s)
   expect tab.count(css(".nursery .jewel")) == 6 and purse(tab) == 3
 }
@@ -113,7 +111,7 @@ test "the loupe can take the last two guineas, but not the last one" {
   before = game_with(larvae: six_larvae, spent: 5 - held)
   tab = open_game(before)
   tab.resize(320, 700)
-  tab.click(buy)
+  tab.click(buy_loupe)
   if held == 1 {
     expect tab.is_visible("You can't afford that. It costs 2 guineas, and you have 1.")
     expect saved_game(tab) == before
@@ -130,5 +128,5 @@ test "a double click on Lay eggs doesn't buy the loupe that takes its place" {
   tab.click("Pair Beryl")
   tab.click("Pair Lapis")
   tab.double_click("Lay eggs")
-  expect tab.is_visible(buy) and purse(tab) == 5
+  expect tab.is_visible(buy_loupe) and purse(tab) == 5
 }

@@ -1,15 +1,14 @@
 import test_tabs { BrowserTab, css, wait }
 import ./game { for_captain, founders, game_with, six_larvae }
-import ./helpers {
-  deliver, lay_eggs, open_game, open_page, places_with, purse, save_unheard, saved_game,
-  with_saved_lot,
-}
 import ./layers { Diet }
+import ./testing/opening { open_game, open_page, saved_game, with_saved_lot }
+import ./testing/other_tabs { save_unheard }
+import ./testing/presses { buy_loupe, deliver, lay_eggs }
+import ./testing/readings { cabinet, places_with, purse, status }
 
 with test_tabs
 
 const take_back = "Take back the meal"
-const buy = "Buy the loupe for 2 guineas"
 
 fn feed(tab: BrowserTab, diet: Diet) {
   tab.click(css(".diets button:nth-child({Int(diet) + 1})"))
@@ -20,10 +19,6 @@ fn feed(tab: BrowserTab, diet: Diet) {
 fn larvae(tab: BrowserTab) -> List<Text> { tab.texts(css(".larvae .record")) }
 
 fn young(tab: BrowserTab) -> List<Text> { tab.texts(css(".nursery h3")) }
-
-fn cabinet(tab: BrowserTab) -> List<Text> { tab.texts(css(".cabinet h3")) }
-
-fn status(tab: BrowserTab) -> Text { tab.texts(css(".nursery [role=status]")).join("") }
 
 test "after a reload, a meal can be taken back for a guinea, and another leaf fed" {
   set_time_limit(120s)
@@ -39,7 +34,7 @@ test "after a reload, a meal can be taken back for a guinea, and another leaf fe
     "9×164 · 9×188", "10×156 · 10×232", "10×200 · 10×200",
     "9×170 · 9×202", "3×140 · 3×140", "10×172 · 7×208",
   ]
-  expect tab.count(css(".forecast, .winner, .promise")) == 0 and tab.is_visible(buy)
+  expect tab.count(css(".forecast, .winner, .promise")) == 0 and tab.is_visible(buy_loupe)
   feed(tab, :fig)
   expect purse(tab) == 4 and tab.is_visible("1 brood raised")
   expect places_with(tab, ".nursery .jewels", ".primary") == [1]
@@ -53,7 +48,7 @@ test "after a reload, a meal can be taken back for a guinea, and another leaf fe
 test "the loupe comes back with the larvae, and nothing is asked about winners" {
   set_time_limit(120s)
   tab = open_game(game_with(larvae: six_larvae))
-  tab.click(buy)
+  tab.click(buy_loupe)
   expect purse(tab) == 3 and places_with(tab, ".larvae", ".winner") == [1, 2]
   expect tab.texts(css(".winner")) == ["Winner for request 1", "Winner for request 3"]
   feed(tab, :oak)
@@ -70,7 +65,7 @@ test "the loupe comes back with the larvae, and nothing is asked about winners" 
 test "each meal that's taken back costs another guinea, until there are none" {
   set_time_limit(120s)
   tab = open_game(game_with(larvae: six_larvae))
-  tab.click(buy)
+  tab.click(buy_loupe)
   for left in [2, 1, 0] {
     feed(tab, :fern)
     tab.click(take_back)

@@ -1,16 +1,12 @@
 // What's left of an erased game in a tab that hears of Start over late, or not at all.
-import test_tabs { BrowserTab, css }
-import ./game { for_milliner, full_game, game_with }
-import ./helpers {
-  hear_the_news, open_game, open_page, play_unheard, raise_brood, save_key, save_unheard,
-  saved_game, start_over, undo_too_late,
-}
+import test_tabs { BrowserTab }
+import ./game { for_milliner, founder_names, full_game, game_with }
+import ./testing/opening { open_game, open_page, save_key, saved_game }
+import ./testing/other_tabs { hear_the_news, play_unheard, save_unheard }
+import ./testing/presses { raise_brood, start_over, undo_too_late }
+import ./testing/readings { cabinet }
 
 with test_tabs
-
-const founder_names: List<Text> = ["Beryl", "Lapis", "Amber", "Opal"]
-
-fn cabinet(tab: BrowserTab) -> List<Text> { tab.texts(css(".cabinet h3")) }
 
 // This leaves Jasper's id free in the game, and room in the cabinet.
 fn lose_a_new_jasper(tab: BrowserTab) {

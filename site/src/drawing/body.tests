@@ -1,7 +1,7 @@
-import ../helpers { is_shade_between }
 import ../hues { Color }
 import ../lamps { Lamp }
 import ../layers { Record }
+import ../testing/shades { is_shade_between }
 import ./space { Lean }
 
 fn color_at(pixels: [u8], column: Int, row: Int) -> Color {

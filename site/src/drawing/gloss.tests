@@ -1,6 +1,6 @@
-import ../helpers { is_shade_between }
 import ../lamps { Tilt }
 import ../layers { Record }
+import ../testing/shades { is_shade_between }
 import ./space { Lean }
 
 type Heading = Int where 0 <= it <= 6

@@ -1,8 +1,9 @@
 import test_tabs { BrowserTab }
 import ../game { game_with }
-import ../helpers { Canvas, open_game, plotted }
 import ../hues { Color, Hue }
 import ../layers { Record }
+import ../testing/canvases { Canvas, plotted }
+import ../testing/opening { open_game }
 
 with test_tabs
 

@@ -1,6 +1,6 @@
-import ../helpers { is_shade_of }
 import ../lamps { Light, Tilt, steepest_tilt }
 import ../layers { Diet, Record }
+import ../testing/shades { is_shade_of }
 
 fn Sheen.at(self, degrees: F64, shade: F64 = 1.0) -> Color {
   @color(degrees.to_radians().cos(), shade)

@@ -1,9 +1,10 @@
 import test_tabs { BrowserTab, css, wait }
 import ../game { game_with }
-import ../helpers { Canvas, open_game }
 import ../hues { Color }
 import ../layers { Record }
 import ../sight
+import ../testing/canvases { Canvas }
+import ../testing/opening { open_game }
 
 with test_tabs
 

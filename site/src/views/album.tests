@@ -1,8 +1,11 @@
 import test_tabs { css }
 import ../collectors
 import ../game { for_captain, game_with }
-import ../helpers { deliver, hue_at, open_game, purse, take_in_hand }
 import ../layers { Diet, Record }
+import ../testing/canvases { hue_at }
+import ../testing/opening { open_game }
+import ../testing/presses { deliver, take_in_hand }
+import ../testing/readings { purse }
 
 with test_tabs
 

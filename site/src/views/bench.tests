@@ -1,10 +1,11 @@
 import test_tabs { css }
 import ../game { game_with }
-import ../helpers { hue_at, open_game, open_page, plotted }
 import ../hues { Color }
 import ../lamps { Lamp, Light }
 import ../layers { Record }
 import ../sight
+import ../testing/canvases { hue_at, plotted }
+import ../testing/opening { open_game, open_page }
 
 with test_tabs
 

@@ -1,13 +1,16 @@
 import test_tabs { BrowserTab, css, wait }
 import ../game { dull, full_game, game_with }
-import ../helpers { hue_at, open_game, open_page, plotted, raise_brood, undo_too_late }
+import ../testing/canvases { hue_at, plotted }
+import ../testing/opening { open_game, open_page }
+import ../testing/presses { raise_brood, start_over, undo_too_late }
+import ../testing/readings { cabinet }
 
 with test_tabs
 
 test "each beetle is listed with its record, and is drawn in the colors that its card names" {
   set_time_limit(120s)
   tab = open_page()
-  expect tab.texts(css(".cabinet h3")) == ["Beryl", "Lapis", "Amber", "Opal"]
+  expect cabinet(tab) == ["Beryl", "Lapis", "Amber", "Opal"]
   expect tab.texts(css(".cabinet .record"))[..2] == ["10×172 · 7×208", "9×157 · 5×150"]
   expect tab.texts(css("[aria-label=Beryl] .seen-as")) == ["green", "orange"]
   expect tab.texts(css("[aria-label=Beryl] .met")) == ["green"]
@@ -33,11 +36,11 @@ test "a double click releases one beetle, which leaves its pair, and Undo brings
   tab.click("Pair Beryl")
   tab.click("Pair Opal")
   tab.double_click("Release Beryl")
-  expect tab.texts(css(".cabinet h3")) == ["Lapis", "Amber", "Opal"]
+  expect cabinet(tab) == ["Lapis", "Amber", "Opal"]
   expect tab.is_visible("3 of 24 places") and tab.is_disabled("Lay eggs")
   expect tab.texts(css(".bench h2")) == ["Lapis"]
   tab.click("Undo")
-  expect tab.texts(css(".cabinet h3")) == ["Lapis", "Amber", "Opal", "Beryl"]
+  expect cabinet(tab) == ["Lapis", "Amber", "Opal", "Beryl"]
 }
 
 test "a player who has released everything can begin again from the wild" {
@@ -58,34 +61,27 @@ test "a full cabinet says what to do" {
   expect tab.is_visible("24 of 24 places")
 }
 
-fn undo_with_no_room() -> BrowserTab {
-  tab = open_game(game_with(cabinet: List.filled(24, dull)))
-  tab.click("Release Beryl")
-  tab.click("Catch a wild one")
-  tab.click("Undo")
-  wait(1s)
-  tab
-}
-
 test "an Undo that finds the cabinet full can be tried again, once there's room" {
   set_time_limit(120s)
-  tab = undo_with_no_room()
+  tab = open_game(full_game())
+  undo_too_late(tab, "Beryl")
+  wait(1s)  // A quicker press could be dropped as a double one.
   tab.click("Bring back Beryl")
   tab.hover("Catch a wild one")  // A toast's time stands still under the pointer.
   wait(15s)
   tab.click("Release Lapis")
-  expect not tab.texts(css(".cabinet h3")).has("Beryl")
+  expect not cabinet(tab).has("Beryl")
   tab.click("Bring back Beryl")
-  expect tab.texts(css(".cabinet h3"))[22..] == ["Rutile", "Beryl"]
+  expect cabinet(tab)[22..] == ["Rutile", "Beryl"]
 }
 
 test "a beetle that's waiting for room can't join a new game, whichever tab begins it" {
   set_time_limit(120s)
-  tab = undo_with_no_room()
+  tab = open_game(full_game())
+  undo_too_late(tab, "Beryl")
   expect tab.is_visible("Bring back Beryl")
   eraser = if each(false, true) { open_page() } else { tab }
-  eraser.click("Start over")
-  eraser.click("Release them all")
+  start_over(eraser)
   expect not tab.is_visible("Bring back Beryl")
 }
 
@@ -109,7 +105,7 @@ test "a beetle that's waiting can be swapped for the one that took its place" {
   undo_too_late(tab, "Beryl")
   expect tab.is_focused("Bring back Beryl")
   expect_in_reach(tab, "main", "[aria-label^=Release]")
-  for name in tab.texts(css(".cabinet h3")) { tab.hover("Release {name}") }
+  for name in cabinet(tab) { tab.hover("Release {name}") }
   tab.click("Release Rutile")
   expect 0.0 <= tab.bounding_box("Bring back Beryl").y < F64(height)
   tab.click("Bring back Beryl")
@@ -119,7 +115,8 @@ test "a beetle that's waiting can be swapped for the one that took its place" {
 
 test "the notice says that closing it lets the beetle go, and it does" {
   set_time_limit(120s)
-  tab = undo_with_no_room()
+  tab = open_game(full_game())
+  undo_too_late(tab, "Beryl")
   expect tab.has_text(css("body"), "Closing this notice lets Beryl go for good.")
   tab.click("Dismiss")
   expect not tab.is_visible("Bring back Beryl") and not tab.is_visible("Release Beryl")
@@ -142,8 +139,6 @@ test "however many beetles wait, and whatever else has been said, every control 
   tab.click("Back to the beetles")
   for name in ["Beryl", "Amber", "Opal"] { tab.hover("Bring back {name}") }
 }
-
-fn cabinet(tab: BrowserTab) -> List<Text> { tab.texts(css(".cabinet h3")) }
 
 test "Undo is for the latest release alone, and lasts for ten seconds" {
   set_time_limit(120s)

@@ -1,16 +1,14 @@
 import test_tabs { BrowserTab, css }
 import ../game { for_captain, for_milliner, founders, game_with }
-import ../helpers {
-  deliver, lay_eggs, open_game, open_numbers, open_page, open_phone, purse, save_unheard,
-  saved_game, take_in_hand,
-}
 import ../layers { Record }
+import ../testing/opening { open_game, open_page, open_phone, saved_game }
+import ../testing/other_tabs { save_unheard }
+import ../testing/presses { deliver, lay_eggs, start_over, take_in_hand }
+import ../testing/readings { album_numbers, cabinet, open_numbers, purse }
 
 with test_tabs
 
 fn in_hand(tab: BrowserTab) -> Text { tab.texts(css(".letter header small")).join("") }
-
-fn album_numbers(tab: BrowserTab) -> List<Text> { tab.texts(css(".album .request-number")) }
 
 test "a new game has three letters on the desk, and the first in hand" {
   set_time_limit(120s)
@@ -74,8 +72,7 @@ test "a letter that another tab answers leaves this tab's hand for good" {
   other = open_page()
   deliver(other, "Jasper", 3)
   expect in_hand(tab) == "Request 1 of 10"
-  other.click("Start over")
-  other.click("Release them all")
+  start_over(other)
   expect open_numbers(tab) == [1, 2, 3] and in_hand(tab) == "Request 1 of 10"
 }
 
@@ -112,7 +109,7 @@ test "of two tabs that offer at once, both are accepted only if their letters di
     take_in_hand(tab, 3)
     tab.click("Offer Zircon to the collector")
     expect tab.is_visible("That letter is no longer open. Read the new one first.")
-    expect saved_game(tab) == elsewhere and tab.texts(css(".cabinet h3")).has("Zircon")
+    expect saved_game(tab) == elsewhere and cabinet(tab).has("Zircon")
     expect purse(tab) == 8
   }
 }

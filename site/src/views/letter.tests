@@ -1,11 +1,13 @@
 import test_tabs { BrowserTab, css }
 import ../game { for_milliner, game_with }
-import ../helpers {
-  Canvas, hue_at, open_game, open_page, plotted, save_unheard, saved_game, take_in_hand,
-}
 import ../lamps { Light }
 import ../layers { Record }
 import ../sight
+import ../testing/canvases { Canvas, hue_at, plotted }
+import ../testing/opening { open_game, open_page, saved_game }
+import ../testing/other_tabs { save_unheard }
+import ../testing/presses { take_in_hand }
+import ../testing/readings { cabinet, wishes }
 
 with test_tabs
 
@@ -15,7 +17,7 @@ test "the Countess refuses a beetle that's right under one light, and keeps one 
   set_time_limit(120s)
   (green, red) = (Record((8, 175), (8, 175)), Record((8, 216), (8, 216)))
   tab = open_game(game_with(cabinet: [green, red, Record((12, 166), (14, 220))], answered: 3))
-  expect tab.texts(css(".wishes strong")) == ["Green at the window", "Red by candle"]
+  expect wishes(tab) == ["Green at the window", "Red by candle"]
   expect tab.texts(css(".judgment")) == ["Yes, Beryl is green.", "No, Beryl is green."]
   expect not tab.is_visible(just_right)
   tab.click("Offer Beryl")
@@ -27,7 +29,7 @@ test "the Countess refuses a beetle that's right under one light, and keeps one 
   expect tab.is_visible("Request 4 of 10") and tab.count(css(".jewel .primary")) == 1
   tab.click("Offer Amber to the collector")
   expect tab.is_visible("Request 5 of 10")
-  expect tab.texts(css(".cabinet h3")) == ["Beryl", "Lapis", "Peridot"]
+  expect cabinet(tab) == ["Beryl", "Lapis", "Peridot"]
 }
 
 test "a collector looks under the named lights, however the bench is set" {
@@ -151,7 +153,7 @@ test "with a bare bench, the letter has its wishes and Hint, and judges nothing"
   set_time_limit(120s)
   tab = open_page()
   for name in ["Beryl", "Lapis", "Amber", "Opal"] { tab.click("Release {name}") }
-  expect tab.texts(css(".wishes strong")) == ["Green at the window", "Gold by candle"]
+  expect wishes(tab) == ["Green at the window", "Gold by candle"]
   expect tab.texts(css(".letter button")) == ["Hint"] and tab.count(css(".wheel, .judgment")) == 0
   tab.click("Undo")
   expect tab.texts(css(".bench h2")) == ["Opal"] and tab.count(css(".wheel")) == 2

@@ -1,12 +1,11 @@
 import test_tabs { BrowserTab, css, wait }
 import ../game { dull, for_captain, for_milliner, founders, game_with, six_larvae }
-import ../helpers {
-  deliver, lay_eggs, open_game, open_page, purse, raise_brood, save_unheard, saved_game,
-}
+import ../testing/opening { open_game, open_page, saved_game }
+import ../testing/other_tabs { save_unheard }
+import ../testing/presses { buy_loupe, deliver, lay_eggs, raise_brood }
+import ../testing/readings { cabinet, purse, status }
 
 with test_tabs
-
-fn status(tab: BrowserTab) -> Text { tab.texts(css(".nursery [role=status]")).join("") }
 
 test "eggs need two beetles, and a third choice replaces the first" {
   set_time_limit(120s)
@@ -187,7 +186,7 @@ test "agreeing still lays the eggs if another tab has only kept the winner" {
   lay_eggs(tab, "Beryl", "Lapis")
   open_page().click("Keep Jasper")
   tab.click("Lay eggs anyway")
-  expect tab.count(css(".larvae li")) == 6 and tab.texts(css(".cabinet h3")).has("Jasper")
+  expect tab.count(css(".larvae li")) == 6 and cabinet(tab).has("Jasper")
 }
 
 test "a hired parent is paid for when the eggs are laid, and needs no place in the cabinet" {
@@ -261,7 +260,7 @@ test "nothing can be paired until the larvae have eaten, and nothing chosen whil
   expect tab.count(css(".nursery :disabled")) == 0
   tab.click("Feed")
   expect tab.count(css(".diets [aria-pressed]:disabled")) == 5
-  expect tab.is_disabled("Buy the loupe for 2 guineas")
+  expect tab.is_disabled(buy_loupe)
   expect tab.count(css("{pair_buttons}:disabled")) == 4
   wait(1.3s)
   expect tab.count(css(pair_buttons)) == 10 and tab.count(css("{pair_buttons}:disabled")) == 0
@@ -286,5 +285,5 @@ test "with a full cabinet, a winner can't be kept but can be offered, and its gi
     == ["Jet", "Kyanite", "Sphene", "Larimar", "Tektite", "Beryl 2"]
   tab.click("Release Beryl")
   tab.click("Keep Beryl 2")
-  expect tab.texts(css(".cabinet h3"))[23..] == ["Beryl 2"]
+  expect cabinet(tab)[23..] == ["Beryl 2"]
 }

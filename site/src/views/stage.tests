@@ -1,6 +1,7 @@
 import test_tabs { BrowserTab, css, wait }
-import ../helpers { Canvas, open_phone }
 import ../hues { Color }
+import ../testing/canvases { Canvas }
+import ../testing/opening { open_phone }
 
 with test_tabs
 
