@@ -1,4 +1,5 @@
 import test_tabs { BrowserTab, css, wait }
+import ./testing/canvases { Canvas }
 import ./testing/opening { open_page, save_key }
 import ./testing/presses { lay_eggs, raise_brood, start_over }
 
@@ -50,9 +51,8 @@ test "the page and its guide fit a phone" {
 // The opacity along a line that crosses the right antenna.
 fn antenna(tab: BrowserTab) -> List<Int> {
   wait(500ms)
-  canvas = css("[aria-label='Left stage'] .specimen")
-  width = tab.bounding_box(canvas).width
-  List.filled_by(30, i => Int(tab.color_at(canvas, width * (0.52 + F64(i) / 200.0), width * 0.1).a))
+  canvas = Canvas(tab, "[aria-label='Left stage'] .specimen")
+  List.filled_by(30, i => canvas.opacity(0.52 + F64(i) / 200.0, 0.1))
 }
 
 test "the beetles move, unless the player has asked for less motion" {

@@ -3,7 +3,7 @@ import ../game { game_with }
 import ../hues { Color }
 import ../layers { Record }
 import ../sight
-import ../testing/canvases { Canvas }
+import ../testing/canvases { Canvas, solid }
 import ../testing/opening { open_game }
 
 with test_tabs
@@ -85,13 +85,10 @@ test "wherever a beetle is shown, it's painted for its own shell, lamp and tilt"
 // The tests' tabs have ten frames a second.
 fn wait_frames(count: Int) { wait(100ms * count) }
 
-fn is_drawn(tab: BrowserTab, canvas: Str) -> Bool {
-  box = tab.bounding_box(css(canvas))
-  tab.color_at(css(canvas), 0.52 * box.width, 0.5 * box.height).a == 255
-}
-
 fn has_both_pictures(tab: BrowserTab, card: Str) -> Bool {
-  is_drawn(tab, "{card} .lit:first-child canvas") and is_drawn(tab, "{card} .lit:last-child canvas")
+  ["first", "last"].all(
+    which => Canvas(tab, "{card} .lit:{which}-child canvas").opacity(0.52, 0.5) == solid
+  )
 }
 
 // The selector of each card whose pictures are at least partly in the window.

@@ -2,7 +2,9 @@
 import test_tabs { BrowserTab, css, wait }
 import ../hues { Color, Hue }
 
-// A canvas that's read by its own pixels, whatever size it's shown at.
+pub const solid = 255
+
+// A canvas, whose width and height are in its own pixels, whatever size it's shown at.
 pub type Canvas {
   tab: BrowserTab,
   target: Text,
@@ -17,24 +19,27 @@ pub fn Canvas.new(tab: BrowserTab, selector: Str) -> Canvas {
   Canvas { tab, target, width, height }
 }
 
-// This is none unless the pixel is solid.
-pub fn Canvas.pixel(self, column: Int, row: Int) -> Color? {
+// Every reading comes through here. A point is given as shares of the width and the height.
+fn Canvas.read(self, across: F64, down: F64) -> (Color, Int) {
   box = @tab.bounding_box(@target)
-  x = (F64(column) + 0.5) * box.width / F64(@width)
-  y = (F64(row) + 0.5) * box.height / F64(@height)
-  found = @tab.color_at(@target, x, y)
-  if found.a < 255 { return none }
-  Color { red: u8(found.r), green: u8(found.g), blue: u8(found.b) }
+  found = @tab.color_at(@target, across * box.width, down * box.height)
+  (Color { red: u8(found.r), green: u8(found.g), blue: u8(found.b) }, Int(found.a))
 }
 
-// The hue at a point on a canvas, given as shares of its width and height. It's none if that's
-// bare.
-pub fn hue_at(tab: BrowserTab, canvas: Str, across: F64, down: F64) -> Hue? {
+// This runs from 0, which is bare, to `solid`.
+pub fn Canvas.opacity(self, across: F64, down: F64) -> Int { @read(across, down).1 }
+
+// This is none unless the pixel is solid.
+pub fn Canvas.pixel(self, column: Int, row: Int) -> Color? {
+  (color, opacity) = @read((F64(column) + 0.5) / F64(@width), (F64(row) + 0.5) / F64(@height))
+  if opacity == solid { color } else { none }
+}
+
+// The hue at a point, once there's been time to paint it. It's none if that's faint or bare.
+pub fn hue_at(tab: BrowserTab, selector: Str, across: F64, down: F64) -> Hue? {
   wait(1.5s)  // The beetles are painted a frame apart.
-  box = tab.bounding_box(css(canvas))
-  pixel = tab.color_at(css(canvas), across * box.width, down * box.height)
-  if pixel.a < 128 { return none }
-  Color { red: u8(pixel.r), green: u8(pixel.g), blue: u8(pixel.b) }.hue()
+  (color, opacity) = Canvas(tab, selector).read(across, down)
+  if opacity > solid / 2 { color.hue() } else { none }
 }
 
 // The hue of a spectrum's plot at a wavelength, and at a share of the light that's reflected.

@@ -77,12 +77,10 @@ test "each wheel's dot has just the color that's judged under its own light" {
 
 // The first hint's hump comes down between 570 and 620 nm, where Lapis reflects next to nothing.
 fn shows_dashes(tab: BrowserTab) -> Bool {
-  plot = css("[aria-label='Left stage'] .plot")
-  box = tab.bounding_box(plot)
+  plot = Canvas(tab, "[aria-label='Left stage'] .plot")
   for nanometers in 570..620 by 2 {
     for share in [0.2, 0.24, 0.28] {
-      x = box.width * F64(nanometers - 380) / 400.0
-      if tab.color_at(plot, x, box.height * (1.0 - share)).a > 0 { return true }
+      if plot.opacity(F64(nanometers - 380) / 400.0, 1.0 - share) > 0 { return true }
     }
   }
 
