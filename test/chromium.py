@@ -90,6 +90,21 @@ class Tab:
         self.run(f"{button}.click()")
         self.wait_for_frames()
 
+    def press(self, key):
+        for event in ["keyDown", "keyUp"]:
+            self.send("Input.dispatchKeyEvent", type=event, key=key, code=key)
+
+    def take_screenshot(self):
+        """Leaves a picture of the window in the page's `screenshot`, which is a canvas's context."""
+        self.wait_for_frames()
+        self.wait_for("document.getAnimations().every(animation => animation.playState != 'running')")
+        png = self.send("Page.captureScreenshot")["data"]
+        self.run(f"""(async () => {{
+            const picture = await createImageBitmap(new Blob([Uint8Array.from(atob('{png}'), c => c.charCodeAt(0))]))
+            window.screenshot = new OffscreenCanvas(picture.width, picture.height).getContext('2d', {{willReadFrequently: true}})
+            screenshot.drawImage(picture, 0, 0)
+        }})()""")
+
     def wait_for_frames(self):
         self.run("new Promise(done => requestAnimationFrame(() => requestAnimationFrame(done)))")
 

@@ -9,12 +9,6 @@ from chromium import WITH_LARVAE, Tab, open_browser
 
 READERS = """
     var all = selector => [...document.querySelectorAll(selector)]
-    var screenshot = document.createElement('canvas').getContext('2d', {willReadFrequently: true})
-    var load = async png => {
-        const picture = await createImageBitmap(new Blob([Uint8Array.from(atob(png), c => c.charCodeAt(0))]))
-        Object.assign(screenshot.canvas, {width: picture.width, height: picture.height})
-        screenshot.drawImage(picture, 0, 0)
-    }
 
     // These have nothing in them, so their backgrounds are all that they show.
     var painted_blanks = () => all('main :empty:not(canvas, input, svg *)').filter(element => {
@@ -33,8 +27,7 @@ READERS = """
 
 def look(tab, media):
     tab.set_media(media)
-    tab.wait_for_frames()
-    tab.run(f"load('{tab.send('Page.captureScreenshot')['data']}')")
+    tab.take_screenshot()
 
 
 def lines_through(tab, selector):
