@@ -2,8 +2,26 @@ import test_tabs { BrowserTab, css, wait }
 import ./testing/canvases { Canvas }
 import ./testing/opening { open_page, save_key }
 import ./testing/presses { lay_eggs, raise_brood, start_over }
+import ./testing/readings { status }
 
 with test_tabs
+
+test "the example in README.md runs as shown" {
+  set_time_limit(120s)
+  tab = open_page()
+  expect tab.texts(css(".judgment")) == ["Yes, Beryl is green.", "No, Beryl is orange."]
+  tab.click("Hint")
+  expect tab.is_visible("Breed toward the dashed spectrum, which is 9×164 · 9×188.")
+  tab.click("Pair Beryl")
+  tab.click("Pair Amber")
+  expect status(tab) == "Beryl and Amber are paired."
+  tab.click("Lay eggs")
+  expect status(tab) == "The larvae of Beryl and Amber are hungry."
+  tab.click("Feed")
+  wait(1.3s)
+  expect tab.is_visible("Child of Beryl and Amber, raised on oak")
+  expect tab.count(css(".nursery .jewel")) == 6
+}
 
 test "the game outlasts a reload, and starts over only when that's confirmed" {
   set_time_limit(120s)
