@@ -20,15 +20,15 @@ const trade_key = "beetle-trade"
 const first_key = "beetles"
 
 // A key that held anything as the page loaded shuts out the older ones, even if that can't be read
-// or is cleared later.
-var earlier_keys_in_use =
+// or is cleared later. This is how many earlier keys that leaves, counting from the newest.
+var earlier_key_count =
   [own_key, meals_key, trade_key].find_where(key => Storage.get(:local, key) is not none) else 3
 
 live earlier = earlier_saves()
 
 live own = storage.slot(
   own_key,
-  @earlier.newest_first[..@earlier_keys_in_use].filter_map(save => save.game).first() else Game(),
+  @earlier.newest_first[..@earlier_key_count].filter_map(save => save.game).first() else Game(),
 )
 
 pub live current = @own.value
